@@ -1,0 +1,20 @@
+# Notes
+
+## Open questions
+- **What is the invented controller?** SPEC.md doesn't say, so README.md defines one. A trace that
+  it couldn't have produced is refused, since any explanation of that trace would be a guess.
+- **Whose simulator runs the firmware?** The caller's. The package only watches its events.
+- **When does a delay end?** At the handler's first instruction, so it includes the controller's
+  entry. The request stops being pending when that entry begins.
+- **Who is to blame when a mask and a handler both block a request?** The handler, whose
+  instructions are the ones that run. Among nested masks, it's the outermost one that blocks it.
+
+## Rules that must always hold
+1. The causes listed for a delay add up to its exact cycle count.
+2. A mask that's blamed for a delay really did block that interrupt's priority.
+3. Requests that merge while pending are counted as lost, and timing runs from the first.
+4. Every delay is in its histogram, and the ones kept in detail are the worst.
+5. The estimate is how late the interrupt would have been at the start of its longest blockage, so
+   it's never less than a delay that really happened.
+6. An event takes a small fixed amount of work and no new memory, however long the run or the delay.
+7. An event that's refused changes nothing.
