@@ -1,0 +1,70 @@
+// Counts latencies. Each one under 16 cycles has its own bucket, and after that each doubling is
+// split into eight, so a fixed table covers every latency to within an eighth.
+import ./events { Cycles }
+
+const bucket_count = 480
+
+// The number of latencies from `shortest` to `longest` cycles, including both.
+pub data Bucket { shortest: Int, longest: Int, count: Int }
+
+pub type Histogram {
+  counts: [Int; bucket_count] = [0; bucket_count],
+  pub readonly count: Int = 0,
+  total_cycles: i128 = 0,
+  least: Int = Int.max_value(),
+  most: Int = 0,
+}
+  claim @count == @counts.sum()
+
+pub fn Histogram.new() -> Histogram { Histogram {} }
+
+pub fn Histogram.add(edit self, latency: Cycles) {
+  claim @count == old @count + 1
+  claim every index in 0..bucket_count {
+    @counts[index] == (old @counts)[index] + Int(index == bucket_of(latency))
+  }
+
+  @counts[bucket_of(latency)] += 1
+  @count += 1
+  @total_cycles += latency
+  @least = min(@least, latency)
+  @most = max(@most, latency)
+}
+
+// These three come from the latencies themselves, and aren't rounded to a bucket.
+pub fn Histogram.shortest(self) -> Int? {
+  if @count == 0 { none } else { @least }
+}
+
+pub fn Histogram.longest(self) -> Int? {
+  if @count == 0 { none } else { @most }
+}
+
+pub fn Histogram.mean(self) -> F64? {
+  if @count == 0 { none } else { F64(@total_cycles) / F64(@count) }
+}
+
+// The buckets that aren't empty, from the shortest latencies to the longest.
+pub fn Histogram.buckets(self) -> List<Bucket> {
+  var buckets = List<Bucket>()
+  for index, count in @counts {
+    if count == 0 { continue }
+    buckets.push(Bucket { shortest: start_of(index), longest: start_of(index + 1) - 1, count })
+  }
+
+  buckets
+}
+
+fn bucket_of(latency: Cycles) -> Int {
+  claim 0 <= result < bucket_count
+  claim start_of(result) <= latency < start_of(result + 1)
+
+  dropped_bits = max(latency.bit_width() - 4, 0)
+  dropped_bits * 8 + (latency >> dropped_bits)
+}
+
+fn start_of(bucket: Int) -> Int {
+  require 0 <= bucket <= bucket_count
+
+  if bucket < 16 { bucket } else { (8 + bucket % 8) << (bucket / 8 - 1) }
+}
