@@ -1,0 +1,75 @@
+// Compares the package with the model, on random runs.
+import latency { Address, Event, Interrupt, Investigator, Line, Options }
+import random { Rng }
+import ./model { Model }
+
+data Run { real: Investigator, plain: Model, options: Options }
+
+fn Run.lines(self) -> List<Line> { List.filled_by(@plain.priorities.size, line => Line(line)) }
+
+// Any event at all, whether or not it's possible now. There are few addresses, so that they repeat.
+fn random_event(edit rng: Rng, plain: Model) -> Event {
+  if plain.due() is some(due) and rng.chance(0.6) { return :enter(due) }
+  address = Address(4 * rng.below(6))
+  cycles = 1 + rng.below(if rng.chance(0.1) { 300 } else { 3 })
+  line = rng.below(min(plain.priorities.size + 1, 32))
+  match rng.below(20) {
+    0..=2 =>
+      :request(line, plain.last_step_start + rng.below(plain.now - plain.last_step_start + 1))
+    3 => :request(line, plain.now + 1 - rng.below(6))
+    4..=6 => :mask(address, cycles, rng.below(16))
+    7..=10 => :unmask(address, cycles)
+    11..=15 => :leave(address, cycles)
+    16 => :enter(line)
+    else => :execute(address, cycles)
+  }
+}
+
+// Also checks that the two accept the same events.
+fn random_run(seed: u64) -> Run {
+  var rng = random.new(seed)
+  line_count = if rng.chance(0.1) { 32 } else { rng.below(7) }
+  priorities = List.filled_by(line_count, _ => [1, 4, 5, 9, 15][rng.below(5)])
+  options = Options { entry_cycles: 1 + rng.below(12) }
+
+  var real = Investigator(priorities.map(priority => Interrupt { name: "", priority }), options)
+  var plain = Model { priorities, entry_cycles: options.entry_cycles }
+  for _ in 0..rng.below(800) {
+    event = random_event(edit rng, plain)
+    if plain.allows(event) {
+      real.observe(event)
+      plain.observe(event)
+    } else {
+      expect real.observe(event) fails _
+    }
+
+    expect real.due() == plain.due() and real.now() == plain.now
+  }
+
+  Run { real, plain, options }
+}
+
+test "every request is served, lost or pending" (seed: u64) {
+  run = random_run(seed)
+  for line in run.lines() {
+    totals = run.real.totals(line)
+    waits = run.plain.waits.filter(wait => wait.line == line)
+    expect totals.requests == waits.sum(wait => wait.requests.size)
+    expect totals.lost == waits.sum(wait => wait.requests.size - 1)
+    expect totals.is_pending == run.plain.pending().has(line)
+    expect totals.latencies.count == run.plain.served(line).size
+  }
+}
+
+test "every latency is in its histogram" (seed: u64) {
+  run = random_run(seed)
+  for line in run.lines() {
+    histogram = run.real.totals(line).latencies
+    latencies = run.plain.served(line).map(wait => run.plain.cycles_of(wait))
+    expect histogram.shortest() == latencies.min() and histogram.longest() == latencies.max()
+    expect histogram.buckets().sum(bucket => bucket.count) == latencies.size
+    for bucket in histogram.buckets() {
+      expect bucket.count == latencies.count(cycles => bucket.shortest <= cycles <= bucket.longest)
+    }
+  }
+}
