@@ -3,9 +3,11 @@
 
 pub module
 
-import ./core/controller { Controller, Time }
+import ./core/controller { Controller }
+import ./core/delay
 import ./core/events
 import ./core/histogram
+import ./core/ledger { Time }
 import ./core/watch { Watch }
 
 pub type Address = events.Address
@@ -20,6 +22,11 @@ pub type Bucket = histogram.Bucket
 pub type Histogram = histogram.Histogram
 pub type Totals = watch.Totals
 
+pub type Cause = delay.Cause
+pub type Delay = delay.Delay
+pub type Mask = controller.Mask
+pub type Share = delay.Share
+
 pub const max_lines = events.max_lines
 
 pub data Interrupt { name: Text, priority: Priority }
@@ -27,6 +34,9 @@ pub data Interrupt { name: Text, priority: Priority }
 pub data Options {
   // How long the controller takes from accepting a request to the handler's first instruction.
   entry_cycles: Cycles = 12,
+
+  // How many of each interrupt's worst delays to keep.
+  delays_kept: Size = 4,
 }
 
 pub type Investigator {
@@ -43,7 +53,7 @@ pub fn Investigator.new(interrupts: [Interrupt], options: Options = Options {}) 
   Investigator {
     interrupts,
     cpu: Controller(interrupts.map(interrupt => interrupt.priority), options.entry_cycles),
-    watches: List.filled(interrupts.size, Watch()),
+    watches: List.filled_by(interrupts.size, line => Watch(line, options.delays_kept)),
   }
 }
 
@@ -54,14 +64,14 @@ pub fn Investigator.observe(edit self, event: Event) fails Refusal {
 
   @cpu.apply(event)
   match event {
-    :request(line, at) => @watches[line].request(Time(at))
+    :request(line, at) => @watches[line].request(Time(at), @cpu)
     :enter(line) => @watches[line].serve(@cpu)
     :execute(_, _) | :mask(_, _, _) | :unmask(_, _) | :leave(_, _) => {}
   }
 }
 
 // The cycle at which the last step ended.
-pub fn Investigator.now(self) -> Int { @cpu.now }
+pub fn Investigator.now(self) -> Int { @cpu.now() }
 
 // The line whose handler has to be entered before another instruction runs. A simulator can ask
 // this after each step, in place of having an interrupt controller of its own.
@@ -71,4 +81,18 @@ pub fn Investigator.totals(self, line: Line) -> Totals {
   require line < @interrupts.size
 
   @watches[line].totals()
+}
+
+// The longest delays of the requests that were served, longest first. The earlier one wins a tie.
+pub fn Investigator.worst_delays(self, line: Line) -> List<Delay> {
+  require line < @interrupts.size
+
+  @watches[line].worst_delays(@cpu)
+}
+
+// The delay so far of a request that's still pending, which is all there is of one that's starved.
+pub fn Investigator.pending_delay(self, line: Line) -> Delay? {
+  require line < @interrupts.size
+
+  @watches[line].pending_delay(@cpu)
 }

@@ -1,18 +1,15 @@
 // Follows the state of the invented interrupt controller, and refuses what it couldn't have done.
-import ./events {
-  Address, Cycles, Event, Level, Line, Priority, Refusal, last_cycle, max_lines, max_priority,
-}
-
-// Whose code is running: a handler's line, or main_program.
-pub type Context = u8 where it <= max_lines
-pub const main_program: Context = max_lines
+import ./events { Address, Cycles, Event, Level, Line, Priority, Refusal, max_lines, max_priority }
+import ./ledger { Context, Ledger, Time, main_program }
 
 // A line's rank is the number of lines that would be accepted after it. A level always blocks the
 // lowest ranks, so a count of lines says which ones are blocked.
 pub type Rank = Int where 0 <= it < max_lines
 pub type LineCount = Int where 0 <= it <= max_lines
 
-pub type Time = Int where 0 <= it <= last_cycle
+// The instruction that opened a mask, and the highest priority that it blocks.
+pub data Mask { address: Address, level: Level }
+
 pub type StepKind = instruction | entry
 
 pub data Step {
@@ -38,13 +35,14 @@ pub type Controller {
   pub readonly ranks: List<Rank>,
   lines_by_rank: List<Line>,
   lines_blocked_by: [LineCount; max_priority + 1],
-  pub readonly now: Time = 0,
+  pub readonly ledger: Ledger = Ledger(),
   pub readonly last_step: Step = Step {},
   pending_ranks: u64 = 0,
   frame: Frame = Frame {},
 
   // Each frame has a higher level than the one around it, so levels can index the stack.
   frame_around: [Frame; max_priority + 1] = [Frame {}; max_priority + 1],
+  latest_masks: [Mask?; max_priority + 1] = [none; max_priority + 1],
 }
 
 pub fn Controller.new(priorities: [Priority], entry_cycles: Cycles) -> Controller {
@@ -62,6 +60,11 @@ pub fn Controller.new(priorities: [Priority], entry_cycles: Cycles) -> Controlle
 
   Controller { priorities, entry_cycles, ranks, lines_by_rank, lines_blocked_by }
 }
+
+pub fn Controller.now(self) -> Time { @ledger.now }
+
+// The latest mask that blocked this line when nothing else did. It may have been closed since.
+pub fn Controller.latest_mask(self, line: Line) -> Mask? { @latest_masks[@priorities[line]] }
 
 // How many lines the open masks and the running handler block.
 pub fn Controller.blocked(self) -> LineCount { @lines_blocked_by[@frame.level] }
@@ -87,8 +90,8 @@ pub inline fn Controller.apply(edit self, event: Event) fails Refusal {
 
 fn Controller.request(edit self, line: Line, at: Int) fails Refusal {
   if line >= @ranks.size { fail :unknown_line(line) }
-  earliest = @now - @last_step.cycles
-  if at < earliest or at > @now { fail :outside_last_step(at, earliest, @now) }
+  earliest = @now() - @last_step.cycles
+  if at < earliest or at > @now() { fail :outside_last_step(at, earliest, @now()) }
   @pending_ranks |= u64(1) << @ranks[line]
 }
 
@@ -100,6 +103,7 @@ fn Controller.execute(edit self, address: Address, cycles: Cycles) fails Refusal
 fn Controller.mask(edit self, address: Address, cycles: Cycles, level: Level) fails Refusal {
   @execute(address, cycles)
   if level > @frame.level {
+    for priority in @frame.level + 1..=level { @latest_masks[priority] = Mask { address, level } }
     @push(Frame { level, context: @frame.context, is_mask: true })
   } else {
     @frame.inner_masks += 1
@@ -128,7 +132,7 @@ fn Controller.leave(edit self, address: Address, cycles: Cycles) fails Refusal {
 
 fn Controller.advance(edit self, kind: StepKind, address: Address, cycles: Cycles, context: Context)
     fails Refusal {
-  @now = Time.of(@now + cycles) else fail :clock_overflow
+  @ledger.charge(context, cycles)
   @last_step = Step { kind, address, cycles, context, level: u8(@frame.level) }
 }
 

@@ -54,7 +54,7 @@ test "what the controller couldn't have done is refused" {
   expect after([:unmask(0, 1)]) fails :no_open_mask
   expect after([:mask(0, 1, 2), :request(1, 1), :enter(1), :unmask(4, 1)]) fails :no_open_mask
   expect after([:leave(0, 1)]) fails :no_running_handler
-  expect after([:execute(0, last_cycle), :execute(4, 1)]) fails :clock_overflow
+  expect after([:execute(0, events.last_cycle), :execute(4, 1)]) fails :clock_overflow
 }
 
 test "a handler can't return with a mask open, even one that blocks nothing new" {

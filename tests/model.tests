@@ -1,8 +1,11 @@
 // A slow, plain investigator, written from README.md's rules. It remembers the whole run, searches
 // it to answer each question, and shares only types with the package.
-import latency { Address, Event, Line }
+import latency { Address, Cause, Event, Line, Mask }
 
 type Scope = masked(Address, level: Int) | handling(Line)
+
+// A step, with the scopes that were open as it began.
+type Past { event: Event, start: Int, end: Int, scopes: List<Scope> }
 
 // The requests that were pending together, and when their handler began.
 pub data Wait { line: Line, requests: List<Int>, served_at: Int? = none }
@@ -16,6 +19,7 @@ pub data Model {
   last_step_start: Int = 0,
   scopes: List<Scope> = [],
   waits: List<Wait> = [],
+  history: List<Past> = [],
 }
 
 fn Model.blocks(self, scope: Scope, line: Line) -> Bool {
@@ -52,24 +56,25 @@ pub fn Model.observe(edit self, event: Event) {
       if not @pending().has(line) { @waits.push(Wait { line, requests: [] }) }
       @waits[@latest_wait(line)].requests.push(at)
     }
-    :execute(_, cycles) => @step(cycles)
+    :execute(_, cycles) => @step(event, cycles)
     :mask(address, cycles, level) => {
-      @step(cycles)
+      @step(event, cycles)
       @scopes.push(:masked(address, level))
     }
     :enter(line) => {
-      @step(@entry_cycles)
+      @step(event, @entry_cycles)
       @scopes.push(:handling(line))
       @waits[@latest_wait(line)].served_at = @now
     }
     :unmask(_, cycles) | :leave(_, cycles) => {
-      @step(cycles)
+      @step(event, cycles)
       _ = @scopes.pop()
     }
   }
 }
 
-fn Model.step(edit self, cycles: Int) {
+fn Model.step(edit self, event: Event, cycles: Int) {
+  @history.push(Past { event, start: @now, end: @now + cycles, scopes: @scopes })
   @last_step_start = @now
   @now += cycles
 }
@@ -83,3 +88,46 @@ pub fn Model.served(self, line: Line) -> List<Wait> {
 }
 
 pub fn Model.cycles_of(self, wait: Wait) -> Int { (wait.served_at else @now) - wait.start() }
+
+fn Model.blame(self, step: Past, line: Line) -> Cause {
+  if step.event is :enter(entered) {
+    return if @blocks(:handling(entered), line) { :handler(entered) } else { :entry(entered) }
+  }
+
+  blocking = step.scopes.filter(scope => @blocks(scope, line))
+  for scope in reverse blocking {
+    if scope is :handling(running) { return :handler(running) }
+  }
+
+  if blocking.first() is some(:masked(address, level)) { return :mask(Mask { address, level }) }
+  :instruction(address_of(step.event))
+}
+
+fn address_of(event: Event) -> Address {
+  match event {
+    :execute(address, _) | :mask(address, _, _) | :unmask(address, _) | :leave(address, _) =>
+      address
+    :request(_, _) | :enter(_) => panic("only an instruction has an address")
+  }
+}
+
+// The parts of steps that a wait covers, each with what's to blame for it.
+fn Model.steps_of(self, wait: Wait) -> List<(Past, Cause)> {
+  start = wait.start()
+  covered = @history.filter(step => start < step.end <= (wait.served_at else @now))
+  covered.map(step => {
+    cause = if wait.served_at == step.end {
+      Cause.entry(wait.line)
+    } else {
+      @blame(step, wait.line)
+    }
+
+    (Past { ..step, start: max(step.start, start) }, cause)
+  })
+}
+
+pub fn Model.causes_of(self, wait: Wait) -> Map<Cause, Int> {
+  var causes = Map<Cause, Int>()
+  for (step, cause) in @steps_of(wait) { causes.get_or_insert(cause, 0) += step.end - step.start }
+  causes
+}

@@ -1,7 +1,7 @@
 // Compares the package with the model, on random runs.
-import latency { Address, Event, Interrupt, Investigator, Line, Options }
+import latency { Address, Delay, Event, Interrupt, Investigator, Line, Options }
 import random { Rng }
-import ./model { Model }
+import ./model { Model, Wait }
 
 data Run { real: Investigator, plain: Model, options: Options }
 
@@ -30,7 +30,7 @@ fn random_run(seed: u64) -> Run {
   var rng = random.new(seed)
   line_count = if rng.chance(0.1) { 32 } else { rng.below(7) }
   priorities = List.filled_by(line_count, _ => [1, 4, 5, 9, 15][rng.below(5)])
-  options = Options { entry_cycles: 1 + rng.below(12) }
+  options = Options { entry_cycles: 1 + rng.below(12), delays_kept: rng.below(5) }
 
   var real = Investigator(priorities.map(priority => Interrupt { name: "", priority }), options)
   var plain = Model { priorities, entry_cycles: options.entry_cycles }
@@ -70,6 +70,34 @@ test "every latency is in its histogram" (seed: u64) {
     expect histogram.buckets().sum(bucket => bucket.count) == latencies.size
     for bucket in histogram.buckets() {
       expect bucket.count == latencies.count(cycles => bucket.shortest <= cycles <= bucket.longest)
+    }
+  }
+}
+
+fn Run.expect_explains(self, delay: Delay, wait: Wait) {
+  expect delay.line == wait.line and delay.lost == wait.requests.size - 1
+  expect delay.requested_at == wait.start() and delay.cycles == @plain.cycles_of(wait)
+  expect Map.of(delay.causes, share => (share.cause, share.cycles)) == @plain.causes_of(wait)
+  expect delay.causes.sum(share => share.cycles) == delay.cycles
+  expect delay.causes.is_sorted_by(share => -share.cycles)
+}
+
+test "the delays that are kept are the worst, and each is explained" (seed: u64) {
+  run = random_run(seed)
+  for line in run.lines() {
+    waits = run.plain.served(line).sorted_by(wait => -run.plain.cycles_of(wait))
+    delays = run.real.worst_delays(line)
+    expect delays.size == min(waits.size, run.options.delays_kept)
+    for at, delay in delays { run.expect_explains(delay, waits[at]) }
+  }
+}
+
+test "a pending request's delay so far is explained" (seed: u64) {
+  run = random_run(seed)
+  for line in run.lines() {
+    match run.plain.waits.first_where(wait => wait.line == line and wait.served_at is none) {
+      some(wait) => run.expect_explains(try run.real.pending_delay(line), wait)
+      none => expect run.real.pending_delay(line) is none
     }
   }
 }

@@ -1,0 +1,104 @@
+// Turns what was recorded of a request's wait into an explanation.
+import ./controller { Controller, Mask, Step }
+import ./events { Address, Line }
+import ./ledger { Context, Ledger, Time, main_program }
+
+// What kept an interrupt waiting.
+pub type Cause =
+  // A handler of the same or a higher priority, including its entry.
+  | handler(Line)
+  // Less urgent code that ran under this mask, which is the outermost one that blocked it.
+  | mask(Mask)
+  // An instruction that had begun, and had to finish.
+  | instruction(Address)
+  // The entry to its own handler, or one to a less urgent handler that had begun.
+  | entry(Line)
+
+pub data Share { cause: Cause, cycles: Int }
+
+pub data Delay {
+  line: Line,
+  requested_at: Int,
+  cycles: Int,
+  lost: Int,            // The later requests that merged into this one.
+  causes: List<Share>,  // The largest comes first, and they add up to `cycles`.
+}
+
+pub data Record {
+  requested_at: Time = 0,
+  lost: Int = 0,
+
+  // The step that the request arrived in, and the ledger when that step ended.
+  first_step: Step = Step {},
+  before: Ledger = Ledger(),
+
+  // The rest is filled in by `finish`.
+  after: Ledger = Ledger(),
+  is_served: Bool = false,
+
+  // Once the mask that blocks a request is closed, less urgent code can't run again until that
+  // request has been served. So a delay never has more than one mask to blame.
+  mask: Mask? = none,
+}
+
+pub fn Record.finish(edit self, line: Line, cpu: Controller, is_served: Bool) {
+  @after = cpu.ledger
+  @is_served = is_served
+  @mask = cpu.latest_mask(line)
+}
+
+pub fn Record.cycles(self) -> Int { @after.now - @requested_at }
+
+pub fn Record.explain(self, line: Line, cpu: Controller) -> Delay {
+  Delay {
+    line,
+    requested_at: @requested_at,
+    cycles: @cycles(),
+    lost: @lost,
+    causes: @causes(line, cpu),
+  }
+}
+
+fn Record.causes(self, line: Line, cpu: Controller) -> List<Share> {
+  var shares = List<Share>()
+  add_share(edit shares, @cause_of(@first_step, line, cpu), @before.now - @requested_at)
+
+  own_entry = if @is_served { cpu.entry_cycles } else { 0 }
+  for context in 0..@after.spent.size {
+    cycles = @after.spent[context]
+      - @before.spent[context]
+      - if context == line { own_entry } else { 0 }
+    if cycles != 0 {
+      add_share(edit shares, @blocker(Context(context), line, cpu), cycles)
+    }
+  }
+
+  add_share(edit shares, :entry(line), own_entry)
+  shares.sorted_by(share => -share.cycles)
+}
+
+fn Record.cause_of(self, step: Step, line: Line, cpu: Controller) -> Cause {
+  if step.level >= cpu.priorities[line] or is_blocking_handler(step.context, line, cpu) {
+    return @blocker(step.context, line, cpu)
+  }
+
+  if step.kind is :entry { :entry(Line(step.context)) } else { :instruction(step.address) }
+}
+
+// Why this context's code could run ahead of the pending request.
+fn Record.blocker(self, context: Context, line: Line, cpu: Controller) -> Cause {
+  if is_blocking_handler(context, line, cpu) { return :handler(Line(context)) }
+  :mask(@mask else panic("only a mask lets less urgent code run ahead of a request"))
+}
+
+fn is_blocking_handler(context: Context, line: Line, cpu: Controller) -> Bool {
+  context != main_program and cpu.priorities[context] >= cpu.priorities[line]
+}
+
+fn add_share(edit shares: List<Share>, cause: Cause, cycles: Int) {
+  if cycles == 0 { return }
+  match shares.find_where(share => share.cause == cause) {
+    some(at) => shares[at].cycles += cycles
+    none => shares.push(Share { cause, cycles })
+  }
+}

@@ -1,0 +1,82 @@
+import latency { Cause, Event, Mask, Options }
+import ./elevator { after, brake, bus, door, sensor }
+
+fn sensor_causes(trace: [Event]) -> List<(Cause, Int)> {
+  after(trace).worst_delays(sensor)[0].causes.map(share => (share.cause, share.cycles))
+}
+
+test "of nested masks, the outermost one that blocks the priority is blamed" {
+  causes = sensor_causes([
+    :mask(0x10, 1, level: 4),
+    :mask(0x20, 1, level: 5),
+    :mask(0x30, 1, level: 15),
+    :request(sensor, 3),
+    :execute(0x34, 40),
+    :unmask(0x38, 1),
+    :unmask(0x24, 1),
+    :enter(sensor),
+  ])
+
+  expect causes == [(:mask(Mask { address: 0x20, level: 5 }), 42), (:entry(sensor), 10)]
+}
+
+test "a mask that's too low isn't blamed for a slow instruction inside it" {
+  causes = sensor_causes([:mask(0, 1, 4), :execute(4, 40), :request(sensor, 6), :enter(sensor)])
+  expect causes == [(:instruction(4), 35), (:entry(sensor), 10)]
+}
+
+test "a mask that was closed as the request arrived isn't blamed" {
+  causes = sensor_causes([:mask(0, 1, 15), :unmask(4, 1), :request(sensor, 2), :enter(sensor)])
+  expect causes == [(:entry(sensor), 10)]
+}
+
+test "a more urgent handler inside a mask takes the blame for its own cycles" {
+  causes = sensor_causes([
+    :mask(0x10, 1, level: 5),
+    :request(sensor, 1),
+    :request(brake, 1),
+    :enter(brake),
+    :mask(0x90, 1, level: 15),
+    :unmask(0x94, 1),
+    :leave(0x98, 3),
+    :unmask(0x14, 2),
+    :enter(sensor),
+  ])
+
+  mask = Mask { address: 0x10, level: 5 }
+  expect causes == [(:handler(brake), 15), (:entry(sensor), 10), (:mask(mask), 2)]
+}
+
+test "a handler of the same priority is blamed, and a less urgent one only for its entry" {
+  expect sensor_causes([
+    :request(bus, 0),
+    :enter(bus),
+    :request(sensor, 4),
+    :leave(0, 7),
+    :enter(sensor),
+  ]) == [(:handler(bus), 13), (:entry(sensor), 10)]
+  expect sensor_causes([:request(door, 0), :enter(door), :request(sensor, 4), :enter(sensor)])
+    == [(:entry(sensor), 10), (:entry(door), 6)]
+}
+
+test "only the worst delays are kept, and the earlier one wins a tie" {
+  var run = after([], Options { delays_kept: 2 })
+  for cycles in [5, 30, 9, 50, 30] {
+    start = run.now()
+    run.observe(:execute(0, cycles))
+    run.observe(:request(sensor, start))
+    run.observe(:enter(sensor))
+    run.observe(:leave(4, 1))
+  }
+
+  expect run.worst_delays(sensor).map(delay => (delay.requested_at, delay.cycles))
+    == [(77, 60), (16, 40)]
+}
+
+test "a request that's never served is still explained" {
+  run = after([:mask(0x10, 1, 15), :request(sensor, 1), :execute(0x14, 500), :request(sensor, 300)])
+  delay = try run.pending_delay(sensor)
+  expect delay.cycles == 500 and delay.lost == 1
+  expect delay.causes.map(share => share.cause) == [:mask(Mask { address: 0x10, level: 15 })]
+  expect run.worst_delays(sensor) == []
+}
