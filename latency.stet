@@ -7,6 +7,7 @@ import ./core/controller { Controller }
 import ./core/delay
 import ./core/events
 import ./core/histogram
+import ./core/journal { Journal }
 import ./core/ledger { Time }
 import ./core/watch { Watch }
 
@@ -22,9 +23,11 @@ pub type Bucket = histogram.Bucket
 pub type Histogram = histogram.Histogram
 pub type Totals = watch.Totals
 
+pub type Activity = delay.Activity
 pub type Cause = delay.Cause
 pub type Delay = delay.Delay
 pub type Mask = controller.Mask
+pub type Row = delay.Row
 pub type Share = delay.Share
 
 pub const max_lines = events.max_lines
@@ -37,12 +40,17 @@ pub data Options {
 
   // How many of each interrupt's worst delays to keep.
   delays_kept: Size = 4,
+
+  // How many steps of a delay to list between its first step and its handler's entry. Any more are
+  // summed up in one row, and are still counted in the delay's causes.
+  steps_listed: Size = 4096,
 }
 
 pub type Investigator {
   pub readonly interrupts: List<Interrupt>,
   cpu: Controller,
   watches: List<Watch>,
+  steps: Journal,
 }
 
 // Starts at cycle 0, in the main program, with nothing masked. An interrupt's line is its position
@@ -54,6 +62,7 @@ pub fn Investigator.new(interrupts: [Interrupt], options: Options = Options {}) 
     interrupts,
     cpu: Controller(interrupts.map(interrupt => interrupt.priority), options.entry_cycles),
     watches: List.filled_by(interrupts.size, line => Watch(line, options.delays_kept)),
+    steps: Journal(interrupts.size * (options.delays_kept + 1), options.steps_listed),
   }
 }
 
@@ -63,11 +72,13 @@ pub fn Investigator.observe(edit self, event: Event) fails Refusal {
   claim never allocates
 
   @cpu.apply(event)
-  match event {
-    :request(line, at) => @watches[line].request(Time(at), @cpu)
-    :enter(line) => @watches[line].serve(@cpu)
-    :execute(_, _) | :mask(_, _, _) | :unmask(_, _) | :leave(_, _) => {}
+  if event is :request(line, at) {
+    @watches[line].request(Time(at), @cpu, edit @steps)
+    return
   }
+
+  if event is :enter(line) { @watches[line].serve(@cpu, edit @steps) }
+  @steps.add(@cpu.last_step)
 }
 
 // The cycle at which the last step ended.
@@ -87,12 +98,12 @@ pub fn Investigator.totals(self, line: Line) -> Totals {
 pub fn Investigator.worst_delays(self, line: Line) -> List<Delay> {
   require line < @interrupts.size
 
-  @watches[line].worst_delays(@cpu)
+  @watches[line].worst_delays(@cpu, @steps)
 }
 
 // The delay so far of a request that's still pending, which is all there is of one that's starved.
 pub fn Investigator.pending_delay(self, line: Line) -> Delay? {
   require line < @interrupts.size
 
-  @watches[line].pending_delay(@cpu)
+  @watches[line].pending_delay(@cpu, @steps)
 }

@@ -1,6 +1,7 @@
 // Turns what was recorded of a request's wait into an explanation.
 import ./controller { Controller, Mask, Step }
 import ./events { Address, Line }
+import ./journal { ExcerptId, Journal }
 import ./ledger { Context, Ledger, Time, main_program }
 
 // What kept an interrupt waiting.
@@ -16,15 +17,26 @@ pub type Cause =
 
 pub data Share { cause: Cause, cycles: Int }
 
+pub type Activity =
+  | instruction(Address, Cause)
+  | entry(Line, Cause)
+  // This many steps, which came after `Options.steps_listed` others.
+  | unlisted(steps: Int)
+
+// A step of a delay. The first only counts the cycles that came after the request.
+pub data Row { start: Int, cycles: Int, activity: Activity }
+
 pub data Delay {
   line: Line,
   requested_at: Int,
   cycles: Int,
   lost: Int,            // The later requests that merged into this one.
   causes: List<Share>,  // The largest comes first, and they add up to `cycles`.
+  listing: List<Row>,   // These are in the order that they ran, and also add up to `cycles`.
 }
 
 pub data Record {
+  excerpt: ExcerptId,  // It has the steps after the first, and before the handler's entry.
   requested_at: Time = 0,
   lost: Int = 0,
 
@@ -49,13 +61,14 @@ pub fn Record.finish(edit self, line: Line, cpu: Controller, is_served: Bool) {
 
 pub fn Record.cycles(self) -> Int { @after.now - @requested_at }
 
-pub fn Record.explain(self, line: Line, cpu: Controller) -> Delay {
+pub fn Record.explain(self, line: Line, cpu: Controller, steps: Journal) -> Delay {
   Delay {
     line,
     requested_at: @requested_at,
     cycles: @cycles(),
     lost: @lost,
     causes: @causes(line, cpu),
+    listing: @listing(line, cpu, steps),
   }
 }
 
@@ -63,7 +76,7 @@ fn Record.causes(self, line: Line, cpu: Controller) -> List<Share> {
   var shares = List<Share>()
   add_share(edit shares, @cause_of(@first_step, line, cpu), @before.now - @requested_at)
 
-  own_entry = if @is_served { cpu.entry_cycles } else { 0 }
+  own_entry = @own_entry(cpu)
   for context in 0..@after.spent.size {
     cycles = @after.spent[context]
       - @before.spent[context]
@@ -75,6 +88,46 @@ fn Record.causes(self, line: Line, cpu: Controller) -> List<Share> {
 
   add_share(edit shares, :entry(line), own_entry)
   shares.sorted_by(share => -share.cycles)
+}
+
+fn Record.listing(self, line: Line, cpu: Controller, steps: Journal) -> List<Row> {
+  (listed, unlisted) = steps.read(@excerpt)
+  first = Step { ..@first_step, cycles: @before.now - @requested_at }
+
+  var rows = List<Row>(), start: Int = @requested_at
+  for step in [first] + listed {
+    if step.cycles == 0 { continue }
+    rows.push(Row { start, cycles: step.cycles, activity: @activity_of(step, line, cpu) })
+    start += step.cycles
+  }
+
+  accepted_at = @after.now - @own_entry(cpu)
+  if unlisted > 0 {
+    rows.push(Row { start, cycles: accepted_at - start, activity: :unlisted(unlisted) })
+  }
+
+  if @is_served {
+    rows.push(Row {
+      start: accepted_at,
+      cycles: cpu.entry_cycles,
+      activity: :entry(line, :entry(line)),
+    })
+  }
+
+  rows
+}
+
+fn Record.own_entry(self, cpu: Controller) -> Int {
+  if @is_served { cpu.entry_cycles } else { 0 }
+}
+
+fn Record.activity_of(self, step: Step, line: Line, cpu: Controller) -> Activity {
+  cause = @cause_of(step, line, cpu)
+  if step.kind is :entry {
+    :entry(Line(step.context), cause)
+  } else {
+    :instruction(step.address, cause)
+  }
 }
 
 fn Record.cause_of(self, step: Step, line: Line, cpu: Controller) -> Cause {

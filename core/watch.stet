@@ -3,6 +3,7 @@ import ./controller { Controller }
 import ./delay { Delay, Record }
 import ./events { Cycles, Line }
 import ./histogram { Histogram }
+import ./journal { ExcerptId, Journal }
 import ./ledger { Time }
 
 pub data Totals {
@@ -18,16 +19,22 @@ pub type Watch {
   lost: Int = 0,
   is_pending: Bool = false,
   latencies: Histogram = Histogram(),
-  current: Record = Record {},
+  current: Record,
   worst: List<Record>,  // The longest comes first. A record that's still unused has 0 cycles.
 }
   claim @requests == @latencies.count + @lost + Int(@is_pending)
 
+// Each line has `kept + 1` of the journal's excerpts, which its records pass between them.
 pub fn Watch.new(line: Line, kept: Size) -> Watch {
-  Watch { line, worst: List.filled(kept, Record {}) }
+  first = line * (kept + 1)
+  Watch {
+    line,
+    current: Record { excerpt: ExcerptId(first + kept) },
+    worst: List.filled_by(kept, at => Record { excerpt: ExcerptId(first + at) }),
+  }
 }
 
-pub fn Watch.request(edit self, at: Time, cpu: Controller) {
+pub fn Watch.request(edit self, at: Time, cpu: Controller, edit steps: Journal) {
   claim @is_pending and @requests == old @requests + 1
   claim if old @is_pending {
     @lost == old @lost + 1 and @current.requested_at == min(old @current.requested_at, at)
@@ -50,15 +57,17 @@ pub fn Watch.request(edit self, at: Time, cpu: Controller) {
   @current.lost = 0
   @current.first_step = cpu.last_step
   @current.before = cpu.ledger
+  steps.begin(@line, @current.excerpt)
 }
 
 // Ends the pending request's wait, once the controller has entered its handler.
-pub fn Watch.serve(edit self, cpu: Controller) {
+pub fn Watch.serve(edit self, cpu: Controller, edit steps: Journal) {
   require @is_pending
 
   cycles = Cycles(cpu.now() - @current.requested_at)
   @is_pending = false
   @latencies.add(cycles)
+  steps.end(@line)
 
   place = @worst.find_where(record => record.cycles() < cycles) else return
   @current.finish(@line, cpu, is_served: true)
@@ -71,13 +80,13 @@ pub fn Watch.totals(self) -> Totals {
   Totals { requests: @requests, lost: @lost, is_pending: @is_pending, latencies: @latencies }
 }
 
-pub fn Watch.worst_delays(self, cpu: Controller) -> List<Delay> {
-  @worst.filter(record => record.is_served).map(record => record.explain(@line, cpu))
+pub fn Watch.worst_delays(self, cpu: Controller, steps: Journal) -> List<Delay> {
+  @worst.filter(record => record.is_served).map(record => record.explain(@line, cpu, steps))
 }
 
-pub fn Watch.pending_delay(self, cpu: Controller) -> Delay? {
+pub fn Watch.pending_delay(self, cpu: Controller, steps: Journal) -> Delay? {
   if not @is_pending { return none }
   var record = copy @current
   record.finish(@line, cpu, is_served: false)
-  record.explain(@line, cpu)
+  record.explain(@line, cpu, steps)
 }

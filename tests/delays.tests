@@ -80,3 +80,44 @@ test "a request that's never served is still explained" {
   expect delay.causes.map(share => share.cause) == [:mask(Mask { address: 0x10, level: 15 })]
   expect run.worst_delays(sensor) == []
 }
+
+test "a delay is listed instruction by instruction, from the cycle of its request" {
+  run = after([
+    :mask(0x10, 4, level: 5),
+    :request(sensor, 1),
+    :execute(0x14, 20),
+    :request(brake, 9),
+    :enter(brake),
+    :leave(0x90, 3),
+    :unmask(0x18, 2),
+    :enter(sensor),
+  ])
+
+  masked = Cause.mask(Mask { address: 0x10, level: 5 })
+  expect run.worst_delays(sensor)[0].listing.map(row => (row.start, row.cycles, row.activity)) == [
+    (1, 3, :instruction(0x10, :instruction(0x10))),
+    (4, 20, :instruction(0x14, masked)),
+    (24, 10, :entry(brake, :handler(brake))),
+    (34, 3, :instruction(0x90, :handler(brake))),
+    (37, 2, :instruction(0x18, masked)),
+    (39, 10, :entry(sensor, :entry(sensor))),
+  ]
+}
+
+test "a delay that's too long to list still has exact causes" {
+  var run = after([:mask(0x10, 1, 5), :request(sensor, 1)], Options { steps_listed: 2 })
+  for _ in 0..10_000 { run.observe(:execute(0x14, 3)) }
+  ending: List<Event> = [
+    :request(brake, 30_001),
+    :enter(brake),
+    :leave(0x90, 5),
+    :unmask(0x18, 1),
+    :enter(sensor),
+  ]
+  for event in ending { run.observe(event) }
+
+  delay = run.worst_delays(sensor)[0]
+  expect delay.causes.map(share => share.cycles) == [30_001, 15, 10]
+  expect delay.listing.map(row => row.cycles) == [3, 3, 30_010, 10]
+  expect delay.listing[2].activity == :unlisted(10_001)
+}

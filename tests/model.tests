@@ -1,6 +1,6 @@
 // A slow, plain investigator, written from README.md's rules. It remembers the whole run, searches
 // it to answer each question, and shares only types with the package.
-import latency { Address, Cause, Event, Line, Mask }
+import latency { Address, Cause, Event, Line, Mask, Row }
 
 type Scope = masked(Address, level: Int) | handling(Line)
 
@@ -130,4 +130,16 @@ pub fn Model.causes_of(self, wait: Wait) -> Map<Cause, Int> {
   var causes = Map<Cause, Int>()
   for (step, cause) in @steps_of(wait) { causes.get_or_insert(cause, 0) += step.end - step.start }
   causes
+}
+
+pub fn Model.listing_of(self, wait: Wait) -> List<Row> {
+  @steps_of(wait).map(((step, cause)) => Row {
+    start: step.start,
+    cycles: step.end - step.start,
+    activity: if step.event is :enter(line) {
+      :entry(line, cause)
+    } else {
+      :instruction(address_of(step.event), cause)
+    },
+  })
 }

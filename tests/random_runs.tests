@@ -1,5 +1,5 @@
 // Compares the package with the model, on random runs.
-import latency { Address, Delay, Event, Interrupt, Investigator, Line, Options }
+import latency { Address, Delay, Event, Interrupt, Investigator, Line, Options, Row }
 import random { Rng }
 import ./model { Model, Wait }
 
@@ -30,7 +30,11 @@ fn random_run(seed: u64) -> Run {
   var rng = random.new(seed)
   line_count = if rng.chance(0.1) { 32 } else { rng.below(7) }
   priorities = List.filled_by(line_count, _ => [1, 4, 5, 9, 15][rng.below(5)])
-  options = Options { entry_cycles: 1 + rng.below(12), delays_kept: rng.below(5) }
+  options = Options {
+    entry_cycles: 1 + rng.below(12),
+    delays_kept: rng.below(5),
+    steps_listed: [0, 5, 70, 800][rng.below(4)],
+  }
 
   var real = Investigator(priorities.map(priority => Interrupt { name: "", priority }), options)
   var plain = Model { priorities, entry_cycles: options.entry_cycles }
@@ -80,6 +84,24 @@ fn Run.expect_explains(self, delay: Delay, wait: Wait) {
   expect Map.of(delay.causes, share => (share.cause, share.cycles)) == @plain.causes_of(wait)
   expect delay.causes.sum(share => share.cycles) == delay.cycles
   expect delay.causes.is_sorted_by(share => -share.cycles)
+  @expect_lists(delay.listing, @plain.listing_of(wait))
+}
+
+fn Run.expect_lists(self, listing: [Row], whole: [Row]) {
+  var next = 0
+  for row in listing {
+    if row.activity is :unlisted(steps) {
+      expect @options.steps_listed <= next <= @options.steps_listed + 1
+      expect row.start == whole[next].start
+      expect row.cycles == whole[next..next + steps].sum(left_out => left_out.cycles)
+      next += steps
+    } else {
+      expect row == whole[next]
+      next += 1
+    }
+  }
+
+  expect next == whole.size
 }
 
 test "the delays that are kept are the worst, and each is explained" (seed: u64) {
