@@ -3,6 +3,7 @@
 
 pub module
 
+import ./core/blockages { Blockages }
 import ./core/controller { Controller }
 import ./core/delay
 import ./core/events
@@ -10,6 +11,8 @@ import ./core/histogram
 import ./core/journal { Journal }
 import ./core/ledger { Time }
 import ./core/watch { Watch }
+
+pub type BlockageCount = blockages.BlockageCount
 
 pub type Address = events.Address
 pub type Cycles = events.Cycles
@@ -30,6 +33,8 @@ pub type Mask = controller.Mask
 pub type Row = delay.Row
 pub type Share = delay.Share
 
+pub type Blockage = blockages.Blockage
+
 pub const max_lines = events.max_lines
 
 pub data Interrupt { name: Text, priority: Priority }
@@ -44,13 +49,20 @@ pub data Options {
   // How many steps of a delay to list between its first step and its handler's entry. Any more are
   // summed up in one row, and are still counted in the delay's causes.
   steps_listed: Size = 4096,
+
+  // How many of each interrupt's longest blockages to keep. The estimate needs at least one.
+  blockages_kept: BlockageCount = 4,
 }
+
+// The delay of a request that had arrived at the very start of this blockage.
+pub data Estimate { cycles: Int, blockage: Blockage }
 
 pub type Investigator {
   pub readonly interrupts: List<Interrupt>,
   cpu: Controller,
   watches: List<Watch>,
   steps: Journal,
+  blocking: Blockages,
 }
 
 // Starts at cycle 0, in the main program, with nothing masked. An interrupt's line is its position
@@ -63,6 +75,7 @@ pub fn Investigator.new(interrupts: [Interrupt], options: Options = Options {}) 
     cpu: Controller(interrupts.map(interrupt => interrupt.priority), options.entry_cycles),
     watches: List.filled_by(interrupts.size, line => Watch(line, options.delays_kept)),
     steps: Journal(interrupts.size * (options.delays_kept + 1), options.steps_listed),
+    blocking: Blockages(interrupts.size, options.blockages_kept),
   }
 }
 
@@ -79,6 +92,7 @@ pub fn Investigator.observe(edit self, event: Event) fails Refusal {
 
   if event is :enter(line) { @watches[line].serve(@cpu, edit @steps) }
   @steps.add(@cpu.last_step)
+  @blocking.advance(@cpu)
 }
 
 // The cycle at which the last step ended.
@@ -106,4 +120,22 @@ pub fn Investigator.pending_delay(self, line: Line) -> Delay? {
   require line < @interrupts.size
 
   @watches[line].pending_delay(@cpu, @steps)
+}
+
+// The longest stretches in which a request on this line couldn't have been accepted, longest first.
+// Only each culprit's longest is given, so that one which recurs doesn't hide the others.
+pub fn Investigator.longest_blockages(self, line: Line) -> List<Blockage> {
+  require line < @interrupts.size
+
+  @blocking.longest_for(@cpu.ranks[line], @cpu)
+}
+
+// How late this interrupt would have been, had it arrived as its longest blockage began. That says
+// nothing about paths that the firmware didn't take. It's none until there has been a blockage.
+pub fn Investigator.estimate(self, line: Line) -> Estimate? {
+  require line < @interrupts.size
+
+  longest = @longest_blockages(line)
+  blockage = try longest.first()
+  Estimate { cycles: blockage.cycles + @cpu.entry_cycles, blockage }
 }

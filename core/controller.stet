@@ -62,6 +62,7 @@ pub fn Controller.new(priorities: [Priority], entry_cycles: Cycles) -> Controlle
 }
 
 pub fn Controller.now(self) -> Time { @ledger.now }
+pub fn Controller.level(self) -> Level { @frame.level }
 
 // The latest mask that blocked this line when nothing else did. It may have been closed since.
 pub fn Controller.latest_mask(self, line: Line) -> Mask? { @latest_masks[@priorities[line]] }

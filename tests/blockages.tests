@@ -1,0 +1,52 @@
+import latency { Cause, Investigator, Line, Mask, Options }
+import ./elevator { after, brake, bus, door, sensor }
+
+fn longest(run: Investigator, line: Line) -> List<(Int, Int, Cause)> {
+  run.longest_blockages(line).map(found => (found.start, found.cycles, found.culprit))
+}
+
+test "a masked section that no request met still sets the estimate, if it blocks the line" {
+  run = after([:execute(0, 3), :mask(4, 1, 5), :execute(8, 30), :execute(12, 20), :unmask(16, 1)])
+  expect longest(run, sensor)[0] == (3, 52, :mask(Mask { address: 4, level: 5 }))
+  expect run.estimate(sensor)?.cycles == 62
+  expect longest(run, brake)[0] == (4, 30, :instruction(8))
+  expect run.estimate(brake)?.cycles == 40
+}
+
+test "there's no estimate before anything has run" { expect after([]).estimate(sensor) is none }
+
+test "a blockage goes on through a handler that would have been accepted first" {
+  run = after([
+    :mask(0, 1, 15),
+    :request(bus, 1),
+    :unmask(4, 20),
+    :enter(bus),
+    :leave(8, 30),
+    :execute(12, 1),
+  ])
+
+  expect longest(run, door)[0] == (0, 61, :handler(bus))
+
+  // The sensor would have beaten the bus, so it had an opening between the two.
+  expect longest(run, sensor)[..2]
+    == [(21, 40, :handler(bus)), (0, 21, :mask(Mask { address: 0, level: 15 }))]
+}
+
+test "a short mask isn't the culprit for a long handler that interrupts it" {
+  run = after([:mask(0, 1, 5), :request(brake, 1), :enter(brake), :leave(8, 90), :unmask(4, 1)])
+  expect longest(run, sensor) == [(0, 102, :handler(brake))]
+}
+
+test "a culprit that recurs is listed once" {
+  run = after(
+    [:execute(0, 50), :execute(0, 60), :execute(4, 7), :execute(8, 9), :execute(0, 60)],
+    Options { blockages_kept: 2 },
+  )
+
+  expect longest(run, sensor) == [(50, 60, :instruction(0)), (117, 9, :instruction(8))]
+}
+
+test "a mask that's never closed counts, and is marked as ongoing" {
+  estimate = try after([:mask(0, 1, 5), :execute(4, 9), :execute(4, 9)]).estimate(sensor)
+  expect estimate.cycles == 29 and estimate.blockage.is_ongoing
+}
