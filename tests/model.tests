@@ -1,11 +1,12 @@
 // A slow, plain investigator, written from README.md's rules. It remembers the whole run, searches
 // it to answer each question, and shares only types with the package.
-import latency { Address, Cause, Event, Line, Mask, Row }
+import latency { Address, Blockage, Cause, Event, Line, Mask, Row }
 
-type Scope = masked(Address, level: Int) | handling(Line)
+// `since` tells two runs of the same code apart.
+type Scope = masked(Address, level: Int, since: Int) | handling(Line, since: Int)
 
-// A step, with the scopes that were open as it began.
-type Past { event: Event, start: Int, end: Int, scopes: List<Scope> }
+// A step, with the scopes that were open and the lines that were pending as it began.
+type Past { event: Event, start: Int, end: Int, scopes: List<Scope>, pending: List<Line> }
 
 // The requests that were pending together, and when their handler began.
 pub data Wait { line: Line, requests: List<Int>, served_at: Int? = none }
@@ -24,8 +25,8 @@ pub data Model {
 
 fn Model.blocks(self, scope: Scope, line: Line) -> Bool {
   match scope {
-    :masked(_, level) => level >= @priorities[line]
-    :handling(running) => @priorities[running] >= @priorities[line]
+    :masked(_, level, _) => level >= @priorities[line]
+    :handling(running, _) => @priorities[running] >= @priorities[line]
   }
 }
 
@@ -45,8 +46,8 @@ pub fn Model.allows(self, event: Event) -> Bool {
     :request(line, at) => line < @priorities.size and @last_step_start <= at <= @now
     :enter(line) => @due() == line
     :execute(_, _) | :mask(_, _, _) => @due() is none
-    :unmask(_, _) => @due() is none and @scopes.last() is some(:masked(_, _))
-    :leave(_, _) => @due() is none and @scopes.last() is some(:handling(_))
+    :unmask(_, _) => @due() is none and @scopes.last() is some(:masked(_, _, _))
+    :leave(_, _) => @due() is none and @scopes.last() is some(:handling(_, _))
   }
 }
 
@@ -59,11 +60,11 @@ pub fn Model.observe(edit self, event: Event) {
     :execute(_, cycles) => @step(event, cycles)
     :mask(address, cycles, level) => {
       @step(event, cycles)
-      @scopes.push(:masked(address, level))
+      @scopes.push(:masked(address, level, @now))
     }
     :enter(line) => {
       @step(event, @entry_cycles)
-      @scopes.push(:handling(line))
+      @scopes.push(:handling(line, @now))
       @waits[@latest_wait(line)].served_at = @now
     }
     :unmask(_, cycles) | :leave(_, cycles) => {
@@ -74,7 +75,14 @@ pub fn Model.observe(edit self, event: Event) {
 }
 
 fn Model.step(edit self, event: Event, cycles: Int) {
-  @history.push(Past { event, start: @now, end: @now + cycles, scopes: @scopes })
+  @history.push(Past {
+    event,
+    start: @now,
+    end: @now + cycles,
+    scopes: @scopes,
+    pending: @pending(),
+  })
+
   @last_step_start = @now
   @now += cycles
 }
@@ -89,18 +97,24 @@ pub fn Model.served(self, line: Line) -> List<Wait> {
 
 pub fn Model.cycles_of(self, wait: Wait) -> Int { (wait.served_at else @now) - wait.start() }
 
+// The innermost handler that blocks the line during this step, or else the outermost mask.
+fn Model.blocker(self, step: Past, line: Line) -> Scope? {
+  var blocking = copy step.scopes
+  if step.event is :enter(entered) { blocking.push(:handling(entered, step.end)) }
+  blocking.retain(scope => @blocks(scope, line))
+  blocking.last_where(scope => scope is :handling(_, _)) else blocking.first()
+}
+
 fn Model.blame(self, step: Past, line: Line) -> Cause {
-  if step.event is :enter(entered) {
-    return if @blocks(:handling(entered), line) { :handler(entered) } else { :entry(entered) }
+  match @blocker(step, line) {
+    some(:handling(running, _)) => :handler(running)
+    some(:masked(address, level, _)) => :mask(Mask { address, level })
+    none => if step.event is :enter(entered) {
+      :entry(entered)
+    } else {
+      :instruction(address_of(step.event))
+    }
   }
-
-  blocking = step.scopes.filter(scope => @blocks(scope, line))
-  for scope in reverse blocking {
-    if scope is :handling(running) { return :handler(running) }
-  }
-
-  if blocking.first() is some(:masked(address, level)) { return :mask(Mask { address, level }) }
-  :instruction(address_of(step.event))
 }
 
 fn address_of(event: Event) -> Address {
@@ -142,4 +156,32 @@ pub fn Model.listing_of(self, wait: Wait) -> List<Row> {
       :instruction(address_of(step.event), cause)
     },
   })
+}
+
+// Every blockage of the run, in order.
+pub fn Model.blockages(self, line: Line) -> List<Blockage> {
+  var stretches = List<List<Past>>()
+  for step in @history {
+    is_opening = @winner(step.pending + [line], step.scopes) == line
+    if is_opening or step.start == 0 { stretches.push([]) }
+    stretches[stretches.size - 1].push(step)
+  }
+
+  is_blocked = @winner(@pending() + [line], @scopes) != line
+  stretches.map(steps => {
+    (start, end) = (steps[0].start, steps[steps.size - 1].end)
+    culprit = @culprit(steps, line)
+    Blockage { start, cycles: end - start, culprit, is_ongoing: end == @now and is_blocked }
+  })
+}
+
+// Of those that took the most cycles, the first to finish.
+fn Model.culprit(self, steps: [Past], line: Line) -> Cause {
+  suspects = steps.group_by(step => @blocker(step, line)).map((scope, own) => {
+    is_open = scope is some(open) and @scopes.has(open)
+    finish = if is_open { @now + 1 } else { own[own.size - 1].end }
+    (own.sum(step => step.end - step.start), finish, @blame(own[0], line))
+  })
+
+  suspects.sorted_by(((cycles, finish, _)) => (-cycles, finish))[0].2
 }

@@ -1,9 +1,10 @@
 // Compares the package with the model, on random runs.
 import latency { Address, Delay, Event, Interrupt, Investigator, Line, Options, Row }
 import random { Rng }
+import sim
 import ./model { Model, Wait }
 
-data Run { real: Investigator, plain: Model, options: Options }
+data Run { real: Investigator, plain: Model, options: Options, trace: List<Event> }
 
 fn Run.lines(self) -> List<Line> { List.filled_by(@plain.priorities.size, line => Line(line)) }
 
@@ -34,15 +35,18 @@ fn random_run(seed: u64) -> Run {
     entry_cycles: 1 + rng.below(12),
     delays_kept: rng.below(5),
     steps_listed: [0, 5, 70, 800][rng.below(4)],
+    blockages_kept: 1 + rng.below(5),
   }
 
   var real = Investigator(priorities.map(priority => Interrupt { name: "", priority }), options)
   var plain = Model { priorities, entry_cycles: options.entry_cycles }
+  var trace = List<Event>()
   for _ in 0..rng.below(800) {
     event = random_event(edit rng, plain)
     if plain.allows(event) {
       real.observe(event)
       plain.observe(event)
+      trace.push(event)
     } else {
       expect real.observe(event) fails _
     }
@@ -50,7 +54,7 @@ fn random_run(seed: u64) -> Run {
     expect real.due() == plain.due() and real.now() == plain.now
   }
 
-  Run { real, plain, options }
+  Run { real, plain, options, trace }
 }
 
 test "every request is served, lost or pending" (seed: u64) {
@@ -122,4 +126,47 @@ test "a pending request's delay so far is explained" (seed: u64) {
       none => expect run.real.pending_delay(line) is none
     }
   }
+}
+
+test "the longest blockages are found, one for each culprit" (seed: u64) {
+  run = random_run(seed)
+  for line in run.lines() {
+    sorted = run.plain.blockages(line).sorted_by(blockage => -blockage.cycles)
+    longest = sorted.group_by(blockage => blockage.culprit).map((_, group) => group[0])
+    expect run.real.longest_blockages(line) == longest.first_items(run.options.blockages_kept)
+    expect run.real.estimate(line)?.cycles
+      == sorted.first().map(blockage => blockage.cycles + run.options.entry_cycles)
+  }
+}
+
+test "no request was ever later than the estimate" (seed: u64) {
+  run = random_run(seed)
+  for wait in run.plain.waits {
+    estimate = run.real.estimate(wait.line)?.cycles else 0
+    expect run.plain.cycles_of(wait) <= estimate
+  }
+}
+
+test "a request that arrives as the longest blockage begins is as late as estimated" (seed: u64) {
+  run = random_run(seed)
+  if run.lines().is_empty() { return }
+  line = Line(Sim.below(run.lines().size))
+  estimate = run.real.estimate(line) else return
+  start = estimate.blockage.start
+
+  var replay = Investigator(run.real.interrupts, Options { ..run.options, delays_kept: 1 })
+  var has_arrived = false
+  for event in run.trace {
+    if replay.now() == start + estimate.blockage.cycles and event is not :request(_, _) { break }
+    replay.observe(event)
+    if not has_arrived and replay.now() > start {
+      replay.observe(:request(line, start))
+      has_arrived = true
+    }
+  }
+
+  expect (replay.due() == line) == not estimate.blockage.is_ongoing
+  if estimate.blockage.is_ongoing { return }
+  replay.observe(:enter(line))
+  expect replay.worst_delays(line)[0].cycles == estimate.cycles
 }
