@@ -63,15 +63,19 @@ pub fn Blockages.advance(edit self, cpu: Controller) {
   blocked = cpu.blocked()
 
   // The lines that a new barrier blocks get a stretch of their own, so that only they can blame it.
-  if step.kind is :entry {
-    line = Line(step.context)
-    @end_from(cpu.ranks[line], start)
-    @begin_below(blocked, start, :handler(line), step.cycles)
-    @begin_below(@line_count, start, :entry(line), step.cycles)
-  } else {
-    @end_from(@blocked, start)
-    @begin_below(blocked, start, :instruction(step.address), step.cycles)
-    @begin_below(@line_count, start, :instruction(step.address), step.cycles)
+  match step.kind {
+    :entry => {
+      line = Line(step.context)
+      @end_from(cpu.ranks[line], start)
+      @begin_below(blocked, start, :handler(line), step.cycles)
+      @begin_below(@line_count, start, :entry(line), step.cycles)
+    }
+    :instruction => {
+      @end_from(@blocked, start)
+      @begin_below(blocked, start, :instruction(step.address), step.cycles)
+      @begin_below(@line_count, start, :instruction(step.address), step.cycles)
+    }
+    :sleep => @end_from(@blocked, start)
   }
 
   if blocked > @blocked { @raise_barrier(cpu) }

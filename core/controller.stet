@@ -10,7 +10,7 @@ pub type LineCount = Int where 0 <= it <= max_lines
 // The instruction that opened a mask, and the highest priority that it blocks.
 pub data Mask { address: Address, level: Level }
 
-pub type StepKind = instruction | entry
+pub type StepKind = instruction | sleep | entry
 
 pub data Step {
   kind: StepKind = :instruction,
@@ -82,6 +82,7 @@ pub inline fn Controller.apply(edit self, event: Event) fails Refusal {
   match event {
     :request(line, at) => @request(line, at)
     :execute(address, cycles) => @execute(address, cycles)
+    :sleep(address, cycles) => @sleep(address, cycles)
     :mask(address, cycles, level) => @mask(address, cycles, level)
     :unmask(address, cycles) => @unmask(address, cycles)
     :enter(line) => @enter(line)
@@ -93,12 +94,19 @@ fn Controller.request(edit self, line: Line, at: Int) fails Refusal {
   if line >= @ranks.size { fail :unknown_line(line) }
   earliest = @now() - @last_step.cycles
   if at < earliest or at > @now() { fail :outside_last_step(at, earliest, @now()) }
+  would_wake = @last_step.kind is :sleep and @priorities[line] > @frame.level
+  if would_wake and at < @now() { fail :slept_through(line) }
   @pending_ranks |= u64(1) << @ranks[line]
 }
 
 fn Controller.execute(edit self, address: Address, cycles: Cycles) fails Refusal {
   if @due() is some(line) { fail :must_enter(line) }
   @advance(:instruction, address, cycles, @frame.context)
+}
+
+fn Controller.sleep(edit self, address: Address, cycles: Cycles) fails Refusal {
+  @execute(address, cycles)
+  @last_step.kind = :sleep
 }
 
 fn Controller.mask(edit self, address: Address, cycles: Cycles, level: Level) fails Refusal {

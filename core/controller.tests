@@ -48,6 +48,7 @@ test "what the controller couldn't have done is refused" {
   expect after([:execute(0, 3), :execute(4, 2), :request(0, 2)]) fails :outside_last_step(2, 3, 5)
   expect after([:execute(0, 3), :request(0, 4)]) fails :outside_last_step(4, 0, 3)
   expect after([:request(0, 0), :execute(0, 1)]) fails :must_enter(0)
+  expect after([:sleep(0, 9), :request(0, 8)]) fails :slept_through(0)
   expect after([:enter(0)]) fails :not_due(0)
   expect after([:request(0, 0), :request(1, 0), :enter(0)]) fails :not_due(0)
   expect after([:mask(0, 1, 2), :request(0, 1), :enter(0)]) fails :not_due(0)

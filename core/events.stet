@@ -25,6 +25,8 @@ pub type Event =
   | request(line: Line, at: Int)
   // An instruction that has nothing to do with interrupts.
   | execute(address: Address, cycles: Cycles)
+  // An instruction that idles. It ends at once if a request arrives that isn't blocked.
+  | sleep(address: Address, cycles: Cycles)
   // An instruction that opens a mask, inside any that are already open.
   | mask(address: Address, cycles: Cycles, level: Level)
   // An instruction that closes the innermost mask.
@@ -38,6 +40,7 @@ pub type Event =
 pub type Refusal =
   | unknown_line(Line)
   | outside_last_step(at: Int, earliest: Int, latest: Int)
+  | slept_through(Line)
   | must_enter(Line)
   | not_due(Line)
   | no_open_mask
@@ -51,6 +54,7 @@ pub Refusal is Shown {
       :unknown_line(line) => "no interrupt is on line {line}"
       :outside_last_step(at, earliest, latest) =>
         "a request at cycle {at} isn't in the last step, which ran from {earliest} to {latest}"
+      :slept_through(line) => "the request on line {line} would have ended the sleep sooner"
       :must_enter(line) => "line {line} is due, so its handler has to be entered first"
       :not_due(line) => "line {line} isn't the one that the controller would accept now"
       :no_open_mask => "the running code has no mask of its own to close"

@@ -50,3 +50,9 @@ test "a mask that's never closed counts, and is marked as ongoing" {
   estimate = try after([:mask(0, 1, 5), :execute(4, 9), :execute(4, 9)]).estimate(sensor)
   expect estimate.cycles == 29 and estimate.blockage.is_ongoing
 }
+
+test "a sleep only blocks the lines that are masked" {
+  run = after([:mask(0, 2, 4), :sleep(4, 1_000_000), :unmask(8, 1)])
+  expect run.estimate(sensor)?.cycles == 12
+  expect run.estimate(door)?.cycles == 1_000_013
+}

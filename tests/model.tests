@@ -17,7 +17,6 @@ pub data Model {
   priorities: List<Int>,
   entry_cycles: Int,
   now: Int = 0,
-  last_step_start: Int = 0,
   scopes: List<Scope> = [],
   waits: List<Wait> = [],
   history: List<Past> = [],
@@ -41,11 +40,21 @@ pub fn Model.pending(self) -> List<Line> {
 
 pub fn Model.due(self) -> Line? { @winner(@pending(), @scopes) }
 
+fn Model.would_wake(self, step: Past, line: Line) -> Bool {
+  step.event is :sleep(_, _) and @winner([line], step.scopes) == line
+}
+
+pub fn Model.last_step_start(self) -> Int { @history.last()?.start else 0 }
+
+fn Model.earliest_request(self, line: Line) -> Int {
+  if @history.last() is some(step) and @would_wake(step, line) { @now } else { @last_step_start() }
+}
+
 pub fn Model.allows(self, event: Event) -> Bool {
   match event {
-    :request(line, at) => line < @priorities.size and @last_step_start <= at <= @now
+    :request(line, at) => line < @priorities.size and @earliest_request(line) <= at <= @now
     :enter(line) => @due() == line
-    :execute(_, _) | :mask(_, _, _) => @due() is none
+    :execute(_, _) | :sleep(_, _) | :mask(_, _, _) => @due() is none
     :unmask(_, _) => @due() is none and @scopes.last() is some(:masked(_, _, _))
     :leave(_, _) => @due() is none and @scopes.last() is some(:handling(_, _))
   }
@@ -57,7 +66,7 @@ pub fn Model.observe(edit self, event: Event) {
       if not @pending().has(line) { @waits.push(Wait { line, requests: [] }) }
       @waits[@latest_wait(line)].requests.push(at)
     }
-    :execute(_, cycles) => @step(event, cycles)
+    :execute(_, cycles) | :sleep(_, cycles) => @step(event, cycles)
     :mask(address, cycles, level) => {
       @step(event, cycles)
       @scopes.push(:masked(address, level, @now))
@@ -83,7 +92,6 @@ fn Model.step(edit self, event: Event, cycles: Int) {
     pending: @pending(),
   })
 
-  @last_step_start = @now
   @now += cycles
 }
 
@@ -119,8 +127,8 @@ fn Model.blame(self, step: Past, line: Line) -> Cause {
 
 fn address_of(event: Event) -> Address {
   match event {
-    :execute(address, _) | :mask(address, _, _) | :unmask(address, _) | :leave(address, _) =>
-      address
+    :execute(address, _) | :sleep(address, _) | :mask(address, _, _) => address
+    :unmask(address, _) | :leave(address, _) => address
     :request(_, _) | :enter(_) => panic("only an instruction has an address")
   }
 }
@@ -160,11 +168,17 @@ pub fn Model.listing_of(self, wait: Wait) -> List<Row> {
 
 // Every blockage of the run, in order.
 pub fn Model.blockages(self, line: Line) -> List<Blockage> {
-  var stretches = List<List<Past>>()
+  var stretches = List<List<Past>>(), was_idle = true
   for step in @history {
+    if @would_wake(step, line) {
+      was_idle = true
+      continue
+    }
+
     is_opening = @winner(step.pending + [line], step.scopes) == line
-    if is_opening or step.start == 0 { stretches.push([]) }
+    if is_opening or was_idle { stretches.push([]) }
     stretches[stretches.size - 1].push(step)
+    was_idle = false
   }
 
   is_blocked = @winner(@pending() + [line], @scopes) != line

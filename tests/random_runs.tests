@@ -14,14 +14,14 @@ fn random_event(edit rng: Rng, plain: Model) -> Event {
   address = Address(4 * rng.below(6))
   cycles = 1 + rng.below(if rng.chance(0.1) { 300 } else { 3 })
   line = rng.below(min(plain.priorities.size + 1, 32))
-  match rng.below(20) {
-    0..=2 =>
-      :request(line, plain.last_step_start + rng.below(plain.now - plain.last_step_start + 1))
+  match rng.below(22) {
+    0..=2 => :request(line, plain.now - rng.below(plain.now - plain.last_step_start() + 1))
     3 => :request(line, plain.now + 1 - rng.below(6))
     4..=6 => :mask(address, cycles, rng.below(16))
     7..=10 => :unmask(address, cycles)
     11..=15 => :leave(address, cycles)
     16 => :enter(line)
+    17 => :sleep(address, cycles)
     else => :execute(address, cycles)
   }
 }
