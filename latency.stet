@@ -10,6 +10,7 @@ import ./core/events
 import ./core/histogram
 import ./core/journal { Journal }
 import ./core/ledger { Time }
+import ./core/report { Report, hex_address }
 import ./core/watch { Watch }
 
 pub type BlockageCount = blockages.BlockageCount
@@ -138,4 +139,21 @@ pub fn Investigator.estimate(self, line: Line) -> Estimate? {
   longest = @longest_blockages(line)
   blockage = try longest.first()
   Estimate { cycles: blockage.cycles + @cpu.entry_cycles, blockage }
+}
+
+// A table for a person to read, with a row for each interrupt.
+pub fn Investigator.summary(self) -> Text {
+  Report { subject: self, locate: hex_address }.summary()
+}
+
+// One interrupt's histogram, blockages and worst delays, for a person to read. To show symbols in
+// place of addresses, pass a named function, as in `symbol_at(_, firmware)`.
+pub fn Investigator.details(
+  self,
+  line: Line,
+  take locate: fn(Address) -> Text = hex_address,
+) -> Text {
+  require line < @interrupts.size
+
+  Report { subject: self, locate }.details(line)
 }

@@ -1,0 +1,72 @@
+import latency { Address, Investigator, Options }
+import ./elevator { after, door, sensor }
+
+// The door's request is still pending at the end.
+fn short_run(options: Options = Options {}) -> Investigator {
+  after(
+    [
+      :mask(0x10, 2, level: 5),
+      :request(sensor, 1),
+      :execute(0x14, 20),
+      :request(sensor, 9),
+      :execute(0x14, 20),
+      :request(door, 40),
+      :unmask(0x18, 1),
+      :enter(sensor),
+    ],
+    options,
+  )
+}
+
+test "the summary has a row for each interrupt" {
+  expect short_run().summary() == """
+    interrupt  priority  requests  lost  best  mean  worst  estimate  pending for
+    door              2         1     0     -     -      -        63           13
+    sensor            5         2     1    52  52.0     52        53            -
+    bus               5         0     0     -     -      -        63            -
+    brake             9         0     0     -     -      -        30            -
+
+    """
+}
+
+test "the details explain a delay, with a loop folded into one row" {
+  expect short_run().details(sensor) == """
+    == sensor: line 1, priority 5 ==
+
+    Latencies, in cycles
+      52-55  1  ##############################
+
+    Longest blockages
+      43 cycles  from cycle 0            level 5 mask at 0x0010
+      10 cycles  ongoing since cycle 43  sensor handler
+      A request as the longest began would wait 53 cycles.
+
+    Delay 1: 52 cycles from cycle 1, with 1 request lost
+      41  level 5 mask at 0x0010
+      10  entry to sensor
+       1  instruction at 0x0010
+
+      first at  runs  cycles  step            cause
+            +0     1       1  0x0010          instruction at 0x0010
+            +1     2      40  0x0014          level 5 mask at 0x0010
+           +41     1       1  0x0018          level 5 mask at 0x0010
+           +42     1      10  (enter sensor)  entry to sensor
+
+    """
+}
+
+test "the details say what's unfinished or left out" {
+  text = short_run(Options { steps_listed: 0 }).details(door)
+  expect text.contains("Latencies, in cycles: none")
+  expect text.contains("would wait at least 63 cycles")
+  expect text.contains("Still pending: 13 cycles from cycle 40")
+  expect text.contains("(2 more, past Options.steps_listed)")
+}
+
+fn symbol_at(address: Address, base: Address) -> Text { "save+{address - base}" }
+
+test "the caller can name addresses" {
+  expect short_run()
+    .details(sensor, symbol_at(_, 0x10))
+    .contains("save+4          level 5 mask at save+0")
+}
