@@ -82,6 +82,8 @@ fn Report.explain(self, title: Str, late: Delay) -> Text {
     heading.add(", with {late.lost.with_noun("request", "requests")} lost")
   }
 
+  if late.cycles == 0 { return "\n{heading}\n" }
+
   var causes = List<List<Text>>()
   for share in late.causes { causes.push(["{share.cycles}", @cause_name(share.cause)]) }
   section(heading, "{unicode.format_table(causes, [:right])}\n{@listing_table(late.listing)}")

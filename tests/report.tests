@@ -63,6 +63,12 @@ test "the details say what's unfinished or left out" {
   expect text.contains("(2 more, past Options.steps_listed)")
 }
 
+test "a request that has only just arrived gets no empty tables" {
+  expect after([:request(door, 0)])
+    .details(door)
+    .ends_with("Still pending: 0 cycles from cycle 0\n")
+}
+
 fn symbol_at(address: Address, base: Address) -> Text { "save+{address - base}" }
 
 test "the caller can name addresses" {
