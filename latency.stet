@@ -81,7 +81,7 @@ pub fn Investigator.new(interrupts: [Interrupt], options: Options = Options {}) 
 }
 
 // Takes the simulation's next event, or fails if the controller couldn't have produced it.
-pub fn Investigator.observe(edit self, event: Event) fails Refusal {
+pub inline fn Investigator.observe(edit self, event: Event) fails Refusal {
   claim if fails { identical(self, old self) }
   claim never allocates
 

@@ -4,6 +4,7 @@
 // one opening to the next. An opening for one rank is also one for all the ranks above it. So the
 // blockages in progress form a stack, each shared by a range of ranks, and a step needn't visit
 // each line.
+import hint
 import ./controller { Controller, LineCount, Mask, Rank }
 import ./delay { Cause }
 import ./events { Line, max_lines, max_priority }
@@ -27,6 +28,7 @@ type Stretch {
   start: Time = 0,
   culprit: Cause = :instruction(0),
   culprit_cycles: Int = 0,
+  cycles_to_beat: Int = 0,  // The shortest that was kept for its ranks, when it began.
 }
 
 // An open mask or a running handler. The ranks in `low..high` blame it for the cycles that its
@@ -53,11 +55,37 @@ pub type Blockages {
 }
 
 pub fn Blockages.new(line_count: LineCount, kept: BlockageCount) -> Blockages {
-  Blockages { line_count, kept, longest: List.filled(line_count * line_count * kept, unused) }
+  range_count = line_count * (line_count + 1) / 2
+  Blockages { line_count, kept, longest: List.filled(range_count * kept, unused) }
 }
 
+// Numbers the ranges of ranks in the order 0..1, 0..2, 1..2, 0..3, and so on.
+fn range_index(low: LineCount, high: LineCount) -> Int { high * (high - 1) / 2 + low }
+
 // Takes in the step that the controller has just made.
-pub fn Blockages.advance(edit self, cpu: Controller) {
+pub inline fn Blockages.advance(edit self, cpu: Controller) {
+  if not @advance_quickly(cpu) { @advance_fully(cpu) }
+}
+
+// Most steps are instructions that change no masking, where the lines that aren't blocked all share
+// the top stretch, and that's too short to keep. Returns false, and changes nothing, for any other.
+inline fn Blockages.advance_quickly(edit self, cpu: Controller) -> Bool {
+  step = cpu.last_step
+  if step.kind is not :instruction or cpu.blocked() != @blocked { return false }
+  if @blocked == @line_count { return true }
+
+  edit top = @stretches.get(@stretch_count - 1) else return false
+  start = Time(cpu.now() - step.cycles)
+  if top.low != @blocked or start - top.start > top.cycles_to_beat { return false }
+
+  top.start = start
+  top.culprit = :instruction(step.address)
+  top.culprit_cycles = step.cycles
+  true
+}
+
+fn Blockages.advance_fully(edit self, cpu: Controller) {
+  hint.no_inline()
   step = cpu.last_step
   start = Time(cpu.now() - step.cycles)
   blocked = cpu.blocked()
@@ -95,7 +123,7 @@ fn Blockages.end_from(edit self, rank: LineCount, now: Time) {
     edit stretch = @stretches[top]
     if stretch.high <= rank { return }
     low = max(stretch.low, rank)
-    range = low * @line_count + stretch.high - 1
+    range = range_index(low, stretch.high)
     offer(edit @longest.chunk(range, @kept), stretch.until(now, is_ongoing: false))
     stretch.high = low
     if stretch.low == low { @stretch_count = top }
@@ -106,7 +134,9 @@ fn Blockages.end_from(edit self, rank: LineCount, now: Time) {
 fn Blockages.begin_below(edit self, high: LineCount, start: Time, culprit: Cause, cycles: Int) {
   low = if @stretch_count == 0 { 0 } else { @stretches[@stretch_count - 1].high }
   if low >= high { return }
-  @stretches[@stretch_count] = Stretch { low, high, start, culprit, culprit_cycles: cycles }
+  cycles_to_beat = @longest[(range_index(low, high) + 1) * @kept - 1].cycles
+  stretch = Stretch { low, high, start, culprit, culprit_cycles: cycles, cycles_to_beat }
+  @stretches[@stretch_count] = stretch
   @stretch_count += 1
 }
 
@@ -160,8 +190,8 @@ pub fn Blockages.longest_for(self, rank: Rank, cpu: Controller) -> List<Blockage
   var candidates = List<Blockage>()
   if @latest_for(rank, cpu) is some(latest) { candidates.push(latest) }
   for low in 0..=rank {
-    for highest in rank..@line_count {
-      candidates.extend(@longest.chunk(low * @line_count + highest, @kept))
+    for high in rank + 1..=@line_count {
+      candidates.extend(@longest.chunk(range_index(low, high), @kept))
     }
   }
 
