@@ -105,6 +105,7 @@ pub fn Investigator.due(self) -> Line? { @cpu.due() }
 
 pub fn Investigator.totals(self, line: Line) -> Totals {
   require line < @interrupts.size
+  claim result.requests == result.latencies.count + result.lost + Int(result.is_pending)
 
   @watches[line].totals()
 }
@@ -112,6 +113,7 @@ pub fn Investigator.totals(self, line: Line) -> Totals {
 // The longest delays of the requests that were served, longest first. The earlier one wins a tie.
 pub fn Investigator.worst_delays(self, line: Line) -> List<Delay> {
   require line < @interrupts.size
+  claim every worst in result { worst.adds_up() }
 
   @watches[line].worst_delays(@cpu, @steps)
 }
@@ -119,6 +121,7 @@ pub fn Investigator.worst_delays(self, line: Line) -> List<Delay> {
 // The delay so far of a request that's still pending, which is all there is of one that's starved.
 pub fn Investigator.pending_delay(self, line: Line) -> Delay? {
   require line < @interrupts.size
+  claim if result is some(pending) { pending.adds_up() }
 
   @watches[line].pending_delay(@cpu, @steps)
 }

@@ -35,6 +35,10 @@ pub data Delay {
   listing: List<Row>,   // These are in the order that they ran, and also add up to `cycles`.
 }
 
+pub spec fn Delay.adds_up(self) -> Bool { total(@causes) == @cycles }
+
+spec fn total(shares: [Share]) -> Int { shares.sum(share => share.cycles) }
+
 pub data Record {
   excerpt: ExcerptId,  // It has the steps after the first, and before the handler's entry.
   requested_at: Time = 0,
@@ -62,6 +66,8 @@ pub fn Record.finish(edit self, line: Line, cpu: Controller, is_served: Bool) {
 pub fn Record.cycles(self) -> Int { @after.now - @requested_at }
 
 pub fn Record.explain(self, line: Line, cpu: Controller, steps: Journal) -> Delay {
+  claim result.adds_up()
+
   Delay {
     line,
     requested_at: @requested_at,
@@ -73,14 +79,20 @@ pub fn Record.explain(self, line: Line, cpu: Controller, steps: Journal) -> Dela
 }
 
 fn Record.causes(self, line: Line, cpu: Controller) -> List<Share> {
-  var shares = List<Share>()
-  add_share(edit shares, @cause_of(@first_step, line, cpu), @before.now - @requested_at)
+  claim total(result) == @cycles()
 
+  var shares = List<Share>()
+  in_first_step = @before.now - @requested_at
+  add_share(edit shares, @cause_of(@first_step, line, cpu), in_first_step)
+
+  // The ledger charges the request's own entry to its handler, but that's a cause by itself.
   own_entry = @own_entry(cpu)
   for context in 0..@after.spent.size {
-    cycles = @after.spent[context]
-      - @before.spent[context]
-      - if context == line { own_entry } else { 0 }
+    invariant total(shares) + (if context > line { own_entry } else { 0 })
+      == in_first_step + @after.spent[..context].sum() - @before.spent[..context].sum()
+
+    spent = @after.spent[context] - @before.spent[context]
+    cycles = if context == line { spent - own_entry } else { spent }
     if cycles != 0 {
       add_share(edit shares, @blocker(Context(context), line, cpu), cycles)
     }
@@ -149,6 +161,8 @@ fn is_blocking_handler(context: Context, line: Line, cpu: Controller) -> Bool {
 }
 
 fn add_share(edit shares: List<Share>, cause: Cause, cycles: Int) {
+  claim total(shares) == total(old shares) + cycles
+
   if cycles == 0 { return }
   match shares.find_where(share => share.cause == cause) {
     some(at) => shares[at].cycles += cycles
