@@ -65,6 +65,9 @@ pub type Investigator {
   steps: Journal,
   blocking: Blockages,
 }
+  claim @cpu.priorities == @interrupts.map(interrupt => interrupt.priority)
+  claim @watches.size == @interrupts.size
+  claim every line, priority in @cpu.priorities { @watches[line].is_for(line, priority) }
 
 // Starts at cycle 0, in the main program, with nothing masked. An interrupt's line is its position
 // in the list.
@@ -113,7 +116,9 @@ pub fn Investigator.totals(self, line: Line) -> Totals {
 // The longest delays of the requests that were served, longest first. The earlier one wins a tie.
 pub fn Investigator.worst_delays(self, line: Line) -> List<Delay> {
   require line < @interrupts.size
-  claim every worst in result { worst.adds_up() }
+  claim every worst in result {
+    worst.adds_up() and worst.blames_fairly(@interrupts[line].priority)
+  }
 
   @watches[line].worst_delays(@cpu, @steps)
 }
@@ -121,7 +126,9 @@ pub fn Investigator.worst_delays(self, line: Line) -> List<Delay> {
 // The delay so far of a request that's still pending, which is all there is of one that's starved.
 pub fn Investigator.pending_delay(self, line: Line) -> Delay? {
   require line < @interrupts.size
-  claim if result is some(pending) { pending.adds_up() }
+  claim if result is some(pending) {
+    pending.adds_up() and pending.blames_fairly(@interrupts[line].priority)
+  }
 
   @watches[line].pending_delay(@cpu, @steps)
 }

@@ -44,6 +44,9 @@ pub type Controller {
   frame_around: [Frame; max_priority + 1] = [Frame {}; max_priority + 1],
   latest_masks: [Mask?; max_priority + 1] = [none; max_priority + 1],
 }
+  claim every priority, latest in @latest_masks {
+    if latest is some(mask) { mask.level >= priority }
+  }
 
 pub fn Controller.new(priorities: [Priority], entry_cycles: Cycles) -> Controller {
   require priorities.size <= max_lines
@@ -78,6 +81,7 @@ pub fn Controller.due(self) -> Line? {
 
 pub inline fn Controller.apply(edit self, event: Event) fails Refusal {
   claim if fails { identical(self, old self) }
+  claim @priorities == old @priorities
 
   match event {
     :request(line, at) => @request(line, at)

@@ -1,6 +1,6 @@
 // Turns what was recorded of a request's wait into an explanation.
 import ./controller { Controller, Mask, Step }
-import ./events { Address, Line }
+import ./events { Address, Line, max_priority }
 import ./journal { ExcerptId, Journal }
 import ./ledger { Context, Ledger, Time, main_program }
 
@@ -37,6 +37,23 @@ pub data Delay {
 
 pub spec fn Delay.adds_up(self) -> Bool { total(@causes) == @cycles }
 
+// Every mask that's blamed, as a cause or in the listing, blocks this priority.
+pub spec fn Delay.blames_fairly(self, priority: Int) -> Bool {
+  (every share in @causes { share.cause.is_fair(priority) })
+    and every row in @listing { row.activity.is_fair(priority) }
+}
+
+spec fn Cause.is_fair(self, priority: Int) -> Bool {
+  if self is :mask(mask) { mask.level >= priority } else { true }
+}
+
+spec fn Activity.is_fair(self, priority: Int) -> Bool {
+  match self {
+    :instruction(_, cause) | :entry(_, cause) => cause.is_fair(priority)
+    :unlisted(_) => true
+  }
+}
+
 spec fn total(shares: [Share]) -> Int { shares.sum(share => share.cycles) }
 
 pub data Record {
@@ -63,10 +80,15 @@ pub fn Record.finish(edit self, line: Line, cpu: Controller, is_served: Bool) {
   @mask = cpu.latest_mask(line)
 }
 
+// The highest priority that this record can fairly explain.
+pub spec fn Record.reach(self) -> Int {
+  if @mask is some(mask) { mask.level } else { max_priority }
+}
+
 pub fn Record.cycles(self) -> Int { @after.now - @requested_at }
 
 pub fn Record.explain(self, line: Line, cpu: Controller, steps: Journal) -> Delay {
-  claim result.adds_up()
+  claim result.adds_up() and result.blames_fairly(@reach())
 
   Delay {
     line,
@@ -80,6 +102,7 @@ pub fn Record.explain(self, line: Line, cpu: Controller, steps: Journal) -> Dela
 
 fn Record.causes(self, line: Line, cpu: Controller) -> List<Share> {
   claim total(result) == @cycles()
+  claim every share in result { share.cause.is_fair(@reach()) }
 
   var shares = List<Share>()
   in_first_step = @before.now - @requested_at
@@ -103,6 +126,8 @@ fn Record.causes(self, line: Line, cpu: Controller) -> List<Share> {
 }
 
 fn Record.listing(self, line: Line, cpu: Controller, steps: Journal) -> List<Row> {
+  claim every row in result { row.activity.is_fair(@reach()) }
+
   (listed, unlisted) = steps.read(@excerpt)
   first = Step { ..@first_step, cycles: @before.now - @requested_at }
 

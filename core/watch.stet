@@ -24,6 +24,11 @@ pub type Watch {
 }
   claim @requests == @latencies.count + @lost + Int(@is_pending)
 
+// It times this line, and each mask that it has recorded blocks this priority.
+pub spec fn Watch.is_for(self, line: Int, priority: Int) -> Bool {
+  @line == line and every record in @worst { record.reach() >= priority }
+}
+
 // Each line has `kept + 1` of the journal's excerpts, which its records pass between them.
 pub fn Watch.new(line: Line, kept: Size) -> Watch {
   first = line * (kept + 1)
@@ -62,7 +67,10 @@ pub fn Watch.request(edit self, at: Time, cpu: Controller, edit steps: Journal) 
 
 // Ends the pending request's wait, once the controller has entered its handler.
 pub fn Watch.serve(edit self, cpu: Controller, edit steps: Journal) {
-  require @is_pending
+  require @is_pending, @line < cpu.priorities.size
+  proved require @is_for(@line, cpu.priorities[@line])
+  spec priority = cpu.priorities[old @line]
+  claim @is_for(old @line, priority)
 
   cycles = Cycles(cpu.now() - @current.requested_at)
   @is_pending = false
@@ -73,7 +81,11 @@ pub fn Watch.serve(edit self, cpu: Controller, edit steps: Journal) {
   @current.finish(@line, cpu, is_served: true)
 
   // Each record from here on moves down one place, and the one that drops out is used next.
-  for edit record in @worst[place..] { swap(edit record, edit @current) }
+  for at in place..@worst.size {
+    invariant @current.reach() >= priority and @is_for(old @line, priority)
+
+    swap(edit @worst[at], edit @current)
+  }
 }
 
 pub fn Watch.totals(self) -> Totals {
