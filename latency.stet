@@ -3,6 +3,7 @@
 
 pub module
 
+import cost
 import ./core/blockages { Blockages }
 import ./core/controller { Controller }
 import ./core/delay
@@ -12,8 +13,6 @@ import ./core/journal { Journal }
 import ./core/ledger { Time }
 import ./core/report { Report, hex_address }
 import ./core/watch { Watch }
-
-pub type BlockageCount = blockages.BlockageCount
 
 pub type Address = events.Address
 pub type Cycles = events.Cycles
@@ -35,6 +34,7 @@ pub type Row = delay.Row
 pub type Share = delay.Share
 
 pub type Blockage = blockages.Blockage
+pub type BlockageCount = blockages.BlockageCount
 
 pub const max_lines = events.max_lines
 
@@ -60,12 +60,15 @@ pub data Estimate { cycles: Int, blockage: Blockage }
 
 pub type Investigator {
   pub readonly interrupts: List<Interrupt>,
+  pub readonly options: Options,
   cpu: Controller,
   watches: List<Watch>,
   steps: Journal,
   blocking: Blockages,
 }
   claim @cpu.priorities == @interrupts.map(interrupt => interrupt.priority)
+  claim @blocking.kept == @options.blockages_kept
+  claim every each_watch in @watches { each_watch.kept() == @options.delays_kept }
   claim @watches.size == @interrupts.size
   claim every line, priority in @cpu.priorities { @watches[line].is_for(line, priority) }
 
@@ -76,6 +79,7 @@ pub fn Investigator.new(interrupts: [Interrupt], options: Options = Options {}) 
 
   Investigator {
     interrupts,
+    options,
     cpu: Controller(interrupts.map(interrupt => interrupt.priority), options.entry_cycles),
     watches: List.filled_by(interrupts.size, line => Watch(line, options.delays_kept)),
     steps: Journal(interrupts.size * (options.delays_kept + 1), options.steps_listed),
@@ -87,6 +91,7 @@ pub fn Investigator.new(interrupts: [Interrupt], options: Options = Options {}) 
 pub inline fn Investigator.observe(edit self, event: Event) fails Refusal {
   claim if fails { identical(self, old self) }
   claim never allocates
+  claim cost.steps() <= 100 + @options.delays_kept + 64 * @options.blockages_kept
 
   @cpu.apply(event)
   if event is :request(line, at) {

@@ -51,7 +51,7 @@ pub type Blockages {
 
   // For each range of ranks, the `kept` longest that have ended, each with a different culprit.
   longest: List<Blockage>,
-  kept: BlockageCount,
+  pub readonly kept: BlockageCount,
 }
 
 pub fn Blockages.new(line_count: LineCount, kept: BlockageCount) -> Blockages {
