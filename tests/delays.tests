@@ -1,4 +1,4 @@
-import latency { Cause, Event, Mask, Options }
+import latency { Cause, Event, Interrupt, Investigator, Mask, Options, Share }
 import ./elevator { after, brake, bus, door, sensor }
 
 fn sensor_causes(trace: [Event]) -> List<(Cause, Int)> {
@@ -120,4 +120,31 @@ test "a delay that's too long to list still has exact causes" {
   expect delay.causes.map(share => share.cycles) == [30_001, 15, 10]
   expect delay.listing.map(row => row.cycles) == [3, 3, 30_010, 10]
   expect delay.listing[2].activity == :unlisted(10_001)
+}
+
+test "a delay as long as the clock allows is exact" {
+  last_cycle = (1 << 62) - 1
+  run = after([:mask(0, 1, 5), :request(sensor, 0), :unmask(4, last_cycle - 11), :enter(sensor)])
+  expect run.worst_delays(sensor)[0].causes.map(share => share.cycles) == [last_cycle - 11, 10, 1]
+  expect run.estimate(sensor)?.cycles == last_cycle
+  expect run.estimate(door)?.cycles == last_cycle + 10
+  expect run.details(sensor).contains("Delay 1: 4,611,686,018,427,387,903 cycles from cycle 0")
+}
+
+test "handlers of all 15 priorities can nest, and each is blamed for its own cycles" {
+  var run = Investigator(List.filled_by(15, line => Interrupt { name: "", priority: line + 1 }))
+  for line in 0..15 {
+    run.observe(:request(line, run.now()))
+    run.observe(:enter(line))
+    if line == 0 { run.observe(:request(0, 0)) }
+  }
+
+  for line in reverse 0..15 { run.observe(:leave(0, 100 - line)) }
+  run.observe(:enter(0))
+  causes = run.worst_delays(0)[0].causes
+  for line in 0..15 {
+    expect causes[line] == Share { cause: :handler(line), cycles: 112 - line }
+  }
+
+  expect run.estimate(0)?.cycles == run.worst_delays(0)[0].cycles
 }
