@@ -66,3 +66,8 @@ test "a handler can't return with a mask open, even one that blocks nothing new"
     :leave(4, 1),
   ]) fails :mask_left_open
 }
+
+test "a refusal says what would have been accepted" {
+  expect "{Refusal.outside_last_step(at: 2, earliest: 3, latest: 5)}"
+    == "a request at cycle 2 isn't in the last step, which ran from 3 to 5"
+}

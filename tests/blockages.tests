@@ -56,3 +56,13 @@ test "a sleep only blocks the lines that are masked" {
   expect run.estimate(sensor)?.cycles == 12
   expect run.estimate(door)?.cycles == 1_000_013
 }
+
+test "a slow instruction among quick ones is the culprit, and not the short handler after it" {
+  var run = after([], Options { blockages_kept: 1 })
+  for _ in 0..5 { run.observe(:execute(0, 1)) }
+  run.observe(:execute(4, 500))
+  run.observe(:request(brake, 505))
+  run.observe(:enter(brake))
+  run.observe(:leave(8, 5))
+  expect longest(run, sensor) == [(5, 515, :instruction(4))]
+}
