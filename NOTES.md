@@ -8,6 +8,8 @@
   entry. The request stops being pending when that entry begins.
 - **Who is to blame when a mask and a handler both block a request?** The handler, whose
   instructions are the ones that run. Among nested masks, it's the outermost one that blocks it.
+- **How can a delay of any length be listed with fixed work and memory?** It can't, so the listing
+  has a limit that the caller sets, and says what it left out. The causes cover the whole delay.
 
 ## Rules that must always hold
 1. The causes listed for a delay add up to its exact cycle count.
@@ -18,3 +20,11 @@
    it's never less than a delay that really happened.
 6. An event takes a small fixed amount of work and no new memory, however long the run or the delay.
 7. An event that's refused changes nothing.
+
+## Other rules
+- A request on the boundary between two steps may be reported before or after the second. If it's
+  reported after, it just missed that boundary, and waits for the step.
+- The requests of one step may be reported in any order. The earliest on a line counts as the first.
+- The start of the run also starts a blockage, for a line that's outranked at cycle 0.
+- If two suspects took the same number of a blockage's cycles, the first to finish is its culprit.
+- The clock stops at cycle 2^62 - 1, and a step that would pass that is refused.
