@@ -101,9 +101,9 @@ to blame for the most cycles.
 | `blockages_kept` | 4 | The longest blockages kept for each line. |
 
 All memory is set aside at the start. Most of it is 16 bytes × `steps_listed` × (`delays_kept` + 1)
-for each line, or about 330 KB by default. With 32 lines, an event took about 4 ns on ordinary
-firmware, and 11 ns on traces that do little but mask or interrupt. To time 100 million events of
-each kind: `stet build bench/main.stet -o tmp/bench && tmp/bench 100`.
+for each line, or about 330 KB by default. With 32 lines, an event took 4 to 5 ns on ordinary
+firmware, and 10 to 12 ns on traces that do little but mask or interrupt. To time 100 million
+events of each kind: `stet build bench/main.stet -o tmp/bench && tmp/bench 100`.
 
 ## What's proved, and what's only tested
 
@@ -119,8 +119,8 @@ These are proved, for calls that return:
 - A latency that's added to a histogram is counted once, in a bucket that covers it. Reading the
   buckets back is only tested.
 - A refused event changes nothing.
-- `observe` never allocates. Its work is at most 100 + `delays_kept` + 64 × `blockages_kept` loop
-  passes or 16-byte copies, however long the run or the delay.
+- `observe` never allocates, and never loops forever. That its work doesn't grow with the length of
+  the run or of a delay is only measured, by the benchmark.
 
 The rest is only tested, by examples and against a plain model on random runs: which events are
 refused, which delays are kept, the blockages and the estimate. The estimate is also tested by

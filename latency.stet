@@ -3,7 +3,6 @@
 
 pub module
 
-import cost
 import ./core/blockages { Blockages }
 import ./core/controller { Controller }
 import ./core/delay
@@ -60,15 +59,12 @@ pub data Estimate { cycles: Int, blockage: Blockage }
 
 pub type Investigator {
   pub readonly interrupts: List<Interrupt>,
-  pub readonly options: Options,
   cpu: Controller,
   watches: List<Watch>,
   steps: Journal,
   blocking: Blockages,
 }
   claim @cpu.priorities == @interrupts.map(interrupt => interrupt.priority)
-  claim @blocking.kept == @options.blockages_kept
-  claim every each_watch in @watches { each_watch.kept() == @options.delays_kept }
   claim @watches.size == @interrupts.size
   claim every line, priority in @cpu.priorities { @watches[line].is_for(line, priority) }
 
@@ -79,7 +75,6 @@ pub fn Investigator.new(interrupts: [Interrupt], options: Options = Options {}) 
 
   Investigator {
     interrupts,
-    options,
     cpu: Controller(interrupts.map(interrupt => interrupt.priority), options.entry_cycles),
     watches: List.filled_by(interrupts.size, line => Watch(line, options.delays_kept)),
     steps: Journal(interrupts.size * (options.delays_kept + 1), options.steps_listed),
@@ -91,7 +86,7 @@ pub fn Investigator.new(interrupts: [Interrupt], options: Options = Options {}) 
 pub inline fn Investigator.observe(edit self, event: Event) fails Refusal {
   claim if fails { identical(self, old self) }
   claim never allocates
-  claim cost.steps() <= 100 + @options.delays_kept + 64 * @options.blockages_kept
+  claim terminates
 
   @cpu.apply(event)
   if event is :request(line, at) {

@@ -4,7 +4,6 @@
 // one opening to the next. An opening for one rank is also one for all the ranks above it. So the
 // blockages in progress form a stack, each shared by a range of ranks, and a step needn't visit
 // each line.
-import hint
 import ./controller { Controller, LineCount, Mask, Rank }
 import ./delay { Cause }
 import ./events { Line, max_lines, max_priority }
@@ -51,7 +50,7 @@ pub type Blockages {
 
   // For each range of ranks, the `kept` longest that have ended, each with a different culprit.
   longest: List<Blockage>,
-  pub readonly kept: BlockageCount,
+  kept: BlockageCount,
 }
 
 pub fn Blockages.new(line_count: LineCount, kept: BlockageCount) -> Blockages {
@@ -85,7 +84,6 @@ inline fn Blockages.advance_quickly(edit self, cpu: Controller) -> Bool {
 }
 
 fn Blockages.advance_fully(edit self, cpu: Controller) {
-  hint.no_inline()
   step = cpu.last_step
   start = Time(cpu.now() - step.cycles)
   blocked = cpu.blocked()

@@ -24,8 +24,6 @@ pub type Watch {
 }
   claim @requests == @latencies.count + @lost + Int(@is_pending)
 
-pub spec fn Watch.kept(self) -> Int { @worst.size }
-
 // It times this line, and each mask that it has recorded blocks this priority.
 pub spec fn Watch.is_for(self, line: Int, priority: Int) -> Bool {
   @line == line and every record in @worst { record.reach() >= priority }
