@@ -26,7 +26,13 @@ fn random_event(edit rng: Rng, plain: Model) -> Event {
   }
 }
 
-// Also checks that the two accept the same events.
+// An instruction that usually follows the one at this address, but may be anywhere and very slow.
+fn next_instruction(edit rng: Rng, edit address: Address) -> Event {
+  address = if rng.chance(0.9) { address +% 2 } else { Address.wrap(rng.next() >> rng.below(64)) }
+  :execute(address, 1 + rng.below(if rng.chance(0.99) { 7 } else { 1 << rng.below(48) }))
+}
+
+// Also checks that the two accept the same events. Some runs have long stretches of instructions.
 fn random_run(seed: u64) -> Run {
   var rng = random.new(seed)
   line_count = if rng.chance(0.1) { 32 } else { rng.below(7) }
@@ -34,15 +40,27 @@ fn random_run(seed: u64) -> Run {
   options = Options {
     entry_cycles: 1 + rng.below(12),
     delays_kept: rng.below(5),
-    steps_listed: [0, 5, 70, 800][rng.below(4)],
+    steps_listed: [0, 5, 70, 800, 4096][rng.below(5)],
     blockages_kept: 1 + rng.below(5),
   }
 
   var real = Investigator(priorities.map(priority => Interrupt { name: "", priority }), options)
   var plain = Model { priorities, entry_cycles: options.entry_cycles }
   var trace = List<Event>()
-  for _ in 0..rng.below(800) {
-    event = random_event(edit rng, plain)
+  has_stretches = line_count < 32 and rng.chance(0.2)
+  var stretch_left = 0, address: Address = 0
+  for _ in 0..rng.below(if has_stretches { 5000 } else { 800 }) {
+    if has_stretches and stretch_left == 0 and plain.due() is none and rng.chance(0.05) {
+      stretch_left = rng.below(1 << rng.below(13))
+    }
+
+    event = if stretch_left > 0 {
+      stretch_left -= 1
+      next_instruction(edit rng, edit address)
+    } else {
+      random_event(edit rng, plain)
+    }
+
     if plain.allows(event) {
       real.observe(event)
       plain.observe(event)
