@@ -9,6 +9,7 @@ import ./core/delay
 import ./core/events
 import ./core/histogram
 import ./core/journal { Journal }
+import ./core/leaderboard
 import ./core/ledger { Time }
 import ./core/report { Report, hex_address }
 import ./core/watch { Watch }
@@ -32,8 +33,8 @@ pub type Mask = controller.Mask
 pub type Row = delay.Row
 pub type Share = delay.Share
 
-pub type Blockage = blockages.Blockage
-pub type BlockageCount = blockages.BlockageCount
+pub type Blockage = leaderboard.Blockage
+pub type BlockageCount = leaderboard.BlockageCount
 
 pub const max_lines = events.max_lines
 
@@ -88,15 +89,22 @@ pub inline fn Investigator.observe(edit self, event: Event) fails Refusal {
   claim never allocates
   claim terminates
 
+  previous = @cpu.last_step
   @cpu.apply(event)
-  if event is :request(line, at) {
-    @watches[line].request(Time(at), @cpu, edit @steps)
-    return
+  step = @cpu.last_step
+  match event {
+    :request(line, at) => return @watches[line].request(Time(at), @cpu, edit @steps)
+    :execute(_, _) => @blocking.execute(step, @cpu.now())
+    :sleep(_, _) => @blocking.sleep(step, @cpu.now())
+    :mask(_, _, _) => @blocking.mask(step, @cpu)
+    :unmask(_, _) | :leave(_, _) => @blocking.release(step, @cpu)
+    :enter(line) => {
+      @watches[line].serve(@cpu, edit @steps)
+      @blocking.enter(step, previous, @cpu)
+    }
   }
 
-  if event is :enter(line) { @watches[line].serve(@cpu, edit @steps) }
-  @steps.add(@cpu.last_step)
-  @blocking.advance(@cpu)
+  @steps.add(step)
 }
 
 // The cycle at which the last step ended.

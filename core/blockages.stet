@@ -2,213 +2,198 @@
 //
 // A line has an opening wherever a request on it would have been accepted, and a blockage runs from
 // one opening to the next. An opening for one rank is also one for all the ranks above it. So the
-// blockages in progress form a stack, each shared by a range of ranks, and a step needn't visit
+// blockages in progress form a chain, each shared by a range of ranks, and a step needn't visit
 // each line.
-import ./controller { Controller, LineCount, Mask, Rank }
-import ./delay { Cause }
+//
+// Nearly all of them are too short to keep. Those are never ended, but just overwritten, and a
+// short instruction that changes no masking needn't be reported here at all.
+import ./controller { Controller, LineCount, Mask, Rank, Step }
 import ./events { Line, max_lines, max_priority }
+import ./leaderboard { Blockage, BlockageCount, Entry, Leaderboard, Suspect, suspect }
 import ./ledger { Context, Time, main_program }
 
-pub type BlockageCount = Size where it >= 1
-
-pub data Blockage {
-  start: Int,
-  cycles: Int,
-  culprit: Cause,    // The one masked section, handler run or step that took the most of them.
-  is_ongoing: Bool,  // If it is, `cycles` is its length so far.
-}
-
-const unused = Blockage { start: 0, cycles: 0, culprit: :instruction(0), is_ongoing: false }
-
-// A blockage in progress, for the ranks in `low..high`.
-type Stretch {
-  low: LineCount = 0,
-  high: LineCount = 0,
-  start: Time = 0,
-  culprit: Cause = :instruction(0),
-  culprit_cycles: Int = 0,
-  cycles_to_beat: Int = 0,  // The shortest that was kept for its ranks, when it began.
-}
+// A blockage in progress, for the ranks from its own index up to `high`, where the next one is.
+type Stretch { high: LineCount = 0, start: Time = 0, culprit: Suspect = 0, culprit_cycles: Int = 0 }
 
 // An open mask or a running handler. The ranks in `low..high` blame it for the cycles that its
 // context spends, which leaves out those of any handler that interrupts it.
 type Barrier {
   low: LineCount = 0,
   high: LineCount = 0,
-  cause: Cause = :instruction(0),
+  cause: Suspect = 0,
   context: Context = main_program,
-  spent_before: Int = 0,
+  spent_before: Time = 0,
 }
 
 pub type Blockages {
+  // An instruction that takes no more than this, and changes no masking, can be left out. It's 0 if
+  // the next opening may end a blockage that's worth keeping.
+  pub readonly short_cycles: Int = 0,
+
+  // When the last step that wasn't left out ended. If others have run since, the stretches of the
+  // ranks that aren't blocked are out of date.
+  updated_at: Time = 0,
   line_count: LineCount,
   blocked: LineCount = 0,
-  stretches: [Stretch; max_lines] = [Stretch {}; max_lines],
-  stretch_count: LineCount = 0,
+  stretches: [Stretch; max_lines + 1],
   barriers: [Barrier; max_priority] = [Barrier {}; max_priority],
   barrier_count: Size = 0,
-
-  // For each range of ranks, the `kept` longest that have ended, each with a different culprit.
-  longest: List<Blockage>,
-  kept: BlockageCount,
+  longest: Leaderboard,
 }
 
 pub fn Blockages.new(line_count: LineCount, kept: BlockageCount) -> Blockages {
-  range_count = line_count * (line_count + 1) / 2
-  Blockages { line_count, kept, longest: List.filled(range_count * kept, unused) }
+  stretches = [Stretch { high: line_count }; max_lines + 1]
+  Blockages { line_count, stretches, longest: Leaderboard(line_count, kept) }
 }
 
-// Numbers the ranges of ranks in the order 0..1, 0..2, 1..2, 0..3, and so on.
-fn range_index(low: LineCount, high: LineCount) -> Int { high * (high - 1) / 2 + low }
-
-// Takes in the step that the controller has just made.
-pub inline fn Blockages.advance(edit self, cpu: Controller) {
-  if not @advance_quickly(cpu) { @advance_fully(cpu) }
+// Each of the next five takes in a step that the controller has just made.
+pub inline fn Blockages.execute(edit self, step: Step, now: Time) {
+  if step.cycles <= @short_cycles { return }
+  @open_from(@blocked, now - step.cycles)
+  @begin_top(now, suspect(:instruction(step.address)), step.cycles)
 }
 
-// Most steps are instructions that change no masking, where the lines that aren't blocked all share
-// the top stretch, and that's too short to keep. Returns false, and changes nothing, for any other.
-inline fn Blockages.advance_quickly(edit self, cpu: Controller) -> Bool {
-  step = cpu.last_step
-  if step.kind is not :instruction or cpu.blocked() != @blocked { return false }
-  if @blocked == @line_count { return true }
+// A sleep delays nothing, so it leaves a stretch of no cycles, which only an entry can extend.
+pub inline fn Blockages.sleep(edit self, step: Step, now: Time) {
+  @open_from(@blocked, now - step.cycles)
+  @begin_top(now, 0, 0)
+}
 
-  edit top = @stretches.get(@stretch_count - 1) else return false
+pub inline fn Blockages.mask(edit self, step: Step, cpu: Controller) {
+  (low, high) = (@blocked, cpu.blocked())
+  if high == low { return @execute(step, cpu.now()) }
   start = Time(cpu.now() - step.cycles)
-  if top.low != @blocked or start - top.start > top.cycles_to_beat { return false }
-
-  top.start = start
-  top.culprit = :instruction(step.address)
-  top.culprit_cycles = step.cycles
-  true
-}
-
-fn Blockages.advance_fully(edit self, cpu: Controller) {
-  step = cpu.last_step
-  start = Time(cpu.now() - step.cycles)
-  blocked = cpu.blocked()
+  culprit = suspect(:instruction(step.address))
+  @open_from(low, start)
 
   // The lines that a new barrier blocks get a stretch of their own, so that only they can blame it.
-  match step.kind {
-    :entry => {
-      line = Line(step.context)
-      @end_from(cpu.ranks[line], start)
-      @begin_below(blocked, start, :handler(line), step.cycles)
-      @begin_below(@line_count, start, :entry(line), step.cycles)
-    }
-    :instruction => {
-      @end_from(@blocked, start)
-      @begin_below(blocked, start, :instruction(step.address), step.cycles)
-      @begin_below(@line_count, start, :instruction(step.address), step.cycles)
-    }
-    :sleep => @end_from(@blocked, start)
-  }
-
-  if blocked > @blocked { @raise_barrier(cpu) }
-  if blocked < @blocked {
-    @barrier_count -= 1
-    for edit stretch in @stretches[..@stretch_count] {
-      stretch.weigh(@barriers[@barrier_count], cpu)
-    }
-  }
-
-  @blocked = blocked
+  @stretches[low] = Stretch { high, start, culprit, culprit_cycles: step.cycles }
+  cause = suspect(:mask(Mask { address: step.address, level: cpu.level() }))
+  spent_before = cpu.ledger.spent_by(step.context)
+  @raise(Barrier { low, high, cause, context: step.context, spent_before })
+  @begin_top(cpu.now(), culprit, step.cycles)
 }
 
-// Gives an opening to this rank and those above it.
-fn Blockages.end_from(edit self, rank: LineCount, now: Time) {
-  for top in reverse 0..@stretch_count {
-    edit stretch = @stretches[top]
-    if stretch.high <= rank { return }
-    low = max(stretch.low, rank)
-    range = range_index(low, stretch.high)
-    offer(edit @longest.chunk(range, @kept), stretch.until(now, is_ongoing: false))
-    stretch.high = low
-    if stretch.low == low { @stretch_count = top }
-  }
-}
-
-// Begins a stretch for the ranks below `high` that aren't in one.
-fn Blockages.begin_below(edit self, high: LineCount, start: Time, culprit: Cause, cycles: Int) {
-  low = if @stretch_count == 0 { 0 } else { @stretches[@stretch_count - 1].high }
-  if low >= high { return }
-  cycles_to_beat = @longest[(range_index(low, high) + 1) * @kept - 1].cycles
-  stretch = Stretch { low, high, start, culprit, culprit_cycles: cycles, cycles_to_beat }
-  @stretches[@stretch_count] = stretch
-  @stretch_count += 1
-}
-
-fn Blockages.raise_barrier(edit self, cpu: Controller) {
-  step = cpu.last_step
-  (context, high, spent) = (step.context, cpu.blocked(), cpu.ledger.spent[step.context])
-  @barriers[@barrier_count] = if step.kind is :entry {
-    Barrier {
-      low: 0,
-      high,
-      cause: :handler(Line(context)),
-      context,
-      spent_before: spent - step.cycles,
-    }
-  } else {
-    mask = Mask { address: step.address, level: cpu.level() }
-    Barrier { low: @blocked, high, cause: :mask(mask), context, spent_before: spent }
+pub inline fn Blockages.enter(edit self, step: Step, previous: Step, cpu: Controller) {
+  line = Line(step.context)
+  (rank, high) = (cpu.ranks[line], cpu.blocked())
+  start = Time(cpu.now() - step.cycles)
+  if @updated_at != start {
+    @begin_top(start, suspect(:instruction(previous.address)), previous.cycles)
   }
 
+  // The ranks below this line's don't get an opening, so their stretches go on.
+  @open_from(rank, start)
+  @stretches[@stretch_of(rank, from: @blocked)].high = rank
+
+  cause = suspect(:handler(line))
+  @stretches[rank] = Stretch { high, start, culprit: cause, culprit_cycles: step.cycles }
+  spent_before = cpu.ledger.spent_by(step.context) - step.cycles
+  @raise(Barrier { low: 0, high, cause, context: step.context, spent_before })
+  @begin_top(cpu.now(), suspect(:entry(line)), step.cycles)
+}
+
+// The step is an `unmask` or a `leave`.
+pub inline fn Blockages.release(edit self, step: Step, cpu: Controller) {
+  (low, high) = (cpu.blocked(), @blocked)
+  if low == high { return @execute(step, cpu.now()) }
+  @open_from(high, cpu.now() - step.cycles)
+  @begin_top(cpu.now(), suspect(:instruction(step.address)), step.cycles)
+
+  @barrier_count -= 1
+  barrier = @barriers[@barrier_count]
+  cycles = barrier.cycles(cpu)
+  var at: LineCount = barrier.low
+  while at < high {
+    decreases high - at
+
+    @stretches[at].weigh(barrier.cause, cycles)
+    at = @stretch_after(at)
+  }
+
+  // Of the stretches that can now end, the lowest is the oldest.
+  @blocked = low
+  is_short = cpu.now() - @stretches[low].start <= @longest.to_beat_below(high)
+  @short_cycles = if is_short { min(@short_cycles, @longest.to_beat_from(low)) } else { 0 }
+}
+
+inline fn Blockages.raise(edit self, barrier: Barrier) {
+  @barriers[@barrier_count] = barrier
   @barrier_count += 1
+  @blocked = barrier.high
 }
 
-// Makes the barrier the culprit, if it has taken more of this stretch than anything else.
-fn Stretch.weigh(edit self, barrier: Barrier, cpu: Controller) {
-  cycles = cpu.ledger.spent[barrier.context] - barrier.spent_before
-  if barrier.low <= @low and @high <= barrier.high and cycles > @culprit_cycles {
-    @culprit = barrier.cause
-    @culprit_cycles = cycles
+// Begins the stretch of the ranks that aren't blocked, with the step that has just ended.
+inline fn Blockages.begin_top(edit self, now: Time, culprit: Suspect, cycles: Time) {
+  start = Time(now - cycles)
+  @stretches[@blocked] = Stretch { high: @line_count, start, culprit, culprit_cycles: cycles }
+  @updated_at = now
+  to_beat = @longest.to_beat_from(@blocked)
+  @short_cycles = if cycles <= to_beat { to_beat } else { 0 }
+}
+
+// Gives an opening to this rank and those above it. The caller then replaces their stretches.
+inline fn Blockages.open_from(edit self, rank: LineCount, now: Time) {
+  if @short_cycles == 0 { @offer_from(rank, now) }
+}
+
+fn Blockages.offer_from(edit self, rank: LineCount, now: Time) {
+  var at: LineCount = @blocked
+  while at < @line_count {
+    decreases @line_count - at
+
+    stretch = @stretches[at]
+    if stretch.high > rank {
+      @longest.offer(max(at, rank), stretch.high, stretch.until(now))
+    }
+
+    at = @stretch_after(at)
   }
 }
 
-fn Stretch.until(self, now: Time, is_ongoing: Bool) -> Blockage {
-  Blockage { start: @start, cycles: now - @start, culprit: @culprit, is_ongoing }
+inline fn Blockages.stretch_after(self, at: LineCount) -> LineCount {
+  claim result > at
+
+  next = @stretches[at].high
+  if next <= at { panic("every stretch in the chain has a rank") }
+  next
 }
 
-// Keeps a blockage if it beats its culprit's longest, or else the shortest of those that are kept.
-fn offer(edit longest: [Blockage], blockage: Blockage) {
-  last = longest.size - 1
-  if blockage.cycles <= longest[last].cycles { return }
-  var at = longest.find_where(other => other.culprit == blockage.culprit) else last
-  if blockage.cycles <= longest[at].cycles { return }
-  while at > 0 and longest[at - 1].cycles < blockage.cycles {
-    longest[at] = longest[at - 1]
-    at -= 1
+// Follows the chain to the stretch that covers this rank.
+inline fn Blockages.stretch_of(self, rank: Rank, from: LineCount) -> LineCount {
+  var at: LineCount = from
+  while @stretches[at].high <= rank {
+    decreases max_lines - at
+
+    at = @stretch_after(at)
   }
 
-  longest[at] = blockage
+  at
+}
+
+fn Barrier.cycles(self, cpu: Controller) -> Int { cpu.ledger.spent_by(@context) - @spent_before }
+
+// Makes this the culprit, if it has taken more of the stretch than anything else.
+inline fn Stretch.weigh(edit self, cause: Suspect, cycles: Int) {
+  if cycles > @culprit_cycles { (@culprit, @culprit_cycles) = (cause, cycles) }
+}
+
+fn Stretch.until(self, now: Time) -> Entry {
+  Entry { start: @start, cycles: now - @start, culprit: @culprit }
 }
 
 pub fn Blockages.longest_for(self, rank: Rank, cpu: Controller) -> List<Blockage> {
-  var candidates = List<Blockage>()
-  if @latest_for(rank, cpu) is some(latest) { candidates.push(latest) }
-  for low in 0..=rank {
-    for high in rank + 1..=@line_count {
-      candidates.extend(@longest.chunk(range_index(low, high), @kept))
-    }
-  }
-
-  candidates.sort_by(blockage => (-blockage.cycles, blockage.start))
-  var found = List<Blockage>(), culprits = Set<Cause>()
-  for blockage in candidates {
-    if blockage.cycles == 0 or found.size == @kept { break }
-    if not culprits.has(blockage.culprit) { found.push(blockage) }
-    culprits.add(blockage.culprit)
-  }
-
-  found
+  is_outranked = cpu.due() is some(due) and rank < cpu.ranks[due]
+  @longest.longest(rank, @latest_for(rank, cpu), is_ongoing: rank < @blocked or is_outranked)
 }
 
-// The blockage that the last step is part of.
-fn Blockages.latest_for(self, rank: Rank, cpu: Controller) -> Blockage? {
-  at = try @stretches[..@stretch_count].find_where(stretch => rank < stretch.high)
-  var stretch = copy @stretches[at]
-  for barrier in @barriers[..@barrier_count] { stretch.weigh(barrier, cpu) }
-  is_outranked = cpu.due() is some(due) and rank < cpu.ranks[due]
-  stretch.until(cpu.now(), is_ongoing: rank < @blocked or is_outranked)
+// The blockage that the last step is part of. It's empty if that step was left out.
+fn Blockages.latest_for(self, rank: Rank, cpu: Controller) -> Entry {
+  if rank >= @blocked and @updated_at != cpu.now() { return Entry {} }
+  var stretch = copy @stretches[@stretch_of(rank, from: 0)]
+  for barrier in @barriers[..@barrier_count] {
+    if barrier.low <= rank < barrier.high { stretch.weigh(barrier.cause, barrier.cycles(cpu)) }
+  }
+
+  stretch.until(cpu.now())
 }

@@ -17,3 +17,5 @@ pub fn Ledger.charge(edit self, context: Context, cycles: Cycles) fails Refusal 
   @now = Time.of(@now + cycles) else fail :clock_overflow
   @spent[context] += cycles
 }
+
+pub fn Ledger.spent_by(self, context: Context) -> Time { @spent[context] }

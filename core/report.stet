@@ -1,7 +1,7 @@
 // Writes an investigator's findings for a person to read.
 import unicode { Align }
 import ../latency { Investigator }
-import ./blockages { Blockage }
+import ./leaderboard { Blockage }
 import ./delay { Activity, Cause, Delay, Row }
 import ./events { Address, Line }
 import ./histogram { Histogram }

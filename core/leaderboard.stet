@@ -1,0 +1,129 @@
+// Keeps each rank's longest blockages, one for each culprit, and says which are too short to
+// matter.
+import ./controller { LineCount, Mask, Rank }
+import ./delay { Cause }
+import ./events { Address, Level, Line, max_lines }
+
+pub type BlockageCount = Size where it >= 1
+
+pub data Blockage {
+  start: Int,
+  cycles: Int,
+  culprit: Cause,    // The one masked section, handler run or step that took the most of them.
+  is_ongoing: Bool,  // If it is, `cycles` is its length so far.
+}
+
+// A Cause in one word, which is quicker to store and compare. From the lowest bit, it has 32 for an
+// address or a line, 4 for a mask's level, and 2 for the case.
+pub type Suspect = Int where 0 <= it < 1 << 38
+
+pub inline fn suspect(cause: Cause) -> Suspect {
+  match cause {
+    :instruction(address) => address
+    :mask(mask) => (1 << 36) + (mask.level << 32) + mask.address
+    :handler(line) => (2 << 36) + line
+    :entry(line) => (3 << 36) + line
+  }
+}
+
+fn cause_of(culprit: Suspect) -> Cause {
+  id = culprit % (1 << 32)
+  match culprit >> 36 {
+    0 => :instruction(Address(id))
+    1 => :mask(Mask { address: Address(id), level: Level((culprit >> 32) % 16) })
+    2 => :handler(Line(id))
+    else => :entry(Line(id))
+  }
+}
+
+pub data Entry { start: Int = 0, cycles: Int = 0, culprit: Suspect = 0 }
+
+// The longest that a culprit is known to have blocked a range of ranks.
+type Offer { culprit_and_range: Int = 0, cycles: Int = 0 }
+
+const offer_bits = 7
+
+pub type Leaderboard {
+  line_count: LineCount,
+  kept: BlockageCount,
+  entries: List<Entry>,  // Each rank has `kept`, longest first. An unused one has 0 cycles.
+
+  // The shortest entry among the ranks from this one up, and among those below this one.
+  shortest_from: [Int; max_lines + 1] = [0; max_lines + 1],
+  shortest_below: [Int; max_lines + 1] = [0; max_lines + 1],
+
+  // A cache, so that a culprit which recurs isn't offered to each rank every time.
+  offers: [Offer; 1 << offer_bits] = [Offer {}; 1 << offer_bits],
+}
+
+pub fn Leaderboard.new(line_count: LineCount, kept: BlockageCount) -> Leaderboard {
+  var board = Leaderboard { line_count, kept, entries: List.filled(line_count * kept, Entry {}) }
+  board.find_shortest()
+  board
+}
+
+// A blockage has to be longer than this to be kept for any rank from this one up.
+pub fn Leaderboard.to_beat_from(self, low: LineCount) -> Int { @shortest_from[low] }
+
+// The same, for any rank below this one.
+pub fn Leaderboard.to_beat_below(self, high: LineCount) -> Int { @shortest_below[high] }
+
+// Takes a blockage of the ranks in `low..high`, which began after all their others.
+pub inline fn Leaderboard.offer(edit self, low: LineCount, high: LineCount, entry: Entry) {
+  if entry.cycles <= max(@to_beat_from(low), @to_beat_below(high)) { return }
+  culprit_and_range = (entry.culprit << 12) + (low << 6) + high
+  edit earlier = @offers[(u64(culprit_and_range) *% 0x9e37_79b9_7f4a_7c15) >> (64 - offer_bits)]
+  if earlier.culprit_and_range == culprit_and_range and earlier.cycles >= entry.cycles { return }
+  earlier = Offer { culprit_and_range, cycles: entry.cycles }
+  @offer_to_each(low, high, entry)
+}
+
+fn Leaderboard.offer_to_each(edit self, low: LineCount, high: LineCount, entry: Entry) {
+  var has_changed = false
+  for rank in low..high {
+    if keep(edit @entries.chunk(rank, @kept), entry) { has_changed = true }
+  }
+
+  if has_changed { @find_shortest() }
+}
+
+// Keeps an entry if it beats its culprit's longest, or else the shortest of those that are kept.
+fn keep(edit longest: [Entry], entry: Entry) -> Bool {
+  last = longest.size - 1
+  if entry.cycles <= longest[last].cycles { return false }
+  var at = longest.find_where(other => other.culprit == entry.culprit) else last
+  if entry.cycles <= longest[at].cycles { return false }
+  while at > 0 and longest[at - 1].cycles < entry.cycles {
+    longest[at] = longest[at - 1]
+    at -= 1
+  }
+
+  longest[at] = entry
+  true
+}
+
+fn Leaderboard.find_shortest(edit self) {
+  @shortest_below[0] = Int.max_value()
+  for rank in 0..@line_count {
+    shortest = @entries[(rank + 1) * @kept - 1].cycles
+    @shortest_from[rank] = shortest
+    @shortest_below[rank + 1] = min(@shortest_below[rank], shortest)
+  }
+
+  @shortest_from[@line_count] = Int.max_value()
+  for rank in reverse 0..@line_count {
+    @shortest_from[rank] = min(@shortest_from[rank], @shortest_from[rank + 1])
+  }
+}
+
+// A rank's longest blockages, counting one more that hasn't been offered yet.
+pub fn Leaderboard.longest(self, rank: Rank, latest: Entry, is_ongoing: Bool) -> List<Blockage> {
+  var entries = copy @entries.chunk(rank, @kept)
+  _ = keep(edit entries, latest)
+  entries.filter(entry => entry.cycles > 0).map(entry => Blockage {
+    start: entry.start,
+    cycles: entry.cycles,
+    culprit: cause_of(entry.culprit),
+    is_ongoing: is_ongoing and entry == latest,
+  })
+}
