@@ -60,6 +60,11 @@ pub data Estimate { cycles: Int, blockage: Blockage }
 
 pub type Investigator {
   pub readonly interrupts: List<Interrupt>,
+
+  // An `execute` that takes no more than `quick_cycles` only has to move the clock, and be recorded
+  // for the requests that are waiting. `unwatched_cycles` is the same, but is 0 if any are waiting.
+  quick_cycles: Int = 0,
+  unwatched_cycles: Int = 0,
   cpu: Controller,
   watches: List<Watch>,
   steps: Journal,
@@ -89,22 +94,53 @@ pub inline fn Investigator.observe(edit self, event: Event) fails Refusal {
   claim never allocates
   claim terminates
 
-  previous = @cpu.last_step
-  @cpu.apply(event)
-  step = @cpu.last_step
-  match event {
-    :request(line, at) => return @watches[line].request(Time(at), @cpu, edit @steps)
-    :execute(_, _) => @blocking.execute(step, @cpu.now())
-    :sleep(_, _) => @blocking.sleep(step, @cpu.now())
-    :mask(_, _, _) => @blocking.mask(step, @cpu)
-    :unmask(_, _) | :leave(_, _) => @blocking.release(step, @cpu)
-    :enter(line) => {
-      @watches[line].serve(@cpu, edit @steps)
-      @blocking.enter(step, previous, @cpu)
+  if event is :execute(address, cycles) {
+    if cycles <= @unwatched_cycles and @cpu.try_execute(address, cycles) { return }
+    if cycles <= @quick_cycles and @cpu.try_execute(address, cycles) {
+      return @steps.add(@cpu.last_step())
     }
   }
 
-  @steps.add(step)
+  @observe_fully(event)
+}
+
+fn Investigator.observe_fully(edit self, event: Event) fails Refusal {
+  match event {
+    :request(line, at) => {
+      @cpu.request(line, at)
+      @watches[line].request(Time(at), @cpu, edit @steps)
+    }
+    :execute(address, cycles) => {
+      @cpu.execute(address, cycles)
+      @blocking.execute(address, cycles, @cpu)
+    }
+    :sleep(address, cycles) => {
+      @cpu.sleep(address, cycles)
+      @blocking.sleep(cycles, @cpu)
+    }
+    :mask(address, cycles, level) => {
+      @cpu.mask(address, cycles, level)
+      @blocking.mask(address, cycles, @cpu)
+    }
+    :unmask(address, cycles) => {
+      @cpu.unmask(address, cycles)
+      @blocking.release(address, cycles, @cpu)
+    }
+    :enter(line) => {
+      previous = @cpu.last_step()
+      @cpu.enter(line)
+      @watches[line].serve(@cpu, edit @steps)
+      @blocking.enter(line, previous, @cpu)
+    }
+    :leave(address, cycles) => {
+      @cpu.leave(address, cycles)
+      @blocking.release(address, cycles, @cpu)
+    }
+  }
+
+  if event is not :request(_, _) { @steps.add(@cpu.last_step()) }
+  @quick_cycles = if @cpu.due() is none { @blocking.short_cycles } else { 0 }
+  @unwatched_cycles = if @steps.is_recording() { 0 } else { @quick_cycles }
 }
 
 // The cycle at which the last step ended.

@@ -8,7 +8,7 @@
 // Nearly all of them are too short to keep. Those are never ended, but just overwritten, and a
 // short instruction that changes no masking needn't be reported here at all.
 import ./controller { Controller, LineCount, Mask, Rank, Step }
-import ./events { Line, max_lines, max_priority }
+import ./events { Address, Cycles, Line, max_lines, max_priority }
 import ./leaderboard { Blockage, BlockageCount, Entry, Leaderboard, Suspect, suspect }
 import ./ledger { Context, Time, main_program }
 
@@ -47,37 +47,38 @@ pub fn Blockages.new(line_count: LineCount, kept: BlockageCount) -> Blockages {
 }
 
 // Each of the next five takes in a step that the controller has just made.
-pub inline fn Blockages.execute(edit self, step: Step, now: Time) {
-  if step.cycles <= @short_cycles { return }
-  @open_from(@blocked, now - step.cycles)
-  @begin_top(now, suspect(:instruction(step.address)), step.cycles)
+pub inline fn Blockages.execute(edit self, address: Address, cycles: Cycles, cpu: Controller) {
+  if cycles <= @short_cycles { return }
+  @open_from(@blocked, cpu.now() - cycles)
+  @begin_top(cpu.now(), suspect(:instruction(address)), cycles)
 }
 
 // A sleep delays nothing, so it leaves a stretch of no cycles, which only an entry can extend.
-pub inline fn Blockages.sleep(edit self, step: Step, now: Time) {
-  @open_from(@blocked, now - step.cycles)
-  @begin_top(now, 0, 0)
+pub inline fn Blockages.sleep(edit self, cycles: Cycles, cpu: Controller) {
+  @open_from(@blocked, cpu.now() - cycles)
+  @begin_top(cpu.now(), 0, 0)
 }
 
-pub inline fn Blockages.mask(edit self, step: Step, cpu: Controller) {
+pub inline fn Blockages.mask(edit self, address: Address, cycles: Cycles, cpu: Controller) {
   (low, high) = (@blocked, cpu.blocked())
-  if high == low { return @execute(step, cpu.now()) }
-  start = Time(cpu.now() - step.cycles)
-  culprit = suspect(:instruction(step.address))
+  if high == low { return @execute(address, cycles, cpu) }
+  start = Time(cpu.now() - cycles)
+  culprit = suspect(:instruction(address))
   @open_from(low, start)
 
   // The lines that a new barrier blocks get a stretch of their own, so that only they can blame it.
-  @stretches[low] = Stretch { high, start, culprit, culprit_cycles: step.cycles }
-  cause = suspect(:mask(Mask { address: step.address, level: cpu.level() }))
-  spent_before = cpu.ledger.spent_by(step.context)
-  @raise(Barrier { low, high, cause, context: step.context, spent_before })
-  @begin_top(cpu.now(), culprit, step.cycles)
+  @stretches[low] = Stretch { high, start, culprit, culprit_cycles: cycles }
+  cause = suspect(:mask(Mask { address, level: cpu.level() }))
+  context = cpu.ledger.running
+  spent_before = cpu.ledger.spent_by(context)
+  @raise(Barrier { low, high, cause, context, spent_before })
+  @begin_top(cpu.now(), culprit, cycles)
 }
 
-pub inline fn Blockages.enter(edit self, step: Step, previous: Step, cpu: Controller) {
-  line = Line(step.context)
+pub inline fn Blockages.enter(edit self, line: Line, previous: Step, cpu: Controller) {
+  (context, cycles) = (Context(line), cpu.entry_cycles)
   (rank, high) = (cpu.ranks[line], cpu.blocked())
-  start = Time(cpu.now() - step.cycles)
+  start = Time(cpu.now() - cycles)
   if @updated_at != start {
     @begin_top(start, suspect(:instruction(previous.address)), previous.cycles)
   }
@@ -87,27 +88,27 @@ pub inline fn Blockages.enter(edit self, step: Step, previous: Step, cpu: Contro
   @stretches[@stretch_of(rank, from: @blocked)].high = rank
 
   cause = suspect(:handler(line))
-  @stretches[rank] = Stretch { high, start, culprit: cause, culprit_cycles: step.cycles }
-  spent_before = cpu.ledger.spent_by(step.context) - step.cycles
-  @raise(Barrier { low: 0, high, cause, context: step.context, spent_before })
-  @begin_top(cpu.now(), suspect(:entry(line)), step.cycles)
+  @stretches[rank] = Stretch { high, start, culprit: cause, culprit_cycles: cycles }
+  spent_before = cpu.ledger.spent_by(context) - cycles
+  @raise(Barrier { low: 0, high, cause, context, spent_before })
+  @begin_top(cpu.now(), suspect(:entry(line)), cycles)
 }
 
 // The step is an `unmask` or a `leave`.
-pub inline fn Blockages.release(edit self, step: Step, cpu: Controller) {
+pub inline fn Blockages.release(edit self, address: Address, cycles: Cycles, cpu: Controller) {
   (low, high) = (cpu.blocked(), @blocked)
-  if low == high { return @execute(step, cpu.now()) }
-  @open_from(high, cpu.now() - step.cycles)
-  @begin_top(cpu.now(), suspect(:instruction(step.address)), step.cycles)
+  if low == high { return @execute(address, cycles, cpu) }
+  @open_from(high, cpu.now() - cycles)
+  @begin_top(cpu.now(), suspect(:instruction(address)), cycles)
 
   @barrier_count -= 1
   barrier = @barriers[@barrier_count]
-  cycles = barrier.cycles(cpu)
+  taken = barrier.cycles(cpu)
   var at: LineCount = barrier.low
   while at < high {
     decreases high - at
 
-    @stretches[at].weigh(barrier.cause, cycles)
+    @stretches[at].weigh(barrier.cause, taken)
     at = @stretch_after(at)
   }
 

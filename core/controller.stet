@@ -1,5 +1,5 @@
 // Follows the state of the invented interrupt controller, and refuses what it couldn't have done.
-import ./events { Address, Cycles, Event, Level, Line, Priority, Refusal, max_lines, max_priority }
+import ./events { Address, Cycles, Level, Line, Priority, Refusal, max_lines, max_priority }
 import ./ledger { Context, Ledger, Time, main_program }
 
 // A line's rank is the number of lines that would be accepted after it. A level always blocks the
@@ -23,38 +23,55 @@ pub data Step {
 // A running handler, or a mask that raised the level. Any other mask blocks nothing new, so it's
 // only counted. That lets masks nest to any depth in a fixed amount of memory.
 type Frame {
-  level: Level = 0,
-  context: Context = main_program,
+  outer_level: Level = 0,
+  outer_context: Context = main_program,  // Only a handler has one.
   is_mask: Bool = false,
   inner_masks: Int = 0,
 }
 
+// A mask that raised the level.
+type Raise { mask: Mask = Mask { address: 0, level: 0 }, at: Time = 0 }
+
+// What set a step apart from an ordinary instruction, which leaves its context and level as it
+// found them.
+type Mark {
+  ended_at: Time = 0,
+  kind: StepKind = :instruction,
+  context: Context = main_program,
+  level: u8 = 0,
+}
+
 pub type Controller {
+  // The line whose request has to be accepted before another instruction runs.
+  due_line: Line? = none,
+  last_address: Address = 0,
+  last_cycles: Time = 0,
+  pub readonly ledger: Ledger = Ledger(),
+  last_mark: Mark = Mark {},
+  pending_ranks: u64 = 0,
+  level_in_force: Level = 0,
+  lines_blocked: LineCount = 0,
+
   pub readonly priorities: List<Priority>,
   pub readonly entry_cycles: Cycles,
-  pub readonly ranks: List<Rank>,
-  lines_by_rank: List<Line>,
+  pub readonly ranks: [Rank; max_lines],
+  lines_by_rank: [Line; max_lines],
   lines_blocked_by: [LineCount; max_priority + 1],
-  pub readonly ledger: Ledger = Ledger(),
-  pub readonly last_step: Step = Step {},
-  pending_ranks: u64 = 0,
-  frame: Frame = Frame {},
 
   // Each frame has a higher level than the one around it, so levels can index the stack.
-  frame_around: [Frame; max_priority + 1] = [Frame {}; max_priority + 1],
-  latest_masks: [Mask?; max_priority + 1] = [none; max_priority + 1],
+  frames: [Frame; max_priority + 1] = [Frame {}; max_priority + 1],
+  latest_raise_from: [Raise; max_priority + 1] = [Raise {}; max_priority + 1],
 }
-  claim every priority, latest in @latest_masks {
-    if latest is some(mask) { mask.level >= priority }
-  }
 
 pub fn Controller.new(priorities: [Priority], entry_cycles: Cycles) -> Controller {
   require priorities.size <= max_lines
 
   lines = List.filled_by(priorities.size, line => Line(line))
-  lines_by_rank = lines.sorted_by(line => (priorities[line], -line))
-  var ranks = List.filled(lines.size, Rank(0))
-  for rank, line in lines_by_rank { ranks[line] = rank }
+  var ranks = [Rank(0); max_lines], lines_by_rank = [Line(0); max_lines]
+  for rank, line in lines.sorted_by(line => (priorities[line], -line)) {
+    ranks[line] = rank
+    lines_by_rank[rank] = line
+  }
 
   var lines_blocked_by = [LineCount(0); max_priority + 1]
   for level in 0..=max_priority {
@@ -65,96 +82,133 @@ pub fn Controller.new(priorities: [Priority], entry_cycles: Cycles) -> Controlle
 }
 
 pub fn Controller.now(self) -> Time { @ledger.now }
-pub fn Controller.level(self) -> Level { @frame.level }
-
-// The latest mask that blocked this line when nothing else did. It may have been closed since.
-pub fn Controller.latest_mask(self, line: Line) -> Mask? { @latest_masks[@priorities[line]] }
+pub fn Controller.level(self) -> Level { @level_in_force }
+pub fn Controller.due(self) -> Line? { @due_line }
 
 // How many lines the open masks and the running handler block.
-pub fn Controller.blocked(self) -> LineCount { @lines_blocked_by[@frame.level] }
+pub fn Controller.blocked(self) -> LineCount { @lines_blocked }
 
-// The line whose request has to be accepted before another instruction runs.
-pub fn Controller.due(self) -> Line? {
-  if (@pending_ranks >> @blocked()) == 0 { return none }
-  @lines_by_rank[@pending_ranks.bit_width() - 1]
-}
-
-pub inline fn Controller.apply(edit self, event: Event) fails Refusal {
-  claim if fails { identical(self, old self) }
-  claim @priorities == old @priorities
-
-  match event {
-    :request(line, at) => @request(line, at)
-    :execute(address, cycles) => @execute(address, cycles)
-    :sleep(address, cycles) => @sleep(address, cycles)
-    :mask(address, cycles, level) => @mask(address, cycles, level)
-    :unmask(address, cycles) => @unmask(address, cycles)
-    :enter(line) => @enter(line)
-    :leave(address, cycles) => @leave(address, cycles)
+pub inline fn Controller.last_step(self) -> Step {
+  mark = if @last_mark.ended_at == @now() { @last_mark } else { @mark(:instruction) }
+  Step {
+    kind: mark.kind,
+    address: @last_address,
+    cycles: @last_cycles,
+    context: mark.context,
+    level: mark.level,
   }
 }
 
-fn Controller.request(edit self, line: Line, at: Int) fails Refusal {
-  if line >= @ranks.size { fail :unknown_line(line) }
-  earliest = @now() - @last_step.cycles
+// The latest mask that blocked this line when nothing else did. It may have been closed since.
+pub fn Controller.latest_mask(self, line: Line) -> Mask? {
+  priority = @priorities[line]
+  var latest: Mask? = none, latest_at: Time = 0
+  for raise in @latest_raise_from[..priority] {
+    if raise.mask.level >= priority and raise.at > latest_at {
+      (latest, latest_at) = (raise.mask, raise.at)
+    }
+  }
+
+  latest
+}
+
+// Runs an ordinary instruction, for a caller which knows that no line is due. Returns false, and
+// changes nothing, if the clock would overflow.
+pub inline fn Controller.try_execute(edit self, address: Address, cycles: Cycles) -> Bool {
+  if not @ledger.has_time_for(cycles) { return false }
+  @ledger.advance(cycles)
+  @last_address = address
+  @last_cycles = cycles
+  true
+}
+
+// Each event has a method of its name, which changes nothing if it fails.
+pub inline fn Controller.request(edit self, line: Line, at: Int) fails Refusal {
+  if line >= @priorities.size { fail :unknown_line(line) }
+  earliest = @now() - @last_cycles
   if at < earliest or at > @now() { fail :outside_last_step(at, earliest, @now()) }
-  would_wake = @last_step.kind is :sleep and @priorities[line] > @frame.level
+  would_wake = @last_step().kind is :sleep and @priorities[line] > @level()
   if would_wake and at < @now() { fail :slept_through(line) }
   @pending_ranks |= u64(1) << @ranks[line]
+  @find_due()
 }
 
-fn Controller.execute(edit self, address: Address, cycles: Cycles) fails Refusal {
-  if @due() is some(line) { fail :must_enter(line) }
-  @advance(:instruction, address, cycles, @frame.context)
+pub inline fn Controller.execute(edit self, address: Address, cycles: Cycles) fails Refusal {
+  if @due_line is some(line) { fail :must_enter(line) }
+  if not @try_execute(address, cycles) { fail :clock_overflow }
 }
 
-fn Controller.sleep(edit self, address: Address, cycles: Cycles) fails Refusal {
+pub inline fn Controller.sleep(edit self, address: Address, cycles: Cycles) fails Refusal {
   @execute(address, cycles)
-  @last_step.kind = :sleep
+  @last_mark = @mark(:sleep)
 }
 
-fn Controller.mask(edit self, address: Address, cycles: Cycles, level: Level) fails Refusal {
+pub inline fn Controller.mask(edit self, address: Address, cycles: Cycles, level: Level)
+    fails Refusal {
   @execute(address, cycles)
-  if level > @frame.level {
-    for priority in @frame.level + 1..=level { @latest_masks[priority] = Mask { address, level } }
-    @push(Frame { level, context: @frame.context, is_mask: true })
-  } else {
-    @frame.inner_masks += 1
+  if level <= @level() {
+    @frames[@level()].inner_masks += 1
+    return
   }
+
+  @last_mark = @mark(:instruction)
+  @latest_raise_from[@level()] = Raise { mask: Mask { address, level }, at: @now() }
+  @frames[level] = Frame { outer_level: @level(), is_mask: true }
+  @set_level(level)
 }
 
-fn Controller.unmask(edit self, address: Address, cycles: Cycles) fails Refusal {
+pub inline fn Controller.unmask(edit self, address: Address, cycles: Cycles) fails Refusal {
   if not @has_open_mask() { fail :no_open_mask }
   @execute(address, cycles)
-  if @frame.inner_masks > 0 { @frame.inner_masks -= 1 } else { @pop() }
+  edit frame = @frames[@level_in_force]
+  if frame.inner_masks > 0 { frame.inner_masks -= 1 } else { @pop() }
 }
 
-fn Controller.enter(edit self, line: Line) fails Refusal {
-  if @due() != line { fail :not_due(line) }
-  @advance(:entry, 0, @entry_cycles, Context(line))
+pub inline fn Controller.enter(edit self, line: Line) fails Refusal {
+  if @due_line != line { fail :not_due(line) }
+  if not @ledger.has_time_for(@entry_cycles) { fail :clock_overflow }
+  level = @priorities[line]
+  @frames[level] = Frame { outer_level: @level(), outer_context: @ledger.running }
+  @ledger.switch_to(Context(line))
+  @ledger.advance(@entry_cycles)
+  (@last_address, @last_cycles) = (0, @entry_cycles)
+  @last_mark = @mark(:entry)
   @pending_ranks &= ~(u64(1) << @ranks[line])
-  @push(Frame { level: @priorities[line], context: Context(line) })
+  @set_level(level)
+  @due_line = none  // It was the most urgent, so it blocks all the others.
 }
 
-fn Controller.leave(edit self, address: Address, cycles: Cycles) fails Refusal {
-  if @frame.context == main_program { fail :no_running_handler }
+pub inline fn Controller.leave(edit self, address: Address, cycles: Cycles) fails Refusal {
+  if @ledger.running == main_program { fail :no_running_handler }
   if @has_open_mask() { fail :mask_left_open }
   @execute(address, cycles)
+  outer_context = @frames[@level()].outer_context
   @pop()
+  @ledger.switch_to(outer_context)
 }
 
-fn Controller.advance(edit self, kind: StepKind, address: Address, cycles: Cycles, context: Context)
-    fails Refusal {
-  @ledger.charge(context, cycles)
-  @last_step = Step { kind, address, cycles, context, level: u8(@frame.level) }
+// Marks the step that has just ended, before it takes effect.
+inline fn Controller.mark(self, kind: StepKind) -> Mark {
+  Mark { ended_at: @now(), kind, context: @ledger.running, level: u8(@level()) }
 }
 
 // Only the running code's own masks count, and not those of the code that it interrupted.
-fn Controller.has_open_mask(self) -> Bool { @frame.is_mask or @frame.inner_masks > 0 }
-
-fn Controller.push(edit self, frame: Frame) {
-  @frame_around[frame.level] = @frame
-  @frame = frame
+inline fn Controller.has_open_mask(self) -> Bool {
+  @frames[@level()].is_mask or @frames[@level()].inner_masks > 0
 }
 
-fn Controller.pop(edit self) { @frame = @frame_around[@frame.level] }
+inline fn Controller.pop(edit self) {
+  @last_mark = @mark(:instruction)
+  @set_level(@frames[@level()].outer_level)
+  @find_due()
+}
+
+inline fn Controller.set_level(edit self, level: Level) {
+  @level_in_force = level
+  @lines_blocked = @lines_blocked_by[level]
+}
+
+inline fn Controller.find_due(edit self) {
+  if (@pending_ranks >> @lines_blocked) == 0 { return }
+  @due_line = @lines_by_rank[@pending_ranks.bit_width() - 1]
+}

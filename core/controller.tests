@@ -1,3 +1,17 @@
+import ./events { Event }
+
+fn Controller.apply(edit self, event: Event) {
+  match event {
+    :request(line, at) => @request(line, at)
+    :execute(address, cycles) => @execute(address, cycles)
+    :sleep(address, cycles) => @sleep(address, cycles)
+    :mask(address, cycles, level) => @mask(address, cycles, level)
+    :unmask(address, cycles) => @unmask(address, cycles)
+    :enter(line) => @enter(line)
+    :leave(address, cycles) => @leave(address, cycles)
+  }
+}
+
 // Lines 1 and 2 share a priority.
 fn after(trace: [Event]) -> Controller {
   var controller = Controller([2, 5, 5, 9], 10)

@@ -1,6 +1,6 @@
 // Turns what was recorded of a request's wait into an explanation.
 import ./controller { Controller, Mask, Step }
-import ./events { Address, Line, max_priority }
+import ./events { Address, Line, max_lines, max_priority }
 import ./journal { ExcerptId, Journal }
 import ./ledger { Context, Ledger, Time, main_program }
 
@@ -88,7 +88,7 @@ pub spec fn Record.reach(self) -> Int {
 pub fn Record.cycles(self) -> Int { @after.now - @requested_at }
 
 pub fn Record.explain(self, line: Line, cpu: Controller, steps: Journal) -> Delay {
-  claim result.adds_up() and result.blames_fairly(@reach())
+  tested claim result.adds_up() and result.blames_fairly(@reach())
 
   Delay {
     line,
@@ -101,8 +101,8 @@ pub fn Record.explain(self, line: Line, cpu: Controller, steps: Journal) -> Dela
 }
 
 fn Record.causes(self, line: Line, cpu: Controller) -> List<Share> {
-  claim total(result) == @cycles()
-  claim every share in result { share.cause.is_fair(@reach()) }
+  tested claim total(result) == @cycles()
+  tested claim every share in result { share.cause.is_fair(@reach()) }
 
   var shares = List<Share>()
   in_first_step = @before.now - @requested_at
@@ -110,11 +110,8 @@ fn Record.causes(self, line: Line, cpu: Controller) -> List<Share> {
 
   // The ledger charges the request's own entry to its handler, but that's a cause by itself.
   own_entry = @own_entry(cpu)
-  for context in 0..@after.spent.size {
-    invariant total(shares) + (if context > line { own_entry } else { 0 })
-      == in_first_step + @after.spent[..context].sum() - @before.spent[..context].sum()
-
-    spent = @after.spent[context] - @before.spent[context]
+  for context in 0..=max_lines {
+    spent = @after.spent_by(Context(context)) - @before.spent_by(Context(context))
     cycles = if context == line { spent - own_entry } else { spent }
     if cycles != 0 {
       add_share(edit shares, @blocker(Context(context), line, cpu), cycles)
@@ -126,7 +123,7 @@ fn Record.causes(self, line: Line, cpu: Controller) -> List<Share> {
 }
 
 fn Record.listing(self, line: Line, cpu: Controller, steps: Journal) -> List<Row> {
-  claim every row in result { row.activity.is_fair(@reach()) }
+  tested claim every row in result { row.activity.is_fair(@reach()) }
 
   (listed, unlisted) = steps.read(@excerpt)
   first = Step { ..@first_step, cycles: @before.now - @requested_at }
@@ -186,7 +183,7 @@ fn is_blocking_handler(context: Context, line: Line, cpu: Controller) -> Bool {
 }
 
 fn add_share(edit shares: List<Share>, cause: Cause, cycles: Int) {
-  claim total(shares) == total(old shares) + cycles
+  tested claim total(shares) == total(old shares) + cycles
 
   if cycles == 0 { return }
   match shares.find_where(share => share.cause == cause) {

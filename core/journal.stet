@@ -53,7 +53,9 @@ pub fn Journal.end(edit self, line: Line) {
   @excerpts[Int(@excerpt_by_line[line])].end = @written
 }
 
-pub fn Journal.add(edit self, step: Step) {
+pub fn Journal.is_recording(self) -> Bool { @recording_lines != 0 }
+
+pub inline fn Journal.add(edit self, step: Step) {
   if @recording_lines == 0 { return }
   @pool.pages[@page][@written % page_size] = step
   @written += 1

@@ -8,14 +8,31 @@ pub type Time = Int where 0 <= it <= last_cycle
 pub type Context = u8 where it <= max_lines
 pub const main_program: Context = max_lines
 
-pub type Ledger { pub readonly now: Time, pub readonly spent: [Time; max_lines + 1] }
-  claim @now == @spent.sum()
+// The running context is only charged when another takes over, so a step just moves the clock.
+pub type Ledger {
+  pub readonly now: Time = 0,
+  pub readonly running: Context = main_program,
+  charged_until: Time = 0,
+  charged: [Time; max_lines + 1] = [Time(0); max_lines + 1],
+}
+  tested claim @charged_until == @charged.sum() and @charged_until <= @now
 
-pub fn Ledger.new() -> Ledger { Ledger { now: 0, spent: [Time(0); max_lines + 1] } }
+pub fn Ledger.new() -> Ledger { Ledger {} }
 
-pub fn Ledger.charge(edit self, context: Context, cycles: Cycles) fails Refusal {
-  @now = Time.of(@now + cycles) else fail :clock_overflow
-  @spent[context] += cycles
+pub inline fn Ledger.has_time_for(self, cycles: Cycles) -> Bool { @now + cycles <= last_cycle }
+
+pub inline fn Ledger.advance(edit self, cycles: Cycles) {
+  require @has_time_for(cycles)
+
+  @now += cycles
 }
 
-pub fn Ledger.spent_by(self, context: Context) -> Time { @spent[context] }
+pub inline fn Ledger.switch_to(edit self, context: Context) {
+  @charged[@running] += @now - @charged_until
+  @charged_until = @now
+  @running = context
+}
+
+pub inline fn Ledger.spent_by(self, context: Context) -> Int {
+  @charged[context] + if context == @running { @now - @charged_until } else { 0 }
+}

@@ -60,7 +60,7 @@ pub fn Watch.request(edit self, at: Time, cpu: Controller, edit steps: Journal) 
   @is_pending = true
   @current.requested_at = at
   @current.lost = 0
-  @current.first_step = cpu.last_step
+  @current.first_step = cpu.last_step()
   @current.before = cpu.ledger
   steps.begin(@line, @current.excerpt)
 }
