@@ -96,8 +96,8 @@ pub inline fn Investigator.observe(edit self, event: Event) fails Refusal {
 
   if event is :execute(address, cycles) {
     if cycles <= @unwatched_cycles and @cpu.try_execute(address, cycles) { return }
-    if cycles <= @quick_cycles and @cpu.try_execute(address, cycles) {
-      return @steps.add(@cpu.last_step())
+    if cycles <= @quick_cycles and @steps.has_room() and @cpu.try_execute(address, cycles) {
+      return @steps.write(:instruction(address, cycles))
     }
   }
 
@@ -112,33 +112,38 @@ fn Investigator.observe_fully(edit self, event: Event) fails Refusal {
     }
     :execute(address, cycles) => {
       @cpu.execute(address, cycles)
+      @steps.add(:instruction(address, cycles))
       @blocking.execute(address, cycles, @cpu)
     }
     :sleep(address, cycles) => {
       @cpu.sleep(address, cycles)
+      @steps.add(:instruction(address, cycles))
       @blocking.sleep(cycles, @cpu)
     }
     :mask(address, cycles, level) => {
       @cpu.mask(address, cycles, level)
+      @steps.add(:instruction(address, cycles))
       @blocking.mask(address, cycles, @cpu)
     }
     :unmask(address, cycles) => {
       @cpu.unmask(address, cycles)
+      @steps.add(:instruction(address, cycles))
       @blocking.release(address, cycles, @cpu)
     }
     :enter(line) => {
       previous = @cpu.last_step()
       @cpu.enter(line)
       @watches[line].serve(@cpu, edit @steps)
+      @steps.add(:entry(line))
       @blocking.enter(line, previous, @cpu)
     }
     :leave(address, cycles) => {
       @cpu.leave(address, cycles)
+      @steps.add(:leave(address, cycles))
       @blocking.release(address, cycles, @cpu)
     }
   }
 
-  if event is not :request(_, _) { @steps.add(@cpu.last_step()) }
   @quick_cycles = if @cpu.due() is none { @blocking.short_cycles } else { 0 }
   @unwatched_cycles = if @steps.is_recording() { 0 } else { @quick_cycles }
 }

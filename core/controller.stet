@@ -10,6 +10,9 @@ pub type LineCount = Int where 0 <= it <= max_lines
 // The instruction that opened a mask, and the highest priority that it blocks.
 pub data Mask { address: Address, level: Level }
 
+// The ranks of the handlers that have been entered and haven't returned.
+pub type Running = u32
+
 pub type StepKind = instruction | sleep | entry
 
 pub data Step {
@@ -22,12 +25,7 @@ pub data Step {
 
 // A running handler, or a mask that raised the level. Any other mask blocks nothing new, so it's
 // only counted. That lets masks nest to any depth in a fixed amount of memory.
-type Frame {
-  outer_level: Level = 0,
-  outer_context: Context = main_program,  // Only a handler has one.
-  is_mask: Bool = false,
-  inner_masks: Int = 0,
-}
+type Frame { outer_level: Level = 0, is_mask: Bool = false, inner_masks: Int = 0 }
 
 // A mask that raised the level.
 type Raise { mask: Mask = Mask { address: 0, level: 0 }, at: Time = 0 }
@@ -49,6 +47,7 @@ pub type Controller {
   pub readonly ledger: Ledger = Ledger(),
   last_mark: Mark = Mark {},
   pending_ranks: u64 = 0,
+  pub readonly running: Running = 0,
   level_in_force: Level = 0,
   lines_blocked: LineCount = 0,
 
@@ -168,7 +167,8 @@ pub inline fn Controller.enter(edit self, line: Line) fails Refusal {
   if @due_line != line { fail :not_due(line) }
   if not @ledger.has_time_for(@entry_cycles) { fail :clock_overflow }
   level = @priorities[line]
-  @frames[level] = Frame { outer_level: @level(), outer_context: @ledger.running }
+  @frames[level] = Frame { outer_level: @level() }
+  @running = @after_entering(@running, line)
   @ledger.switch_to(Context(line))
   @ledger.advance(@entry_cycles)
   (@last_address, @last_cycles) = (0, @entry_cycles)
@@ -182,9 +182,22 @@ pub inline fn Controller.leave(edit self, address: Address, cycles: Cycles) fail
   if @ledger.running == main_program { fail :no_running_handler }
   if @has_open_mask() { fail :mask_left_open }
   @execute(address, cycles)
-  outer_context = @frames[@level()].outer_context
   @pop()
-  @ledger.switch_to(outer_context)
+  @running = after_leaving(@running)
+  @ledger.switch_to(@innermost(@running))
+}
+
+pub inline fn Controller.after_entering(self, running: Running, line: Line) -> Running {
+  running | (u32(1) << @ranks[line])
+}
+
+// A handler can only be interrupted by one of a higher rank, so the highest is the innermost.
+pub inline fn Controller.innermost(self, running: Running) -> Context {
+  if running == 0 { main_program } else { Context(@lines_by_rank[running.bit_width() - 1]) }
+}
+
+pub inline fn after_leaving(running: Running) -> Running {
+  running ^ (u32(1) << (running.bit_width() - 1))
 }
 
 // Marks the step that has just ended, before it takes effect.

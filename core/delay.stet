@@ -1,5 +1,5 @@
 // Turns what was recorded of a request's wait into an explanation.
-import ./controller { Controller, Mask, Step }
+import ./controller { Controller, Mask, Running, Step, after_leaving }
 import ./events { Address, Line, max_lines, max_priority }
 import ./journal { ExcerptId, Journal }
 import ./ledger { Context, Ledger, Time, main_program }
@@ -61,8 +61,9 @@ pub data Record {
   requested_at: Time = 0,
   lost: Int = 0,
 
-  // The step that the request arrived in, and the ledger when that step ended.
+  // The step that the request arrived in, and the handlers and the ledger when that step ended.
   first_step: Step = Step {},
+  running: Running = 0,
   before: Ledger = Ledger(),
 
   // The rest is filled in by `finish`.
@@ -126,13 +127,30 @@ fn Record.listing(self, line: Line, cpu: Controller, steps: Journal) -> List<Row
   tested claim every row in result { row.activity.is_fair(@reach()) }
 
   (listed, unlisted) = steps.read(@excerpt)
-  first = Step { ..@first_step, cycles: @before.now - @requested_at }
+  var rows = List<Row>(), start: Int = @before.now
+  rows.reserve_exact(listed.size + 3)
+  if @requested_at < start {
+    activity = @activity_of(@first_step, line, cpu)
+    rows.push(Row { start: @requested_at, cycles: start - @requested_at, activity })
+  }
 
-  var rows = List<Row>(), start: Int = @requested_at
-  for step in [first] + listed {
-    if step.cycles == 0 { continue }
-    rows.push(Row { start, cycles: step.cycles, activity: @activity_of(step, line, cpu) })
-    start += step.cycles
+  // The request was pending as each of the other steps began, so something blocked it.
+  var running = @running
+  for move in listed {
+    if move is :entry(entered) { running = cpu.after_entering(running, entered) }
+    cause = @blocker(cpu.innermost(running), line, cpu)
+    row = match move {
+      :instruction(address, cycles) | :leave(address, cycles) => Row {
+        start,
+        cycles,
+        activity: :instruction(address, cause),
+      }
+      :entry(entered) => Row { start, cycles: cpu.entry_cycles, activity: :entry(entered, cause) }
+    }
+
+    if move is :leave(_, _) { running = after_leaving(running) }
+    rows.push(row)
+    start += row.cycles
   }
 
   accepted_at = @after.now - @own_entry(cpu)

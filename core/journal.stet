@@ -1,123 +1,162 @@
 // Remembers the steps that run while requests wait, in memory that's set aside at the start.
 //
-// A step is written once, however many requests are waiting, and is never copied. The steps go in
-// pages, and each wait has an excerpt, which holds on to the pages that it covers. A page is reused
-// once nothing holds it. An excerpt lets go of its old pages one at a time, as it takes new ones,
-// so forgetting a long delay costs no more than forgetting a short one.
-import ./controller { Step }
+// A step is written once, to a small ring, however many requests are waiting. Most waits are over
+// and forgotten before the ring comes round. If one still needs a page of steps that's about to be
+// overwritten, that page is packed into the pool, where all the excerpts that cover it share it.
+// An excerpt lets go of its old pages one at a time, as it takes new ones, so forgetting a long
+// delay costs no more than forgetting a short one.
 import ./events { Line, max_lines }
+import ./packing { Move, Slot, max_step_size, pack, unpack }
+import ./pool { Page, Pool, no_page }
 
-const page_size = 64
+const page_size = 256
+const ring_pages = 4
+const ring_size = ring_pages * page_size
 
 pub type ExcerptId = distinct Int
-type Page = Size
 
-// Covers the steps from `start` up to `end`, counted from the first that the journal was given.
-type Excerpt { pages: List<Page>, start: Int = 0, end: Int? = 0 }
+// Steps and their pages are numbered from the first that the journal was given.
+type Position = Int where it >= 0
+
+// Covers the steps from `start` up to `end`.
+type Excerpt { pages: List<Page>, start: Position = 0, end: Position? = 0 }
 
 pub type Journal {
+  written: Position = 0,
+  room_until: Position = ring_size,  // The ring has the `ring_pages` pages that end here.
+  recording_lines: u32 = 0,
+
+  // Where each page in the ring will be packed, if an excerpt holds it.
+  destinations: [Page; ring_pages] = [no_page; ring_pages],
+  destination_count: Size = 0,
   steps_kept: Size,
   pool: Pool,
-  page: Page,  // The one that's being filled.
-  written: Int = 0,
   excerpts: List<Excerpt>,
-  recording_lines: u32 = 0,
   excerpt_by_line: [ExcerptId; max_lines] = [ExcerptId(0); max_lines],
+  ring: [Slot; ring_size] = [Slot {}; ring_size],
 }
 
 // Each excerpt keeps its first `steps_kept` steps, and only counts the rest.
 pub fn Journal.new(excerpt_count: Size, steps_kept: Size) -> Journal {
   // An excerpt may begin partway through a page.
   pages_each = steps_kept.ceil_div(page_size) + 1
-  excerpts = List.filled_by(excerpt_count, id => {
-    Excerpt { pages: List.filled_by(pages_each, at => Page(id * pages_each + at)) }
-  })
-
-  // There's one page more than the excerpts can hold, so one is always left to write to.
-  page = excerpt_count * pages_each
-  Journal { steps_kept, pool: Pool(page + 1), page, excerpts }
+  Journal {
+    steps_kept,
+    pool: Pool(excerpt_count * pages_each + ring_pages, page_size * max_step_size),
+    excerpts: List.filled_by(excerpt_count, _ => Excerpt {
+      pages: List.filled(pages_each, no_page),
+    }),
+  }
 }
 
+pub fn Journal.is_recording(self) -> Bool { @recording_lines != 0 }
+
 // Starts to record this line's wait, in place of whatever the excerpt had.
-pub fn Journal.begin(edit self, line: Line, id: ExcerptId) {
+pub inline fn Journal.begin(edit self, line: Line, id: ExcerptId) {
+  if @recording_lines == 0 and @destination_count == 0 {
+    @room_until = @written - @written % page_size + ring_size
+  }
+
   @recording_lines |= u32(1) << line
   @excerpt_by_line[line] = id
   edit excerpt = @excerpts[Int(id)]
   excerpt.start = @written
   excerpt.end = none
-  @pool.hold(edit excerpt.pages[0], @page)
 }
 
-pub fn Journal.end(edit self, line: Line) {
-  @recording_lines &= ~(u32(1) << line)
-  @excerpts[Int(@excerpt_by_line[line])].end = @written
+// Stops recording this line's wait. Its excerpt can't be read again.
+pub inline fn Journal.discard(edit self, line: Line) { @recording_lines &= ~(u32(1) << line) }
+
+// Stops recording this line's wait, and keeps its excerpt.
+pub fn Journal.keep(edit self, line: Line) {
+  @discard(line)
+  id = @excerpt_by_line[line]
+  @excerpts[Int(id)].end = @written
+  oldest = @oldest_page()
+  for number in oldest..oldest + ring_pages { @hold_if_needed(id, number) }
 }
 
-pub fn Journal.is_recording(self) -> Bool { @recording_lines != 0 }
-
-pub inline fn Journal.add(edit self, step: Step) {
-  if @recording_lines == 0 { return }
-  @pool.pages[@page][@written % page_size] = step
-  @written += 1
-  if @written % page_size == 0 { @turn_page() }
+pub inline fn Journal.add(edit self, move: Move) {
+  if not @is_recording() { return }
+  if not @has_room() { @make_room() }
+  @write(move)
 }
 
-fn Journal.turn_page(edit self) {
-  @page = @pool.exchange(@page)
+pub inline fn Journal.has_room(self) -> Bool { @written < @room_until }
+
+// The same as `add`, for a caller which knows that a wait is being recorded.
+pub inline fn Journal.write(edit self, move: Move) {
+  require @has_room()
+
+  position = @written
+  @written = position + 1
+  @ring[position & (ring_size - 1)] = move.slot()
+}
+
+fn Journal.oldest_page(self) -> Position { @room_until / page_size - ring_pages }
+
+// Takes the oldest page out of the ring.
+fn Journal.make_room(edit self) {
+  number = @oldest_page()
   for line in 0..@recording_lines.bit_width() {
-    if ((@recording_lines >> line) & 1) == 0 { continue }
-    edit excerpt = @excerpts[Int(@excerpt_by_line[line])]
-    at = @written / page_size - excerpt.start / page_size
-    if at < excerpt.pages.size { @pool.hold(edit excerpt.pages[at], @page) }
+    if ((@recording_lines >> line) & 1) == 1 { @hold_if_needed(@excerpt_by_line[line], number) }
   }
+
+  @room_until += page_size
+  page = replace(edit @destinations[number % ring_pages], no_page)
+  if page == no_page { return }
+  var bytes = [u8(0); page_size * max_step_size]
+  size = pack(@ring.chunk(number % ring_pages, page_size), edit bytes)
+  @pool.fill(page, bytes[..size])
+  @pool.release(page)
+  @destination_count -= 1
+}
+
+// Has an excerpt hold this page of the ring, if it keeps any of the page's steps.
+fn Journal.hold_if_needed(edit self, id: ExcerptId, number: Position) {
+  (start, end) = @kept_by(id)
+  if max(start, number * page_size) >= min(end, (number + 1) * page_size) { return }
+
+  edit held = @excerpts[Int(id)].pages[number - start / page_size]
+  @pool.release(held)
+  edit destination = @destinations[number % ring_pages]
+  if destination == no_page {
+    destination = @pool.new_page()
+    @destination_count += 1
+  }
+
+  @pool.hold(destination)
+  held = destination
+}
+
+fn Journal.kept_by(self, id: ExcerptId) -> (Position, Position) {
+  start = @excerpts[Int(id)].start
+  (start, start + min(@step_count(id), @steps_kept))
+}
+
+// The number of steps that an excerpt covers, whether or not it kept them.
+pub fn Journal.step_count(self, id: ExcerptId) -> Int {
+  excerpt = @excerpts[Int(id)]
+  (excerpt.end else @written) - excerpt.start
 }
 
 // Returns the steps that an excerpt kept, and how many more followed them.
-pub fn Journal.read(self, id: ExcerptId) -> (List<Step>, Int) {
-  excerpt = @excerpts[Int(id)]
-  count = (excerpt.end else @written) - excerpt.start
-  steps = List.filled_by(min(count, @steps_kept), index => {
-    at = excerpt.start % page_size + index
-    @pool.pages[excerpt.pages[at / page_size]][at % page_size]
-  })
+pub fn Journal.read(self, id: ExcerptId) -> (List<Move>, Int) {
+  (start, end) = @kept_by(id)
+  var moves = List<Move>(), slots = [Slot {}; page_size]
+  moves.reserve_exact(end - start)
+  for position in start..end {
+    number = position / page_size
+    if position == start or position % page_size == 0 {
+      if number >= @oldest_page() {
+        slots.copy_from(@ring.chunk(number % ring_pages, page_size))
+      } else {
+        unpack(@pool.read(@excerpts[Int(id)].pages[number - start / page_size]), edit slots)
+      }
+    }
 
-  (steps, count - steps.size)
-}
-
-type Pool {
-  pages: List<[Step; page_size]>,
-  holders: List<Int>,
-  free: List<Page>,  // Only the first `free_count` are in use.
-  free_count: Size = 0,
-}
-
-// Every page starts with one holder.
-fn Pool.new(page_count: Size) -> Pool {
-  Pool {
-    pages: List.filled(page_count, [Step {}; page_size]),
-    holders: List.filled(page_count, 1),
-    free: List.filled(page_count, Page(0)),
+    moves.push(slots[position % page_size].move())
   }
-}
 
-// Puts a page in an excerpt's slot, and lets go of the one that was there.
-fn Pool.hold(edit self, edit slot: Page, page: Page) {
-  @holders[page] += 1
-  @release(replace(edit slot, page))
-}
-
-// Lets go of a page, and returns one that nothing else holds.
-fn Pool.exchange(edit self, page: Page) -> Page {
-  @release(page)
-  @free_count -= 1
-  fresh = @free[@free_count]
-  @holders[fresh] = 1
-  fresh
-}
-
-fn Pool.release(edit self, page: Page) {
-  @holders[page] -= 1
-  if @holders[page] > 0 { return }
-  @free[@free_count] = page
-  @free_count += 1
+  (moves, @step_count(id) - moves.size)
 }

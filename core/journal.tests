@@ -1,23 +1,31 @@
-type FewLines = Int where 0 <= it < 3
-type Action = toggle(FewLines, use_spare: Bool) | add(count: u8)
+import ./events { Address }
 
-test "an excerpt keeps its steps while others come and go" (steps_kept: u8, actions: List<Action>) {
-  var journal = Journal(6, steps_kept), plain = List.filled(6, List<Step>())
+type FewLines = Int where 0 <= it < 3
+type Action = toggle(FewLines, use_spare: Bool, is_kept: Bool) | add(count: u8)
+
+test "an excerpt keeps its steps while others come and go" (size: u8, actions: List<Action>) {
+  steps_kept = 7 * Int(size)
+  var journal = Journal(6, steps_kept), plain = Map<Size, List<Move>>()
   var recording = Map<Line, Size>(), serial = 0
   for action in actions.repeat(3) {
     match action {
-      :toggle(line, use_spare) => if recording.swap_remove(line) is none {
-        id = 2 * line + Int(use_spare)
-        journal.begin(line, ExcerptId(id))
-        recording[line] = id
-        plain[id].clear()
-      } else {
-        journal.end(line)
+      :toggle(line, use_spare, is_kept) => match recording.swap_remove(line) {
+        none => {
+          id = 2 * line + Int(use_spare)
+          journal.begin(line, ExcerptId(id))
+          recording[line] = id
+          plain[id] = []
+        }
+        some(_) if is_kept => journal.keep(line)
+        some(id) => {
+          journal.discard(line)
+          _ = plain.swap_remove(id)
+        }
       }
-      :add(count) => for _ in 0..count {
+      :add(count) => for _ in 0..3 * Int(count) {
         serial += 1
-        journal.add(Step { cycles: serial })
-        for _, id in recording { plain[id].push(Step { cycles: serial }) }
+        journal.add(:instruction(0, serial))
+        for _, id in recording { plain.get_or_insert(id, []).push(:instruction(0, serial)) }
       }
     }
   }
@@ -28,13 +36,32 @@ test "an excerpt keeps its steps while others come and go" (steps_kept: u8, acti
   }
 }
 
-test "there's still a page to write to when every excerpt is full" {
-  var journal = Journal(2, page_size)
-  for line in [0, 1, 0] {
+// Steps that pack as badly as any can.
+fn far_and_slow(count: Size, line: Line) -> List<Move> {
+  List.filled_by(count, at => :leave(Address((at % 2) << 31), events.last_cycle - line))
+}
+
+test "there's still room when every excerpt is full of the largest steps" {
+  var journal = Journal(2, ring_size)
+  for line in [0, 1, 0, 1, 0] {
     journal.begin(line, ExcerptId(line))
-    for _ in 0..10 * page_size { journal.add(Step { cycles: line + 1 }) }
-    journal.end(line)
+    for move in far_and_slow(10 * page_size + 2, line) { journal.add(move) }
+    journal.keep(line)
   }
 
-  expect journal.read(ExcerptId(1)) == (List.filled(page_size, Step { cycles: 2 }), 9 * page_size)
+  expect journal.read(ExcerptId(1)) == (far_and_slow(ring_size, 1), 6 * page_size + 2)
+}
+
+test "a short wait that's kept outlives the ring" {
+  var journal = Journal(2, 10)
+  journal.begin(0, ExcerptId(0))
+  journal.add(:entry(3))
+  journal.keep(0)
+  for _ in 0..2 * ring_size {
+    journal.begin(1, ExcerptId(1))
+    journal.add(:instruction(4, 1))
+    journal.discard(1)
+  }
+
+  expect journal.read(ExcerptId(0)) == ([:entry(3)], 0)
 }

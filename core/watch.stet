@@ -18,6 +18,7 @@ pub type Watch {
   requests: Int = 0,
   lost: Int = 0,
   is_pending: Bool = false,
+  cycles_to_beat: Int = 0,  // The shortest of the worst.
   latencies: Histogram = Histogram(),
   current: Record,
   worst: List<Record>,  // The longest comes first. A record that's still unused has 0 cycles.
@@ -61,6 +62,7 @@ pub fn Watch.request(edit self, at: Time, cpu: Controller, edit steps: Journal) 
   @current.requested_at = at
   @current.lost = 0
   @current.first_step = cpu.last_step()
+  @current.running = cpu.running
   @current.before = cpu.ledger
   steps.begin(@line, @current.excerpt)
 }
@@ -75,9 +77,10 @@ pub fn Watch.serve(edit self, cpu: Controller, edit steps: Journal) {
   cycles = Cycles(cpu.now() - @current.requested_at)
   @is_pending = false
   @latencies.add(cycles)
-  steps.end(@line)
+  if cycles <= @cycles_to_beat { return steps.discard(@line) }
 
-  place = @worst.find_where(record => record.cycles() < cycles) else return
+  place = @worst.find_where(record => record.cycles() < cycles) else return steps.discard(@line)
+  steps.keep(@line)
   @current.finish(@line, cpu, is_served: true)
 
   // Each record from here on moves down one place, and the one that drops out is used next.
@@ -86,6 +89,8 @@ pub fn Watch.serve(edit self, cpu: Controller, edit steps: Journal) {
 
     swap(edit @worst[at], edit @current)
   }
+
+  @cycles_to_beat = @worst[@worst.size - 1].cycles()
 }
 
 pub fn Watch.totals(self) -> Totals {
