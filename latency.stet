@@ -101,49 +101,68 @@ pub inline fn Investigator.observe(edit self, event: Event) fails Refusal {
     }
   }
 
-  @observe_fully(event)
+  match event {
+    :request(line, at) => @request(line, at)
+    :execute(address, cycles) => @execute(address, cycles)
+    :sleep(address, cycles) => @sleep(address, cycles)
+    :mask(address, cycles, level) => @mask(address, cycles, level)
+    :unmask(address, cycles) => @unmask(address, cycles)
+    :enter(line) => @enter(line)
+    :leave(address, cycles) => @leave(address, cycles)
+  }
 }
 
-fn Investigator.observe_fully(edit self, event: Event) fails Refusal {
-  match event {
-    :request(line, at) => {
-      @cpu.request(line, at)
-      @watches[line].request(Time(at), @cpu, edit @steps)
-    }
-    :execute(address, cycles) => {
-      @cpu.execute(address, cycles)
-      @steps.add(:instruction(address, cycles))
-      @blocking.execute(address, cycles, @cpu)
-    }
-    :sleep(address, cycles) => {
-      @cpu.sleep(address, cycles)
-      @steps.add(:instruction(address, cycles))
-      @blocking.sleep(cycles, @cpu)
-    }
-    :mask(address, cycles, level) => {
-      @cpu.mask(address, cycles, level)
-      @steps.add(:instruction(address, cycles))
-      @blocking.mask(address, cycles, @cpu)
-    }
-    :unmask(address, cycles) => {
-      @cpu.unmask(address, cycles)
-      @steps.add(:instruction(address, cycles))
-      @blocking.release(address, cycles, @cpu)
-    }
-    :enter(line) => {
-      previous = @cpu.last_step()
-      @cpu.enter(line)
-      @watches[line].serve(@cpu, edit @steps)
-      @steps.add(:entry(line))
-      @blocking.enter(line, previous, @cpu)
-    }
-    :leave(address, cycles) => {
-      @cpu.leave(address, cycles)
-      @steps.add(:leave(address, cycles))
-      @blocking.release(address, cycles, @cpu)
-    }
-  }
+fn Investigator.request(edit self, line: Line, at: Int) fails Refusal {
+  @cpu.request(line, at)
+  @watches[line].request(Time(at), @cpu, edit @steps)
+  @set_limits()
+}
 
+fn Investigator.execute(edit self, address: Address, cycles: Cycles) fails Refusal {
+  @cpu.execute(address, cycles)
+  @steps.add(:instruction(address, cycles))
+  @blocking.execute(address, cycles, @cpu)
+  @set_limits()
+}
+
+fn Investigator.sleep(edit self, address: Address, cycles: Cycles) fails Refusal {
+  @cpu.sleep(address, cycles)
+  @steps.add(:instruction(address, cycles))
+  @blocking.sleep(cycles, @cpu)
+  @set_limits()
+}
+
+fn Investigator.mask(edit self, address: Address, cycles: Cycles, level: Level) fails Refusal {
+  @cpu.mask(address, cycles, level)
+  @steps.add(:instruction(address, cycles))
+  @blocking.mask(address, cycles, @cpu)
+  @set_limits()
+}
+
+fn Investigator.unmask(edit self, address: Address, cycles: Cycles) fails Refusal {
+  @cpu.unmask(address, cycles)
+  @steps.add(:instruction(address, cycles))
+  @blocking.release(address, cycles, @cpu)
+  @set_limits()
+}
+
+fn Investigator.enter(edit self, line: Line) fails Refusal {
+  previous = @cpu.last_step()
+  @cpu.enter(line)
+  @watches[line].serve(@cpu, edit @steps)
+  @steps.add(:entry(line))
+  @blocking.enter(line, previous, @cpu)
+  @set_limits()
+}
+
+fn Investigator.leave(edit self, address: Address, cycles: Cycles) fails Refusal {
+  @cpu.leave(address, cycles)
+  @steps.add(:leave(address, cycles))
+  @blocking.release(address, cycles, @cpu)
+  @set_limits()
+}
+
+inline fn Investigator.set_limits(edit self) {
   @quick_cycles = if @cpu.due() is none { @blocking.short_cycles } else { 0 }
   @unwatched_cycles = if @steps.is_recording() { 0 } else { @quick_cycles }
 }
