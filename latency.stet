@@ -5,7 +5,7 @@ pub module
 
 import ./core/blockages { Blockages }
 import ./core/controller { Controller }
-import ./core/delay
+import ./core/delay { Digest }
 import ./core/events
 import ./core/histogram
 import ./core/journal { Journal }
@@ -198,7 +198,8 @@ pub fn Investigator.pending_delay(self, line: Line) -> Delay? {
     pending.adds_up() and pending.blames_fairly(@interrupts[line].priority)
   }
 
-  @watches[line].pending_delay(@cpu, @steps)
+  record = try @watches[line].pending_record(@cpu)
+  record.explain(line, @cpu, @steps)
 }
 
 // The longest stretches in which a request on this line couldn't have been accepted, longest first.
@@ -217,6 +218,19 @@ pub fn Investigator.estimate(self, line: Line) -> Estimate? {
   longest = @longest_blockages(line)
   blockage = try longest.first()
   Estimate { cycles: blockage.cycles + @cpu.entry_cycles, blockage }
+}
+
+// The reports ask these three, which never hold a whole listing.
+internal fn Investigator.pending_cycles(self, line: Line) -> Int? {
+  @watches[line].pending_record(@cpu)?.cycles()
+}
+
+internal fn Investigator.pending_digest(self, line: Line) -> Digest? {
+  @watches[line].pending_record(@cpu)?.digest(line, @cpu, @steps)
+}
+
+internal fn Investigator.worst_digest(self, line: Line, place: Size) -> Digest? {
+  @watches[line].worst_record(place)?.digest(line, @cpu, @steps)
 }
 
 // A table for a person to read, with a row for each interrupt.

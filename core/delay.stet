@@ -35,6 +35,18 @@ pub data Delay {
   listing: List<Row>,   // These are in the order that they ran, and also add up to `cycles`.
 }
 
+// A delay as a report shows it. The rows of each activity are added up, so that loops stay short.
+pub data Digest {
+  requested_at: Int,
+  cycles: Int,
+  lost: Int,
+  causes: List<Share>,
+  tallies: Map<Activity, Tally>,  // These are in the order that they first ran.
+}
+
+// `first_at` counts from the request.
+pub data Tally { first_at: Int, runs: Int = 0, cycles: Int = 0 }
+
 pub spec fn Delay.adds_up(self) -> Bool { total(@causes) == @cycles }
 
 // Every mask that's blamed, as a cause or in the listing, blocks this priority.
@@ -126,17 +138,33 @@ fn Record.causes(self, line: Line, cpu: Controller) -> List<Share> {
 fn Record.listing(self, line: Line, cpu: Controller, steps: Journal) -> List<Row> {
   tested claim every row in result { row.activity.is_fair(@reach()) }
 
-  (listed, unlisted) = steps.read(@excerpt)
-  var rows = List<Row>(), start: Int = @before.now
-  rows.reserve_exact(listed.size + 3)
+  var rows = List<Row>()
+  @each_row(line, cpu, steps, row => rows.push(row))
+  rows
+}
+
+pub fn Record.digest(self, line: Line, cpu: Controller, steps: Journal) -> Digest {
+  var tallies = Map<Activity, Tally>()
+  @each_row(line, cpu, steps, row => {
+    edit tally = tallies.get_or_insert(row.activity, Tally { first_at: row.start - @requested_at })
+    tally.runs += 1
+    tally.cycles += row.cycles
+  })
+
+  causes = @causes(line, cpu)
+  Digest { requested_at: @requested_at, cycles: @cycles(), lost: @lost, causes, tallies }
+}
+
+inline fn Record.each_row(self, line: Line, cpu: Controller, steps: Journal, visit: fn(Row)) {
+  var start: Int = @before.now
   if @requested_at < start {
     activity = @activity_of(@first_step, line, cpu)
-    rows.push(Row { start: @requested_at, cycles: start - @requested_at, activity })
+    visit(Row { start: @requested_at, cycles: start - @requested_at, activity })
   }
 
   // The request was pending as each of the other steps began, so something blocked it.
   var running = @running
-  for move in listed {
+  steps.replay(@excerpt, move => {
     if move is :entry(entered) { running = cpu.after_entering(running, entered) }
     cause = @blocker(cpu.innermost(running), line, cpu)
     row = match move {
@@ -149,24 +177,23 @@ fn Record.listing(self, line: Line, cpu: Controller, steps: Journal) -> List<Row
     }
 
     if move is :leave(_, _) { running = after_leaving(running) }
-    rows.push(row)
+    visit(row)
     start += row.cycles
-  }
+  })
 
   accepted_at = @after.now - @own_entry(cpu)
+  unlisted = steps.left_out(@excerpt)
   if unlisted > 0 {
-    rows.push(Row { start, cycles: accepted_at - start, activity: :unlisted(unlisted) })
+    visit(Row { start, cycles: accepted_at - start, activity: :unlisted(unlisted) })
   }
 
   if @is_served {
-    rows.push(Row {
+    visit(Row {
       start: accepted_at,
       cycles: cpu.entry_cycles,
       activity: :entry(line, :entry(line)),
     })
   }
-
-  rows
 }
 
 fn Record.own_entry(self, cpu: Controller) -> Int {

@@ -135,28 +135,32 @@ fn Journal.kept_by(self, id: ExcerptId) -> (Position, Position) {
 }
 
 // The number of steps that an excerpt covers, whether or not it kept them.
-pub fn Journal.step_count(self, id: ExcerptId) -> Int {
+fn Journal.step_count(self, id: ExcerptId) -> Int {
   excerpt = @excerpts[Int(id)]
   (excerpt.end else @written) - excerpt.start
 }
 
-// Returns the steps that an excerpt kept, and how many more followed them.
-pub fn Journal.read(self, id: ExcerptId) -> (List<Move>, Int) {
+// How many steps followed those that an excerpt kept.
+pub fn Journal.left_out(self, id: ExcerptId) -> Int { max(@step_count(id) - @steps_kept, 0) }
+
+// Visits the steps that an excerpt kept, and unpacks only a page at a time.
+pub inline fn Journal.replay(self, id: ExcerptId, visit: fn(Move)) {
   (start, end) = @kept_by(id)
-  var moves = List<Move>(), slots = [Slot {}; page_size]
-  moves.reserve_exact(end - start)
+  var slots = [Slot {}; page_size]
   for position in start..end {
-    number = position / page_size
     if position == start or position % page_size == 0 {
-      if number >= @oldest_page() {
-        slots.copy_from(@ring.chunk(number % ring_pages, page_size))
-      } else {
-        unpack(@pool.read(@excerpts[Int(id)].pages[number - start / page_size]), edit slots)
-      }
+      @load(id, position / page_size, edit slots)
     }
 
-    moves.push(slots[position % page_size].move())
+    visit(slots[position % page_size].move())
+  }
+}
+
+fn Journal.load(self, id: ExcerptId, number: Position, edit slots: [Slot]) {
+  if number >= @oldest_page() {
+    return slots.copy_from(@ring.chunk(number % ring_pages, page_size))
   }
 
-  (moves, @step_count(id) - moves.size)
+  excerpt = @excerpts[Int(id)]
+  unpack(@pool.read(excerpt.pages[number - excerpt.start / page_size]), edit slots)
 }

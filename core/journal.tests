@@ -3,6 +3,13 @@ import ./events { Address }
 type FewLines = Int where 0 <= it < 3
 type Action = toggle(FewLines, use_spare: Bool, is_kept: Bool) | add(count: u8)
 
+// Returns the steps that an excerpt kept, and how many more followed them.
+fn Journal.read(self, id: ExcerptId) -> (List<Move>, Int) {
+  var moves = List<Move>()
+  @replay(id, move => moves.push(move))
+  (moves, @left_out(id))
+}
+
 test "an excerpt keeps its steps while others come and go" (size: u8, actions: List<Action>) {
   steps_kept = 7 * Int(size)
   var journal = Journal(6, steps_kept), plain = Map<Size, List<Move>>()

@@ -2,7 +2,7 @@
 import unicode { Align }
 import ../latency { Investigator }
 import ./leaderboard { Blockage }
-import ./delay { Activity, Cause, Delay, Row }
+import ./delay { Activity, Cause, Digest, Tally }
 import ./events { Address, Line }
 import ./histogram { Histogram }
 
@@ -31,7 +31,7 @@ pub fn Report.summary(self) -> Text {
       totals.latencies.mean().map(mean => mean.to_fixed(1)) else "-",
       cell(totals.latencies.longest()),
       cell(@subject.estimate(line)?.cycles),
-      cell(@subject.pending_delay(line)?.cycles),
+      cell(@subject.pending_cycles(line)),
     ])
   }
 
@@ -48,8 +48,16 @@ pub fn Report.details(self, line: Line) -> Text {
     text.add("  A request as the longest began would wait {qualifier}{cycles(estimate.cycles)}.\n")
   }
 
-  if @subject.pending_delay(line) is some(pending) { text.add(@explain("Still pending", pending)) }
-  for at, worst in @subject.worst_delays(line) { text.add(@explain("Delay {at + 1}", worst)) }
+  if @subject.pending_digest(line) is some(pending) {
+    @explain("Still pending", pending, edit text)
+  }
+
+  var place = 0
+  while @subject.worst_digest(line, place) is some(worst) {
+    place += 1
+    @explain("Delay {place}", worst, edit text)
+  }
+
   text
 }
 
@@ -76,36 +84,74 @@ fn Report.blockage_table(self, longest: [Blockage]) -> Text {
   unicode.format_table(rows, [:right])
 }
 
-fn Report.explain(self, title: Str, late: Delay) -> Text {
+fn Report.explain(self, title: Str, late: Digest, edit text: Text) {
   var heading = "{title}: {cycles(late.cycles)} from cycle {late.requested_at}"
   if late.lost > 0 {
     heading.add(", with {late.lost.with_noun("request", "requests")} lost")
   }
 
-  if late.cycles == 0 { return "\n{heading}\n" }
+  if late.cycles == 0 { return text.add("\n{heading}\n") }
 
   var causes = List<List<Text>>()
   for share in late.causes { causes.push(["{share.cycles}", @cause_name(share.cause)]) }
-  section(heading, "{unicode.format_table(causes, [:right])}\n{@listing_table(late.listing)}")
+  text.add(section(heading, "{unicode.format_table(causes, [:right])}"))
+  text.add("\n")
+  @add_listing(late.tallies, edit text)
 }
 
-// An instruction that ran several times for the same cause gets one row, so that loops stay short.
-fn Report.listing_table(self, listing: [Row]) -> Text {
-  var rows: List<List<Text>> = [["first at", "runs", "cycles", "step", "cause"]]
-  for activity, runs in listing.group_by(row => row.activity) {
-    (step, cause) = @activity_names(activity)
-    offset = runs[0].start - listing[0].start
-    rows.push(["+{offset}", "{runs.size}", "{runs.sum(run => run.cycles)}", step, cause])
+// This table can have thousands of rows, so it's laid out here, with no Text for each cell.
+fn Report.add_listing(self, tallies: Map<Activity, Tally>, edit text: Text) {
+  var steps = "", widths = ["first at".size, "runs".size, "cycles".size, "step".size]
+  for activity, tally in tallies {
+    step = printable(@step_name(activity))
+    steps.add("{step}\n")
+    widths[0] = max(widths[0], 1 + digit_count(tally.first_at))
+    widths[1] = max(widths[1], digit_count(tally.runs))
+    widths[2] = max(widths[2], digit_count(tally.cycles))
+    widths[3] = max(widths[3], unicode.display_width(step))
   }
 
-  unicode.format_table(rows, [:right, :right, :right])
+  text.add("  {"first at".pad_start(widths[0])}  {"runs".pad_start(widths[1])}")
+  text.add("  {"cycles".pad_start(widths[2])}  {"step".pad_end(widths[3])}  cause\n")
+
+  var names = Map<Cause, Text>(), rest = steps[..]
+  for activity, tally in tallies {
+    (step, after) = rest.cut('\n')
+    rest = after else panic("each step's name ends a line")
+    add_spaces(edit text, 2 + widths[0] - 1 - digit_count(tally.first_at))
+    text.add("+{tally.first_at}")
+    add_spaces(edit text, 2 + widths[1] - digit_count(tally.runs))
+    text.add("{tally.runs}")
+    add_spaces(edit text, 2 + widths[2] - digit_count(tally.cycles))
+    text.add("{tally.cycles}  {step}")
+    if activity is :instruction(_, cause) | :entry(_, cause) {
+      add_spaces(edit text, widths[3] - unicode.display_width(step) + 2)
+      text.add(names.get_or_insert_by(cause, () => printable(@cause_name(cause))))
+    }
+
+    text.add("\n")
+  }
 }
 
-fn Report.activity_names(self, activity: Activity) -> (Text, Text) {
+// A cell as unicode.format_table would show it, with nothing left that could break a table.
+fn printable(take name: Text) -> Text {
+  if name.bytes.all(byte => byte is ' '..='~') { return name }
+  unicode.format_table([[name, "|"]], []).trim_suffix("  |\n")
+}
+
+fn digit_count(number: Int) -> Int {
+  if number == 0 { 1 } else { u64(number).ilog10() + 1 }
+}
+
+fn add_spaces(edit text: Text, count: Int) {
+  for _ in 0..count { text.push(' ') }
+}
+
+fn Report.step_name(self, activity: Activity) -> Text {
   match activity {
-    :instruction(address, cause) => (@locate(address), @cause_name(cause))
-    :entry(line, cause) => ("(enter {@subject.interrupts[line].name})", @cause_name(cause))
-    :unlisted(steps) => ("({steps} more, past Options.steps_listed)", "")
+    :instruction(address, _) => @locate(address)
+    :entry(line, _) => "(enter {@subject.interrupts[line].name})"
+    :unlisted(steps) => "({steps} more, past Options.steps_listed)"
   }
 }
 

@@ -101,9 +101,15 @@ pub fn Watch.worst_delays(self, cpu: Controller, steps: Journal) -> List<Delay> 
   @worst.filter(record => record.is_served).map(record => record.explain(@line, cpu, steps))
 }
 
-pub fn Watch.pending_delay(self, cpu: Controller, steps: Journal) -> Delay? {
+// The record in this place among the worst, if that many requests have been served.
+pub fn Watch.worst_record(self, place: Size) -> Record? {
+  record = try @worst.get(place)
+  if record.is_served { record } else { none }
+}
+
+pub fn Watch.pending_record(self, cpu: Controller) -> Record? {
   if not @is_pending { return none }
   var record = copy @current
   record.finish(@line, cpu, is_served: false)
-  record.explain(@line, cpu, steps)
+  record
 }

@@ -76,3 +76,17 @@ test "the caller can name addresses" {
     .details(sensor, symbol_at(_, 0x10))
     .contains("save+4          level 5 mask at save+0")
 }
+
+fn awkward_name(address: Address) -> Text {
+  if address == 0x14 { "待つ" } else { "a\tb\n" }
+}
+
+test "a listing stays lined up when names are wide or have control characters" {
+  expect short_run().details(sensor, awkward_name).lines().last_items(5) == [
+    "  first at  runs  cycles  step            cause",
+    "        +0     1       1  a\u{fffd}b\u{fffd}            instruction at a\u{fffd}b\u{fffd}",
+    "        +1     2      40  待つ            level 5 mask at a\u{fffd}b\u{fffd}",
+    "       +41     1       1  a\u{fffd}b\u{fffd}            level 5 mask at a\u{fffd}b\u{fffd}",
+    "       +42     1      10  (enter sensor)  entry to sensor",
+  ]
+}
