@@ -10,7 +10,7 @@ import ./packing { Move, Slot, max_step_size, pack, unpack }
 import ./pool { Page, Pool, no_page }
 
 const page_size = 256
-const ring_pages = 4
+const ring_pages = 8
 const ring_size = ring_pages * page_size
 
 pub type ExcerptId = distinct Int

@@ -11,7 +11,7 @@ fn Journal.read(self, id: ExcerptId) -> (List<Move>, Int) {
 }
 
 test "an excerpt keeps its steps while others come and go" (size: u8, actions: List<Action>) {
-  steps_kept = 7 * Int(size)
+  steps_kept = 13 * Int(size)
   var journal = Journal(6, steps_kept), plain = Map<Size, List<Move>>()
   var recording = Map<Line, Size>(), serial = 0
   for action in actions.repeat(3) {
@@ -29,7 +29,7 @@ test "an excerpt keeps its steps while others come and go" (size: u8, actions: L
           _ = plain.swap_remove(id)
         }
       }
-      :add(count) => for _ in 0..3 * Int(count) {
+      :add(count) => for _ in 0..5 * Int(count) {
         serial += 1
         journal.add(:instruction(0, serial))
         for _, id in recording { plain.get_or_insert(id, []).push(:instruction(0, serial)) }
@@ -52,11 +52,11 @@ test "there's still room when every excerpt is full of the largest steps" {
   var journal = Journal(2, ring_size)
   for line in [0, 1, 0, 1, 0] {
     journal.begin(line, ExcerptId(line))
-    for move in far_and_slow(10 * page_size + 2, line) { journal.add(move) }
+    for move in far_and_slow(3 * ring_size + 2, line) { journal.add(move) }
     journal.keep(line)
   }
 
-  expect journal.read(ExcerptId(1)) == (far_and_slow(ring_size, 1), 6 * page_size + 2)
+  expect journal.read(ExcerptId(1)) == (far_and_slow(ring_size, 1), 2 * ring_size + 2)
 }
 
 test "a short wait that's kept outlives the ring" {
