@@ -1,6 +1,6 @@
 // Turns what was recorded of a request's wait into an explanation.
 import ./controller { Controller, Mask, Running, Step, after_leaving }
-import ./events { Address, Line, max_lines, max_priority }
+import ./events { Address, Line, max_priority }
 import ./journal { ExcerptId, Journal }
 import ./ledger { Context, Ledger, Time, main_program }
 
@@ -101,7 +101,7 @@ pub spec fn Record.reach(self) -> Int {
 pub fn Record.cycles(self) -> Int { @after.now - @requested_at }
 
 pub fn Record.explain(self, line: Line, cpu: Controller, steps: Journal) -> Delay {
-  tested claim result.adds_up() and result.blames_fairly(@reach())
+  claim result.adds_up() and result.blames_fairly(@reach())
 
   Delay {
     line,
@@ -114,8 +114,8 @@ pub fn Record.explain(self, line: Line, cpu: Controller, steps: Journal) -> Dela
 }
 
 fn Record.causes(self, line: Line, cpu: Controller) -> List<Share> {
-  tested claim total(result) == @cycles()
-  tested claim every share in result { share.cause.is_fair(@reach()) }
+  claim total(result) == @cycles()
+  claim every share in result { share.cause.is_fair(@reach()) }
 
   var shares = List<Share>()
   in_first_step = @before.now - @requested_at
@@ -123,8 +123,12 @@ fn Record.causes(self, line: Line, cpu: Controller) -> List<Share> {
 
   // The ledger charges the request's own entry to its handler, but that's a cause by itself.
   own_entry = @own_entry(cpu)
-  for context in 0..=max_lines {
-    spent = @after.spent_by(Context(context)) - @before.spent_by(Context(context))
+  (before, after) = (@before.spent(), @after.spent())
+  for context in 0..after.size {
+    invariant total(shares) + (if context > line { own_entry } else { 0 })
+      == in_first_step + after[..context].sum() - before[..context].sum()
+
+    spent = after[context] - before[context]
     cycles = if context == line { spent - own_entry } else { spent }
     if cycles != 0 {
       add_share(edit shares, @blocker(Context(context), line, cpu), cycles)
@@ -136,7 +140,7 @@ fn Record.causes(self, line: Line, cpu: Controller) -> List<Share> {
 }
 
 fn Record.listing(self, line: Line, cpu: Controller, steps: Journal) -> List<Row> {
-  tested claim every row in result { row.activity.is_fair(@reach()) }
+  claim every row in result { row.activity.is_fair(@reach()) }
 
   var rows = List<Row>()
   @each_row(line, cpu, steps, row => rows.push(row))
@@ -228,7 +232,7 @@ fn is_blocking_handler(context: Context, line: Line, cpu: Controller) -> Bool {
 }
 
 fn add_share(edit shares: List<Share>, cause: Cause, cycles: Int) {
-  tested claim total(shares) == total(old shares) + cycles
+  claim total(shares) == total(old shares) + cycles
 
   if cycles == 0 { return }
   match shares.find_where(share => share.cause == cause) {

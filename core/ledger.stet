@@ -1,6 +1,6 @@
 // The clock, and whose code each of its cycles went to. The difference between two copies says
 // where a delay went, so an instruction needn't visit the requests that are waiting for it.
-import ./events { Cycles, Refusal, last_cycle, max_lines }
+import ./events { Cycles, last_cycle, max_lines }
 
 pub type Time = Int where 0 <= it <= last_cycle
 
@@ -15,7 +15,7 @@ pub type Ledger {
   charged_until: Time = 0,
   charged: [Time; max_lines + 1] = [Time(0); max_lines + 1],
 }
-  tested claim @charged_until == @charged.sum() and @charged_until <= @now
+  claim @charged_until == @charged.sum() and @charged_until <= @now
 
 pub fn Ledger.new() -> Ledger { Ledger {} }
 
@@ -35,4 +35,13 @@ pub inline fn Ledger.switch_to(edit self, context: Context) {
 
 pub inline fn Ledger.spent_by(self, context: Context) -> Int {
   @charged[context] + if context == @running { @now - @charged_until } else { 0 }
+}
+
+// The same, for every context.
+pub fn Ledger.spent(self) -> [Time; max_lines + 1] {
+  claim result.sum() == @now
+
+  var spent = @charged
+  spent[@running] += @now - @charged_until
+  spent
 }
