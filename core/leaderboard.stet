@@ -41,8 +41,6 @@ pub data Entry { start: Int = 0, cycles: Int = 0, culprit: Suspect = 0 }
 // The longest that a culprit is known to have blocked a range of ranks.
 type Offer { culprit_and_range: Int = 0, cycles: Int = 0 }
 
-const offer_bits = 7
-
 pub type Leaderboard {
   line_count: LineCount,
   kept: BlockageCount,
@@ -52,12 +50,19 @@ pub type Leaderboard {
   shortest_from: [Int; max_lines + 1] = [0; max_lines + 1],
   shortest_below: [Int; max_lines + 1] = [0; max_lines + 1],
 
-  // A cache, so that a culprit which recurs isn't offered to each rank every time.
-  offers: [Offer; 1 << offer_bits] = [Offer {}; 1 << offer_bits],
+  // A cache, so that a culprit which recurs isn't offered to each rank every time. Up to `kept`
+  // culprits can recur for a rank without being too short, so its size goes by that.
+  offers: List<Offer>,
 }
 
 pub fn Leaderboard.new(line_count: LineCount, kept: BlockageCount) -> Leaderboard {
-  var board = Leaderboard { line_count, kept, entries: List.filled(line_count * kept, Entry {}) }
+  var board = Leaderboard {
+    line_count,
+    kept,
+    entries: List.filled(line_count * kept, Entry {}),
+    offers: List.filled(max_lines * kept, Offer {}),
+  }
+
   board.find_shortest()
   board
 }
@@ -72,7 +77,8 @@ pub fn Leaderboard.to_beat_below(self, high: LineCount) -> Int { @shortest_below
 pub inline fn Leaderboard.offer(edit self, low: LineCount, high: LineCount, entry: Entry) {
   if entry.cycles <= max(@to_beat_from(low), @to_beat_below(high)) { return }
   culprit_and_range = (entry.culprit << 12) + (low << 6) + high
-  edit earlier = @offers[(u64(culprit_and_range) *% 0x9e37_79b9_7f4a_7c15) >> (64 - offer_bits)]
+  hash = u64(culprit_and_range) *% 0x9e37_79b9_7f4a_7c15
+  edit earlier = @offers[Int(hash.mul_high(u64(@offers.size)))]
   if earlier.culprit_and_range == culprit_and_range and earlier.cycles >= entry.cycles { return }
   earlier = Offer { culprit_and_range, cycles: entry.cycles }
   @offer_to_each(low, high, entry)
