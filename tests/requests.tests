@@ -38,3 +38,13 @@ test "a run can go on after an event is refused" {
   run.observe(:enter(sensor))
   expect run.totals(sensor).requests == 1 and run.totals(sensor).latencies.longest() == 10
 }
+
+test "a quick instruction is refused too, when a line is due or the clock is nearly out" {
+  var run = after([:sleep(0, (1 << 62) - 100)])
+  for at in 0..10 { run.observe(:execute(u32(at), 9)) }
+  run.observe(:execute(0, 8))
+  expect run.observe(:execute(0, 2)) fails :clock_overflow
+  run.observe(:request(sensor, run.now()))
+  expect run.observe(:execute(0, 1)) fails :must_enter(1)
+  expect run.now() == (1 << 62) - 2
+}
