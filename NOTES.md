@@ -18,7 +18,8 @@
 4. Every delay is in its histogram, and the ones kept in detail are the worst.
 5. The estimate is how late the interrupt would have been at the start of its longest blockage, so
    it's never less than a delay that really happened.
-6. An event takes a small fixed amount of work and no new memory, however long the run or the delay.
+6. An event takes a small fixed amount of work and no memory beyond what was set aside at the start,
+   however long the run or the delay.
 7. An event that's refused changes nothing.
 
 ## Other rules

@@ -100,10 +100,20 @@ to blame for the most cycles.
 | `steps_listed` | 4096 | The steps listed for a delay. The rest share one row, and its causes stay exact. |
 | `blockages_kept` | 4 | The longest blockages kept for each line. |
 
-All memory is set aside at the start. Most of it is 16 bytes × `steps_listed` × (`delays_kept` + 1)
-for each line, or about 330 KB by default. With 32 lines, an event took 4 to 5 ns on ordinary
-firmware, and 10 to 12 ns on traces that do little but mask or interrupt. To time 100 million
-events of each kind: `stet build bench/main.stet -o tmp/bench && tmp/bench 100`.
+All memory is set aside at the start. Most of it is room for the listings at their very worst: about
+17 bytes × `steps_listed` × (`delays_kept` + 1) for each line, or 350 KB by default. A step usually
+takes under 2 bytes of that, and Linux only supplies the pages that get used.
+
+With 32 lines, an event took 1 to 2 ns on ordinary firmware, and 4 to 9 ns on traces that do little
+but mask, interrupt or starve. Two kinds of step cost more. One that sets a new longest blockage is
+offered to each line, which took 300 ns. And during a long wait, one in 256 packs the steps before
+it. To time 100 million events of each kind:
+`stet build bench/main.stet -o tmp/bench && tmp/bench 100`.
+
+bench/soak.stet runs an elevator's firmware with 24 interrupts. A billion steps took 3 to 6 s on a
+noisy machine, mostly in its simulator. The whole program peaked at about 1 MB, or under 3 MB when
+Linux chose to use a huge page. To run it:
+`stet build bench/soak.stet -o tmp/soak && tmp/soak 1000`.
 
 ## What's proved, and what's only tested
 
@@ -119,11 +129,13 @@ These are proved, for calls that return:
 - A latency that's added to a histogram is counted once, in a bucket that covers it. Reading the
   buckets back is only tested.
 - A refused event changes nothing.
-- `observe` never allocates, and never loops forever. That its work doesn't grow with the length of
-  the run or of a delay is only measured, by the benchmark.
+- `observe` never allocates, and never loops forever. The loops over blockages end because each
+  link is checked as it's followed. That its work doesn't grow with the length of the run or of a
+  delay is only measured, by the benchmark.
 
 The rest is only tested, by examples and against a plain model on random runs: which events are
 refused, which delays are kept, the blockages and the estimate. The estimate is also tested by
-replaying a run with that request added. The text is tested by examples. Indexes, sums and the
-ranges of arguments are checked at run time, and a line, a priority or a cycle count that's outside
-its type's range panics, as does asking about a line that has no interrupt.
+replaying a run with that request added. The text is tested by examples, and by a checksum of the
+soak's reports. Indexes, sums and the ranges of arguments are checked at run time, and a line, a
+priority or a cycle count that's outside its type's range panics, as does asking about a line that
+has no interrupt.
