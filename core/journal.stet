@@ -162,5 +162,7 @@ fn Journal.load(self, id: ExcerptId, number: Position, edit slots: [Slot]) {
   }
 
   excerpt = @excerpts[Int(id)]
-  unpack(@pool.read(excerpt.pages[number - excerpt.start / page_size]), edit slots)
+  unpack(@pool.read(excerpt.pages[number - excerpt.start / page_size]), edit slots) catch _ {
+    panic("make_room packed this page")
+  }
 }

@@ -56,18 +56,23 @@ pub fn pack(slots: [Slot], edit bytes: [u8]) -> Size {
   at
 }
 
-pub fn unpack(bytes: [u8], edit slots: [Slot]) {
+// These bytes aren't what `pack` wrote.
+pub data Malformed {}
+
+pub fn unpack(bytes: [u8], edit slots: [Slot]) fails Malformed {
   var at = 0, address: Address = 0
   for edit slot in slots {
     first = take_number(bytes, edit at)
-    (rest, form) = (u32(first / 8), first % 8)
+    rest = u32.of(first / 8) else fail Malformed {}
+    form = first % 8
     if form == entry_form {
-      slot = Slot { address: rest, cycles: 0 }
+      slot = Move.entry(Line.of(rest) else fail Malformed {}).slot()
       continue
     }
 
     address = address +% from_zigzag(rest)
-    cycles = if form < slow_form { form } else { take_number(bytes, edit at) }
+    number = if form < slow_form { form } else { take_number(bytes, edit at) }
+    cycles = Cycles.of(number) else fail Malformed {}
     slot = Slot { address, cycles: if form == leave_form { -cycles } else { cycles } }
   }
 }
@@ -90,6 +95,7 @@ inline fn put(edit bytes: [u8], edit at: Size, number: u64) {
   at += 1
 }
 
-inline fn take_number(bytes: [u8], edit at: Int) -> Int {
-  Int(leb128.read(bytes, edit at) else panic("pack wrote these bytes"))
+inline fn take_number(bytes: [u8], edit at: Int) -> Int fails Malformed {
+  number = leb128.read(bytes, edit at) else fail Malformed {}
+  Int.of(number) else fail Malformed {}
 }

@@ -23,3 +23,8 @@ test "the farthest and slowest step fits" {
 test "a run of quick instructions takes a byte for each" {
   expect packed([:instruction(4, 1), :instruction(8, 5), :instruction(0, 2)]).size == 3
 }
+
+test "bytes that are cut short or out of range are refused" {
+  expect unpacked([], 1) fails Malformed {}
+  expect unpacked([0xff, 0xff, 0xff, 0xff, 0xff, 0x7f], 1) fails Malformed {}
+}
