@@ -110,7 +110,7 @@ offered to each line, which took 300 ns. And during a long wait, one in 256 pack
 it. To time 100 million events of each kind:
 `stet build bench/main.stet -o tmp/bench && tmp/bench 100`.
 
-bench/soak.stet runs an elevator's firmware with 24 interrupts. A billion steps took 3 to 6 s on a
+bench/soak.stet runs an elevator's firmware with 24 interrupts. A billion steps took 3 to 7 s on a
 noisy machine, mostly in its simulator. The whole program peaked at about 1 MB, or under 3 MB when
 Linux chose to use a huge page. To run it:
 `stet build bench/soak.stet -o tmp/soak && tmp/soak 1000`.
