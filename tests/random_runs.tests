@@ -32,25 +32,51 @@ fn next_instruction(edit rng: Rng, edit address: Address) -> Event {
   :execute(address, 1 + rng.below(if rng.chance(0.99) { 7 } else { 1 << rng.below(48) }))
 }
 
-// Also checks that the two accept the same events. Some runs have long stretches of instructions.
-fn random_run(seed: u64) -> Run {
-  var rng = random.new(seed)
-  line_count = if rng.chance(0.1) { 32 } else { rng.below(7) }
-  priorities = List.filled_by(line_count, _ => [1, 4, 5, 9, 15][rng.below(5)])
-  options = Options {
+fn random_options(edit rng: Rng) -> Options {
+  Options {
     entry_cycles: 1 + rng.below(12),
     delays_kept: rng.below(5),
     steps_listed: [0, 5, 70, 800, 4096][rng.below(5)],
     blockages_kept: 1 + rng.below(5),
   }
+}
 
-  var real = Investigator(priorities.map(priority => Interrupt { name: "", priority }), options)
-  var plain = Model { priorities, entry_cycles: options.entry_cycles }
-  var trace = List<Event>()
+fn random_priorities(edit rng: Rng, line_count: Size) -> List<Int> {
+  List.filled_by(line_count, _ => [1, 4, 5, 9, 15][rng.below(5)])
+}
+
+fn Run.new(priorities: [Int], options: Options) -> Run {
+  Run {
+    real: Investigator(priorities.map(priority => Interrupt { name: "", priority }), options),
+    plain: Model { priorities, entry_cycles: options.entry_cycles },
+    options,
+    trace: [],
+  }
+}
+
+// Gives an event to both, and checks that they accept the same ones.
+fn Run.offer(edit self, event: Event) {
+  if @plain.allows(event) {
+    @real.observe(event)
+    @plain.observe(event)
+    @trace.push(event)
+  } else {
+    expect @real.observe(event) fails _
+  }
+
+  expect @real.due() == @plain.due() and @real.now() == @plain.now
+}
+
+// Some runs have long stretches of instructions.
+fn random_run(seed: u64) -> Run {
+  var rng = random.new(seed)
+  line_count = if rng.chance(0.1) { 32 } else { rng.below(7) }
+  priorities = random_priorities(edit rng, line_count)
+  var run = Run(priorities, random_options(edit rng))
   has_stretches = line_count < 32 and rng.chance(0.2)
   var stretch_left = 0, address: Address = 0
   for _ in 0..rng.below(if has_stretches { 5000 } else { 800 }) {
-    if has_stretches and stretch_left == 0 and plain.due() is none and rng.chance(0.05) {
+    if has_stretches and stretch_left == 0 and run.plain.due() is none and rng.chance(0.05) {
       stretch_left = rng.below(1 << rng.below(13))
     }
 
@@ -58,46 +84,42 @@ fn random_run(seed: u64) -> Run {
       stretch_left -= 1
       next_instruction(edit rng, edit address)
     } else {
-      random_event(edit rng, plain)
+      random_event(edit rng, run.plain)
     }
 
-    if plain.allows(event) {
-      real.observe(event)
-      plain.observe(event)
-      trace.push(event)
-    } else {
-      expect real.observe(event) fails _
-    }
-
-    expect real.due() == plain.due() and real.now() == plain.now
+    run.offer(event)
   }
 
-  Run { real, plain, options, trace }
+  run
+}
+
+fn Run.expect_totals(self, line: Line) {
+  totals = @real.totals(line)
+  waits = @plain.waits.filter(wait => wait.line == line)
+  expect totals.requests == waits.sum(wait => wait.requests.size)
+  expect totals.lost == waits.sum(wait => wait.requests.size - 1)
+  expect totals.is_pending == @plain.pending().has(line)
+  expect totals.latencies.count == @plain.served(line).size
 }
 
 test "every request is served, lost or pending" (seed: u64) {
   run = random_run(seed)
-  for line in run.lines() {
-    totals = run.real.totals(line)
-    waits = run.plain.waits.filter(wait => wait.line == line)
-    expect totals.requests == waits.sum(wait => wait.requests.size)
-    expect totals.lost == waits.sum(wait => wait.requests.size - 1)
-    expect totals.is_pending == run.plain.pending().has(line)
-    expect totals.latencies.count == run.plain.served(line).size
+  for line in run.lines() { run.expect_totals(line) }
+}
+
+fn Run.expect_histogram(self, line: Line) {
+  histogram = @real.totals(line).latencies
+  latencies = @plain.served(line).map(wait => @plain.cycles_of(wait))
+  expect histogram.shortest() == latencies.min() and histogram.longest() == latencies.max()
+  expect histogram.buckets().sum(bucket => bucket.count) == latencies.size
+  for bucket in histogram.buckets() {
+    expect bucket.count == latencies.count(cycles => bucket.shortest <= cycles <= bucket.longest)
   }
 }
 
 test "every latency is in its histogram" (seed: u64) {
   run = random_run(seed)
-  for line in run.lines() {
-    histogram = run.real.totals(line).latencies
-    latencies = run.plain.served(line).map(wait => run.plain.cycles_of(wait))
-    expect histogram.shortest() == latencies.min() and histogram.longest() == latencies.max()
-    expect histogram.buckets().sum(bucket => bucket.count) == latencies.size
-    for bucket in histogram.buckets() {
-      expect bucket.count == latencies.count(cycles => bucket.shortest <= cycles <= bucket.longest)
-    }
-  }
+  for line in run.lines() { run.expect_histogram(line) }
 }
 
 fn Run.expect_explains(self, delay: Delay, wait: Wait) {
@@ -126,35 +148,44 @@ fn Run.expect_lists(self, listing: [Row], whole: [Row]) {
   expect next == whole.size
 }
 
+fn Run.expect_worst_delays(self, line: Line) {
+  waits = @plain.served(line).sorted_by(wait => -@plain.cycles_of(wait))
+  delays = @real.worst_delays(line)
+  expect delays.size == min(waits.size, @options.delays_kept)
+  for at, delay in delays { @expect_explains(delay, waits[at]) }
+}
+
 test "the delays that are kept are the worst, and each is explained" (seed: u64) {
   run = random_run(seed)
-  for line in run.lines() {
-    waits = run.plain.served(line).sorted_by(wait => -run.plain.cycles_of(wait))
-    delays = run.real.worst_delays(line)
-    expect delays.size == min(waits.size, run.options.delays_kept)
-    for at, delay in delays { run.expect_explains(delay, waits[at]) }
+  for line in run.lines() { run.expect_worst_delays(line) }
+}
+
+fn Run.expect_pending_delay(self, line: Line) {
+  match @plain.waits.first_where(wait => wait.line == line and wait.served_at is none) {
+    some(wait) => {
+      delay = @real.pending_delay(line) else panic("the model has a request pending")
+      @expect_explains(delay, wait)
+    }
+    none => expect @real.pending_delay(line) is none
   }
 }
 
 test "a pending request's delay so far is explained" (seed: u64) {
   run = random_run(seed)
-  for line in run.lines() {
-    match run.plain.waits.first_where(wait => wait.line == line and wait.served_at is none) {
-      some(wait) => run.expect_explains(try run.real.pending_delay(line), wait)
-      none => expect run.real.pending_delay(line) is none
-    }
-  }
+  for line in run.lines() { run.expect_pending_delay(line) }
+}
+
+fn Run.expect_blockages(self, line: Line) {
+  sorted = @plain.blockages(line).sorted_by(blockage => -blockage.cycles)
+  longest = sorted.group_by(blockage => blockage.culprit).map((_, group) => group[0])
+  expect @real.longest_blockages(line) == longest.first_items(@options.blockages_kept)
+  expect @real.estimate(line)?.cycles
+    == sorted.first().map(blockage => blockage.cycles + @options.entry_cycles)
 }
 
 test "the longest blockages are found, one for each culprit" (seed: u64) {
   run = random_run(seed)
-  for line in run.lines() {
-    sorted = run.plain.blockages(line).sorted_by(blockage => -blockage.cycles)
-    longest = sorted.group_by(blockage => blockage.culprit).map((_, group) => group[0])
-    expect run.real.longest_blockages(line) == longest.first_items(run.options.blockages_kept)
-    expect run.real.estimate(line)?.cycles
-      == sorted.first().map(blockage => blockage.cycles + run.options.entry_cycles)
-  }
+  for line in run.lines() { run.expect_blockages(line) }
 }
 
 test "no request was ever later than the estimate" (seed: u64) {
@@ -187,4 +218,59 @@ test "a request that arrives as the longest blockage begins is as late as estima
   if estimate.blockage.is_ongoing { return }
   replay.observe(:enter(line))
   expect replay.worst_delays(line)[0].cycles == estimate.cycles
+}
+
+fn Run.expect_findings(self, line: Line) {
+  @expect_totals(line)
+  @expect_histogram(line)
+  @expect_worst_delays(line)
+  @expect_pending_delay(line)
+  @expect_blockages(line)
+}
+
+test "the findings are right after every event, and not just the last" (seed: u64) {
+  var rng = random.new(seed)
+  priorities = random_priorities(edit rng, 1 + rng.below(4))
+  var run = Run(priorities, random_options(edit rng))
+  for _ in 0..120 {
+    run.offer(random_event(edit rng, run.plain))
+    for line in run.lines() { run.expect_findings(line) }
+  }
+}
+
+// Gives 32 lines bursts of any events, between stretches of instructions that are often longer than
+// the journal's ring or the listing. Some lines are compared after each stretch, and all at the
+// end.
+fn long_run(edit rng: Rng, options: Options, event_count: Size) -> Run {
+  priorities = List.filled_by(32, _ => 1 + rng.below(15))
+  var run = Run(priorities, options), address: Address = 0
+  while run.trace.size < event_count {
+    for _ in 0..rng.below(150) { run.offer(random_event(edit rng, run.plain)) }
+    while run.plain.due() is some(due) { run.offer(:enter(due)) }
+    for _ in 0..rng.below([300, 2500, 5000][rng.below(3)]) {
+      run.offer(next_instruction(edit rng, edit address))
+    }
+
+    for _ in 0..2 { run.expect_findings(rng.below(32)) }
+  }
+
+  for line in run.lines() { run.expect_findings(line) }
+  run
+}
+
+test "the findings are right when 32 lines wait through long stretches" (seed: u64) {
+  set_time_limit(120s)
+  var rng = random.new(seed)
+  options = random_options(edit rng)
+  _ = long_run(edit rng, options, 6000)
+}
+
+test "the findings are right in a long run at the default options" {
+  set_time_limit(120s)
+  var rng = random.new(1)
+  run = long_run(edit rng, Options {}, 60_000)
+  overflows = run.lines().count(line => run.real.worst_delays(line)
+    .any(delay => { delay.listing.any(row => row.activity is :unlisted(_)) }))
+
+  expect overflows >= 16  // Otherwise the run wouldn't be testing what it's meant to.
 }
