@@ -73,6 +73,7 @@ pub type Investigator {
   claim @cpu.priorities == @interrupts.map(interrupt => interrupt.priority)
   claim @watches.size == @interrupts.size
   claim every line, priority in @cpu.priorities { @watches[line].is_for(line, priority) }
+  claim every method { @interrupts == old @interrupts }
 
 // Starts at cycle 0, in the main program, with nothing masked. An interrupt's line is its position
 // in the list.

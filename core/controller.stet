@@ -61,13 +61,50 @@ pub type Controller {
   frames: [Frame; max_priority + 1] = [Frame {}; max_priority + 1],
   latest_raise_from: [Raise; max_priority + 1] = [Raise {}; max_priority + 1],
 }
+  // The tables agree with the priorities.
+  claim @priorities.size <= max_lines
+  claim every line in 0..@priorities.size {
+    @ranks[line] < @priorities.size and @lines_by_rank[@ranks[line]] == line
+  }
+  claim every rank in 0..@priorities.size {
+    @lines_by_rank[rank] < @priorities.size and @ranks[@lines_by_rank[rank]] == rank
+  }
+  claim every line in 0..@priorities.size {
+    every other in 0..@priorities.size {
+      (@ranks[other] < @ranks[line]) == goes_after(@priorities, other, line)
+    }
+  }
+  claim every level in 0..=max_priority {
+    @lines_blocked_by[level] == @priorities.count(priority => priority <= level)
+  }
+  claim every line, priority in @priorities {
+    every level in 0..=max_priority {
+      (@ranks[line] < @lines_blocked_by[level]) == (priority <= level)
+    }
+  }
+
+  // No event changes the priorities, and one that's refused changes nothing at all.
+  claim every method { @priorities == old @priorities }
+  claim every pub method {
+    if fails { identical(self, old self) }
+  }
+
+// If both were pending, this line would be accepted after the other.
+pub spec fn goes_after(priorities: [Int], line: Int, other: Int) -> Bool {
+  require 0 <= line < priorities.size, 0 <= other < priorities.size
+
+  priorities[line] < priorities[other] or (priorities[line] == priorities[other] and line > other)
+}
 
 pub fn Controller.new(priorities: [Priority], entry_cycles: Cycles) -> Controller {
   require priorities.size <= max_lines
+  claim result.priorities == priorities
 
   lines = List.filled_by(priorities.size, line => Line(line))
   var ranks = [Rank(0); max_lines], lines_by_rank = [Line(0); max_lines]
-  for rank, line in lines.sorted_by(line => (priorities[line], -line)) {
+  spec unsorted = lines
+  order = lines.sorted_by(line => (priorities[line], -line))
+  for rank, line in order {
     ranks[line] = rank
     lines_by_rank[rank] = line
   }
@@ -77,7 +114,28 @@ pub fn Controller.new(priorities: [Priority], entry_cycles: Cycles) -> Controlle
     lines_blocked_by[level] = priorities.count(priority => priority <= level)
   }
 
+  spec ascending = order.map(line => Int(priorities[line]))
+  prove unsorted.map(line => Int(priorities[line])) == priorities
+  proof permutation_map(order, unsorted, line => Int(priorities[line]))
+  prove every level in 0..=max_priority {
+    every rank in 0..order.size {
+      (rank < lines_blocked_by[level]) == (ascending[rank] <= level)
+    }
+  } by {
+    lowest_come_first(ascending, level)
+  }
+
   Controller { priorities, entry_cycles, ranks, lines_by_rank, lines_blocked_by }
+}
+
+proof fn lowest_come_first(ascending: [Int], level: Int) {
+  require every j in 0..ascending.size {
+    every i in 0..j { ascending[i] <= ascending[j] }
+  }
+
+  claim every at, priority in ascending {
+    (at < ascending.count(each => each <= level)) == (priority <= level)
+  }
 }
 
 pub fn Controller.now(self) -> Time { @ledger.now }
@@ -100,6 +158,9 @@ pub inline fn Controller.last_step(self) -> Step {
 
 // The latest mask that blocked this line when nothing else did. It may have been closed since.
 pub fn Controller.latest_mask(self, line: Line) -> Mask? {
+  require line < @priorities.size
+  claim if result is some(mask) { mask.level >= @priorities[line] }
+
   priority = @priorities[line]
   var latest: Mask? = none, latest_at: Time = 0
   for raise in @latest_raise_from[..priority] {
