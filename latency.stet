@@ -3,6 +3,7 @@
 
 pub module
 
+import cost
 import ./core/blockages { Blockages }
 import ./core/controller { Controller }
 import ./core/delay { Digest }
@@ -69,16 +70,20 @@ pub type Investigator {
   watches: List<Watch>,
   steps: Journal,
   blocking: Blockages,
+  pub readonly options: ProofOnly<Options>,
 }
   claim @cpu.priorities == @interrupts.map(interrupt => interrupt.priority)
   claim @watches.size == @interrupts.size
   claim every line, priority in @cpu.priorities { @watches[line].is_for(line, priority) }
-  claim every method { @interrupts == old @interrupts }
+  claim every watch in @watches { watch.kept() == @options.delays_kept }
+  claim @blocking.kept() == @options.blockages_kept
+  claim every method { @interrupts == old @interrupts and @options == old @options }
 
 // Starts at cycle 0, in the main program, with nothing masked. An interrupt's line is its position
 // in the list.
 pub fn Investigator.new(interrupts: [Interrupt], options: Options = Options {}) -> Investigator {
   require interrupts.size <= max_lines
+  claim result.interrupts == interrupts and result.options == options
 
   Investigator {
     interrupts,
@@ -86,7 +91,13 @@ pub fn Investigator.new(interrupts: [Interrupt], options: Options = Options {}) 
     watches: List.filled_by(interrupts.size, line => Watch(line, options.delays_kept)),
     steps: Journal(interrupts.size * (options.delays_kept + 1), options.steps_listed),
     blocking: Blockages(interrupts.size, options.blockages_kept),
+    options: proof_only(options),
   }
+}
+
+// The most passes of a loop that an event can take. Nothing about the run so far comes into it.
+pub spec fn work_limit(options: Options) -> Int {
+  12_000 + 2 * options.delays_kept + 64 * options.blockages_kept
 }
 
 // Takes the simulation's next event, or fails if the controller couldn't have produced it.
@@ -94,6 +105,7 @@ pub inline fn Investigator.observe(edit self, event: Event) fails Refusal {
   claim if fails { identical(self, old self) }
   claim never allocates
   claim terminates
+  claim cost.steps() <= work_limit(@options)
 
   if event is :execute(address, cycles) {
     if cycles <= @unwatched_cycles and @cpu.try_execute(address, cycles) { return }
@@ -148,6 +160,8 @@ fn Investigator.unmask(edit self, address: Address, cycles: Cycles) fails Refusa
 }
 
 fn Investigator.enter(edit self, line: Line) fails Refusal {
+  claim cost.steps() <= work_limit(@options)
+
   previous = @cpu.last_step()
   @cpu.enter(line)
   @watches[line].serve(@cpu, edit @steps)

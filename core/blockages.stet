@@ -7,6 +7,7 @@
 //
 // Nearly all of them are too short to keep. Those are never ended, but just overwritten, and a
 // short instruction that changes no masking needn't be reported here at all.
+import cost
 import ./controller { Controller, LineCount, Mask, Rank, Step }
 import ./events { Address, Cycles, Line, max_lines, max_priority }
 import ./leaderboard { Blockage, BlockageCount, Entry, Leaderboard, Suspect, suspect }
@@ -45,6 +46,8 @@ pub fn Blockages.new(line_count: LineCount, kept: BlockageCount) -> Blockages {
   stretches = [Stretch { high: line_count }; max_lines + 1]
   Blockages { line_count, stretches, longest: Leaderboard(line_count, kept) }
 }
+
+pub spec fn Blockages.kept(self) -> Int { @longest.kept }
 
 // Each of the next five takes in a step that the controller has just made.
 pub inline fn Blockages.execute(edit self, address: Address, cycles: Cycles, cpu: Controller) {
@@ -139,9 +142,12 @@ inline fn Blockages.open_from(edit self, rank: LineCount, now: Time) {
 }
 
 fn Blockages.offer_from(edit self, rank: LineCount, now: Time) {
+  claim cost.steps() <= max_lines * (66 + 2 * @kept())
+
   var at: LineCount = @blocked
   while at < @line_count {
     decreases @line_count - at
+    invariant cost.steps() <= at * (66 + 2 * @kept())
 
     stretch = @stretches[at]
     if stretch.high > rank {

@@ -1,5 +1,6 @@
 // Keeps each rank's longest blockages, one for each culprit, and says which are too short to
 // matter.
+import cost
 import ./controller { LineCount, Mask, Rank }
 import ./delay { Cause }
 import ./events { Address, Level, Line, max_lines }
@@ -43,7 +44,7 @@ type Offer { culprit_and_range: Int = 0, cycles: Int = 0 }
 
 pub type Leaderboard {
   line_count: LineCount,
-  kept: BlockageCount,
+  pub readonly kept: BlockageCount,
   entries: List<Entry>,  // Each rank has `kept`, longest first. An unused one has 0 cycles.
 
   // The shortest entry among the ranks from this one up, and among those below this one.
@@ -85,6 +86,8 @@ pub inline fn Leaderboard.offer(edit self, low: LineCount, high: LineCount, entr
 }
 
 fn Leaderboard.offer_to_each(edit self, low: LineCount, high: LineCount, entry: Entry) {
+  claim cost.steps() <= 2 * max_lines + max(high - low, 0) * (1 + 2 * @kept)
+
   var has_changed = false
   for rank in low..high {
     if keep(edit @entries.chunk(rank, @kept), entry) { has_changed = true }
@@ -95,6 +98,8 @@ fn Leaderboard.offer_to_each(edit self, low: LineCount, high: LineCount, entry: 
 
 // Keeps an entry if it beats its culprit's longest, or else the shortest of those that are kept.
 fn keep(edit longest: [Entry], entry: Entry) -> Bool {
+  claim cost.steps() <= 2 * longest.size
+
   last = longest.size - 1
   if entry.cycles <= longest[last].cycles { return false }
   var at = longest.find_where(other => other.culprit == entry.culprit) else last

@@ -2,6 +2,7 @@
 //
 // A step begins with a number whose low three bits are its form. The rest is an entry's line, or
 // else the distance from the last address. Numbers are in LEB128, and distances are zigzagged.
+import cost
 import leb128
 import ./events { Address, Cycles, Line }
 
@@ -35,6 +36,8 @@ pub const max_step_size = 5 + 9
 
 // Returns the number of bytes that it wrote.
 pub fn pack(slots: [Slot], edit bytes: [u8]) -> Size {
+  claim cost.steps() <= 19 * slots.size
+
   var at: Size = 0, last_address: Address = 0
   for slot in slots {
     if slot.cycles == 0 {
@@ -82,9 +85,12 @@ inline fn from_zigzag(number: u32) -> u32 { (number >> 1) ^ (0 -% (number & 1)) 
 
 // leb128.put appends to a List, which may allocate.
 inline fn put(edit bytes: [u8], edit at: Size, number: u64) {
+  claim cost.steps() <= 9
+
   var rest = number
   while rest >= 128 {
     decreases rest
+    invariant cost.steps() <= at - old at <= 9 and rest < 1 << (64 - 7 * (at - old at))
 
     bytes[at] = u8(rest % 128 + 128)
     at += 1

@@ -1,4 +1,5 @@
 // Times the requests of one interrupt, and keeps records of its worst delays.
+import cost
 import ./controller { Controller }
 import ./delay { Delay, Record }
 import ./events { Cycles, Line }
@@ -29,6 +30,8 @@ pub type Watch {
 pub spec fn Watch.is_for(self, line: Int, priority: Int) -> Bool {
   @line == line and every record in @worst { record.reach() >= priority }
 }
+
+pub spec fn Watch.kept(self) -> Int { @worst.size }
 
 // Each line has `kept + 1` of the journal's excerpts, which its records pass between them.
 pub fn Watch.new(line: Line, kept: Size) -> Watch {
@@ -73,6 +76,8 @@ pub fn Watch.serve(edit self, cpu: Controller, edit steps: Journal) {
   proved require @is_for(@line, cpu.priorities[@line])
   spec priority = cpu.priorities[old @line]
   claim @is_for(old @line, priority)
+  claim @kept() == (old self).kept()
+  claim cost.steps() <= 100 + 2 * @kept()
 
   cycles = Cycles(cpu.now() - @current.requested_at)
   @is_pending = false
