@@ -14,6 +14,7 @@ import ./core/leaderboard
 import ./core/ledger { Time }
 import ./core/report { Report, hex_address }
 import ./core/watch { Watch }
+import ./core/wiring { Wiring }
 
 pub type Address = events.Address
 pub type Cycles = events.Cycles
@@ -72,9 +73,9 @@ pub type Investigator {
   blocking: Blockages,
   pub readonly options: ProofOnly<Options>,
 }
-  claim @cpu.priorities == @interrupts.map(interrupt => interrupt.priority)
+  claim @cpu.wiring.priorities == @interrupts.map(interrupt => interrupt.priority)
   claim @watches.size == @interrupts.size
-  claim every line, priority in @cpu.priorities { @watches[line].is_for(line, priority) }
+  claim every line, priority in @cpu.wiring.priorities { @watches[line].is_for(line, priority) }
   claim every watch in @watches { watch.kept() == @options.delays_kept }
   claim @blocking.kept() == @options.blockages_kept
   claim every method { @interrupts == old @interrupts and @options == old @options }
@@ -87,7 +88,7 @@ pub fn Investigator.new(interrupts: [Interrupt], options: Options = Options {}) 
 
   Investigator {
     interrupts,
-    cpu: Controller(interrupts.map(interrupt => interrupt.priority), options.entry_cycles),
+    cpu: Controller(Wiring(interrupts.map(interrupt => interrupt.priority), options.entry_cycles)),
     watches: List.filled_by(interrupts.size, line => Watch(line, options.delays_kept)),
     steps: Journal(interrupts.size * (options.delays_kept + 1), options.steps_listed),
     blocking: Blockages(interrupts.size, options.blockages_kept),
@@ -203,7 +204,7 @@ pub fn Investigator.worst_delays(self, line: Line) -> List<Delay> {
     worst.adds_up() and worst.blames_fairly(@interrupts[line].priority)
   }
 
-  @watches[line].worst_delays(@cpu, @steps)
+  @watches[line].worst_delays(@cpu.wiring, @steps)
 }
 
 // The delay so far of a request that's still pending, which is all there is of one that's starved.
@@ -214,7 +215,7 @@ pub fn Investigator.pending_delay(self, line: Line) -> Delay? {
   }
 
   record = try @watches[line].pending_record(@cpu)
-  record.explain(line, @cpu, @steps)
+  record.explain(line, @cpu.wiring, @steps)
 }
 
 // The longest stretches in which a request on this line couldn't have been accepted, longest first.
@@ -222,7 +223,7 @@ pub fn Investigator.pending_delay(self, line: Line) -> Delay? {
 pub fn Investigator.longest_blockages(self, line: Line) -> List<Blockage> {
   require line < @interrupts.size
 
-  @blocking.longest_for(@cpu.ranks[line], @cpu)
+  @blocking.longest_for(@cpu.wiring.ranks[line], @cpu)
 }
 
 // How late this interrupt would have been, had it arrived as its longest blockage began. That says
@@ -232,7 +233,7 @@ pub fn Investigator.estimate(self, line: Line) -> Estimate? {
 
   longest = @longest_blockages(line)
   blockage = try longest.first()
-  Estimate { cycles: blockage.cycles + @cpu.entry_cycles, blockage }
+  Estimate { cycles: blockage.cycles + @cpu.wiring.entry_cycles, blockage }
 }
 
 // The reports ask these three, which never hold a whole listing.
@@ -241,11 +242,11 @@ internal fn Investigator.pending_cycles(self, line: Line) -> Int? {
 }
 
 internal fn Investigator.pending_digest(self, line: Line) -> Digest? {
-  @watches[line].pending_record(@cpu)?.digest(line, @cpu, @steps)
+  @watches[line].pending_record(@cpu)?.digest(line, @cpu.wiring, @steps)
 }
 
 internal fn Investigator.worst_digest(self, line: Line, place: Size) -> Digest? {
-  @watches[line].worst_record(place)?.digest(line, @cpu, @steps)
+  @watches[line].worst_record(place)?.digest(line, @cpu.wiring, @steps)
 }
 
 // A table for a person to read, with a row for each interrupt.

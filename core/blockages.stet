@@ -8,10 +8,11 @@
 // Nearly all of them are too short to keep. Those are never ended, but just overwritten, and a
 // short instruction that changes no masking needn't be reported here at all.
 import cost
-import ./controller { Controller, LineCount, Mask, Rank, Step }
+import ./controller { Controller, Mask, Step }
 import ./events { Address, Cycles, Line, max_lines, max_priority }
 import ./leaderboard { Blockage, BlockageCount, Entry, Leaderboard, Suspect, suspect }
 import ./ledger { Context, Time, main_program }
+import ./wiring { LineCount, Rank }
 
 // A blockage in progress, for the ranks from its own index up to `high`, where the next one is.
 type Stretch { high: LineCount = 0, start: Time = 0, culprit: Suspect = 0, culprit_cycles: Int = 0 }
@@ -79,8 +80,8 @@ pub inline fn Blockages.mask(edit self, address: Address, cycles: Cycles, cpu: C
 }
 
 pub inline fn Blockages.enter(edit self, line: Line, previous: Step, cpu: Controller) {
-  (context, cycles) = (Context(line), cpu.entry_cycles)
-  (rank, high) = (cpu.ranks[line], cpu.blocked())
+  (context, cycles) = (Context(line), cpu.wiring.entry_cycles)
+  (rank, high) = (cpu.wiring.ranks[line], cpu.blocked())
   start = Time(cpu.now() - cycles)
   if @updated_at != start {
     @begin_top(start, suspect(:instruction(previous.address)), previous.cycles)
@@ -190,7 +191,7 @@ fn Stretch.until(self, now: Time) -> Entry {
 }
 
 pub fn Blockages.longest_for(self, rank: Rank, cpu: Controller) -> List<Blockage> {
-  is_outranked = cpu.due() is some(due) and rank < cpu.ranks[due]
+  is_outranked = cpu.due() is some(due) and rank < cpu.wiring.ranks[due]
   @longest.longest(rank, @latest_for(rank, cpu), is_ongoing: rank < @blocked or is_outranked)
 }
 

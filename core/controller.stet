@@ -1,17 +1,10 @@
 // Follows the state of the invented interrupt controller, and refuses what it couldn't have done.
-import ./events { Address, Cycles, Level, Line, Priority, Refusal, max_lines, max_priority }
+import ./events { Address, Cycles, Level, Line, Refusal, max_priority }
 import ./ledger { Context, Ledger, Time, main_program }
-
-// A line's rank is the number of lines that would be accepted after it. A level always blocks the
-// lowest ranks, so a count of lines says which ones are blocked.
-pub type Rank = Int where 0 <= it < max_lines
-pub type LineCount = Int where 0 <= it <= max_lines
+import ./wiring { LineCount, Running, Wiring, after_leaving }
 
 // The instruction that opened a mask, and the highest priority that it blocks.
 pub data Mask { address: Address, level: Level }
-
-// The ranks of the handlers that have been entered and haven't returned.
-pub type Running = u32
 
 pub type StepKind = instruction | sleep | entry
 
@@ -51,92 +44,19 @@ pub type Controller {
   level_in_force: Level = 0,
   lines_blocked: LineCount = 0,
 
-  pub readonly priorities: List<Priority>,
-  pub readonly entry_cycles: Cycles,
-  pub readonly ranks: [Rank; max_lines],
-  lines_by_rank: [Line; max_lines],
-  lines_blocked_by: [LineCount; max_priority + 1],
+  pub readonly wiring: Wiring,
 
   // Each frame has a higher level than the one around it, so levels can index the stack.
   frames: [Frame; max_priority + 1] = [Frame {}; max_priority + 1],
   latest_raise_from: [Raise; max_priority + 1] = [Raise {}; max_priority + 1],
 }
-  // The tables agree with the priorities.
-  claim @priorities.size <= max_lines
-  claim every line in 0..@priorities.size {
-    @ranks[line] < @priorities.size and @lines_by_rank[@ranks[line]] == line
-  }
-  claim every rank in 0..@priorities.size {
-    @lines_by_rank[rank] < @priorities.size and @ranks[@lines_by_rank[rank]] == rank
-  }
-  claim every line in 0..@priorities.size {
-    every other in 0..@priorities.size {
-      (@ranks[other] < @ranks[line]) == goes_after(@priorities, other, line)
-    }
-  }
-  claim every level in 0..=max_priority {
-    @lines_blocked_by[level] == @priorities.count(priority => priority <= level)
-  }
-  claim every line, priority in @priorities {
-    every level in 0..=max_priority {
-      (@ranks[line] < @lines_blocked_by[level]) == (priority <= level)
-    }
-  }
-
   // No event changes the priorities, and one that's refused changes nothing at all.
-  claim every method { @priorities == old @priorities }
+  claim every method { identical(@wiring, old @wiring) }
   claim every pub method {
     if fails { identical(self, old self) }
   }
 
-// If both were pending, this line would be accepted after the other.
-pub spec fn goes_after(priorities: [Int], line: Int, other: Int) -> Bool {
-  require 0 <= line < priorities.size, 0 <= other < priorities.size
-
-  priorities[line] < priorities[other] or (priorities[line] == priorities[other] and line > other)
-}
-
-pub fn Controller.new(priorities: [Priority], entry_cycles: Cycles) -> Controller {
-  require priorities.size <= max_lines
-  claim result.priorities == priorities
-
-  lines = List.filled_by(priorities.size, line => Line(line))
-  var ranks = [Rank(0); max_lines], lines_by_rank = [Line(0); max_lines]
-  spec unsorted = lines
-  order = lines.sorted_by(line => (priorities[line], -line))
-  for rank, line in order {
-    ranks[line] = rank
-    lines_by_rank[rank] = line
-  }
-
-  var lines_blocked_by = [LineCount(0); max_priority + 1]
-  for level in 0..=max_priority {
-    lines_blocked_by[level] = priorities.count(priority => priority <= level)
-  }
-
-  spec ascending = order.map(line => Int(priorities[line]))
-  prove unsorted.map(line => Int(priorities[line])) == priorities
-  proof permutation_map(order, unsorted, line => Int(priorities[line]))
-  prove every level in 0..=max_priority {
-    every rank in 0..order.size {
-      (rank < lines_blocked_by[level]) == (ascending[rank] <= level)
-    }
-  } by {
-    lowest_come_first(ascending, level)
-  }
-
-  Controller { priorities, entry_cycles, ranks, lines_by_rank, lines_blocked_by }
-}
-
-proof fn lowest_come_first(ascending: [Int], level: Int) {
-  require every j in 0..ascending.size {
-    every i in 0..j { ascending[i] <= ascending[j] }
-  }
-
-  claim every at, priority in ascending {
-    (at < ascending.count(each => each <= level)) == (priority <= level)
-  }
-}
+pub fn Controller.new(take wiring: Wiring) -> Controller { Controller { wiring } }
 
 pub fn Controller.now(self) -> Time { @ledger.now }
 pub fn Controller.level(self) -> Level { @level_in_force }
@@ -158,10 +78,10 @@ pub inline fn Controller.last_step(self) -> Step {
 
 // The latest mask that blocked this line when nothing else did. It may have been closed since.
 pub fn Controller.latest_mask(self, line: Line) -> Mask? {
-  require line < @priorities.size
-  claim if result is some(mask) { mask.level >= @priorities[line] }
+  require line < @wiring.priorities.size
+  claim if result is some(mask) { mask.level >= @wiring.priorities[line] }
 
-  priority = @priorities[line]
+  priority = @wiring.priorities[line]
   var latest: Mask? = none, latest_at: Time = 0
   for raise in @latest_raise_from[..priority] {
     if raise.mask.level >= priority and raise.at > latest_at {
@@ -184,12 +104,12 @@ pub inline fn Controller.try_execute(edit self, address: Address, cycles: Cycles
 
 // Each event has a method of its name, which changes nothing if it fails.
 pub inline fn Controller.request(edit self, line: Line, at: Int) fails Refusal {
-  if line >= @priorities.size { fail :unknown_line(line) }
+  if line >= @wiring.priorities.size { fail :unknown_line(line) }
   earliest = @now() - @last_cycles
   if at < earliest or at > @now() { fail :outside_last_step(at, earliest, @now()) }
-  would_wake = @last_step().kind is :sleep and @priorities[line] > @level()
+  would_wake = @last_step().kind is :sleep and @wiring.priorities[line] > @level()
   if would_wake and at < @now() { fail :slept_through(line) }
-  @pending_ranks |= u64(1) << @ranks[line]
+  @pending_ranks |= u64(1) << @wiring.ranks[line]
   @find_due()
 }
 
@@ -226,15 +146,15 @@ pub inline fn Controller.unmask(edit self, address: Address, cycles: Cycles) fai
 
 pub inline fn Controller.enter(edit self, line: Line) fails Refusal {
   if @due_line != line { fail :not_due(line) }
-  if not @ledger.has_time_for(@entry_cycles) { fail :clock_overflow }
-  level = @priorities[line]
+  if not @ledger.has_time_for(@wiring.entry_cycles) { fail :clock_overflow }
+  level = @wiring.priorities[line]
   @frames[level] = Frame { outer_level: @level() }
-  @running = @after_entering(@running, line)
+  @running = @wiring.after_entering(@running, line)
   @ledger.switch_to(Context(line))
-  @ledger.advance(@entry_cycles)
-  (@last_address, @last_cycles) = (0, @entry_cycles)
+  @ledger.advance(@wiring.entry_cycles)
+  (@last_address, @last_cycles) = (0, @wiring.entry_cycles)
   @last_mark = @mark(:entry)
-  @pending_ranks &= ~(u64(1) << @ranks[line])
+  @pending_ranks &= ~(u64(1) << @wiring.ranks[line])
   @set_level(level)
   @due_line = none  // It was the most urgent, so it blocks all the others.
 }
@@ -245,20 +165,7 @@ pub inline fn Controller.leave(edit self, address: Address, cycles: Cycles) fail
   @execute(address, cycles)
   @pop()
   @running = after_leaving(@running)
-  @ledger.switch_to(@innermost(@running))
-}
-
-pub inline fn Controller.after_entering(self, running: Running, line: Line) -> Running {
-  running | (u32(1) << @ranks[line])
-}
-
-// A handler can only be interrupted by one of a higher rank, so the highest is the innermost.
-pub inline fn Controller.innermost(self, running: Running) -> Context {
-  if running == 0 { main_program } else { Context(@lines_by_rank[running.bit_width() - 1]) }
-}
-
-pub inline fn after_leaving(running: Running) -> Running {
-  running ^ (u32(1) << (running.bit_width() - 1))
+  @ledger.switch_to(@wiring.innermost(@running))
 }
 
 // Marks the step that has just ended, before it takes effect.
@@ -279,10 +186,10 @@ inline fn Controller.pop(edit self) {
 
 inline fn Controller.set_level(edit self, level: Level) {
   @level_in_force = level
-  @lines_blocked = @lines_blocked_by[level]
+  @lines_blocked = @wiring.lines_blocked_by[level]
 }
 
 inline fn Controller.find_due(edit self) {
   if (@pending_ranks >> @lines_blocked) == 0 { return }
-  @due_line = @lines_by_rank[@pending_ranks.bit_width() - 1]
+  @due_line = @wiring.lines_by_rank[@pending_ranks.bit_width() - 1]
 }

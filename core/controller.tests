@@ -1,4 +1,4 @@
-import ./events { Event }
+import ./events { Event, Priority }
 
 fn Controller.apply(edit self, event: Event) {
   match event {
@@ -14,7 +14,7 @@ fn Controller.apply(edit self, event: Event) {
 
 // Lines 1 and 2 share a priority.
 fn after(trace: [Event]) -> Controller {
-  var controller = Controller([2, 5, 5, 9], 10)
+  var controller = Controller(Wiring([2, 5, 5, 9], 10))
   for event in trace { controller.apply(event) }
   controller
 }
@@ -45,7 +45,7 @@ test "an inner mask can't lower the level, however deep it is" {
 }
 
 test "all 32 lines can be pending and blocked" {
-  var controller = Controller(List.filled(32, Priority(15)), 1)
+  var controller = Controller(Wiring(List.filled(32, Priority(15)), 1))
   controller.apply(:mask(0, 1, 15))
   for line in 0..32 { controller.apply(:request(line, 1)) }
   controller.apply(:unmask(4, 1))

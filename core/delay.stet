@@ -1,8 +1,9 @@
 // Turns what was recorded of a request's wait into an explanation.
-import ./controller { Controller, Mask, Running, Step, after_leaving }
+import ./controller { Controller, Mask, Step }
 import ./events { Address, Line, max_priority }
 import ./journal { ExcerptId, Journal }
 import ./ledger { Context, Ledger, Time, main_program }
+import ./wiring { Running, Wiring, after_leaving }
 
 // What kept an interrupt waiting.
 pub type Cause =
@@ -100,7 +101,7 @@ pub spec fn Record.reach(self) -> Int {
 
 pub fn Record.cycles(self) -> Int { @after.now - @requested_at }
 
-pub fn Record.explain(self, line: Line, cpu: Controller, steps: Journal) -> Delay {
+pub fn Record.explain(self, line: Line, wiring: Wiring, steps: Journal) -> Delay {
   claim result.adds_up() and result.blames_fairly(@reach())
 
   Delay {
@@ -108,21 +109,21 @@ pub fn Record.explain(self, line: Line, cpu: Controller, steps: Journal) -> Dela
     requested_at: @requested_at,
     cycles: @cycles(),
     lost: @lost,
-    causes: @causes(line, cpu),
-    listing: @listing(line, cpu, steps),
+    causes: @causes(line, wiring),
+    listing: @listing(line, wiring, steps),
   }
 }
 
-fn Record.causes(self, line: Line, cpu: Controller) -> List<Share> {
+fn Record.causes(self, line: Line, wiring: Wiring) -> List<Share> {
   claim total(result) == @cycles()
   claim every share in result { share.cause.is_fair(@reach()) }
 
   var shares = List<Share>()
   in_first_step = @before.now - @requested_at
-  add_share(edit shares, @cause_of(@first_step, line, cpu), in_first_step)
+  add_share(edit shares, @cause_of(@first_step, line, wiring), in_first_step)
 
   // The ledger charges the request's own entry to its handler, but that's a cause by itself.
-  own_entry = @own_entry(cpu)
+  own_entry = @own_entry(wiring)
   (before, after) = (@before.spent(), @after.spent())
   for context in 0..after.size {
     invariant total(shares) + (if context > line { own_entry } else { 0 })
@@ -131,7 +132,7 @@ fn Record.causes(self, line: Line, cpu: Controller) -> List<Share> {
     spent = after[context] - before[context]
     cycles = if context == line { spent - own_entry } else { spent }
     if cycles != 0 {
-      add_share(edit shares, @blocker(Context(context), line, cpu), cycles)
+      add_share(edit shares, @blocker(Context(context), line, wiring), cycles)
     }
   }
 
@@ -139,45 +140,49 @@ fn Record.causes(self, line: Line, cpu: Controller) -> List<Share> {
   shares.sorted_by(share => -share.cycles)
 }
 
-fn Record.listing(self, line: Line, cpu: Controller, steps: Journal) -> List<Row> {
+fn Record.listing(self, line: Line, wiring: Wiring, steps: Journal) -> List<Row> {
   claim every row in result { row.activity.is_fair(@reach()) }
 
   var rows = List<Row>()
-  @each_row(line, cpu, steps, row => rows.push(row))
+  @each_row(line, wiring, steps, row => rows.push(row))
   rows
 }
 
-pub fn Record.digest(self, line: Line, cpu: Controller, steps: Journal) -> Digest {
+pub fn Record.digest(self, line: Line, wiring: Wiring, steps: Journal) -> Digest {
   var tallies = Map<Activity, Tally>()
-  @each_row(line, cpu, steps, row => {
+  @each_row(line, wiring, steps, row => {
     edit tally = tallies.get_or_insert(row.activity, Tally { first_at: row.start - @requested_at })
     tally.runs += 1
     tally.cycles += row.cycles
   })
 
-  causes = @causes(line, cpu)
+  causes = @causes(line, wiring)
   Digest { requested_at: @requested_at, cycles: @cycles(), lost: @lost, causes, tallies }
 }
 
-inline fn Record.each_row(self, line: Line, cpu: Controller, steps: Journal, visit: fn(Row)) {
+inline fn Record.each_row(self, line: Line, wiring: Wiring, steps: Journal, visit: fn(Row)) {
   var start: Int = @before.now
   if @requested_at < start {
-    activity = @activity_of(@first_step, line, cpu)
+    activity = @activity_of(@first_step, line, wiring)
     visit(Row { start: @requested_at, cycles: start - @requested_at, activity })
   }
 
   // The request was pending as each of the other steps began, so something blocked it.
   var running = @running
   steps.replay(@excerpt, move => {
-    if move is :entry(entered) { running = cpu.after_entering(running, entered) }
-    cause = @blocker(cpu.innermost(running), line, cpu)
+    if move is :entry(entered) { running = wiring.after_entering(running, entered) }
+    cause = @blocker(wiring.innermost(running), line, wiring)
     row = match move {
       :instruction(address, cycles) | :leave(address, cycles) => Row {
         start,
         cycles,
         activity: :instruction(address, cause),
       }
-      :entry(entered) => Row { start, cycles: cpu.entry_cycles, activity: :entry(entered, cause) }
+      :entry(entered) => Row {
+        start,
+        cycles: wiring.entry_cycles,
+        activity: :entry(entered, cause),
+      }
     }
 
     if move is :leave(_, _) { running = after_leaving(running) }
@@ -185,7 +190,7 @@ inline fn Record.each_row(self, line: Line, cpu: Controller, steps: Journal, vis
     start += row.cycles
   })
 
-  accepted_at = @after.now - @own_entry(cpu)
+  accepted_at = @after.now - @own_entry(wiring)
   unlisted = steps.left_out(@excerpt)
   if unlisted > 0 {
     visit(Row { start, cycles: accepted_at - start, activity: :unlisted(unlisted) })
@@ -194,18 +199,18 @@ inline fn Record.each_row(self, line: Line, cpu: Controller, steps: Journal, vis
   if @is_served {
     visit(Row {
       start: accepted_at,
-      cycles: cpu.entry_cycles,
+      cycles: wiring.entry_cycles,
       activity: :entry(line, :entry(line)),
     })
   }
 }
 
-fn Record.own_entry(self, cpu: Controller) -> Int {
-  if @is_served { cpu.entry_cycles } else { 0 }
+fn Record.own_entry(self, wiring: Wiring) -> Int {
+  if @is_served { wiring.entry_cycles } else { 0 }
 }
 
-fn Record.activity_of(self, step: Step, line: Line, cpu: Controller) -> Activity {
-  cause = @cause_of(step, line, cpu)
+fn Record.activity_of(self, step: Step, line: Line, wiring: Wiring) -> Activity {
+  cause = @cause_of(step, line, wiring)
   if step.kind is :entry {
     :entry(Line(step.context), cause)
   } else {
@@ -213,22 +218,22 @@ fn Record.activity_of(self, step: Step, line: Line, cpu: Controller) -> Activity
   }
 }
 
-fn Record.cause_of(self, step: Step, line: Line, cpu: Controller) -> Cause {
-  if step.level >= cpu.priorities[line] or is_blocking_handler(step.context, line, cpu) {
-    return @blocker(step.context, line, cpu)
+fn Record.cause_of(self, step: Step, line: Line, wiring: Wiring) -> Cause {
+  if step.level >= wiring.priorities[line] or is_blocking_handler(step.context, line, wiring) {
+    return @blocker(step.context, line, wiring)
   }
 
   if step.kind is :entry { :entry(Line(step.context)) } else { :instruction(step.address) }
 }
 
 // Why this context's code could run ahead of the pending request.
-fn Record.blocker(self, context: Context, line: Line, cpu: Controller) -> Cause {
-  if is_blocking_handler(context, line, cpu) { return :handler(Line(context)) }
+fn Record.blocker(self, context: Context, line: Line, wiring: Wiring) -> Cause {
+  if is_blocking_handler(context, line, wiring) { return :handler(Line(context)) }
   :mask(@mask else panic("only a mask lets less urgent code run ahead of a request"))
 }
 
-fn is_blocking_handler(context: Context, line: Line, cpu: Controller) -> Bool {
-  context != main_program and cpu.priorities[context] >= cpu.priorities[line]
+fn is_blocking_handler(context: Context, line: Line, wiring: Wiring) -> Bool {
+  context != main_program and wiring.priorities[context] >= wiring.priorities[line]
 }
 
 fn add_share(edit shares: List<Share>, cause: Cause, cycles: Int) {

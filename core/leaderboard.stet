@@ -1,9 +1,10 @@
 // Keeps each rank's longest blockages, one for each culprit, and says which are too short to
 // matter.
 import cost
-import ./controller { LineCount, Mask, Rank }
+import ./controller { Mask }
 import ./delay { Cause }
 import ./events { Address, Level, Line, max_lines }
+import ./wiring { LineCount, Rank }
 
 pub type BlockageCount = Size where it >= 1
 

@@ -6,6 +6,7 @@ import ./events { Cycles, Line }
 import ./histogram { Histogram }
 import ./journal { ExcerptId, Journal }
 import ./ledger { Time }
+import ./wiring { Wiring }
 
 pub data Totals {
   requests: Int,  // Each one has been served, was lost or is pending.
@@ -72,9 +73,9 @@ pub fn Watch.request(edit self, at: Time, cpu: Controller, edit steps: Journal) 
 
 // Ends the pending request's wait, once the controller has entered its handler.
 pub fn Watch.serve(edit self, cpu: Controller, edit steps: Journal) {
-  require @is_pending, @line < cpu.priorities.size
-  proved require @is_for(@line, cpu.priorities[@line])
-  spec priority = cpu.priorities[old @line]
+  require @is_pending, @line < cpu.wiring.priorities.size
+  proved require @is_for(@line, cpu.wiring.priorities[@line])
+  spec priority = cpu.wiring.priorities[old @line]
   claim @is_for(old @line, priority)
   claim @kept() == (old self).kept()
   claim cost.steps() <= 100 + 2 * @kept()
@@ -102,8 +103,8 @@ pub fn Watch.totals(self) -> Totals {
   Totals { requests: @requests, lost: @lost, is_pending: @is_pending, latencies: @latencies }
 }
 
-pub fn Watch.worst_delays(self, cpu: Controller, steps: Journal) -> List<Delay> {
-  @worst.filter(record => record.is_served).map(record => record.explain(@line, cpu, steps))
+pub fn Watch.worst_delays(self, wiring: Wiring, steps: Journal) -> List<Delay> {
+  @worst.filter(record => record.is_served).map(record => record.explain(@line, wiring, steps))
 }
 
 // The record in this place among the worst, if that many requests have been served.
