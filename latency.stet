@@ -13,7 +13,7 @@ import ./core/journal { Journal }
 import ./core/leaderboard
 import ./core/ledger { Time }
 import ./core/report { Report, hex_address }
-import ./core/watch { Watch }
+import ./core/watch { Watch, with_request }
 import ./core/wiring { Wiring }
 
 pub type Address = events.Address
@@ -27,6 +27,8 @@ pub type Refusal = events.Refusal
 pub type Bucket = histogram.Bucket
 pub type Histogram = histogram.Histogram
 pub type Totals = watch.Totals
+pub type Served = watch.Served
+pub type Wait = watch.Wait
 
 pub type Activity = delay.Activity
 pub type Cause = delay.Cause
@@ -78,6 +80,14 @@ pub type Investigator {
   claim every line, priority in @cpu.wiring.priorities { @watches[line].is_for(line, priority) }
   claim every watch in @watches { watch.kept() == @options.delays_kept }
   claim @blocking.kept() == @options.blockages_kept
+
+  // The controller, the watches and the journal agree on which requests are waiting.
+  claim @cpu.is_valid()
+  claim every line, watch in @watches { (watch.pending() is not none) == @cpu.is_pending(line) }
+  claim every line: Line { @steps.records(line) == @cpu.is_pending(line) }
+
+  // The quick path's limits are never out of date.
+  claim (@quick_cycles, @unwatched_cycles) == quick_limits(@cpu, @steps, @blocking)
   claim every method { @interrupts == old @interrupts and @options == old @options }
 
 // Starts at cycle 0, in the main program, with nothing masked. An interrupt's line is its position
@@ -85,6 +95,9 @@ pub type Investigator {
 pub fn Investigator.new(interrupts: [Interrupt], options: Options = Options {}) -> Investigator {
   require interrupts.size <= max_lines
   claim result.interrupts == interrupts and result.options == options
+  claim every line in 0..interrupts.size {
+    result.pending(line) is none and result.served(line) == []
+  }
 
   Investigator {
     interrupts,
@@ -96,6 +109,35 @@ pub fn Investigator.new(interrupts: [Interrupt], options: Options = Options {}) 
   }
 }
 
+// For claims, these two are the request that's waiting on a line, and all those that were served.
+pub spec fn Investigator.pending(self, line: Int) -> Wait? {
+  require 0 <= line < @interrupts.size
+
+  @watches[line].pending()
+}
+
+pub spec fn Investigator.served(self, line: Int) -> List<Served> {
+  require 0 <= line < @interrupts.size
+
+  @watches[line].served
+}
+
+// What an event does to one line. Only its own requests and its own handler's entry change it.
+spec fn Investigator.has_timed(self, before: Investigator, event: Event, line: Int) -> Bool {
+  require 0 <= line < @interrupts.size, line < before.interrupts.size
+
+  match event {
+    :request(raised, at) if raised == line => @pending(line)
+        == with_request(before.pending(line), at)
+      and @served(line) == before.served(line)
+    :enter(entered) if entered == line => before.pending(line) is some(wait)
+      and @pending(line) is none
+      and @served(line)
+        == before.served(line) + [Served { wait, cycles: @now() - wait.requested_at }]
+    else => @pending(line) == before.pending(line) and @served(line) == before.served(line)
+  }
+}
+
 // The most passes of a loop that an event can take. Nothing about the run so far comes into it.
 pub spec fn work_limit(options: Options) -> Int {
   12_000 + 2 * options.delays_kept + 64 * options.blockages_kept
@@ -104,6 +146,11 @@ pub spec fn work_limit(options: Options) -> Int {
 // Takes the simulation's next event, or fails if the controller couldn't have produced it.
 pub inline fn Investigator.observe(edit self, event: Event) fails Refusal {
   claim if fails { identical(self, old self) }
+  claim if succeeds {
+    every line in 0..@interrupts.size { @has_timed(old self, event, line) }
+  }
+
+  claim same as Investigator.observe_in_full
   claim never allocates
   claim terminates
   claim cost.steps() <= work_limit(@options)
@@ -115,6 +162,10 @@ pub inline fn Investigator.observe(edit self, event: Event) fails Refusal {
     }
   }
 
+  @observe_in_full(event)
+}
+
+inline fn Investigator.observe_in_full(edit self, event: Event) fails Refusal {
   match event {
     :request(line, at) => @request(line, at)
     :execute(address, cycles) => @execute(address, cycles)
@@ -129,35 +180,35 @@ pub inline fn Investigator.observe(edit self, event: Event) fails Refusal {
 fn Investigator.request(edit self, line: Line, at: Int) fails Refusal {
   @cpu.request(line, at)
   @watches[line].request(Time(at), @cpu, edit @steps)
-  @set_limits()
+  (@quick_cycles, @unwatched_cycles) = quick_limits(@cpu, @steps, @blocking)
 }
 
 fn Investigator.execute(edit self, address: Address, cycles: Cycles) fails Refusal {
   @cpu.execute(address, cycles)
   @steps.add(:instruction(address, cycles))
   @blocking.execute(address, cycles, @cpu)
-  @set_limits()
+  (@quick_cycles, @unwatched_cycles) = quick_limits(@cpu, @steps, @blocking)
 }
 
 fn Investigator.sleep(edit self, address: Address, cycles: Cycles) fails Refusal {
   @cpu.sleep(address, cycles)
   @steps.add(:instruction(address, cycles))
   @blocking.sleep(cycles, @cpu)
-  @set_limits()
+  (@quick_cycles, @unwatched_cycles) = quick_limits(@cpu, @steps, @blocking)
 }
 
 fn Investigator.mask(edit self, address: Address, cycles: Cycles, level: Level) fails Refusal {
   @cpu.mask(address, cycles, level)
   @steps.add(:instruction(address, cycles))
   @blocking.mask(address, cycles, @cpu)
-  @set_limits()
+  (@quick_cycles, @unwatched_cycles) = quick_limits(@cpu, @steps, @blocking)
 }
 
 fn Investigator.unmask(edit self, address: Address, cycles: Cycles) fails Refusal {
   @cpu.unmask(address, cycles)
   @steps.add(:instruction(address, cycles))
   @blocking.release(address, cycles, @cpu)
-  @set_limits()
+  (@quick_cycles, @unwatched_cycles) = quick_limits(@cpu, @steps, @blocking)
 }
 
 fn Investigator.enter(edit self, line: Line) fails Refusal {
@@ -168,19 +219,19 @@ fn Investigator.enter(edit self, line: Line) fails Refusal {
   @watches[line].serve(@cpu, edit @steps)
   @steps.add(:entry(line))
   @blocking.enter(line, previous, @cpu)
-  @set_limits()
+  (@quick_cycles, @unwatched_cycles) = quick_limits(@cpu, @steps, @blocking)
 }
 
 fn Investigator.leave(edit self, address: Address, cycles: Cycles) fails Refusal {
   @cpu.leave(address, cycles)
   @steps.add(:leave(address, cycles))
   @blocking.release(address, cycles, @cpu)
-  @set_limits()
+  (@quick_cycles, @unwatched_cycles) = quick_limits(@cpu, @steps, @blocking)
 }
 
-inline fn Investigator.set_limits(edit self) {
-  @quick_cycles = if @cpu.due() is none { @blocking.short_cycles } else { 0 }
-  @unwatched_cycles = if @steps.is_recording() { 0 } else { @quick_cycles }
+inline fn quick_limits(cpu: Controller, steps: Journal, blocking: Blockages) -> (Int, Int) {
+  quick_cycles = if cpu.due() is none { blocking.short_cycles } else { 0 }
+  (quick_cycles, if steps.is_recording() { 0 } else { quick_cycles })
 }
 
 // The cycle at which the last step ended.
@@ -193,6 +244,9 @@ pub fn Investigator.due(self) -> Line? { @cpu.due() }
 pub fn Investigator.totals(self, line: Line) -> Totals {
   require line < @interrupts.size
   claim result.requests == result.latencies.count + result.lost + Int(result.is_pending)
+  claim result.is_pending == (@pending(line) is not none)
+  claim result.lost == @served(line).sum(each => each.wait.lost) + (@pending(line)?.lost else 0)
+  claim result.latencies.holds(@served(line).map(each => each.cycles))
 
   @watches[line].totals()
 }
@@ -212,6 +266,13 @@ pub fn Investigator.pending_delay(self, line: Line) -> Delay? {
   require line < @interrupts.size
   claim if result is some(pending) {
     pending.adds_up() and pending.blames_fairly(@interrupts[line].priority)
+  }
+
+  claim (result is none) == (@pending(line) is none)
+  claim if result is some(delay) {
+    delay.line == line
+      and delay.cycles == @now() - delay.requested_at
+      and @pending(line) == Wait { requested_at: delay.requested_at, lost: delay.lost }
   }
 
   record = try @watches[line].pending_record(@cpu)

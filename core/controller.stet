@@ -55,8 +55,38 @@ pub type Controller {
   claim every pub method {
     if fails { identical(self, old self) }
   }
+  claim every pub method { @is_valid() }
+  claim every pub method except [request, enter] { @pending_ranks == old @pending_ranks }
 
-pub fn Controller.new(take wiring: Wiring) -> Controller { Controller { wiring } }
+pub fn Controller.new(take wiring: Wiring) -> Controller {
+  claim result.is_valid() and identical(result.wiring, wiring) and result.now() == 0
+  claim every line: Line { not result.is_pending(line) }
+
+  Controller { wiring }
+}
+
+pub spec fn Controller.is_pending(self, line: Line) -> Bool {
+  line < @wiring.priorities.size and has_bit(@pending_ranks, @wiring.ranks[line])
+}
+
+// The line that's due is the most urgent one that's pending and isn't blocked.
+pub spec fn Controller.is_valid(self) -> Bool {
+  @lines_blocked == @wiring.lines_blocked_by[@level_in_force]
+    and @last_cycles <= @now()
+    and (every rank in 0..64 {
+      if has_bit(@pending_ranks, rank) { rank < @wiring.priorities.size }
+    })
+    and match @due_line {
+      none => every rank in 0..64 {
+        if has_bit(@pending_ranks, rank) { rank < @lines_blocked }
+      }
+      some(line) => @is_pending(line)
+        and @wiring.ranks[line] >= @lines_blocked
+        and every rank in 0..64 {
+          if has_bit(@pending_ranks, rank) { rank <= @wiring.ranks[line] }
+        }
+    }
+}
 
 pub fn Controller.now(self) -> Time { @ledger.now }
 pub fn Controller.level(self) -> Level { @level_in_force }
@@ -92,18 +122,30 @@ pub fn Controller.latest_mask(self, line: Line) -> Mask? {
   latest
 }
 
-// Runs an ordinary instruction, for a caller which knows that no line is due. Returns false, and
-// changes nothing, if the clock would overflow.
+// Runs an ordinary instruction, unless the clock would overflow.
 pub inline fn Controller.try_execute(edit self, address: Address, cycles: Cycles) -> Bool {
+  proved require @is_valid() and @due() is none
+  claim result == (old @ledger).has_time_for(cycles)
+  claim result or identical(self, old self)
+
   if not @ledger.has_time_for(cycles) { return false }
-  @ledger.advance(cycles)
-  @last_address = address
-  @last_cycles = cycles
+  @advance(address, cycles)
   true
 }
 
 // Each event has a method of its name, which changes nothing if it fails.
 pub inline fn Controller.request(edit self, line: Line, at: Int) fails Refusal {
+  proved require @is_valid()
+  claim if succeeds {
+    line < @wiring.priorities.size and @now() - @last_step().cycles <= at <= @now()
+  }
+
+  claim if succeeds {
+    every other: Line {
+      @is_pending(other) == (other == line or (old self).is_pending(other))
+    }
+  }
+
   if line >= @wiring.priorities.size { fail :unknown_line(line) }
   earliest = @now() - @last_cycles
   if at < earliest or at > @now() { fail :outside_last_step(at, earliest, @now()) }
@@ -114,18 +156,23 @@ pub inline fn Controller.request(edit self, line: Line, at: Int) fails Refusal {
 }
 
 pub inline fn Controller.execute(edit self, address: Address, cycles: Cycles) fails Refusal {
-  if @due_line is some(line) { fail :must_enter(line) }
-  if not @try_execute(address, cycles) { fail :clock_overflow }
+  proved require @is_valid()
+
+  @run(address, cycles)
 }
 
 pub inline fn Controller.sleep(edit self, address: Address, cycles: Cycles) fails Refusal {
-  @execute(address, cycles)
+  proved require @is_valid()
+
+  @run(address, cycles)
   @last_mark = @mark(:sleep)
 }
 
 pub inline fn Controller.mask(edit self, address: Address, cycles: Cycles, level: Level)
     fails Refusal {
-  @execute(address, cycles)
+  proved require @is_valid()
+
+  @run(address, cycles)
   if level <= @level() {
     @frames[@level()].inner_masks += 1
     return
@@ -138,21 +185,30 @@ pub inline fn Controller.mask(edit self, address: Address, cycles: Cycles, level
 }
 
 pub inline fn Controller.unmask(edit self, address: Address, cycles: Cycles) fails Refusal {
+  proved require @is_valid()
+
   if not @has_open_mask() { fail :no_open_mask }
-  @execute(address, cycles)
+  @run(address, cycles)
   edit frame = @frames[@level_in_force]
   if frame.inner_masks > 0 { frame.inner_masks -= 1 } else { @pop() }
 }
 
 pub inline fn Controller.enter(edit self, line: Line) fails Refusal {
+  proved require @is_valid()
+  claim if succeeds { (old self).due() == line and (old self).is_pending(line) }
+  claim if succeeds {
+    every other: Line {
+      @is_pending(other) == (other != line and (old self).is_pending(other))
+    }
+  }
+
   if @due_line != line { fail :not_due(line) }
   if not @ledger.has_time_for(@wiring.entry_cycles) { fail :clock_overflow }
   level = @wiring.priorities[line]
   @frames[level] = Frame { outer_level: @level() }
   @running = @wiring.after_entering(@running, line)
   @ledger.switch_to(Context(line))
-  @ledger.advance(@wiring.entry_cycles)
-  (@last_address, @last_cycles) = (0, @wiring.entry_cycles)
+  @advance(0, @wiring.entry_cycles)
   @last_mark = @mark(:entry)
   @pending_ranks &= ~(u64(1) << @wiring.ranks[line])
   @set_level(level)
@@ -160,12 +216,25 @@ pub inline fn Controller.enter(edit self, line: Line) fails Refusal {
 }
 
 pub inline fn Controller.leave(edit self, address: Address, cycles: Cycles) fails Refusal {
+  proved require @is_valid()
+
   if @ledger.running == main_program { fail :no_running_handler }
   if @has_open_mask() { fail :mask_left_open }
-  @execute(address, cycles)
+  @run(address, cycles)
   @pop()
   @running = after_leaving(@running)
   @ledger.switch_to(@wiring.innermost(@running))
+}
+
+inline fn Controller.run(edit self, address: Address, cycles: Cycles) fails Refusal {
+  if @due_line is some(line) { fail :must_enter(line) }
+  if not @ledger.has_time_for(cycles) { fail :clock_overflow }
+  @advance(address, cycles)
+}
+
+inline fn Controller.advance(edit self, address: Address, cycles: Cycles) {
+  @ledger.advance(cycles)
+  (@last_address, @last_cycles) = (address, cycles)
 }
 
 // Marks the step that has just ended, before it takes effect.
@@ -191,5 +260,14 @@ inline fn Controller.set_level(edit self, level: Level) {
 
 inline fn Controller.find_due(edit self) {
   if (@pending_ranks >> @lines_blocked) == 0 { return }
+  proof highest_bit(@pending_ranks, @lines_blocked)
   @due_line = @wiring.lines_by_rank[@pending_ranks.bit_width() - 1]
+}
+
+proof fn highest_bit(word: u64, low: LineCount) {
+  require (word >> low) != 0
+  claim word.bit_width() > low and has_bit(word, word.bit_width() - 1)
+  claim every k in 0..64 {
+    if has_bit(word, k) { k < word.bit_width() }
+  }
 }

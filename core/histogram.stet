@@ -16,13 +16,41 @@ pub type Histogram {
 }
   claim @count == @counts.sum()
 
-pub fn Histogram.new() -> Histogram { Histogram {} }
+pub fn Histogram.new() -> Histogram {
+  claim result.holds([])
+
+  Histogram {}
+}
+
+// Each of these latencies is counted once, in the bucket that covers it, and there are no others.
+pub spec fn Histogram.holds(self, latencies: [Int]) -> Bool {
+  @count == latencies.size
+    and (every index in 0..bucket_count {
+      @counts[index] == latencies.count(cycles => start_of(index) <= cycles < start_of(index + 1))
+    })
+    and (every cycles in latencies { @least <= cycles <= @most })
+    and if @count == 0 {
+      @least == Int.max_value() and @most == 0
+    } else {
+      latencies.has(@least) and latencies.has(@most)
+    }
+}
+
+pub spec fn Histogram.has_added(self, before: Histogram, latency: Cycles) -> Bool {
+  @count == before.count + 1
+    and (@least, @most) == (min(before.least, latency), max(before.most, latency))
+    and every index in 0..bucket_count {
+      @counts[index] == before.counts[index] + Int(index == bucket_of(latency))
+    }
+}
+
+pub proof fn Histogram.holds_one_more(self, before: Histogram, earlier: [Int], latency: Cycles) {
+  require before.holds(earlier), @has_added(before, latency)
+  claim @holds(earlier + [latency])
+}
 
 pub fn Histogram.add(edit self, latency: Cycles) {
-  claim @count == old @count + 1
-  claim every index in 0..bucket_count {
-    @counts[index] == (old @counts)[index] + Int(index == bucket_of(latency))
-  }
+  claim @has_added(old self, latency)
 
   @counts[bucket_of(latency)] += 1
   @count += 1

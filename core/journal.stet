@@ -51,6 +51,8 @@ pub fn Journal.new(excerpt_count: Size, steps_kept: Size) -> Journal {
 
 pub fn Journal.is_recording(self) -> Bool { @recording_lines != 0 }
 
+pub spec fn Journal.records(self, line: Line) -> Bool { has_bit32(@recording_lines, line) }
+
 // Starts to record this line's wait, in place of whatever the excerpt had.
 pub inline fn Journal.begin(edit self, line: Line, id: ExcerptId) {
   if @recording_lines == 0 and @destination_count == 0 {
@@ -84,8 +86,9 @@ pub inline fn Journal.add(edit self, move: Move) {
 
 pub inline fn Journal.has_room(self) -> Bool { @written < @room_until }
 
-// The same as `add`, for a caller which knows that a wait is being recorded.
+// The same as `add`, without its tests.
 pub inline fn Journal.write(edit self, move: Move) {
+  proved require @is_recording()
   require @has_room()
 
   position = @written
@@ -97,6 +100,8 @@ fn Journal.oldest_page(self) -> Position { @room_until / page_size - ring_pages 
 
 // Takes the oldest page out of the ring.
 fn Journal.make_room(edit self) {
+  claim @recording_lines == old @recording_lines
+
   number = @oldest_page()
   for line in 0..@recording_lines.bit_width() {
     if ((@recording_lines >> line) & 1) == 1 { @hold_if_needed(@excerpt_by_line[line], number) }

@@ -15,6 +15,20 @@ pub data Totals {
   latencies: Histogram,  // It has one for each request that was served.
 }
 
+// A request, and the number of later ones that merged into it.
+pub spec data Wait { requested_at: Int, lost: Int }
+
+// A wait that has ended, with the entry to its handler.
+pub spec data Served { wait: Wait, cycles: Int }
+
+// What's pending on a line once it has had another request.
+pub spec fn with_request(pending: Wait?, at: Int) -> Wait {
+  match pending {
+    none => Wait { requested_at: at, lost: 0 }
+    some(wait) => Wait { requested_at: min(wait.requested_at, at), lost: wait.lost + 1 }
+  }
+}
+
 pub type Watch {
   line: Line,
   requests: Int = 0,
@@ -24,8 +38,19 @@ pub type Watch {
   latencies: Histogram = Histogram(),
   current: Record,
   worst: List<Record>,  // The longest comes first. A record that's still unused has 0 cycles.
+  pub readonly served: ProofOnly<List<Served>> = proof_only([]),
 }
   claim @requests == @latencies.count + @lost + Int(@is_pending)
+  claim @lost == @served.sum(each => each.wait.lost) + if @is_pending { @current.lost } else { 0 }
+  claim @latencies.holds(@served.map(each => each.cycles))
+
+pub spec fn Watch.pending(self) -> Wait? {
+  if @is_pending {
+    Wait { requested_at: @current.requested_at, lost: @current.lost }
+  } else {
+    none
+  }
+}
 
 // It times this line, and each mask that it has recorded blocks this priority.
 pub spec fn Watch.is_for(self, line: Int, priority: Int) -> Bool {
@@ -46,6 +71,7 @@ pub fn Watch.new(line: Line, kept: Size) -> Watch {
 
 pub fn Watch.request(edit self, at: Time, cpu: Controller, edit steps: Journal) {
   claim @is_pending and @requests == old @requests + 1
+  claim @pending() == with_request((old self).pending(), at) and @served == old @served
   claim if old @is_pending {
     @lost == old @lost + 1 and @current.requested_at == min(old @current.requested_at, at)
   } else {
@@ -78,11 +104,22 @@ pub fn Watch.serve(edit self, cpu: Controller, edit steps: Journal) {
   spec priority = cpu.wiring.priorities[old @line]
   claim @is_for(old @line, priority)
   claim @kept() == (old self).kept()
+  claim @pending() is none
+  claim every line: Line {
+    steps.records(line) == (line != @line and (old steps).records(line))
+  }
+
+  claim (old self).pending() is some(wait)
+    and @served == old @served + [Served { wait, cycles: cpu.now() - wait.requested_at }]
   claim cost.steps() <= 100 + 2 * @kept()
 
   cycles = Cycles(cpu.now() - @current.requested_at)
+  spec wait = Wait { requested_at: @current.requested_at, lost: @current.lost }
+  spec earlier = @served.map(each => each.cycles)
+  @served = proof_only(@served + [Served { wait, cycles }])
   @is_pending = false
   @latencies.add(cycles)
+  proof @latencies.holds_one_more(old @latencies, earlier, cycles)
   if cycles <= @cycles_to_beat { return steps.discard(@line) }
 
   place = @worst.find_where(record => record.cycles() < cycles) else return steps.discard(@line)
