@@ -13,8 +13,8 @@ import ./core/journal { Journal }
 import ./core/leaderboard
 import ./core/ledger { Time }
 import ./core/report { Report, hex_address }
-import ./core/watch { Watch, with_request }
-import ./core/wiring { Wiring }
+import ./core/watch { Watch, is_in_place, served_as, with_request }
+import ./core/wiring { Wiring, goes_after }
 
 pub type Address = events.Address
 pub type Cycles = events.Cycles
@@ -80,6 +80,7 @@ pub type Investigator {
   claim every line, priority in @cpu.wiring.priorities { @watches[line].is_for(line, priority) }
   claim every watch in @watches { watch.kept() == @options.delays_kept }
   claim @blocking.kept() == @options.blockages_kept
+  claim @cpu.wiring.entry_cycles == @options.entry_cycles
 
   // The controller, the watches and the journal agree on which requests are waiting.
   claim @cpu.is_valid()
@@ -143,6 +144,17 @@ pub spec fn work_limit(options: Options) -> Int {
   12_000 + 2 * options.delays_kept + 64 * options.blockages_kept
 }
 
+// These events are never refused. README.md's rules allow others too.
+spec fn Investigator.is_plainly_possible(self, event: Event) -> Bool {
+  match event {
+    :request(line, at) => line < @interrupts.size and at == @now()
+    :enter(line) => @due() == line and @now() + @options.entry_cycles <= events.last_cycle
+    :execute(_, cycles) | :sleep(_, cycles) | :mask(_, cycles, _) =>
+      @due() is none and @now() + cycles <= events.last_cycle
+    :unmask(_, _) | :leave(_, _) => false
+  }
+}
+
 // Takes the simulation's next event, or fails if the controller couldn't have produced it.
 pub inline fn Investigator.observe(edit self, event: Event) fails Refusal {
   claim if fails { identical(self, old self) }
@@ -150,6 +162,7 @@ pub inline fn Investigator.observe(edit self, event: Event) fails Refusal {
     every line in 0..@interrupts.size { @has_timed(old self, event, line) }
   }
 
+  claim if (old self).is_plainly_possible(event) { succeeds }
   claim same as Investigator.observe_in_full
   claim never allocates
   claim terminates
@@ -239,7 +252,17 @@ pub fn Investigator.now(self) -> Int { @cpu.now() }
 
 // The line whose handler has to be entered before another instruction runs. A simulator can ask
 // this after each step, in place of having an interrupt controller of its own.
-pub fn Investigator.due(self) -> Line? { @cpu.due() }
+pub fn Investigator.due(self) -> Line? {
+  spec priorities = @interrupts.map(interrupt => interrupt.priority)
+  claim if result is some(due) { due < @interrupts.size and @pending(due) is not none }
+  claim every line in 0..@interrupts.size {
+    if result is some(due) and line != due and @pending(line) is not none {
+      goes_after(priorities, line, due)
+    }
+  }
+
+  @cpu.due()
+}
 
 pub fn Investigator.totals(self, line: Line) -> Totals {
   require line < @interrupts.size
@@ -256,6 +279,13 @@ pub fn Investigator.worst_delays(self, line: Line) -> List<Delay> {
   require line < @interrupts.size
   claim every worst in result {
     worst.adds_up() and worst.blames_fairly(@interrupts[line].priority)
+  }
+
+  claim result.size == min(@options.delays_kept, @served(line).size)
+  claim every place, worst in result {
+    worst.line == line
+      and @served(line).has(served_as(worst))
+      and is_in_place(worst.cycles, place, @served(line))
   }
 
   @watches[line].worst_delays(@cpu.wiring, @steps)

@@ -103,6 +103,8 @@ pub fn Record.cycles(self) -> Int { @after.now - @requested_at }
 
 pub fn Record.explain(self, line: Line, wiring: Wiring, steps: Journal) -> Delay {
   claim result.adds_up() and result.blames_fairly(@reach())
+  claim result.line == line and result.cycles == @cycles()
+  claim result.requested_at == @requested_at and result.lost == @lost
 
   Delay {
     line,

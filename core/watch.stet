@@ -2,7 +2,7 @@
 import cost
 import ./controller { Controller }
 import ./delay { Delay, Record }
-import ./events { Cycles, Line }
+import ./events { Cycles, Line, last_cycle }
 import ./histogram { Histogram }
 import ./journal { ExcerptId, Journal }
 import ./ledger { Time }
@@ -42,7 +42,40 @@ pub type Watch {
 }
   claim @requests == @latencies.count + @lost + Int(@is_pending)
   claim @lost == @served.sum(each => each.wait.lost) + if @is_pending { @current.lost } else { 0 }
+  claim every each in @served { each.cycles > 0 }
   claim @latencies.holds(@served.map(each => each.cycles))
+
+  // The records hold waits that were served, and the longest of them.
+  claim every record in @worst {
+    if record.is_served { @served.has(served_in(record)) }
+  }
+  claim every record in @worst {
+    record.cycles() >= 0 and record.is_served == (record.cycles() > 0)
+  }
+  claim every place, record in @worst { is_in_place(record.cycles(), place, @served) }
+  claim every later in 0..@worst.size {
+    every place in 0..later { @worst[place].cycles() >= @worst[later].cycles() }
+  }
+  claim every record in @worst { @cycles_to_beat <= record.cycles() }
+
+spec fn served_in(record: Record) -> Served {
+  Served {
+    wait: Wait { requested_at: record.requested_at, lost: record.lost },
+    cycles: record.cycles(),
+  }
+}
+
+pub spec fn served_as(delay: Delay) -> Served {
+  Served { wait: Wait { requested_at: delay.requested_at, lost: delay.lost }, cycles: delay.cycles }
+}
+
+// If the waits were sorted from the longest, this place would have one of this many cycles.
+// Past the last of them, that's 0.
+pub spec fn is_in_place(cycles: Int, place: Int, waits: [Served]) -> Bool {
+  every limit in 0..=last_cycle {
+    (cycles > limit) == (place < waits.count(each => each.cycles > limit))
+  }
+}
 
 pub spec fn Watch.pending(self) -> Wait? {
   if @is_pending {
@@ -127,8 +160,23 @@ pub fn Watch.serve(edit self, cpu: Controller, edit steps: Journal) {
   @current.finish(@line, cpu, is_served: true)
 
   // Each record from here on moves down one place, and the one that drops out is used next.
+  spec newest = @current
   for at in place..@worst.size {
     invariant @current.reach() >= priority and @is_for(old @line, priority)
+    invariant @worst.size == (old @worst).size
+    invariant identical(@current, if at == place { newest } else { (old @worst)[at - 1] })
+    invariant every k in 0..@worst.size {
+      identical(
+        @worst[k],
+        if k < place or k >= at {
+          (old @worst)[k]
+        } else if k == place {
+          newest
+        } else {
+          (old @worst)[k - 1]
+        },
+      )
+    }
 
     swap(edit @worst[at], edit @current)
   }
@@ -141,7 +189,20 @@ pub fn Watch.totals(self) -> Totals {
 }
 
 pub fn Watch.worst_delays(self, wiring: Wiring, steps: Journal) -> List<Delay> {
-  @worst.filter(record => record.is_served).map(record => record.explain(@line, wiring, steps))
+  claim result.size == min(@kept(), @served.size)
+  claim every place, delay in result {
+    delay.line == @line
+      and @served.has(served_as(delay))
+      and is_in_place(delay.cycles, place, @served)
+  }
+
+  count = min(@worst.size, @latencies.count)
+  prove @served.count(each => each.cycles > 0) == @served.size
+  prove every place in 0..count {
+    @worst[place].cycles() > 0 and @served.has(served_in(@worst[place]))
+  }
+
+  List.filled_by(count, place => @worst[place].explain(@line, wiring, steps))
 }
 
 // The record in this place among the worst, if that many requests have been served.
