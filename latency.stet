@@ -9,12 +9,21 @@ import ./core/controller { Controller }
 import ./core/delay { Digest }
 import ./core/events
 import ./core/histogram
+import ./core/history { masks_after }
 import ./core/journal { Journal }
 import ./core/leaderboard
 import ./core/ledger { Time }
 import ./core/report { Report, hex_address }
 import ./core/watch { Watch, is_in_place, served_as, with_request }
-import ./core/wiring { Wiring, goes_after }
+import ./core/wiring { goes_after }
+
+pub type LineCount = wiring.LineCount
+
+pub type Rank = wiring.Rank
+
+pub type Wiring = wiring.Wiring
+
+pub type Context = ledger.Context
 
 pub type Address = events.Address
 pub type Cycles = events.Cycles
@@ -34,6 +43,7 @@ pub type Activity = delay.Activity
 pub type Cause = delay.Cause
 pub type Delay = delay.Delay
 pub type Mask = controller.Mask
+pub type Past = history.Past
 pub type Row = delay.Row
 pub type Share = delay.Share
 
@@ -96,6 +106,7 @@ pub type Investigator {
 pub fn Investigator.new(interrupts: [Interrupt], options: Options = Options {}) -> Investigator {
   require interrupts.size <= max_lines
   claim result.interrupts == interrupts and result.options == options
+  claim result.now() == 0 and result.history() == [] and result.open_masks() == []
   claim every line in 0..interrupts.size {
     result.pending(line) is none and result.served(line) == []
   }
@@ -121,6 +132,25 @@ pub spec fn Investigator.served(self, line: Int) -> List<Served> {
   require 0 <= line < @interrupts.size
 
   @watches[line].served
+}
+
+// These two are every step that has run, and the masks that are open now.
+pub spec fn Investigator.history(self) -> [Past] { @cpu.history }
+pub spec fn Investigator.open_masks(self) -> [Mask] { @cpu.open_masks }
+
+// A step joins the history, along with the masks that were open as it began.
+spec fn Investigator.has_logged(self, before: Investigator, event: Event) -> Bool {
+  @open_masks() == masks_after(before.open_masks(), event)
+    and if event is :request(_, _) {
+      @history() == before.history() and @now() == before.now()
+    } else {
+      @history().last() is some(step)
+        and @history() == before.history() + [step]
+        and step.event == event
+        and step.masks == before.open_masks()
+        and (step.start, step.end) == (before.now(), @now())
+        and step.end - step.start == history.cycles_of(event, @options.entry_cycles)
+    }
 }
 
 // What an event does to one line. Only its own requests and its own handler's entry change it.
@@ -162,6 +192,7 @@ pub inline fn Investigator.observe(edit self, event: Event) fails Refusal {
     every line in 0..@interrupts.size { @has_timed(old self, event, line) }
   }
 
+  claim if succeeds { @has_logged(old self, event) }
   claim if (old self).is_plainly_possible(event) { succeeds }
   claim same as Investigator.observe_in_full
   claim never allocates

@@ -1,5 +1,8 @@
 // Follows the state of the invented interrupt controller, and refuses what it couldn't have done.
-import ./events { Address, Cycles, Level, Line, Refusal, max_priority }
+part proofs/controller
+
+import ./events { Address, Cycles, Level, Event, Line, Priority, Refusal, max_priority }
+import ./history { Past, masks_after }
 import ./ledger { Context, Ledger, Time, main_program }
 import ./wiring { LineCount, Running, Wiring, after_leaving }
 
@@ -49,6 +52,10 @@ pub type Controller {
   // Each frame has a higher level than the one around it, so levels can index the stack.
   frames: [Frame; max_priority + 1] = [Frame {}; max_priority + 1],
   latest_raise_from: [Raise; max_priority + 1] = [Raise {}; max_priority + 1],
+
+  pub readonly history: ProofOnly<List<Past>> = proof_only([]),
+  pub readonly open_masks: ProofOnly<List<Mask>> = proof_only([]),
+  scopes: ProofOnly<List<Scope>> = proof_only([Scope {}]),
 }
   // No event changes the priorities, and one that's refused changes nothing at all.
   claim every method { identical(@wiring, old @wiring) }
@@ -60,6 +67,7 @@ pub type Controller {
 
 pub fn Controller.new(take wiring: Wiring) -> Controller {
   claim result.is_valid() and identical(result.wiring, wiring) and result.now() == 0
+  claim result.history == [] and result.open_masks == []
   claim every line: Line { not result.is_pending(line) }
 
   Controller { wiring }
@@ -69,23 +77,42 @@ pub spec fn Controller.is_pending(self, line: Line) -> Bool {
   line < @wiring.priorities.size and has_bit(@pending_ranks, @wiring.ranks[line])
 }
 
-// The line that's due is the most urgent one that's pending and isn't blocked.
-pub spec fn Controller.is_valid(self) -> Bool {
-  @lines_blocked == @wiring.lines_blocked_by[@level_in_force]
-    and @last_cycles <= @now()
-    and (every rank in 0..64 {
-      if has_bit(@pending_ranks, rank) { rank < @wiring.priorities.size }
+// It has taken this step, and nothing else has happened since `before`.
+pub spec fn Controller.has_stepped(self, before: Controller, event: Event) -> Bool {
+  step = @step_since(before, event)
+  @history == before.history + [step]
+    and step.is_possible(@wiring)
+    and @open_masks == masks_after(before.open_masks, event)
+    and @last_step().cycles == step.end - step.start
+    and (@last_step().kind is :sleep) == (event is :sleep(_, _))
+    and (every context: Context {
+      @ledger.spent_by(context)
+        == before.ledger.spent_by(context)
+          + if context == step.context { step.end - step.start } else { 0 }
     })
-    and match @due_line {
-      none => every rank in 0..64 {
-        if has_bit(@pending_ranks, rank) { rank < @lines_blocked }
+    and every line, priority in @wiring.priorities {
+      if before.is_pending(Line(line)) {
+        @mask_to_blame(priority) == before.mask_to_blame(priority)
+          and (@wiring.priority_of(step.context) >= priority
+            or (@mask_to_blame(priority) is some(mask) and step.masks.has(mask)))
       }
-      some(line) => @is_pending(line)
-        and @wiring.ranks[line] >= @lines_blocked
-        and every rank in 0..64 {
-          if has_bit(@pending_ranks, rank) { rank <= @wiring.ranks[line] }
-        }
     }
+}
+
+spec fn Controller.step_since(self, before: Controller, event: Event) -> Past {
+  Past {
+    event,
+    start: before.now(),
+    end: @now(),
+    masks: before.open_masks,
+    context: if event is :enter(line) { Context(line) } else { before.ledger.running },
+    running_before: before.running,
+    running_after: @running,
+  }
+}
+
+pub spec fn Controller.mask_to_blame(self, priority: Priority) -> Mask? {
+  latest_mask_of(@latest_raise_from, priority)
 }
 
 pub fn Controller.now(self) -> Time { @ledger.now }
@@ -110,10 +137,15 @@ pub inline fn Controller.last_step(self) -> Step {
 pub fn Controller.latest_mask(self, line: Line) -> Mask? {
   require line < @wiring.priorities.size
   claim if result is some(mask) { mask.level >= @wiring.priorities[line] }
+  claim result == @mask_to_blame(@wiring.priorities[line])
 
   priority = @wiring.priorities[line]
   var latest: Mask? = none, latest_at: Time = 0
-  for raise in @latest_raise_from[..priority] {
+  for level, raise in @latest_raise_from[..priority] {
+    spec so_far = latest_raise(@latest_raise_from[..level], priority)
+
+    invariant latest_at == so_far.at and latest == if so_far.at == 0 { none } else { so_far.mask }
+
     if raise.mask.level >= priority and raise.at > latest_at {
       (latest, latest_at) = (raise.mask, raise.at)
     }
@@ -126,10 +158,15 @@ pub fn Controller.latest_mask(self, line: Line) -> Mask? {
 pub inline fn Controller.try_execute(edit self, address: Address, cycles: Cycles) -> Bool {
   proved require @is_valid() and @due() is none
   claim result == (old @ledger).has_time_for(cycles)
-  claim result or identical(self, old self)
+  claim if result {
+    @has_stepped(old self, :execute(address, cycles))
+  } else {
+    identical(self, old self)
+  }
 
   if not @ledger.has_time_for(cycles) { return false }
   @advance(address, cycles)
+  @remember(proof_only(old self), :execute(address, cycles))
   true
 }
 
@@ -157,22 +194,28 @@ pub inline fn Controller.request(edit self, line: Line, at: Int) fails Refusal {
 
 pub inline fn Controller.execute(edit self, address: Address, cycles: Cycles) fails Refusal {
   proved require @is_valid()
+  claim if succeeds { @has_stepped(old self, :execute(address, cycles)) }
 
   @run(address, cycles)
+  @remember(proof_only(old self), :execute(address, cycles))
 }
 
 pub inline fn Controller.sleep(edit self, address: Address, cycles: Cycles) fails Refusal {
   proved require @is_valid()
+  claim if succeeds { @has_stepped(old self, :sleep(address, cycles)) }
 
   @run(address, cycles)
   @last_mark = @mark(:sleep)
+  @remember(proof_only(old self), :sleep(address, cycles))
 }
 
 pub inline fn Controller.mask(edit self, address: Address, cycles: Cycles, level: Level)
     fails Refusal {
   proved require @is_valid()
+  claim if succeeds { @has_stepped(old self, :mask(address, cycles, level)) }
 
   @run(address, cycles)
+  @remember(proof_only(old self), :mask(address, cycles, level))
   if level <= @level() {
     @frames[@level()].inner_masks += 1
     return
@@ -180,21 +223,25 @@ pub inline fn Controller.mask(edit self, address: Address, cycles: Cycles, level
 
   @last_mark = @mark(:instruction)
   @latest_raise_from[@level()] = Raise { mask: Mask { address, level }, at: @now() }
-  @frames[level] = Frame { outer_level: @level(), is_mask: true }
-  @set_level(level)
+  proof raise_is_latest(old @latest_raise_from, @latest_raise_from, @level())
+  @push(level, is_mask: true)
 }
 
 pub inline fn Controller.unmask(edit self, address: Address, cycles: Cycles) fails Refusal {
   proved require @is_valid()
+  claim if succeeds { @has_stepped(old self, :unmask(address, cycles)) }
+  claim if succeeds { (old @open_masks).size > 0 }
 
   if not @has_open_mask() { fail :no_open_mask }
   @run(address, cycles)
   edit frame = @frames[@level_in_force]
   if frame.inner_masks > 0 { frame.inner_masks -= 1 } else { @pop() }
+  @remember(proof_only(old self), :unmask(address, cycles))
 }
 
 pub inline fn Controller.enter(edit self, line: Line) fails Refusal {
   proved require @is_valid()
+  claim if succeeds { @has_stepped(old self, :enter(line)) }
   claim if succeeds { (old self).due() == line and (old self).is_pending(line) }
   claim if succeeds {
     every other: Line {
@@ -204,19 +251,20 @@ pub inline fn Controller.enter(edit self, line: Line) fails Refusal {
 
   if @due_line != line { fail :not_due(line) }
   if not @ledger.has_time_for(@wiring.entry_cycles) { fail :clock_overflow }
-  level = @wiring.priorities[line]
-  @frames[level] = Frame { outer_level: @level() }
+  proof @wiring.handlers_nest(@running, line)
   @running = @wiring.after_entering(@running, line)
   @ledger.switch_to(Context(line))
   @advance(0, @wiring.entry_cycles)
   @last_mark = @mark(:entry)
   @pending_ranks &= ~(u64(1) << @wiring.ranks[line])
-  @set_level(level)
+  @push(@wiring.priorities[line], is_mask: false)
   @due_line = none  // It was the most urgent, so it blocks all the others.
+  @remember(proof_only(old self), :enter(line))
 }
 
 pub inline fn Controller.leave(edit self, address: Address, cycles: Cycles) fails Refusal {
   proved require @is_valid()
+  claim if succeeds { @has_stepped(old self, :leave(address, cycles)) }
 
   if @ledger.running == main_program { fail :no_running_handler }
   if @has_open_mask() { fail :mask_left_open }
@@ -224,6 +272,7 @@ pub inline fn Controller.leave(edit self, address: Address, cycles: Cycles) fail
   @pop()
   @running = after_leaving(@running)
   @ledger.switch_to(@wiring.innermost(@running))
+  @remember(proof_only(old self), :leave(address, cycles))
 }
 
 inline fn Controller.run(edit self, address: Address, cycles: Cycles) fails Refusal {
@@ -247,7 +296,15 @@ inline fn Controller.has_open_mask(self) -> Bool {
   @frames[@level()].is_mask or @frames[@level()].inner_masks > 0
 }
 
+inline fn Controller.push(edit self, level: Level, is_mask: Bool) {
+  @frames[level] = Frame { outer_level: @level(), is_mask }
+  @set_level(level)
+  spec scope = Scope { level, running: @running, context: @ledger.running, masks: @open_masks }
+  @scopes = proof_only(@scopes + [scope])
+}
+
 inline fn Controller.pop(edit self) {
+  @scopes = proof_only(@scopes[..max(@scopes.size - 1, 0)])
   @last_mark = @mark(:instruction)
   @set_level(@frames[@level()].outer_level)
   @find_due()
@@ -264,10 +321,8 @@ inline fn Controller.find_due(edit self) {
   @due_line = @wiring.lines_by_rank[@pending_ranks.bit_width() - 1]
 }
 
-proof fn highest_bit(word: u64, low: LineCount) {
-  require (word >> low) != 0
-  claim word.bit_width() > low and has_bit(word, word.bit_width() - 1)
-  claim every k in 0..64 {
-    if has_bit(word, k) { k < word.bit_width() }
-  }
+// Adds the step that has just been taken to the history.
+inline fn Controller.remember(edit self, before: ProofOnly<Controller>, event: Event) {
+  @history = proof_only(@history + [@step_since(before, event)])
+  @open_masks = proof_only(masks_after(@open_masks, event))
 }

@@ -88,6 +88,12 @@ proof fn lowest_come_first(ascending: [Int], level: Int) {
   }
 }
 
+pub spec fn Wiring.has_context(self, context: Context) -> Bool {
+  context == main_program or context < @priorities.size
+}
+
+pub spec fn Wiring.priority_of(self, context: Context) -> Int { @priorities.get(context) else 0 }
+
 pub inline fn Wiring.after_entering(self, running: Running, line: Line) -> Running {
   running | (u32(1) << @ranks[line])
 }
@@ -99,4 +105,13 @@ pub inline fn Wiring.innermost(self, running: Running) -> Context {
 
 pub inline fn after_leaving(running: Running) -> Running {
   running ^ (u32(1) << (running.bit_width() - 1))
+}
+
+// Entering a handler that outranks all those that are running is undone by leaving it.
+pub proof fn Wiring.handlers_nest(self, running: Running, line: Line) {
+  require line < @priorities.size, running.bit_width() <= @ranks[line]
+
+  spec inside = @after_entering(running, line)
+  claim inside.bit_width() == @ranks[line] + 1 and @innermost(inside) == line
+  claim after_leaving(inside) == running
 }

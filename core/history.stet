@@ -1,0 +1,49 @@
+// What claims say about the steps that have run. None of this is built.
+import ./controller { Mask }
+import ./events { Event }
+import ./ledger { Context }
+import ./wiring { Running, Wiring, after_leaving }
+
+pub spec data Past {
+  event: Event,
+  start: Int,
+  end: Int,
+  masks: List<Mask>,  // Those that were open throughout the step, from the outermost.
+  context: Context,
+  running_before: Running,
+  running_after: Running,
+}
+
+// Its length and its handlers are the ones that its event gives it.
+pub spec fn Past.is_possible(self, wiring: Wiring) -> Bool {
+  @start < @end
+    and @end - @start == cycles_of(@event, wiring.entry_cycles)
+    and wiring.has_context(@context)
+    and match @event {
+      :enter(line) => @running_after == wiring.after_entering(@running_before, line)
+        and @context == line
+        and @context == wiring.innermost(@running_after)
+      :leave(_, _) => @running_before != 0
+        and @running_after == after_leaving(@running_before)
+        and @context == wiring.innermost(@running_before)
+      else => @running_after == @running_before and @context == wiring.innermost(@running_before)
+    }
+}
+
+pub spec fn cycles_of(event: Event, entry_cycles: Int) -> Int {
+  match event {
+    :request(_, _) => 0
+    :enter(_) => entry_cycles
+    :execute(_, cycles) | :sleep(_, cycles) | :mask(_, cycles, _) => cycles
+    :unmask(_, cycles) | :leave(_, cycles) => cycles
+  }
+}
+
+// The masks that are open once this event has happened.
+pub spec fn masks_after(masks: [Mask], event: Event) -> [Mask] {
+  match event {
+    :mask(address, _, level) => masks + [Mask { address, level }]
+    :unmask(_, _) => masks[..max(masks.size - 1, 0)]
+    else => masks
+  }
+}
