@@ -97,9 +97,25 @@ pub type Investigator {
   claim every line, watch in @watches { (watch.pending() is not none) == @cpu.is_pending(line) }
   claim every line: Line { @steps.records(line) == @cpu.is_pending(line) }
 
+  // Each line's longest blockage covers all of its waits.
+  claim @blocking.follows(@cpu)
+  claim every line, watch in @watches {
+    is_covered(watch, @cpu.wiring.ranks[line], @blocking, @cpu)
+  }
+
   // The quick path's limits are never out of date.
   claim (@quick_cycles, @unwatched_cycles) == quick_limits(@cpu, @steps, @blocking)
   claim every method { @interrupts == old @interrupts and @options == old @options }
+
+spec fn is_covered(watch: Watch, rank: Int, blocking: Blockages, cpu: Controller) -> Bool {
+  longest = blocking.longest_cycles(rank, cpu.now())
+  (every each in watch.served {
+    longest > 0 and each.cycles <= longest + cpu.wiring.entry_cycles
+  })
+    and if watch.pending() is some(wait) {
+      blocking.since(rank, cpu.now(), cpu.last_step().cycles) <= wait.requested_at <= cpu.now()
+    }
+}
 
 // Starts at cycle 0, in the main program, with nothing masked. An interrupt's line is its position
 // in the list.
@@ -137,6 +153,12 @@ pub spec fn Investigator.served(self, line: Int) -> List<Served> {
 // These two are every step that has run, and the masks that are open now.
 pub spec fn Investigator.history(self) -> [Past] { @cpu.history }
 pub spec fn Investigator.open_masks(self) -> [Mask] { @cpu.open_masks }
+
+spec fn Investigator.has_observed(self, before: Investigator, event: Event) -> Bool {
+  @has_logged(before, event)
+    and @interrupts == before.interrupts
+    and every line in 0..@interrupts.size { @has_timed(before, event, line) }
+}
 
 // A step joins the history, along with the masks that were open as it began.
 spec fn Investigator.has_logged(self, before: Investigator, event: Event) -> Bool {
@@ -188,11 +210,7 @@ spec fn Investigator.is_plainly_possible(self, event: Event) -> Bool {
 // Takes the simulation's next event, or fails if the controller couldn't have produced it.
 pub inline fn Investigator.observe(edit self, event: Event) fails Refusal {
   claim if fails { identical(self, old self) }
-  claim if succeeds {
-    every line in 0..@interrupts.size { @has_timed(old self, event, line) }
-  }
-
-  claim if succeeds { @has_logged(old self, event) }
+  claim if succeeds { @has_observed(old self, event) }
   claim if (old self).is_plainly_possible(event) { succeeds }
   claim same as Investigator.observe_in_full
   claim never allocates
@@ -210,6 +228,9 @@ pub inline fn Investigator.observe(edit self, event: Event) fails Refusal {
 }
 
 inline fn Investigator.observe_in_full(edit self, event: Event) fails Refusal {
+  claim if succeeds { @has_observed(old self, event) }
+  claim if (old self).is_plainly_possible(event) { succeeds }
+
   match event {
     :request(line, at) => @request(line, at)
     :execute(address, cycles) => @execute(address, cycles)
@@ -222,12 +243,18 @@ inline fn Investigator.observe_in_full(edit self, event: Event) fails Refusal {
 }
 
 fn Investigator.request(edit self, line: Line, at: Int) fails Refusal {
+  claim if succeeds { @has_observed(old self, :request(line, at)) }
+  claim if (old self).is_plainly_possible(:request(line, at)) { succeeds }
+
   @cpu.request(line, at)
   @watches[line].request(Time(at), @cpu, edit @steps)
   (@quick_cycles, @unwatched_cycles) = quick_limits(@cpu, @steps, @blocking)
 }
 
 fn Investigator.execute(edit self, address: Address, cycles: Cycles) fails Refusal {
+  claim if succeeds { @has_observed(old self, :execute(address, cycles)) }
+  claim if (old self).is_plainly_possible(:execute(address, cycles)) { succeeds }
+
   @cpu.execute(address, cycles)
   @steps.add(:instruction(address, cycles))
   @blocking.execute(address, cycles, @cpu)
@@ -235,6 +262,9 @@ fn Investigator.execute(edit self, address: Address, cycles: Cycles) fails Refus
 }
 
 fn Investigator.sleep(edit self, address: Address, cycles: Cycles) fails Refusal {
+  claim if succeeds { @has_observed(old self, :sleep(address, cycles)) }
+  claim if (old self).is_plainly_possible(:sleep(address, cycles)) { succeeds }
+
   @cpu.sleep(address, cycles)
   @steps.add(:instruction(address, cycles))
   @blocking.sleep(cycles, @cpu)
@@ -242,6 +272,9 @@ fn Investigator.sleep(edit self, address: Address, cycles: Cycles) fails Refusal
 }
 
 fn Investigator.mask(edit self, address: Address, cycles: Cycles, level: Level) fails Refusal {
+  claim if succeeds { @has_observed(old self, :mask(address, cycles, level)) }
+  claim if (old self).is_plainly_possible(:mask(address, cycles, level)) { succeeds }
+
   @cpu.mask(address, cycles, level)
   @steps.add(:instruction(address, cycles))
   @blocking.mask(address, cycles, @cpu)
@@ -249,6 +282,8 @@ fn Investigator.mask(edit self, address: Address, cycles: Cycles, level: Level) 
 }
 
 fn Investigator.unmask(edit self, address: Address, cycles: Cycles) fails Refusal {
+  claim if succeeds { @has_observed(old self, :unmask(address, cycles)) }
+
   @cpu.unmask(address, cycles)
   @steps.add(:instruction(address, cycles))
   @blocking.release(address, cycles, @cpu)
@@ -256,6 +291,8 @@ fn Investigator.unmask(edit self, address: Address, cycles: Cycles) fails Refusa
 }
 
 fn Investigator.enter(edit self, line: Line) fails Refusal {
+  claim if succeeds { @has_observed(old self, :enter(line)) }
+  claim if (old self).is_plainly_possible(:enter(line)) { succeeds }
   claim cost.steps() <= work_limit(@options)
 
   previous = @cpu.last_step()
@@ -267,6 +304,8 @@ fn Investigator.enter(edit self, line: Line) fails Refusal {
 }
 
 fn Investigator.leave(edit self, address: Address, cycles: Cycles) fails Refusal {
+  claim if succeeds { @has_observed(old self, :leave(address, cycles)) }
+
   @cpu.leave(address, cycles)
   @steps.add(:leave(address, cycles))
   @blocking.release(address, cycles, @cpu)
@@ -352,6 +391,13 @@ pub fn Investigator.longest_blockages(self, line: Line) -> List<Blockage> {
 // nothing about paths that the firmware didn't take. It's none until there has been a blockage.
 pub fn Investigator.estimate(self, line: Line) -> Estimate? {
   require line < @interrupts.size
+
+  // No request was later than this, and one that's pending wouldn't be if it were accepted now.
+  claim every each in @served(line) { result is some(estimate) and each.cycles <= estimate.cycles }
+  claim if @pending(line) is some(wait) and wait.requested_at < @now() {
+    result is some(estimate)
+      and @now() - wait.requested_at + @options.entry_cycles <= estimate.cycles
+  }
 
   longest = @longest_blockages(line)
   blockage = try longest.first()

@@ -7,8 +7,10 @@
 //
 // Nearly all of them are too short to keep. Those are never ended, but just overwritten, and a
 // short instruction that changes no masking needn't be reported here at all.
+part proofs/blockages
+
 import cost
-import ./controller { Controller, Mask, Step }
+import ./controller { Controller, Mask, Step, with_count }
 import ./events { Address, Cycles, Line, max_lines, max_priority }
 import ./leaderboard { Blockage, BlockageCount, Entry, Leaderboard, Suspect, suspect }
 import ./ledger { Context, Time, main_program }
@@ -41,9 +43,21 @@ pub type Blockages {
   barriers: [Barrier; max_priority] = [Barrier {}; max_priority],
   barrier_count: Size = 0,
   longest: Leaderboard,
+  heads: ProofOnly<List<LineCount>> = proof_only(range_list(0, max_lines).map(_ => LineCount(0))),
 }
 
 pub fn Blockages.new(line_count: LineCount, kept: BlockageCount) -> Blockages {
+  claim result.kept() == kept
+  claim every cpu: Controller {
+    if cpu.is_valid()
+        and cpu.now() == 0
+        and cpu.wiring.priorities.size == line_count
+        and cpu.blocked() == 0
+        and cpu.blocked_counts() == [] {
+      result.follows(cpu)
+    }
+  }
+
   stretches = [Stretch { high: line_count }; max_lines + 1]
   Blockages { line_count, stretches, longest: Leaderboard(line_count, kept) }
 }
@@ -52,6 +66,11 @@ pub spec fn Blockages.kept(self) -> Int { @longest.kept }
 
 // Each of the next five takes in a step that the controller has just made.
 pub inline fn Blockages.execute(edit self, address: Address, cycles: Cycles, cpu: Controller) {
+  proved require @is_ready_for(cycles, cpu)
+  proved require @blocked == cpu.blocked() and @barrier_tops() == cpu.blocked_counts()
+  proved require cpu.last_step().kind is not :sleep
+  claim @has_passed(old self, cycles, cpu)
+
   if cycles <= @short_cycles { return }
   @open_from(@blocked, cpu.now() - cycles)
   @begin_top(cpu.now(), suspect(:instruction(address)), cycles)
@@ -59,11 +78,22 @@ pub inline fn Blockages.execute(edit self, address: Address, cycles: Cycles, cpu
 
 // A sleep delays nothing, so it leaves a stretch of no cycles, which only an entry can extend.
 pub inline fn Blockages.sleep(edit self, cycles: Cycles, cpu: Controller) {
+  proved require cpu.last_step().kind is :sleep
+  proved require @is_ready_for(cycles, cpu)
+  proved require @blocked == cpu.blocked() and @barrier_tops() == cpu.blocked_counts()
+  claim @has_passed(old self, cycles, cpu)
+
   @open_from(@blocked, cpu.now() - cycles)
   @begin_top(cpu.now(), 0, 0)
 }
 
 pub inline fn Blockages.mask(edit self, address: Address, cycles: Cycles, cpu: Controller) {
+  proved require @is_ready_for(cycles, cpu)
+  proved require @blocked <= cpu.blocked() and cpu.blocked_counts().size <= max_priority
+  proved require cpu.blocked_counts() == with_count(@barrier_tops(), cpu.blocked())
+  proved require cpu.last_step().kind is not :sleep
+  claim @has_passed(old self, cycles, cpu)
+
   (low, high) = (@blocked, cpu.blocked())
   if high == low { return @execute(address, cycles, cpu) }
   start = Time(cpu.now() - cycles)
@@ -72,6 +102,7 @@ pub inline fn Blockages.mask(edit self, address: Address, cycles: Cycles, cpu: C
 
   // The lines that a new barrier blocks get a stretch of their own, so that only they can blame it.
   @stretches[low] = Stretch { high, start, culprit, culprit_cycles: cycles }
+  @heads = proof_only(joined_from(@heads, low))
   cause = suspect(:mask(Mask { address, level: cpu.level() }))
   context = cpu.ledger.running
   spent_before = cpu.ledger.spent_by(context)
@@ -80,6 +111,19 @@ pub inline fn Blockages.mask(edit self, address: Address, cycles: Cycles, cpu: C
 }
 
 pub inline fn Blockages.enter(edit self, line: Line, previous: Step, cpu: Controller) {
+  spec began = cpu.now() - cpu.wiring.entry_cycles
+  spec entered = cpu.wiring.ranks[line]
+  proved require @is_ready_for(cpu.wiring.entry_cycles, cpu) and @is_current(began, previous.cycles)
+  proved require @blocked <= entered < cpu.blocked()
+  proved require @blocked <= cpu.blocked() and cpu.blocked_counts().size <= max_priority
+  proved require cpu.blocked_counts() == with_count(@barrier_tops(), cpu.blocked())
+  proved require cpu.last_step().kind is not :sleep
+  claim @has_passed(old self, cpu.wiring.entry_cycles, cpu)
+  claim every rank in 0..entered {
+    @since(rank, cpu.now(), cpu.wiring.entry_cycles)
+      == (old self).since(rank, began, previous.cycles)
+  }
+
   (context, cycles) = (Context(line), cpu.wiring.entry_cycles)
   (rank, high) = (cpu.wiring.ranks[line], cpu.blocked())
   start = Time(cpu.now() - cycles)
@@ -93,6 +137,7 @@ pub inline fn Blockages.enter(edit self, line: Line, previous: Step, cpu: Contro
 
   cause = suspect(:handler(line))
   @stretches[rank] = Stretch { high, start, culprit: cause, culprit_cycles: cycles }
+  @heads = proof_only(joined_from(@heads, rank))
   spent_before = cpu.ledger.spent_by(context) - cycles
   @raise(Barrier { low: 0, high, cause, context, spent_before })
   @begin_top(cpu.now(), suspect(:entry(line)), cycles)
@@ -100,6 +145,12 @@ pub inline fn Blockages.enter(edit self, line: Line, previous: Step, cpu: Contro
 
 // The step is an `unmask` or a `leave`.
 pub inline fn Blockages.release(edit self, address: Address, cycles: Cycles, cpu: Controller) {
+  proved require @is_ready_for(cycles, cpu)
+  proved require @blocked >= cpu.blocked() and cpu.blocked() == (cpu.blocked_counts().last() else 0)
+  proved require @barrier_tops() == with_count(cpu.blocked_counts(), @blocked)
+  proved require cpu.last_step().kind is not :sleep
+  claim @has_passed(old self, cycles, cpu)
+
   (low, high) = (cpu.blocked(), @blocked)
   if low == high { return @execute(address, cycles, cpu) }
   @open_from(high, cpu.now() - cycles)
@@ -108,9 +159,13 @@ pub inline fn Blockages.release(edit self, address: Address, cycles: Cycles, cpu
   @barrier_count -= 1
   barrier = @barriers[@barrier_count]
   taken = barrier.cycles(cpu)
+  spec unweighed = @stretches
   var at: LineCount = barrier.low
   while at < high {
     decreases high - at
+    invariant every k in 0..=max_lines {
+      @stretches[k].high == unweighed[k].high and @stretches[k].start == unweighed[k].start
+    }
 
     @stretches[at].weigh(barrier.cause, taken)
     at = @stretch_after(at)
@@ -132,6 +187,7 @@ inline fn Blockages.raise(edit self, barrier: Barrier) {
 inline fn Blockages.begin_top(edit self, now: Time, culprit: Suspect, cycles: Time) {
   start = Time(now - cycles)
   @stretches[@blocked] = Stretch { high: @line_count, start, culprit, culprit_cycles: cycles }
+  @heads = proof_only(joined_from(@heads, @blocked))
   @updated_at = now
   to_beat = @longest.to_beat_from(@blocked)
   @short_cycles = if cycles <= to_beat { to_beat } else { 0 }
@@ -143,12 +199,26 @@ inline fn Blockages.open_from(edit self, rank: LineCount, now: Time) {
 }
 
 fn Blockages.offer_from(edit self, rank: LineCount, now: Time) {
+  proved require @is_chain() and @line_count == @longest.line_count and rank >= @blocked
+  claim @longest.line_count == @line_count and @kept() == (old self).kept()
+  claim every each in 0..@line_count {
+    @longest.record(each)
+      == max((old @longest).record(each), if each >= rank { now - @start_for(each) } else { 0 })
+  }
+
   claim cost.steps() <= max_lines * (66 + 2 * @kept())
 
   var at: LineCount = @blocked
   while at < @line_count {
     decreases @line_count - at
     invariant cost.steps() <= at * (66 + 2 * @kept())
+    invariant @is_boundary(at) and @longest.line_count == @line_count
+    invariant every each in 0..@line_count {
+      @longest.record(each) == max(
+        (old @longest).record(each),
+        if rank <= each < at { now - @start_for(each) } else { 0 },
+      )
+    }
 
     stretch = @stretches[at]
     if stretch.high > rank {
@@ -160,18 +230,21 @@ fn Blockages.offer_from(edit self, rank: LineCount, now: Time) {
 }
 
 inline fn Blockages.stretch_after(self, at: LineCount) -> LineCount {
+  proved require at < @stretches[at].high
   claim result > at
 
-  next = @stretches[at].high
-  if next <= at { panic("every stretch in the chain has a rank") }
-  next
+  @stretches[at].high
 }
 
 // Follows the chain to the stretch that covers this rank.
 inline fn Blockages.stretch_of(self, rank: Rank, from: LineCount) -> LineCount {
+  proved require @is_chain() and @is_boundary(from) and from <= rank < @line_count
+  claim result == @heads[rank]
+
   var at: LineCount = from
   while @stretches[at].high <= rank {
     decreases max_lines - at
+    invariant @is_boundary(at) and at <= rank
 
     at = @stretch_after(at)
   }
@@ -191,12 +264,19 @@ fn Stretch.until(self, now: Time) -> Entry {
 }
 
 pub fn Blockages.longest_for(self, rank: Rank, cpu: Controller) -> List<Blockage> {
+  proved require @follows(cpu) and rank < @line_count
+  claim (result.first()?.cycles else 0) == @longest_cycles(rank, cpu.now())
+  claim every blockage in result { blockage.cycles > 0 }
+
   is_outranked = cpu.due() is some(due) and rank < cpu.wiring.ranks[due]
   @longest.longest(rank, @latest_for(rank, cpu), is_ongoing: rank < @blocked or is_outranked)
 }
 
 // The blockage that the last step is part of. It's empty if that step was left out.
 fn Blockages.latest_for(self, rank: Rank, cpu: Controller) -> Entry {
+  proved require @is_valid() and rank < @line_count
+  claim result.cycles == if @is_stale(rank, cpu.now()) { 0 } else { cpu.now() - @start_for(rank) }
+
   if rank >= @blocked and @updated_at != cpu.now() { return Entry {} }
   var stretch = copy @stretches[@stretch_of(rank, from: 0)]
   for barrier in @barriers[..@barrier_count] {

@@ -99,6 +99,14 @@ pub spec fn Controller.has_stepped(self, before: Controller, event: Event) -> Bo
     }
 }
 
+// It's nested as deeply as `outside` is, or by one more mask or handler.
+pub spec fn Controller.has_gone_in(self, outside: Controller) -> Bool {
+  @blocked() >= outside.blocked()
+    and @blocked_counts().size <= max_priority
+    and @blocked_counts() == with_count(outside.blocked_counts(), @blocked())
+    and outside.blocked() == (outside.blocked_counts().last() else 0)
+}
+
 spec fn Controller.step_since(self, before: Controller, event: Event) -> Past {
   Past {
     event,
@@ -213,6 +221,7 @@ pub inline fn Controller.mask(edit self, address: Address, cycles: Cycles, level
     fails Refusal {
   proved require @is_valid()
   claim if succeeds { @has_stepped(old self, :mask(address, cycles, level)) }
+  claim if succeeds { @has_gone_in(old self) }
 
   @run(address, cycles)
   @remember(proof_only(old self), :mask(address, cycles, level))
@@ -230,6 +239,7 @@ pub inline fn Controller.mask(edit self, address: Address, cycles: Cycles, level
 pub inline fn Controller.unmask(edit self, address: Address, cycles: Cycles) fails Refusal {
   proved require @is_valid()
   claim if succeeds { @has_stepped(old self, :unmask(address, cycles)) }
+  claim if succeeds { (old self).has_gone_in(self) }
   claim if succeeds { (old @open_masks).size > 0 }
 
   if not @has_open_mask() { fail :no_open_mask }
@@ -242,6 +252,7 @@ pub inline fn Controller.unmask(edit self, address: Address, cycles: Cycles) fai
 pub inline fn Controller.enter(edit self, line: Line) fails Refusal {
   proved require @is_valid()
   claim if succeeds { @has_stepped(old self, :enter(line)) }
+  claim if succeeds { @has_gone_in(old self) }
   claim if succeeds { (old self).due() == line and (old self).is_pending(line) }
   claim if succeeds {
     every other: Line {
@@ -265,6 +276,7 @@ pub inline fn Controller.enter(edit self, line: Line) fails Refusal {
 pub inline fn Controller.leave(edit self, address: Address, cycles: Cycles) fails Refusal {
   proved require @is_valid()
   claim if succeeds { @has_stepped(old self, :leave(address, cycles)) }
+  claim if succeeds { (old self).has_gone_in(self) }
 
   if @ledger.running == main_program { fail :no_running_handler }
   if @has_open_mask() { fail :mask_left_open }

@@ -44,9 +44,9 @@ pub data Entry { start: Int = 0, cycles: Int = 0, culprit: Suspect = 0 }
 type Offer { culprit_and_range: Int = 0, cycles: Int = 0 }
 
 pub type Leaderboard {
-  line_count: LineCount,
+  pub readonly line_count: LineCount,
   pub readonly kept: BlockageCount,
-  entries: List<Entry>,  // Each rank has `kept`, longest first. An unused one has 0 cycles.
+  entries: List<List<Entry>>,  // Each rank has `kept`, longest first. An unused one has 0 cycles.
 
   // The shortest entry among the ranks from this one up, and among those below this one.
   shortest_from: [Int; max_lines + 1] = [0; max_lines + 1],
@@ -56,12 +56,44 @@ pub type Leaderboard {
   // culprits can recur for a rank without being too short, so its size goes by that.
   offers: List<Offer>,
 }
+  claim @entries.size == @line_count and @offers.size > 0
+  claim every longest in @entries { longest.size == @kept and has_longest_first(longest) }
+
+  // What's cached never rules out a blockage that would be a rank's longest.
+  claim every rank, longest in @entries {
+    every split in 0..=@line_count {
+      longest[0].cycles
+        >= if split <= rank { @shortest_from[split] } else { @shortest_below[split] }
+    }
+  }
+  claim every shortest in @shortest_from { shortest >= 0 }
+  claim every offer in @offers {
+    every rank, longest in @entries {
+      if offer.covers(rank) { offer.cycles <= longest[0].cycles }
+    }
+  }
+
+spec fn has_longest_first(entries: [Entry]) -> Bool {
+  every entry in entries { 0 <= entry.cycles <= entries[0].cycles }
+}
+
+spec fn Offer.covers(self, rank: Int) -> Bool {
+  @culprit_and_range / 64 % 64 <= rank < @culprit_and_range % 64
+}
+
+// The longest blockage that this rank has been offered.
+pub spec fn Leaderboard.record(self, rank: Int) -> Int {
+  if 0 <= rank < @entries.size { @entries[rank][0].cycles } else { 0 }
+}
 
 pub fn Leaderboard.new(line_count: LineCount, kept: BlockageCount) -> Leaderboard {
+  claim result.line_count == line_count and result.kept == kept
+  claim every rank in 0..line_count { result.record(rank) == 0 }
+
   var board = Leaderboard {
     line_count,
     kept,
-    entries: List.filled(line_count * kept, Entry {}),
+    entries: List.filled(line_count, List.filled(kept, Entry {})),
     offers: List.filled(max_lines * kept, Offer {}),
   }
 
@@ -77,21 +109,34 @@ pub fn Leaderboard.to_beat_below(self, high: LineCount) -> Int { @shortest_below
 
 // Takes a blockage of the ranks in `low..high`, which began after all their others.
 pub inline fn Leaderboard.offer(edit self, low: LineCount, high: LineCount, entry: Entry) {
+  proved require high <= @line_count
+  claim every rank in 0..@line_count {
+    @record(rank) == max((old self).record(rank), if low <= rank < high { entry.cycles } else { 0 })
+  }
+
   if entry.cycles <= max(@to_beat_from(low), @to_beat_below(high)) { return }
   culprit_and_range = (entry.culprit << 12) + (low << 6) + high
   hash = u64(culprit_and_range) *% 0x9e37_79b9_7f4a_7c15
-  edit earlier = @offers[Int(hash.mul_high(u64(@offers.size)))]
+  at = Int(hash.mul_high(u64(@offers.size)))
+  earlier = @offers[at]
   if earlier.culprit_and_range == culprit_and_range and earlier.cycles >= entry.cycles { return }
-  earlier = Offer { culprit_and_range, cycles: entry.cycles }
   @offer_to_each(low, high, entry)
+  @offers[at] = Offer { culprit_and_range, cycles: entry.cycles }
 }
 
 fn Leaderboard.offer_to_each(edit self, low: LineCount, high: LineCount, entry: Entry) {
+  proved require high <= @line_count
+  claim every rank in 0..@line_count {
+    @record(rank) == max((old self).record(rank), if low <= rank < high { entry.cycles } else { 0 })
+  }
+
   claim cost.steps() <= 2 * max_lines + max(high - low, 0) * (1 + 2 * @kept)
 
   var has_changed = false
   for rank in low..high {
-    if keep(edit @entries.chunk(rank, @kept), entry) { has_changed = true }
+    invariant cost.steps() <= (rank - low) * (1 + 2 * @kept)
+
+    if keep(edit @entries[rank], entry) { has_changed = true }
   }
 
   if has_changed { @find_shortest() }
@@ -99,6 +144,9 @@ fn Leaderboard.offer_to_each(edit self, low: LineCount, high: LineCount, entry: 
 
 // Keeps an entry if it beats its culprit's longest, or else the shortest of those that are kept.
 fn keep(edit longest: [Entry], entry: Entry) -> Bool {
+  proved require longest.size > 0 and has_longest_first(longest)
+  claim has_longest_first(longest)
+    and longest[0].cycles == max((old longest)[0].cycles, entry.cycles)
   claim cost.steps() <= 2 * longest.size
 
   last = longest.size - 1
@@ -117,20 +165,36 @@ fn keep(edit longest: [Entry], entry: Entry) -> Bool {
 fn Leaderboard.find_shortest(edit self) {
   @shortest_below[0] = Int.max_value()
   for rank in 0..@line_count {
-    shortest = @entries[(rank + 1) * @kept - 1].cycles
+    invariant every shortest in @shortest_from { shortest >= 0 }
+    invariant every done in 0..rank { @shortest_from[done] <= @entries[done][0].cycles }
+    invariant every high in 0..=rank {
+      every done in 0..high { @shortest_below[high] <= @entries[done][0].cycles }
+    }
+
+    shortest = @entries[rank][@kept - 1].cycles
     @shortest_from[rank] = shortest
     @shortest_below[rank + 1] = min(@shortest_below[rank], shortest)
   }
 
   @shortest_from[@line_count] = Int.max_value()
   for rank in reverse 0..@line_count {
+    invariant every shortest in @shortest_from { shortest >= 0 }
+    invariant every left in 0..rank { @shortest_from[left] <= @entries[left][0].cycles }
+    invariant every low in rank..=@line_count {
+      every done in low..@line_count { @shortest_from[low] <= @entries[done][0].cycles }
+    }
+
     @shortest_from[rank] = min(@shortest_from[rank], @shortest_from[rank + 1])
   }
 }
 
 // A rank's longest blockages, counting one more that hasn't been offered yet.
 pub fn Leaderboard.longest(self, rank: Rank, latest: Entry, is_ongoing: Bool) -> List<Blockage> {
-  var entries = copy @entries.chunk(rank, @kept)
+  proved require rank < @line_count
+  claim (result.first()?.cycles else 0) == max(@record(rank), latest.cycles)
+  claim every blockage in result { blockage.cycles > 0 }
+
+  var entries = copy @entries[rank]
   _ = keep(edit entries, latest)
   entries.filter(entry => entry.cycles > 0).map(entry => Blockage {
     start: entry.start,

@@ -104,6 +104,9 @@ pub inline fn Wiring.innermost(self, running: Running) -> Context {
 }
 
 pub inline fn after_leaving(running: Running) -> Running {
+  require running != 0
+  claim never panics
+
   running ^ (u32(1) << (running.bit_width() - 1))
 }
 

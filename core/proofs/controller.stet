@@ -68,6 +68,30 @@ spec fn Controller.is_nested(self) -> Bool {
     and every at in 1..@scopes.size { is_just_inside(@scopes[at], @scopes[at - 1], @frames) }
 }
 
+// How many lines each scope blocks, leaving out those that block no more than the one around them.
+pub spec fn Controller.blocked_counts(self) -> [Int] {
+  claim result.size < max(@scopes.size, 1)
+
+  blocked_counts_of(@scopes, @wiring)
+}
+
+spec fn blocked_counts_of(scopes: [Scope], wiring: Wiring) -> [Int] {
+  claim result.size < max(scopes.size, 1)
+  claim if scopes.size > 1 {
+    (result.last() else 0) == wiring.lines_blocked_by[scopes[scopes.size - 1].level]
+  }
+
+  if scopes.size <= 1 { return [] }
+  with_count(
+    blocked_counts_of(scopes[..scopes.size - 1], wiring),
+    wiring.lines_blocked_by[scopes[scopes.size - 1].level],
+  )
+}
+
+pub spec fn with_count(counts: [Int], count: Int) -> [Int] {
+  if count == (counts.last() else 0) { counts } else { counts + [count] }
+}
+
 spec fn Scope.fits(self, wiring: Wiring) -> Bool {
   wiring.has_context(@context)
     and @context == wiring.innermost(@running)

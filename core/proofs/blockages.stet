@@ -1,0 +1,110 @@
+// What stays true of Blockages between events, and why none that could be the longest is skipped.
+part of blockages
+
+// It's in step with the controller, and no blockage began later than a request could have arrived.
+pub spec fn Blockages.follows(self, cpu: Controller) -> Bool {
+  last = cpu.last_step()
+  @is_valid()
+    and @line_count == cpu.wiring.priorities.size
+    and @blocked == cpu.blocked()
+    and @barrier_tops() == cpu.blocked_counts()
+    and @is_current(cpu.now(), last.cycles)
+    and every rank in 0..@line_count {
+      @since(rank, cpu.now(), last.cycles)
+        <= cpu.now() - if last.kind is :sleep and rank >= @blocked { 0 } else { last.cycles }
+    }
+}
+
+// When this rank's latest blockage began.
+pub spec fn Blockages.since(self, rank: Int, now: Int, last_cycles: Int) -> Int {
+  if @is_stale(rank, now) { now - last_cycles } else { @start_for(rank) }
+}
+
+// This rank's longest blockage so far, counting the latest.
+pub spec fn Blockages.longest_cycles(self, rank: Int, now: Int) -> Int {
+  max(@longest.record(rank), if @is_stale(rank, now) { 0 } else { now - @start_for(rank) })
+}
+
+// It followed the controller until this step began.
+pub spec fn Blockages.is_ready_for(self, cycles: Int, cpu: Controller) -> Bool {
+  start = cpu.now() - cycles
+  @is_valid()
+    and @line_count == cpu.wiring.priorities.size
+    and cpu.last_step().cycles == cycles
+    and (@updated_at == start or (@updated_at < start and @short_cycles > 0))
+}
+
+// No rank's longest blockage got shorter, and those that were blocked had no opening.
+pub spec fn Blockages.has_passed(self, before: Blockages, cycles: Int, cpu: Controller) -> Bool {
+  @follows(cpu) and every rank in 0..@line_count {
+    @longest_cycles(rank, cpu.now()) >= before.longest_cycles(rank, cpu.now() - cycles)
+      and (rank >= before.blocked or @since(rank, cpu.now(), cycles) == before.start_for(rank))
+  }
+}
+
+spec fn Blockages.is_stale(self, rank: Int, now: Int) -> Bool {
+  rank >= @blocked and @updated_at != now
+}
+
+// Any steps that were left out were short.
+spec fn Blockages.is_current(self, now: Int, last_cycles: Int) -> Bool {
+  @updated_at == now or (@updated_at <= now - last_cycles and 0 < last_cycles <= @short_cycles)
+}
+
+spec fn Blockages.start_for(self, rank: Int) -> Int { @stretches[@heads.get(rank) else 0].start }
+
+spec fn Blockages.barrier_tops(self) -> [Int] {
+  @barriers[..min(@barrier_count, max_priority)].map(barrier => Int(barrier.high))
+}
+
+spec fn Blockages.is_valid(self) -> Bool {
+  @is_chain()
+    and @line_count == @longest.line_count
+    and @barrier_count <= max_priority
+    and @blocked == (if @barrier_count == 0 { 0 } else { @barriers[@barrier_count - 1].high })
+    and (every at in 0..@barrier_count { @is_boundary(@barriers[at].high) })
+    and (every at in 0..@barrier_count {
+      every outer in 0..at { @barriers[outer].high <= @barriers[at].high }
+    })
+    and (every rank in 0..@line_count { @start_for(rank) <= @updated_at })
+    and (every rank in 0..@line_count {
+      every lower in 0..rank { @start_for(lower) <= @start_for(rank) }
+    })
+    and @short_cycles >= 0
+    and every rank in @blocked..@line_count {
+      @short_cycles <= @longest.record(rank)
+        and (@short_cycles == 0 or @updated_at - @start_for(rank) <= @longest.record(rank))
+    }
+}
+
+// Each rank is covered by the stretch that `heads` gives for it, and those are linked end to end.
+spec fn Blockages.is_chain(self) -> Bool {
+  @heads.size == max_lines
+    and @is_boundary(@blocked)
+    and (every at in 0..@line_count { at < @stretches[at].high <= @line_count })
+    and (every rank in 0..@line_count {
+      @heads[rank] <= rank < @stretches[@heads[rank]].high
+        and @is_boundary(@stretches[@heads[rank]].high)
+    })
+    and every rank in 0..@line_count {
+      every other in 0..@line_count {
+        if @heads[rank] <= other < @stretches[@heads[rank]].high { @heads[other] == @heads[rank] }
+      }
+    }
+}
+
+spec fn Blockages.is_boundary(self, at: LineCount) -> Bool {
+  at == @line_count or (at < @line_count and @heads.get(at) == at)
+}
+
+// The ranks from `low` up now share a stretch.
+spec fn joined_from(heads: [LineCount], low: LineCount) -> [LineCount] {
+  opaque
+
+  claim result.size == heads.size
+  claim every rank, head in result {
+    head == if rank < low { heads[rank] } else { low }
+  }
+
+  range_list(0, heads.size).map(rank => if rank < low { heads[rank] } else { low })
+}
