@@ -4,7 +4,7 @@
 // else the distance from the last address. Numbers are in LEB128, and distances are zigzagged.
 import cost
 import leb128
-import ./events { Address, Cycles, Line }
+import ./events { Address, Cycles, Line, last_cycle, max_lines }
 
 // What a listing needs to know of a step that ran while a request was waiting.
 pub type Move = instruction(Address, Cycles) | leave(Address, Cycles) | entry(Line)
@@ -12,8 +12,11 @@ pub type Move = instruction(Address, Cycles) | leave(Address, Cycles) | entry(Li
 // A Move that can be stored without any work. `cycles` is negated for a `leave`, and is 0 for an
 // entry, whose line is in place of its address.
 pub data Slot { address: Address = 0, cycles: Int = 0 }
+  where -last_cycle <= cycles <= last_cycle and (cycles != 0 or address < max_lines)
 
 pub inline fn Move.slot(self) -> Slot {
+  claim result.move() == self
+
   match self {
     :instruction(address, cycles) => Slot { address, cycles }
     :leave(address, cycles) => Slot { address, cycles: -cycles }
@@ -34,12 +37,41 @@ const entry_form = 0
 // The first number has up to 35 bits, and the cycles have up to 62.
 pub const max_step_size = 5 + 9
 
+// The bytes of these steps, when the last instruction before them was at this address.
+pub spec fn packed(slots: [Slot], address: Address) -> [u8] {
+  slot = slots.first() else return []
+  bytes_of(slot, address)
+    + packed(slots[1..], if slot.cycles == 0 { address } else { slot.address })
+}
+
+spec fn bytes_of(slot: Slot, address: Address) -> [u8] {
+  leb128.encoding(first_number(slot, address))
+    + if 0 <= slot.cycles < slow_form {
+      []
+    } else {
+      leb128.encoding(max(slot.cycles, -slot.cycles))
+    }
+}
+
+spec fn first_number(slot: Slot, address: Address) -> Int {
+  claim 0 <= result < 1 << 35
+
+  if slot.cycles == 0 { return Int(slot.address) * 8 + entry_form }
+  form = if slot.cycles < 0 { leave_form } else { min(slot.cycles, slow_form) }
+  Int(zigzag(slot.address -% address)) * 8 + form
+}
+
 // Returns the number of bytes that it wrote.
 pub fn pack(slots: [Slot], edit bytes: [u8]) -> Size {
+  proved require bytes.size >= slots.size * max_step_size
+  claim result <= bytes.size and bytes[..result] == packed(slots, 0)
   claim cost.steps() <= 19 * slots.size
 
   var at: Size = 0, last_address: Address = 0
-  for slot in slots {
+  for done, slot in slots {
+    invariant at <= done * max_step_size and bytes.size == (old bytes).size
+    invariant bytes[..at] + packed(slots[done..], last_address) == packed(slots, 0)
+
     if slot.cycles == 0 {
       put(edit bytes, edit at, u64(slot.address) * 8 + entry_form)
       continue
@@ -63,34 +95,74 @@ pub fn pack(slots: [Slot], edit bytes: [u8]) -> Size {
 pub data Malformed {}
 
 pub fn unpack(bytes: [u8], edit slots: [Slot]) fails Malformed {
+  claim every original: List<Slot> {
+    if original.size == slots.size and packed(original, 0).is_prefix_of(bytes) {
+      succeeds and slots == original
+    }
+  }
+
   var at = 0, address: Address = 0
-  for edit slot in slots {
-    first = take_number(bytes, edit at)
-    rest = u32.of(first / 8) else fail Malformed {}
-    form = first % 8
-    if form == entry_form {
-      slot = Move.entry(Line.of(rest) else fail Malformed {}).slot()
-      continue
+  for done in 0..slots.size {
+    invariant 0 <= at <= bytes.size
+    invariant every original: List<Slot> {
+      if original.size == slots.size and packed(original, 0).is_prefix_of(bytes) {
+        slots[..done] == original[..done]
+          and appears_at(bytes, packed(original[done..], address), at)
+      }
     }
 
-    address = address +% from_zigzag(rest)
-    number = if form < slow_form { form } else { take_number(bytes, edit at) }
-    cycles = Cycles.of(number) else fail Malformed {}
-    slot = Slot { address, cycles: if form == leave_form { -cycles } else { cycles } }
+    slots[done] = take_slot(bytes, edit at, edit address)
   }
 }
 
-inline fn zigzag(distance: u32) -> u32 { (distance <<% 1) ^ (0 -% (distance >> 31)) }
+inline fn take_slot(bytes: [u8], edit at: Int, edit address: Address) -> Slot fails Malformed {
+  claim if succeeds {
+    0 <= at <= bytes.size
+      and address == if result.cycles == 0 { old address } else { result.address }
+  }
+
+  claim every slot: Slot {
+    if appears_at(bytes, bytes_of(slot, old address), old at) {
+      succeeds and result == slot and at == old at + bytes_of(slot, old address).size
+    }
+  }
+
+  first = take_number(bytes, edit at)
+  rest = u32.of(first / 8) else fail Malformed {}
+  form = first % 8
+  if form == entry_form {
+    return Move.entry(Line.of(rest) else fail Malformed {}).slot()
+  }
+
+  address = address +% from_zigzag(rest)
+  number = if form < slow_form { form } else { take_number(bytes, edit at) }
+  cycles = Cycles.of(number) else fail Malformed {}
+  Slot { address, cycles: if form == leave_form { -cycles } else { cycles } }
+}
+
+inline fn zigzag(distance: u32) -> u32 {
+  claim from_zigzag(result) == distance
+
+  (distance <<% 1) ^ (0 -% (distance >> 31))
+}
+
 inline fn from_zigzag(number: u32) -> u32 { (number >> 1) ^ (0 -% (number & 1)) }
 
 // leb128.put appends to a List, which may allocate.
 inline fn put(edit bytes: [u8], edit at: Size, number: u64) {
+  proved require number < 1 << 63 and at + (if number < 1 << 35 { 5 } else { 9 }) <= bytes.size
+  claim at <= old at + if number < 1 << 35 { 5 } else { 9 }
+  claim bytes[..at] == (old bytes)[..old at] + leb128.encoding(number)
   claim cost.steps() <= 9
 
   var rest = number
   while rest >= 128 {
     decreases rest
-    invariant cost.steps() <= at - old at <= 9 and rest < 1 << (64 - 7 * (at - old at))
+
+    spec most = if number < 1 << 35 { 5 } else { 9 }
+
+    invariant cost.steps() <= at - old at < most and rest < 1 << (7 * (most - (at - old at)))
+    invariant bytes[..at] + leb128.encoding(rest) == (old bytes)[..old at] + leb128.encoding(number)
 
     bytes[at] = u8(rest % 128 + 128)
     at += 1
@@ -102,6 +174,17 @@ inline fn put(edit bytes: [u8], edit at: Size, number: u64) {
 }
 
 inline fn take_number(bytes: [u8], edit at: Int) -> Int fails Malformed {
+  claim if succeeds { 0 <= at <= bytes.size and result >= 0 }
+  claim every number: Int {
+    if number >= 0 and appears_at(bytes, leb128.encoding(number), old at) {
+      succeeds and result == number and at == old at + leb128.encoding(number).size
+    }
+  } by {
+    if number >= 0 and appears_at(bytes, leb128.encoding(number), old at) {
+      leb128.reads_back(bytes[old at..], u64(number))
+    }
+  }
+
   number = leb128.read(bytes, edit at) else fail Malformed {}
   Int.of(number) else fail Malformed {}
 }
