@@ -1,7 +1,7 @@
 // Turns what was recorded of a request's wait into an explanation.
 import ./controller { Controller, Mask, Step }
 import ./events { Address, Line, max_priority }
-import ./journal { ExcerptId, Journal }
+import ./journal { ExcerptId, Journal, OpenPage }
 import ./ledger { Context, Ledger, Time, main_program }
 import ./wiring { Running, Wiring, after_leaving }
 
@@ -170,8 +170,10 @@ inline fn Record.each_row(self, line: Line, wiring: Wiring, steps: Journal, visi
   }
 
   // The request was pending as each of the other steps began, so something blocked it.
-  var running = @running
-  steps.replay(@excerpt, move => {
+  var running = @running, page = OpenPage()
+  listed = min(steps.step_count(@excerpt), steps.steps_kept)
+  for index in 0..listed {
+    move = steps.step(@excerpt, index, edit page)
     if move is :entry(entered) { running = wiring.after_entering(running, entered) }
     cause = @blocker(wiring.innermost(running), line, wiring)
     row = match move {
@@ -190,10 +192,10 @@ inline fn Record.each_row(self, line: Line, wiring: Wiring, steps: Journal, visi
     if move is :leave(_, _) { running = after_leaving(running) }
     visit(row)
     start += row.cycles
-  })
+  }
 
   accepted_at = @after.now - @own_entry(wiring)
-  unlisted = steps.left_out(@excerpt)
+  unlisted = steps.step_count(@excerpt) - listed
   if unlisted > 0 {
     visit(Row { start, cycles: accepted_at - start, activity: :unlisted(unlisted) })
   }

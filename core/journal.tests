@@ -5,9 +5,10 @@ type Action = toggle(FewLines, use_spare: Bool, is_kept: Bool) | add(count: u8)
 
 // Returns the steps that an excerpt kept, and how many more followed them.
 fn Journal.read(self, id: ExcerptId) -> (List<Move>, Int) {
-  var moves = List<Move>()
-  @replay(id, move => moves.push(move))
-  (moves, @left_out(id))
+  count = min(@step_count(id), @steps_kept)
+  var moves = List<Move>(), page = OpenPage()
+  for index in 0..count { moves.push(@step(id, index, edit page)) }
+  (moves, @step_count(id) - count)
 }
 
 test "an excerpt keeps its steps while others come and go" (size: u8, actions: List<Action>) {
