@@ -97,6 +97,19 @@ pub type Investigator {
   claim every line, watch in @watches { (watch.pending() is not none) == @cpu.is_pending(line) }
   claim every line: Line { @steps.records(line) == @cpu.is_pending(line) }
 
+  // The records agree with the history, and the journal has their steps, each in its own excerpt.
+  claim every watch in @watches {
+    watch.follows(@cpu) and watch.is_recorded(@cpu.history, @steps)
+  }
+  claim @steps.is_valid()
+    and @steps.written <= @cpu.now()
+    and @steps.steps_kept == @options.steps_listed
+  claim every line, watch in @watches {
+    every earlier in 0..line {
+      @watches[earlier].first_excerpt + @options.delays_kept < watch.first_excerpt
+    }
+  }
+
   // Each line's longest blockage covers all of its waits.
   claim @blocking.follows(@cpu)
   claim every line, watch in @watches {
@@ -247,7 +260,7 @@ fn Investigator.request(edit self, line: Line, at: Int) fails Refusal {
   claim if (old self).is_plainly_possible(:request(line, at)) { succeeds }
 
   @cpu.request(line, at)
-  @watches[line].request(Time(at), @cpu, edit @steps)
+  @watches[line].request(Time(at), @cpu, edit @steps, proof_only(old @cpu))
   (@quick_cycles, @unwatched_cycles) = quick_limits(@cpu, @steps, @blocking)
 }
 
@@ -297,7 +310,7 @@ fn Investigator.enter(edit self, line: Line) fails Refusal {
 
   previous = @cpu.last_step()
   @cpu.enter(line)
-  @watches[line].serve(@cpu, edit @steps)
+  @watches[line].serve(@cpu, edit @steps, proof_only(old @cpu))
   @steps.add(:entry(line))
   @blocking.enter(line, previous, @cpu)
   (@quick_cycles, @unwatched_cycles) = quick_limits(@cpu, @steps, @blocking)
@@ -351,6 +364,10 @@ pub fn Investigator.worst_delays(self, line: Line) -> List<Delay> {
     worst.adds_up() and worst.blames_fairly(@interrupts[line].priority)
   }
 
+  claim every worst in result {
+    worst.is_true_to(@history()) and worst.lists_at_least(@options.steps_listed)
+  }
+
   claim result.size == min(@options.delays_kept, @served(line).size)
   claim every place, worst in result {
     worst.line == line
@@ -358,7 +375,7 @@ pub fn Investigator.worst_delays(self, line: Line) -> List<Delay> {
       and is_in_place(worst.cycles, place, @served(line))
   }
 
-  @watches[line].worst_delays(@cpu.wiring, @steps)
+  @watches[line].worst_delays(@cpu, @steps)
 }
 
 // The delay so far of a request that's still pending, which is all there is of one that's starved.
@@ -366,6 +383,10 @@ pub fn Investigator.pending_delay(self, line: Line) -> Delay? {
   require line < @interrupts.size
   claim if result is some(pending) {
     pending.adds_up() and pending.blames_fairly(@interrupts[line].priority)
+  }
+
+  claim if result is some(pending) {
+    pending.is_true_to(@history()) and pending.lists_at_least(@options.steps_listed)
   }
 
   claim (result is none) == (@pending(line) is none)

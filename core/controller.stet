@@ -2,7 +2,7 @@
 part proofs/controller
 
 import ./events { Address, Cycles, Level, Event, Line, Priority, Refusal, max_priority }
-import ./history { Past, masks_after }
+import ./history { Past, address_of, masks_after }
 import ./ledger { Context, Ledger, Time, main_program }
 import ./wiring { LineCount, Running, Wiring, after_leaving }
 
@@ -17,6 +17,15 @@ pub data Step {
   cycles: Time = 0,
   context: Context = main_program,  // An entry belongs to the handler that it enters.
   level: u8 = 0,                    // The level that was in force when the step began.
+}
+
+pub spec fn Step.is_same_as(self, past: Past) -> Bool {
+  @context == past.context
+    and if past.event is :enter(line) {
+      @kind is :entry and @context == line
+    } else {
+      @kind is not :entry and address_of(past.event) == @address
+    }
 }
 
 // A running handler, or a mask that raised the level. Any other mask blocks nothing new, so it's
@@ -97,6 +106,11 @@ pub spec fn Controller.has_stepped(self, before: Controller, event: Event) -> Bo
             or (@mask_to_blame(priority) is some(mask) and step.masks.has(mask)))
       }
     }
+}
+
+// Nothing has changed since `before` but which requests are pending.
+pub spec fn Controller.has_only_requested(self, before: Controller) -> Bool {
+  identical(self, Controller { ..before, pending_ranks: @pending_ranks, due_line: @due_line })
 }
 
 // It's nested as deeply as `outside` is, or by one more mask or handler.
@@ -181,6 +195,7 @@ pub inline fn Controller.try_execute(edit self, address: Address, cycles: Cycles
 // Each event has a method of its name, which changes nothing if it fails.
 pub inline fn Controller.request(edit self, line: Line, at: Int) fails Refusal {
   proved require @is_valid()
+  claim @has_only_requested(old self)
   claim if succeeds {
     line < @wiring.priorities.size and @now() - @last_step().cycles <= at <= @now()
   }

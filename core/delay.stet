@@ -1,8 +1,12 @@
 // Turns what was recorded of a request's wait into an explanation.
+part proofs/delay
+
 import ./controller { Controller, Mask, Step }
 import ./events { Address, Line, max_priority }
+import ./history { Past, address_of, move_of }
 import ./journal { ExcerptId, Journal, OpenPage }
 import ./ledger { Context, Ledger, Time, main_program }
+import ./packing { Slot }
 import ./wiring { Running, Wiring, after_leaving }
 
 // What kept an interrupt waiting.
@@ -48,7 +52,60 @@ pub data Digest {
 // `first_at` counts from the request.
 pub data Tally { first_at: Int, runs: Int = 0, cycles: Int = 0 }
 
-pub spec fn Delay.adds_up(self) -> Bool { total(@causes) == @cycles }
+// The causes add up to the delay, and so do the rows, each of which begins as the last one ends.
+pub spec fn Delay.adds_up(self) -> Bool {
+  total(@causes) == @cycles
+    and (every share in @causes { share.cycles > 0 })
+    and @listing.sum(row => row.cycles) == @cycles
+    and are_end_to_end(@listing, @requested_at)
+}
+
+spec fn are_end_to_end(rows: [Row], start: Int) -> Bool {
+  every at, row in rows {
+    row.cycles > 0
+      and row.start == if at == 0 { start } else { rows[at - 1].start + rows[at - 1].cycles }
+  }
+}
+
+// Each cause had a part in a step of the delay, and each row shows what ran in its cycles.
+pub spec fn Delay.is_true_to(self, history: [Past]) -> Bool {
+  (every share in @causes {
+    share.cause.had_part(history, @requested_at, @requested_at + @cycles)
+  }) and every row in @listing { row.is_true_to(history) }
+}
+
+spec fn Cause.had_part(self, history: [Past], from: Int, until: Int) -> Bool {
+  any step in history { from < step.end <= until and @is_true_of(step) }
+}
+
+// Above all, a mask was open throughout the step.
+spec fn Cause.is_true_of(self, step: Past) -> Bool {
+  match self {
+    :mask(mask) => step.masks.has(mask)
+    :handler(line) => step.context == line
+    :instruction(address) => address_of(step.event) == address
+    :entry(line) => step.event == :enter(line)
+  }
+}
+
+spec fn Row.is_true_to(self, history: [Past]) -> Bool {
+  any at, step in history {
+    step.start <= @start and match @activity {
+      :instruction(address, cause) => step.end == @start + @cycles
+        and address_of(step.event) == address
+        and cause.is_true_of(step)
+      :entry(line, cause) =>
+        step.end == @start + @cycles and step.event == :enter(line) and cause.is_true_of(step)
+      :unlisted(steps) =>
+        step.start == @start and steps > 0 and history.get(at + steps - 1)?.end == @start + @cycles
+    }
+  }
+}
+
+// No step is left out until this many have been listed.
+pub spec fn Delay.lists_at_least(self, steps: Int) -> Bool {
+  every at, row in @listing { row.activity is not :unlisted(_) or at >= steps }
+}
 
 // Every mask that's blamed, as a cause or in the listing, blocks this priority.
 pub spec fn Delay.blames_fairly(self, priority: Int) -> Bool {
@@ -78,10 +135,12 @@ pub data Record {
   first_step: Step = Step {},
   running: Running = 0,
   before: Ledger = Ledger(),
+  steps_before: ProofOnly<Int> = proof_only(0),  // The history's size then.
 
   // The rest is filled in by `finish`.
   after: Ledger = Ledger(),
   is_served: Bool = false,
+  history: ProofOnly<List<Past>> = proof_only([]),
 
   // Once the mask that blocks a request is closed, less urgent code can't run again until that
   // request has been served. So a delay never has more than one mask to blame.
@@ -91,6 +150,7 @@ pub data Record {
 pub fn Record.finish(edit self, line: Line, cpu: Controller, is_served: Bool) {
   @after = cpu.ledger
   @is_served = is_served
+  @history = proof_only(cpu.history)
   @mask = cpu.latest_mask(line)
 }
 
@@ -102,6 +162,8 @@ pub spec fn Record.reach(self) -> Int {
 pub fn Record.cycles(self) -> Int { @after.now - @requested_at }
 
 pub fn Record.explain(self, line: Line, wiring: Wiring, steps: Journal) -> Delay {
+  proved require @can_be_explained(line, wiring, steps)
+  claim result.is_true_to(@history) and result.lists_at_least(steps.steps_kept)
   claim result.adds_up() and result.blames_fairly(@reach())
   claim result.line == line and result.cycles == @cycles()
   claim result.requested_at == @requested_at and result.lost == @lost
@@ -117,6 +179,11 @@ pub fn Record.explain(self, line: Line, wiring: Wiring, steps: Journal) -> Delay
 }
 
 fn Record.causes(self, line: Line, wiring: Wiring) -> List<Share> {
+  proved require @is_sound(line, wiring)
+  claim every share in result {
+    share.cycles > 0 and share.cause.had_part(@history, @requested_at, @after.now)
+  }
+
   claim total(result) == @cycles()
   claim every share in result { share.cause.is_fair(@reach()) }
 
@@ -130,6 +197,11 @@ fn Record.causes(self, line: Line, wiring: Wiring) -> List<Share> {
   for context in 0..after.size {
     invariant total(shares) + (if context > line { own_entry } else { 0 })
       == in_first_step + after[..context].sum() - before[..context].sum()
+    invariant every share in shares {
+      share.cycles > 0
+        and share.cause.is_fair(@reach())
+        and share.cause.had_part(@history, @requested_at, @after.now)
+    }
 
     spent = after[context] - before[context]
     cycles = if context == line { spent - own_entry } else { spent }
@@ -143,70 +215,103 @@ fn Record.causes(self, line: Line, wiring: Wiring) -> List<Share> {
 }
 
 fn Record.listing(self, line: Line, wiring: Wiring, steps: Journal) -> List<Row> {
-  claim every row in result { row.activity.is_fair(@reach()) }
+  proved require @can_be_explained(line, wiring, steps)
+  claim every row in result { row.activity.is_fair(@reach()) and row.is_true_to(@history) }
+  claim result.sum(row => row.cycles) == @cycles() and are_end_to_end(result, @requested_at)
+  claim every at, row in result { row.activity is not :unlisted(_) or at >= steps.steps_kept }
 
-  var rows = List<Row>()
-  @each_row(line, wiring, steps, row => rows.push(row))
+  var rows = List<Row>(), cursor = Cursor { start: @requested_at, running: @running }
+  while cursor.start < @after.now {
+    decreases @after.now - cursor.start
+    invariant cursor.is_in(self, steps) and are_end_to_end(rows, @requested_at)
+    invariant cursor.start == @requested_at + rows.sum(row => row.cycles)
+    invariant cursor.start
+      == if rows.last() is some(row) { row.start + row.cycles } else { @requested_at }
+    invariant every row in rows { row.activity.is_fair(@reach()) and row.is_true_to(@history) }
+    invariant min(cursor.listed, steps.steps_kept) <= rows.size
+    invariant every at, row in rows { row.activity is not :unlisted(_) or at >= steps.steps_kept }
+
+    rows.push(@next_row(edit cursor, line, wiring, steps))
+  }
+
   rows
 }
 
 pub fn Record.digest(self, line: Line, wiring: Wiring, steps: Journal) -> Digest {
-  var tallies = Map<Activity, Tally>()
-  @each_row(line, wiring, steps, row => {
+  proved require @can_be_explained(line, wiring, steps)
+
+  var tallies = Map<Activity, Tally>(), cursor = Cursor { start: @requested_at, running: @running }
+  while cursor.start < @after.now {
+    decreases @after.now - cursor.start
+    invariant cursor.is_in(self, steps)
+
+    row = @next_row(edit cursor, line, wiring, steps)
     edit tally = tallies.get_or_insert(row.activity, Tally { first_at: row.start - @requested_at })
     tally.runs += 1
     tally.cycles += row.cycles
-  })
+  }
 
   causes = @causes(line, wiring)
   Digest { requested_at: @requested_at, cycles: @cycles(), lost: @lost, causes, tallies }
 }
 
-inline fn Record.each_row(self, line: Line, wiring: Wiring, steps: Journal, visit: fn(Row)) {
-  var start: Int = @before.now
-  if @requested_at < start {
+// How far a listing has got: to this cycle, and through this many of the excerpt's steps.
+type Cursor { start: Time, running: Running, listed: Int = 0, page: OpenPage = OpenPage() }
+
+fn Record.next_row(self, edit cursor: Cursor, line: Line, wiring: Wiring, steps: Journal) -> Row {
+  proved require @can_be_explained(line, wiring, steps)
+  proved require cursor.is_in(self, steps) and cursor.start < @after.now
+  claim cursor.is_in(self, steps) and result.cycles > 0
+  claim (result.start, result.start + result.cycles) == (old cursor.start, cursor.start)
+  claim result.activity.is_fair(@reach()) and result.is_true_to(@history)
+  claim if result.activity is :unlisted(_) {
+    old cursor.listed == steps.steps_kept
+  } else {
+    cursor.listed <= old cursor.listed + 1
+  }
+
+  start = cursor.start
+  if start < @before.now {
+    cursor.start = @before.now
     activity = @activity_of(@first_step, line, wiring)
-    visit(Row { start: @requested_at, cycles: start - @requested_at, activity })
+    return Row { start, cycles: @before.now - start, activity }
+  }
+
+  steps_left = steps.step_count(@excerpt) - cursor.listed
+  if steps_left == 0 {
+    cursor.start = @after.now
+    return Row { start, cycles: wiring.entry_cycles, activity: :entry(line, :entry(line)) }
+  }
+
+  spec step = @history[@steps_before + cursor.listed]
+  prove step == @waited()[@steps_before + cursor.listed] and step.is_possible(wiring)
+  if cursor.listed == steps.steps_kept {
+    cursor.start = @after.now - @own_entry(wiring)
+    cursor.listed += steps_left
+    return Row { start, cycles: cursor.start - start, activity: :unlisted(steps_left) }
   }
 
   // The request was pending as each of the other steps began, so something blocked it.
-  var running = @running, page = OpenPage()
-  listed = min(steps.step_count(@excerpt), steps.steps_kept)
-  for index in 0..listed {
-    move = steps.step(@excerpt, index, edit page)
-    if move is :entry(entered) { running = wiring.after_entering(running, entered) }
-    cause = @blocker(wiring.innermost(running), line, wiring)
-    row = match move {
-      :instruction(address, cycles) | :leave(address, cycles) => Row {
-        start,
-        cycles,
-        activity: :instruction(address, cause),
-      }
-      :entry(entered) => Row {
-        start,
-        cycles: wiring.entry_cycles,
-        activity: :entry(entered, cause),
-      }
+  move = steps.step(@excerpt, cursor.listed, edit cursor.page)
+  prove move_of(step.event) == move
+  if move is :entry(entered) {
+    cursor.running = wiring.after_entering(cursor.running, entered)
+  }
+
+  cause = @blocker(wiring.innermost(cursor.running), line, wiring)
+  if move is :leave(_, _) { cursor.running = after_leaving(cursor.running) }
+  row = match move {
+    :instruction(address, cycles) | :leave(address, cycles) => Row {
+      start,
+      cycles,
+      activity: :instruction(address, cause),
     }
-
-    if move is :leave(_, _) { running = after_leaving(running) }
-    visit(row)
-    start += row.cycles
+    :entry(entered) => Row { start, cycles: wiring.entry_cycles, activity: :entry(entered, cause) }
   }
 
-  accepted_at = @after.now - @own_entry(wiring)
-  unlisted = steps.step_count(@excerpt) - listed
-  if unlisted > 0 {
-    visit(Row { start, cycles: accepted_at - start, activity: :unlisted(unlisted) })
-  }
-
-  if @is_served {
-    visit(Row {
-      start: accepted_at,
-      cycles: wiring.entry_cycles,
-      activity: :entry(line, :entry(line)),
-    })
-  }
+  cursor.start += row.cycles
+  cursor.listed += 1
+  row
 }
 
 fn Record.own_entry(self, wiring: Wiring) -> Int {
@@ -242,6 +347,12 @@ fn is_blocking_handler(context: Context, line: Line, wiring: Wiring) -> Bool {
 
 fn add_share(edit shares: List<Share>, cause: Cause, cycles: Int) {
   claim total(shares) == total(old shares) + cycles
+  claim every share in shares {
+    (cycles != 0 and share.cause == cause and share.cycles == cycles) or any earlier in old shares {
+      earlier.cause == share.cause
+        and (share.cycles == earlier.cycles or share.cycles == earlier.cycles + cycles)
+    }
+  }
 
   if cycles == 0 { return }
   match shares.find_where(share => share.cause == cause) {

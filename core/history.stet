@@ -1,7 +1,8 @@
 // What claims say about the steps that have run. None of this is built.
 import ./controller { Mask }
-import ./events { Event }
+import ./events { Address, Event }
 import ./ledger { Context }
+import ./packing { Move }
 import ./wiring { Running, Wiring, after_leaving }
 
 pub spec data Past {
@@ -45,5 +46,25 @@ pub spec fn masks_after(masks: [Mask], event: Event) -> [Mask] {
     :mask(address, _, level) => masks + [Mask { address, level }]
     :unmask(_, _) => masks[..max(masks.size - 1, 0)]
     else => masks
+  }
+}
+
+// Only an instruction has one.
+pub spec fn address_of(event: Event) -> Address? {
+  match event {
+    :request(_, _) | :enter(_) => none
+    :execute(address, _) | :sleep(address, _) | :mask(address, _, _) => address
+    :unmask(address, _) | :leave(address, _) => address
+  }
+}
+
+// What the journal should be given for an event.
+pub spec fn move_of(event: Event) -> Move? {
+  match event {
+    :request(_, _) => none
+    :enter(line) => :entry(line)
+    :leave(address, cycles) => :leave(address, cycles)
+    :execute(address, cycles) | :sleep(address, cycles) => :instruction(address, cycles)
+    :mask(address, cycles, _) | :unmask(address, cycles) => :instruction(address, cycles)
   }
 }

@@ -40,6 +40,7 @@ pub inline fn Ledger.spent_by(self, context: Context) -> Int {
 // The same, for every context.
 pub fn Ledger.spent(self) -> [Time; max_lines + 1] {
   claim result.sum() == @now
+  claim every context, cycles in result { cycles == @spent_by(Context(context)) }
 
   var spent = @charged
   spent[@running] += @now - @charged_until

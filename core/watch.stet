@@ -1,12 +1,15 @@
 // Times the requests of one interrupt, and keeps records of its worst delays.
+part proofs/watch
+
 import cost
 import ./controller { Controller }
-import ./delay { Delay, Record }
-import ./events { Cycles, Line, last_cycle }
+import ./delay { Arrival, Delay, Record }
+import ./events { Cycles, Event, Line, Priority, last_cycle, max_lines }
 import ./histogram { Histogram }
+import ./history { Past, move_of }
 import ./journal { ExcerptId, Journal }
-import ./ledger { Time }
-import ./wiring { Wiring }
+import ./ledger { Context, Time }
+import ./packing { Move }
 
 pub data Totals {
   requests: Int,  // Each one has been served, was lost or is pending.
@@ -30,7 +33,7 @@ pub spec fn with_request(pending: Wait?, at: Int) -> Wait {
 }
 
 pub type Watch {
-  line: Line,
+  pub readonly line: Line,
   requests: Int = 0,
   lost: Int = 0,
   is_pending: Bool = false,
@@ -39,6 +42,7 @@ pub type Watch {
   current: Record,
   worst: List<Record>,  // The longest comes first. A record that's still unused has 0 cycles.
   pub readonly served: ProofOnly<List<Served>> = proof_only([]),
+  pub readonly first_excerpt: ProofOnly<Int>,
 }
   claim @requests == @latencies.count + @lost + Int(@is_pending)
   claim @lost == @served.sum(each => each.wait.lost) + if @is_pending { @current.lost } else { 0 }
@@ -57,6 +61,14 @@ pub type Watch {
     every place in 0..later { @worst[place].cycles() >= @worst[later].cycles() }
   }
   claim every record in @worst { @cycles_to_beat <= record.cycles() }
+
+  // Each record has an excerpt of its own.
+  claim @owns(Int(@current.excerpt))
+  claim every place, record in @worst {
+    @owns(Int(record.excerpt))
+      and record.excerpt != @current.excerpt
+      and every earlier in 0..place { @worst[earlier].excerpt != record.excerpt }
+  }
 
 spec fn served_in(record: Record) -> Served {
   Served {
@@ -94,15 +106,34 @@ pub spec fn Watch.kept(self) -> Int { @worst.size }
 
 // Each line has `kept + 1` of the journal's excerpts, which its records pass between them.
 pub fn Watch.new(line: Line, kept: Size) -> Watch {
+  claim result.first_excerpt == line * (kept + 1) and result.kept() == kept
+
   first = line * (kept + 1)
   Watch {
     line,
     current: Record { excerpt: ExcerptId(first + kept) },
     worst: List.filled_by(kept, at => Record { excerpt: ExcerptId(first + at) }),
+    first_excerpt: proof_only(first),
   }
 }
 
-pub fn Watch.request(edit self, at: Time, cpu: Controller, edit steps: Journal) {
+pub fn Watch.request(
+  edit self,
+  at: Time,
+  cpu: Controller,
+  edit steps: Journal,
+  before: ProofOnly<Controller>,
+) {
+  proved require @follows(before) and cpu.has_only_requested(before) and cpu.is_valid()
+  proved require cpu.is_pending(@line) and cpu.now() - cpu.last_step().cycles <= at <= cpu.now()
+  proved require steps.is_valid() and @is_recorded(cpu.history, steps)
+  proved require every other in 0..max_lines {
+    if other != @line and steps.records(other) { not @owns(steps.excerpt_of(other)) }
+  }
+
+  claim @follows(cpu) and @is_recorded(cpu.history, steps)
+  claim steps.is_valid() and steps.leaves_others(old steps, @line, (old self).excerpt())
+  claim steps.excerpt_count() == (old steps).excerpt_count()
   claim @is_pending and @requests == old @requests + 1
   claim @pending() == with_request((old self).pending(), at) and @served == old @served
   claim if old @is_pending {
@@ -127,21 +158,24 @@ pub fn Watch.request(edit self, at: Time, cpu: Controller, edit steps: Journal) 
   @current.first_step = cpu.last_step()
   @current.running = cpu.running
   @current.before = cpu.ledger
+  @current.steps_before = proof_only(cpu.history.size)
   steps.begin(@line, @current.excerpt)
 }
 
 // Ends the pending request's wait, once the controller has entered its handler.
-pub fn Watch.serve(edit self, cpu: Controller, edit steps: Journal) {
+pub fn Watch.serve(edit self, cpu: Controller, edit steps: Journal, before: ProofOnly<Controller>) {
   require @is_pending, @line < cpu.wiring.priorities.size
   proved require @is_for(@line, cpu.wiring.priorities[@line])
+  proved require @follows(before) and cpu.has_stepped(before, :enter(@line))
+  proved require identical(cpu.wiring, before.wiring) and not cpu.is_pending(@line)
+  proved require steps.is_valid() and @is_recorded(before.history, steps)
   spec priority = cpu.wiring.priorities[old @line]
   claim @is_for(old @line, priority)
   claim @kept() == (old self).kept()
   claim @pending() is none
-  claim every line: Line {
-    steps.records(line) == (line != @line and (old steps).records(line))
-  }
-
+  claim @follows(cpu) and @is_recorded(before.history, steps)
+  claim steps.is_valid() and steps.leaves_others(old steps, @line, (old self).excerpt())
+  claim steps.excerpt_count() == (old steps).excerpt_count()
   claim (old self).pending() is some(wait)
     and @served == old @served + [Served { wait, cycles: cpu.now() - wait.requested_at }]
   claim cost.steps() <= 100 + 2 * @kept()
@@ -159,36 +193,47 @@ pub fn Watch.serve(edit self, cpu: Controller, edit steps: Journal) {
   steps.keep(@line)
   @current.finish(@line, cpu, is_served: true)
 
-  // Each record from here on moves down one place, and the one that drops out is used next.
-  spec newest = @current
-  for at in place..@worst.size {
-    invariant @current.reach() >= priority and @is_for(old @line, priority)
-    invariant @worst.size == (old @worst).size
-    invariant identical(@current, if at == place { newest } else { (old @worst)[at - 1] })
-    invariant every k in 0..@worst.size {
+  prove @current.waited() == before.history and @current.is_sound(@line, cpu.wiring)
+  insert(edit @current, place, edit @worst)
+  @cycles_to_beat = @worst[@worst.size - 1].cycles()
+}
+
+// Each record from this place on moves down one, and the one that drops out takes the new one's
+// place.
+inline fn insert(edit record: Record, place: Size, edit worst: [Record]) {
+  proved require place < worst.size
+  claim identical(record, (old worst)[worst.size - 1])
+  claim every at, now in worst {
+    identical(now, if at == place { old record } else { (old worst)[at - Int(at > place)] })
+  }
+
+  for next in place..worst.size {
+    invariant identical(record, if next == place { old record } else { (old worst)[next - 1] })
+    invariant every at, now in worst {
       identical(
-        @worst[k],
-        if k < place or k >= at {
-          (old @worst)[k]
-        } else if k == place {
-          newest
+        now,
+        if at == place and place < next {
+          old record
         } else {
-          (old @worst)[k - 1]
+          (old worst)[at - Int(place < at < next)]
         },
       )
     }
 
-    swap(edit @worst[at], edit @current)
+    swap(edit worst[next], edit record)
   }
-
-  @cycles_to_beat = @worst[@worst.size - 1].cycles()
 }
 
 pub fn Watch.totals(self) -> Totals {
   Totals { requests: @requests, lost: @lost, is_pending: @is_pending, latencies: @latencies }
 }
 
-pub fn Watch.worst_delays(self, wiring: Wiring, steps: Journal) -> List<Delay> {
+pub fn Watch.worst_delays(self, cpu: Controller, steps: Journal) -> List<Delay> {
+  proved require @follows(cpu) and steps.is_valid() and @is_recorded(cpu.history, steps)
+  claim every delay in result {
+    delay.is_true_to(cpu.history) and delay.lists_at_least(steps.steps_kept)
+  }
+
   claim result.size == min(@kept(), @served.size)
   claim every place, delay in result {
     delay.line == @line
@@ -202,7 +247,7 @@ pub fn Watch.worst_delays(self, wiring: Wiring, steps: Journal) -> List<Delay> {
     @worst[place].cycles() > 0 and @served.has(served_in(@worst[place]))
   }
 
-  List.filled_by(count, place => @worst[place].explain(@line, wiring, steps))
+  List.filled_by(count, place => @worst[place].explain(@line, cpu.wiring, steps))
 }
 
 // The record in this place among the worst, if that many requests have been served.
@@ -212,6 +257,11 @@ pub fn Watch.worst_record(self, place: Size) -> Record? {
 }
 
 pub fn Watch.pending_record(self, cpu: Controller) -> Record? {
+  proved require @follows(cpu)
+  claim if result is some(record) {
+    record.is_sound(@line, cpu.wiring) and record.history == cpu.history
+  }
+
   if not @is_pending { return none }
   var record = copy @current
   record.finish(@line, cpu, is_served: false)

@@ -169,14 +169,17 @@ proof fn raise_is_latest(
 // `last_step` agrees with the history, and could only be blamed on a mask that was open.
 spec fn Controller.knows_last_step(self) -> Bool {
   step = @last_step()
-  @last_mark.ended_at <= @now()
+  @history.size <= @now()
+    and @last_mark.ended_at <= @now()
     and @last_cycles <= @now()
     and @wiring.has_context(step.context)
     and (step.kind is not :entry or step.context != main_program)
     and step.level <= max_priority
     and match @history.last() {
-      none => @now() == 0 and step.level == 0
+      none => @now() == 0 and step.level == 0 and @running == 0
       some(last) => (last.start, last.end) == (@now() - step.cycles, @now())
+        and step.is_same_as(last)
+        and last.running_after == @running
         and finds_open_masks(
           @latest_raise_from,
           @wiring.priority_of(step.context),
