@@ -3,6 +3,9 @@
 
 pub module
 
+// A panic would end a soak run with no report.
+must only panic explicitly
+
 import cost
 import ./core/blockages { Blockages }
 import ./core/controller { Controller }
@@ -404,6 +407,10 @@ pub fn Investigator.pending_delay(self, line: Line) -> Delay? {
 // Only each culprit's longest is given, so that one which recurs doesn't hide the others.
 pub fn Investigator.longest_blockages(self, line: Line) -> List<Blockage> {
   require line < @interrupts.size
+  claim every blockage in result { blockage.culprit.is_among(@interrupts.size) }
+  claim every each in @served(line) {
+    result.first() is some(longest) and each.cycles <= longest.cycles + @options.entry_cycles
+  }
 
   @blocking.longest_for(@cpu.wiring.ranks[line], @cpu)
 }
@@ -427,14 +434,23 @@ pub fn Investigator.estimate(self, line: Line) -> Estimate? {
 
 // The reports ask these three, which never hold a whole listing.
 internal fn Investigator.pending_cycles(self, line: Line) -> Int? {
+  require line < @interrupts.size
+
   @watches[line].pending_record(@cpu)?.cycles()
 }
 
 internal fn Investigator.pending_digest(self, line: Line) -> Digest? {
+  require line < @interrupts.size
+  claim if result is some(digest) { digest.can_be_shown(@interrupts.size) }
+
   @watches[line].pending_record(@cpu)?.digest(line, @cpu.wiring, @steps)
 }
 
 internal fn Investigator.worst_digest(self, line: Line, place: Size) -> Digest? {
+  require line < @interrupts.size
+  claim if result is some(digest) { digest.can_be_shown(@interrupts.size) }
+  claim result is none or place < @options.delays_kept
+
   @watches[line].worst_record(place)?.digest(line, @cpu.wiring, @steps)
 }
 

@@ -12,7 +12,7 @@ part proofs/blockages
 import cost
 import ./controller { Controller, Mask, Step, with_count }
 import ./events { Address, Cycles, Line, max_lines, max_priority }
-import ./leaderboard { Blockage, BlockageCount, Entry, Leaderboard, Suspect, suspect }
+import ./leaderboard { Blockage, BlockageCount, Entry, Leaderboard, Suspect, is_among, suspect }
 import ./ledger { Context, Time, main_program }
 import ./wiring { LineCount, Rank }
 
@@ -114,7 +114,8 @@ pub inline fn Blockages.enter(edit self, line: Line, previous: Step, cpu: Contro
   spec began = cpu.now() - cpu.wiring.entry_cycles
   spec entered = cpu.wiring.ranks[line]
   proved require @is_ready_for(cpu.wiring.entry_cycles, cpu) and @is_current(began, previous.cycles)
-  proved require @blocked <= entered < cpu.blocked()
+  proved require line < @line_count and @blocked <= entered < cpu.blocked()
+  proved require cpu.ledger.spent_by(Context(line)) >= cpu.wiring.entry_cycles
   proved require @blocked <= cpu.blocked() and cpu.blocked_counts().size <= max_priority
   proved require cpu.blocked_counts() == with_count(@barrier_tops(), cpu.blocked())
   proved require cpu.last_step().kind is not :sleep
@@ -164,7 +165,9 @@ pub inline fn Blockages.release(edit self, address: Address, cycles: Cycles, cpu
   while at < high {
     decreases high - at
     invariant every k in 0..=max_lines {
-      @stretches[k].high == unweighed[k].high and @stretches[k].start == unweighed[k].start
+      @stretches[k].high == unweighed[k].high
+        and @stretches[k].start == unweighed[k].start
+        and is_among(@stretches[k].culprit, @line_count)
     }
 
     @stretches[at].weigh(barrier.cause, taken)
@@ -185,6 +188,8 @@ inline fn Blockages.raise(edit self, barrier: Barrier) {
 
 // Begins the stretch of the ranks that aren't blocked, with the step that has just ended.
 inline fn Blockages.begin_top(edit self, now: Time, culprit: Suspect, cycles: Time) {
+  proved require cycles <= now
+
   start = Time(now - cycles)
   @stretches[@blocked] = Stretch { high: @line_count, start, culprit, culprit_cycles: cycles }
   @heads = proof_only(joined_from(@heads, @blocked))
@@ -199,7 +204,7 @@ inline fn Blockages.open_from(edit self, rank: LineCount, now: Time) {
 }
 
 fn Blockages.offer_from(edit self, rank: LineCount, now: Time) {
-  proved require @is_chain() and @line_count == @longest.line_count and rank >= @blocked
+  proved require @is_valid() and @updated_at <= now and rank >= @blocked
   claim @longest.line_count == @line_count and @kept() == (old self).kept()
   claim every each in 0..@line_count {
     @longest.record(each)
@@ -260,13 +265,17 @@ inline fn Stretch.weigh(edit self, cause: Suspect, cycles: Int) {
 }
 
 fn Stretch.until(self, now: Time) -> Entry {
+  proved require @start <= now
+
   Entry { start: @start, cycles: now - @start, culprit: @culprit }
 }
 
 pub fn Blockages.longest_for(self, rank: Rank, cpu: Controller) -> List<Blockage> {
   proved require @follows(cpu) and rank < @line_count
   claim (result.first()?.cycles else 0) == @longest_cycles(rank, cpu.now())
-  claim every blockage in result { blockage.cycles > 0 }
+  claim every blockage in result {
+    0 < blockage.cycles <= events.last_cycle and blockage.culprit.is_among(@line_count)
+  }
 
   is_outranked = cpu.due() is some(due) and rank < cpu.wiring.ranks[due]
   @longest.longest(rank, @latest_for(rank, cpu), is_ongoing: rank < @blocked or is_outranked)
@@ -274,7 +283,8 @@ pub fn Blockages.longest_for(self, rank: Rank, cpu: Controller) -> List<Blockage
 
 // The blockage that the last step is part of. It's empty if that step was left out.
 fn Blockages.latest_for(self, rank: Rank, cpu: Controller) -> Entry {
-  proved require @is_valid() and rank < @line_count
+  proved require @is_valid() and @updated_at <= cpu.now() and rank < @line_count
+  claim is_among(result.culprit, @line_count)
   claim result.cycles == if @is_stale(rank, cpu.now()) { 0 } else { cpu.now() - @start_for(rank) }
 
   if rank >= @blocked and @updated_at != cpu.now() { return Entry {} }

@@ -1,7 +1,7 @@
 // Follows the state of the invented interrupt controller, and refuses what it couldn't have done.
 part proofs/controller
 
-import ./events { Address, Cycles, Level, Event, Line, Priority, Refusal, max_priority }
+import ./events { Address, Cycles, Level, Event, Line, Priority, Refusal, max_lines, max_priority }
 import ./history { Past, address_of, masks_after }
 import ./ledger { Context, Ledger, Time, main_program }
 import ./wiring { LineCount, Running, Wiring, after_leaving }
@@ -66,6 +66,8 @@ pub type Controller {
   pub readonly open_masks: ProofOnly<List<Mask>> = proof_only([]),
   scopes: ProofOnly<List<Scope>> = proof_only([Scope {}]),
 }
+  claim @pending_ranks < 1 << max_lines
+
   // No event changes the priorities, and one that's refused changes nothing at all.
   claim every method { identical(@wiring, old @wiring) }
   claim every pub method {

@@ -50,7 +50,7 @@ pub data Digest {
 }
 
 // `first_at` counts from the request.
-pub data Tally { first_at: Int, runs: Int = 0, cycles: Int = 0 }
+pub data Tally { first_at: Time, runs: Time = 0, cycles: Time = 0 }
 
 // The causes add up to the delay, and so do the rows, each of which begins as the last one ends.
 pub spec fn Delay.adds_up(self) -> Bool {
@@ -113,6 +113,24 @@ pub spec fn Delay.blames_fairly(self, priority: Int) -> Bool {
     and every row in @listing { row.activity.is_fair(priority) }
 }
 
+// It names no line but one of these.
+pub spec fn Cause.is_among(self, line_count: Int) -> Bool {
+  if self is :handler(line) | :entry(line) { line < line_count } else { true }
+}
+
+pub spec fn Activity.is_among(self, line_count: Int) -> Bool {
+  match self {
+    :instruction(_, cause) => cause.is_among(line_count)
+    :entry(line, cause) => line < line_count and cause.is_among(line_count)
+    :unlisted(_) => true
+  }
+}
+
+pub spec fn Digest.can_be_shown(self, line_count: Int) -> Bool {
+  (every share in @causes { share.cause.is_among(line_count) })
+    and every activity, _ in @tallies { activity.is_among(line_count) }
+}
+
 spec fn Cause.is_fair(self, priority: Int) -> Bool {
   if self is :mask(mask) { mask.level >= priority } else { true }
 }
@@ -148,6 +166,8 @@ pub data Record {
 }
 
 pub fn Record.finish(edit self, line: Line, cpu: Controller, is_served: Bool) {
+  require line < cpu.wiring.priorities.size
+
   @after = cpu.ledger
   @is_served = is_served
   @history = proof_only(cpu.history)
@@ -185,11 +205,12 @@ fn Record.causes(self, line: Line, wiring: Wiring) -> List<Share> {
   }
 
   claim total(result) == @cycles()
+  claim every share in result { share.cause.is_among(wiring.priorities.size) }
   claim every share in result { share.cause.is_fair(@reach()) }
 
   var shares = List<Share>()
   in_first_step = @before.now - @requested_at
-  add_share(edit shares, @cause_of(@first_step, line, wiring), in_first_step)
+  add_share(edit shares, @first_cause(line, wiring), in_first_step)
 
   // The ledger charges the request's own entry to its handler, but that's a cause by itself.
   own_entry = @own_entry(wiring)
@@ -197,6 +218,7 @@ fn Record.causes(self, line: Line, wiring: Wiring) -> List<Share> {
   for context in 0..after.size {
     invariant total(shares) + (if context > line { own_entry } else { 0 })
       == in_first_step + after[..context].sum() - before[..context].sum()
+    invariant every share in shares { share.cause.is_among(wiring.priorities.size) }
     invariant every share in shares {
       share.cycles > 0
         and share.cause.is_fair(@reach())
@@ -239,11 +261,15 @@ fn Record.listing(self, line: Line, wiring: Wiring, steps: Journal) -> List<Row>
 
 pub fn Record.digest(self, line: Line, wiring: Wiring, steps: Journal) -> Digest {
   proved require @can_be_explained(line, wiring, steps)
+  claim result.can_be_shown(wiring.priorities.size)
 
   var tallies = Map<Activity, Tally>(), cursor = Cursor { start: @requested_at, running: @running }
   while cursor.start < @after.now {
     decreases @after.now - cursor.start
     invariant cursor.is_in(self, steps)
+    invariant every activity, tally in tallies {
+      activity.is_among(wiring.priorities.size) and tally.runs <= tally.cycles <= cursor.start
+    }
 
     row = @next_row(edit cursor, line, wiring, steps)
     edit tally = tallies.get_or_insert(row.activity, Tally { first_at: row.start - @requested_at })
@@ -262,6 +288,7 @@ fn Record.next_row(self, edit cursor: Cursor, line: Line, wiring: Wiring, steps:
   proved require @can_be_explained(line, wiring, steps)
   proved require cursor.is_in(self, steps) and cursor.start < @after.now
   claim cursor.is_in(self, steps) and result.cycles > 0
+  claim result.activity.is_among(wiring.priorities.size)
   claim (result.start, result.start + result.cycles) == (old cursor.start, cursor.start)
   claim result.activity.is_fair(@reach()) and result.is_true_to(@history)
   claim if result.activity is :unlisted(_) {
@@ -273,7 +300,7 @@ fn Record.next_row(self, edit cursor: Cursor, line: Line, wiring: Wiring, steps:
   start = cursor.start
   if start < @before.now {
     cursor.start = @before.now
-    activity = @activity_of(@first_step, line, wiring)
+    activity = @first_activity(line, wiring)
     return Row { start, cycles: @before.now - start, activity }
   }
 
@@ -318,8 +345,10 @@ fn Record.own_entry(self, wiring: Wiring) -> Int {
   if @is_served { wiring.entry_cycles } else { 0 }
 }
 
-fn Record.activity_of(self, step: Step, line: Line, wiring: Wiring) -> Activity {
-  cause = @cause_of(step, line, wiring)
+fn Record.first_activity(self, line: Line, wiring: Wiring) -> Activity {
+  proved require @is_sound(line, wiring)
+
+  (step, cause) = (@first_step, @first_cause(line, wiring))
   if step.kind is :entry {
     :entry(Line(step.context), cause)
   } else {
@@ -327,7 +356,10 @@ fn Record.activity_of(self, step: Step, line: Line, wiring: Wiring) -> Activity 
   }
 }
 
-fn Record.cause_of(self, step: Step, line: Line, wiring: Wiring) -> Cause {
+fn Record.first_cause(self, line: Line, wiring: Wiring) -> Cause {
+  proved require @is_sound(line, wiring)
+
+  step = @first_step
   if step.level >= wiring.priorities[line] or is_blocking_handler(step.context, line, wiring) {
     return @blocker(step.context, line, wiring)
   }
@@ -337,15 +369,22 @@ fn Record.cause_of(self, step: Step, line: Line, wiring: Wiring) -> Cause {
 
 // Why this context's code could run ahead of the pending request.
 fn Record.blocker(self, context: Context, line: Line, wiring: Wiring) -> Cause {
+  proved require line < wiring.priorities.size and wiring.has_context(context)
+  proved require wiring.priority_of(context) >= wiring.priorities[line] or @mask is not none
+
   if is_blocking_handler(context, line, wiring) { return :handler(Line(context)) }
-  :mask(@mask else panic("only a mask lets less urgent code run ahead of a request"))
+  :mask(@mask else never)  // Only a mask lets less urgent code run ahead of a request.
 }
 
 fn is_blocking_handler(context: Context, line: Line, wiring: Wiring) -> Bool {
+  proved require line < wiring.priorities.size and wiring.has_context(context)
+
   context != main_program and wiring.priorities[context] >= wiring.priorities[line]
 }
 
 fn add_share(edit shares: List<Share>, cause: Cause, cycles: Int) {
+  proved require every share in shares { share.cycles > 0 }
+  proved require cycles >= 0 and total(shares) + cycles <= Int.max_value()
   claim total(shares) == total(old shares) + cycles
   claim every share in shares {
     (cycles != 0 and share.cause == cause and share.cycles == cycles) or any earlier in old shares {

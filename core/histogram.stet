@@ -15,6 +15,7 @@ pub type Histogram {
   most: Int = 0,
 }
   claim @count == @counts.sum()
+  claim every count in @counts { count >= 0 }
 
 pub fn Histogram.new() -> Histogram {
   claim result.holds([])
@@ -26,7 +27,8 @@ pub fn Histogram.new() -> Histogram {
 pub spec fn Histogram.holds(self, latencies: [Int]) -> Bool {
   @count == latencies.size
     and (every index in 0..bucket_count {
-      @counts[index] == latencies.count(cycles => start_of(index) <= cycles < start_of(index + 1))
+      @counts[index]
+        == latencies.count(cycles => start_of(index) <= cycles <= start_of(index + 1) - 1)
     })
     and (every cycles in latencies { @least <= cycles <= @most })
     and if @count == 0 {
@@ -74,13 +76,34 @@ pub fn Histogram.mean(self) -> F64? {
 
 // The buckets that aren't empty, from the shortest latencies to the longest.
 pub fn Histogram.buckets(self) -> List<Bucket> {
+  claim result.sum(bucket => bucket.count) == @count
+  claim every bucket in result { bucket.count > 0 }
+  claim every latencies: List<Int> {
+    if @holds(latencies) {
+      every bucket in result {
+        bucket.count == latencies.count(cycles => bucket.shortest <= cycles <= bucket.longest)
+      }
+    }
+  }
+
   var buckets = List<Bucket>()
   for index, count in @counts {
+    invariant buckets.sum(bucket => bucket.count) == @counts[..index].sum()
+    invariant every bucket in buckets {
+      bucket.count > 0 and any at in 0..index { bucket == @bucket(at) }
+    }
+
     if count == 0 { continue }
-    buckets.push(Bucket { shortest: start_of(index), longest: start_of(index + 1) - 1, count })
+    buckets.push(@bucket(index))
   }
 
   buckets
+}
+
+fn Histogram.bucket(self, index: Size) -> Bucket {
+  require index < bucket_count
+
+  Bucket { shortest: start_of(index), longest: start_of(index + 1) - 1, count: @counts[index] }
 }
 
 fn bucket_of(latency: Cycles) -> Int {

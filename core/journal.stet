@@ -15,6 +15,9 @@ const page_size = 256
 const ring_pages = 8
 const ring_size = ring_pages * page_size
 
+// The pool's blocks for more pages than this wouldn't fit in a List.
+const max_holds = 1 << 43
+
 pub type ExcerptId = distinct Int
 
 // Steps and their pages are numbered from the first that the journal was given.
@@ -96,7 +99,8 @@ pub fn Journal.new(excerpt_count: Size, steps_kept: Size) -> Journal {
 
   // An excerpt may begin partway through a page.
   pages_each = steps_kept.ceil_div(page_size) + 1
-  excerpts = List.filled(excerpt_count, Excerpt { pages: List.filled(pages_each, no_page) })
+  if excerpt_count > max_holds / pages_each { panic("no machine has room for these listings") }
+  excerpts = List.filled_by(excerpt_count, _ => Excerpt { pages: List.filled(pages_each, no_page) })
   proof sum_bounds(excerpts, excerpt => excerpt.pages.size, pages_each, pages_each)
   Journal {
     steps_kept,

@@ -4,6 +4,7 @@ import cost
 import ./controller { Mask }
 import ./delay { Cause }
 import ./events { Address, Level, Line, max_lines }
+import ./ledger { Time }
 import ./wiring { LineCount, Rank }
 
 pub type BlockageCount = Size where it >= 1
@@ -19,6 +20,11 @@ pub data Blockage {
 // address or a line, 4 for a mask's level, and 2 for the case.
 pub type Suspect = Int where 0 <= it < 1 << 38
 
+// It names no line but one of these.
+pub spec fn is_among(culprit: Suspect, line_count: LineCount) -> Bool {
+  culprit < 2 << 36 or culprit % (1 << 32) < line_count
+}
+
 pub inline fn suspect(cause: Cause) -> Suspect {
   match cause {
     :instruction(address) => address
@@ -29,6 +35,8 @@ pub inline fn suspect(cause: Cause) -> Suspect {
 }
 
 fn cause_of(culprit: Suspect) -> Cause {
+  proved require is_among(culprit, max_lines)
+
   id = culprit % (1 << 32)
   match culprit >> 36 {
     0 => :instruction(Address(id))
@@ -38,7 +46,7 @@ fn cause_of(culprit: Suspect) -> Cause {
   }
 }
 
-pub data Entry { start: Int = 0, cycles: Int = 0, culprit: Suspect = 0 }
+pub data Entry { start: Time = 0, cycles: Time = 0, culprit: Suspect = 0 }
 
 // The longest that a culprit is known to have blocked a range of ranks.
 type Offer { culprit_and_range: Int = 0, cycles: Int = 0 }
@@ -58,6 +66,9 @@ pub type Leaderboard {
 }
   claim @entries.size == @line_count and @offers.size > 0
   claim every longest in @entries { longest.size == @kept and has_longest_first(longest) }
+  claim every longest in @entries {
+    every entry in longest { is_among(entry.culprit, @line_count) }
+  }
 
   // What's cached never rules out a blockage that would be a rank's longest.
   claim every rank, longest in @entries {
@@ -74,7 +85,7 @@ pub type Leaderboard {
   }
 
 spec fn has_longest_first(entries: [Entry]) -> Bool {
-  every entry in entries { 0 <= entry.cycles <= entries[0].cycles }
+  every entry in entries { entry.cycles <= entries[0].cycles }
 }
 
 spec fn Offer.covers(self, rank: Int) -> Bool {
@@ -109,7 +120,7 @@ pub fn Leaderboard.to_beat_below(self, high: LineCount) -> Int { @shortest_below
 
 // Takes a blockage of the ranks in `low..high`, which began after all their others.
 pub inline fn Leaderboard.offer(edit self, low: LineCount, high: LineCount, entry: Entry) {
-  proved require high <= @line_count
+  proved require high <= @line_count and is_among(entry.culprit, @line_count)
   claim every rank in 0..@line_count {
     @record(rank) == max((old self).record(rank), if low <= rank < high { entry.cycles } else { 0 })
   }
@@ -125,7 +136,7 @@ pub inline fn Leaderboard.offer(edit self, low: LineCount, high: LineCount, entr
 }
 
 fn Leaderboard.offer_to_each(edit self, low: LineCount, high: LineCount, entry: Entry) {
-  proved require high <= @line_count
+  proved require high <= @line_count and is_among(entry.culprit, @line_count)
   claim every rank in 0..@line_count {
     @record(rank) == max((old self).record(rank), if low <= rank < high { entry.cycles } else { 0 })
   }
@@ -145,6 +156,7 @@ fn Leaderboard.offer_to_each(edit self, low: LineCount, high: LineCount, entry: 
 // Keeps an entry if it beats its culprit's longest, or else the shortest of those that are kept.
 fn keep(edit longest: [Entry], entry: Entry) -> Bool {
   proved require longest.size > 0 and has_longest_first(longest)
+  claim every kept in longest { kept == entry or (old longest).has(kept) }
   claim has_longest_first(longest)
     and longest[0].cycles == max((old longest)[0].cycles, entry.cycles)
   claim cost.steps() <= 2 * longest.size
@@ -190,9 +202,11 @@ fn Leaderboard.find_shortest(edit self) {
 
 // A rank's longest blockages, counting one more that hasn't been offered yet.
 pub fn Leaderboard.longest(self, rank: Rank, latest: Entry, is_ongoing: Bool) -> List<Blockage> {
-  proved require rank < @line_count
+  proved require rank < @line_count and is_among(latest.culprit, @line_count)
   claim (result.first()?.cycles else 0) == max(@record(rank), latest.cycles)
-  claim every blockage in result { blockage.cycles > 0 }
+  claim every blockage in result {
+    0 < blockage.cycles <= events.last_cycle and blockage.culprit.is_among(@line_count)
+  }
 
   var entries = copy @entries[rank]
   _ = keep(edit entries, latest)

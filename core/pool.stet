@@ -48,7 +48,7 @@ pub spec fn Pool.has_changed(self, before: Pool, page: Page, holders: Int) -> Bo
 }
 
 pub fn Pool.new(page_count: Size, max_page_size: Size) -> Pool {
-  require max_page_size > 0
+  require max_page_size > 0 and page_count * max_page_size < 1 << 56
   claim result.is_valid()
     and result.limits == Limits { holds: page_count, page_size: max_page_size }
   claim result.hold_count() == 0 and every page: Page { result.holders(page) == 0 }

@@ -5,6 +5,7 @@ import ./leaderboard { Blockage }
 import ./delay { Activity, Cause, Digest, Tally }
 import ./events { Address, Line }
 import ./histogram { Histogram }
+import ./ledger { Time }
 
 const bar_width = 30
 
@@ -39,6 +40,8 @@ pub fn Report.summary(self) -> Text {
 }
 
 pub fn Report.details(self, line: Line) -> Text {
+  require line < @subject.interrupts.size
+
   interrupt = @subject.interrupts[line]
   var text = "== {interrupt.name}: line {line}, priority {interrupt.priority} ==\n"
   text.add(section("Latencies, in cycles", bars(@subject.totals(line).latencies)))
@@ -52,8 +55,11 @@ pub fn Report.details(self, line: Line) -> Text {
     @explain("Still pending", pending, edit text)
   }
 
-  var place = 0
+  spec most = @subject.options.delays_kept
+  var place: Size = 0
   while @subject.worst_digest(line, place) is some(worst) {
+    decreases most - place
+
     place += 1
     @explain("Delay {place}", worst, edit text)
   }
@@ -67,7 +73,7 @@ fn bars(latencies: Histogram) -> Text {
   var rows = List<List<Text>>()
   for bucket in buckets {
     end = if bucket.longest == bucket.shortest { "" } else { "-{bucket.longest}" }
-    bar = "#".repeat((bucket.count * bar_width).ceil_div(tallest))
+    bar = "#".repeat(bucket.count.mul_div(bar_width, tallest, :up) else never)
     rows.push(["{bucket.shortest}{end}", "{bucket.count}", bar])
   }
 
@@ -75,6 +81,8 @@ fn bars(latencies: Histogram) -> Text {
 }
 
 fn Report.blockage_table(self, longest: [Blockage]) -> Text {
+  proved require every blockage in longest { blockage.culprit.is_among(@subject.interrupts.size) }
+
   var rows = List<List<Text>>()
   for blockage in longest {
     start = "{if blockage.is_ongoing { "ongoing since" } else { "from" }} cycle {blockage.start}"
@@ -85,6 +93,8 @@ fn Report.blockage_table(self, longest: [Blockage]) -> Text {
 }
 
 fn Report.explain(self, title: Str, late: Digest, edit text: Text) {
+  proved require late.can_be_shown(@subject.interrupts.size)
+
   var heading = "{title}: {cycles(late.cycles)} from cycle {late.requested_at}"
   if late.lost > 0 {
     heading.add(", with {late.lost.with_noun("request", "requests")} lost")
@@ -101,10 +111,11 @@ fn Report.explain(self, title: Str, late: Digest, edit text: Text) {
 
 // This table can have thousands of rows, so it's laid out here, with no Text for each cell.
 fn Report.add_listing(self, tallies: Map<Activity, Tally>, edit text: Text) {
-  var steps = "", widths = ["first at".size, "runs".size, "cycles".size, "step".size]
+  proved require every activity, _ in tallies { activity.is_among(@subject.interrupts.size) }
+
+  var widths = ["first at".size, "runs".size, "cycles".size, "step".size]
   for activity, tally in tallies {
     step = printable(@step_name(activity))
-    steps.add("{step}\n")
     widths[0] = max(widths[0], 1 + digit_count(tally.first_at))
     widths[1] = max(widths[1], digit_count(tally.runs))
     widths[2] = max(widths[2], digit_count(tally.cycles))
@@ -114,10 +125,9 @@ fn Report.add_listing(self, tallies: Map<Activity, Tally>, edit text: Text) {
   text.add("  {"first at".pad_start(widths[0])}  {"runs".pad_start(widths[1])}")
   text.add("  {"cycles".pad_start(widths[2])}  {"step".pad_end(widths[3])}  cause\n")
 
-  var names = Map<Cause, Text>(), rest = steps[..]
+  var names = Map<Cause, Text>()
   for activity, tally in tallies {
-    (step, after) = rest.cut('\n')
-    rest = after else panic("each step's name ends a line")
+    step = printable(@step_name(activity))
     add_spaces(edit text, 2 + widths[0] - 1 - digit_count(tally.first_at))
     text.add("+{tally.first_at}")
     add_spaces(edit text, 2 + widths[1] - digit_count(tally.runs))
@@ -139,7 +149,7 @@ fn printable(take name: Text) -> Text {
   unicode.format_table([[name, "|"]], []).trim_suffix("  |\n")
 }
 
-fn digit_count(number: Int) -> Int {
+fn digit_count(number: Time) -> Int {
   if number == 0 { 1 } else { u64(number).ilog10() + 1 }
 }
 
@@ -148,6 +158,8 @@ fn add_spaces(edit text: Text, count: Int) {
 }
 
 fn Report.step_name(self, activity: Activity) -> Text {
+  proved require activity.is_among(@subject.interrupts.size)
+
   match activity {
     :instruction(address, _) => @locate(address)
     :entry(line, _) => "(enter {@subject.interrupts[line].name})"
@@ -156,6 +168,8 @@ fn Report.step_name(self, activity: Activity) -> Text {
 }
 
 fn Report.cause_name(self, cause: Cause) -> Text {
+  proved require cause.is_among(@subject.interrupts.size)
+
   match cause {
     :handler(line) => "{@subject.interrupts[line].name} handler"
     :mask(mask) => "level {mask.level} mask at {@locate(mask.address)}"

@@ -70,6 +70,8 @@ spec fn Blockages.is_valid(self) -> Bool {
     and (every rank in 0..@line_count {
       every lower in 0..rank { @start_for(lower) <= @start_for(rank) }
     })
+    and (every stretch in @stretches { is_among(stretch.culprit, @line_count) })
+    and (every barrier in @barriers { is_among(barrier.cause, @line_count) })
     and @short_cycles >= 0
     and every rank in @blocked..@line_count {
       @short_cycles <= @longest.record(rank)
