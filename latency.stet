@@ -6,6 +6,8 @@ pub module
 // A panic would end a soak run with no report.
 must only panic explicitly
 
+part claims
+
 import cost
 import ./core/blockages { Blockages }
 import ./core/controller { Controller }
@@ -18,15 +20,7 @@ import ./core/leaderboard
 import ./core/ledger { Time }
 import ./core/report { Report, hex_address }
 import ./core/watch { Watch, is_in_place, served_as, with_request }
-import ./core/wiring { goes_after }
-
-pub type LineCount = wiring.LineCount
-
-pub type Rank = wiring.Rank
-
-pub type Wiring = wiring.Wiring
-
-pub type Context = ledger.Context
+import ./core/wiring { Wiring, goes_after }
 
 pub type Address = events.Address
 pub type Cycles = events.Cycles
@@ -123,16 +117,6 @@ pub type Investigator {
   claim (@quick_cycles, @unwatched_cycles) == quick_limits(@cpu, @steps, @blocking)
   claim every method { @interrupts == old @interrupts and @options == old @options }
 
-spec fn is_covered(watch: Watch, rank: Int, blocking: Blockages, cpu: Controller) -> Bool {
-  longest = blocking.longest_cycles(rank, cpu.now())
-  (every each in watch.served {
-    longest > 0 and each.cycles <= longest + cpu.wiring.entry_cycles
-  })
-    and if watch.pending() is some(wait) {
-      blocking.since(rank, cpu.now(), cpu.last_step().cycles) <= wait.requested_at <= cpu.now()
-    }
-}
-
 // Starts at cycle 0, in the main program, with nothing masked. An interrupt's line is its position
 // in the list.
 pub fn Investigator.new(interrupts: [Interrupt], options: Options = Options {}) -> Investigator {
@@ -150,76 +134,6 @@ pub fn Investigator.new(interrupts: [Interrupt], options: Options = Options {}) 
     steps: Journal(interrupts.size * (options.delays_kept + 1), options.steps_listed),
     blocking: Blockages(interrupts.size, options.blockages_kept),
     options: proof_only(options),
-  }
-}
-
-// For claims, these two are the request that's waiting on a line, and all those that were served.
-pub spec fn Investigator.pending(self, line: Int) -> Wait? {
-  require 0 <= line < @interrupts.size
-
-  @watches[line].pending()
-}
-
-pub spec fn Investigator.served(self, line: Int) -> List<Served> {
-  require 0 <= line < @interrupts.size
-
-  @watches[line].served
-}
-
-// These two are every step that has run, and the masks that are open now.
-pub spec fn Investigator.history(self) -> [Past] { @cpu.history }
-pub spec fn Investigator.open_masks(self) -> [Mask] { @cpu.open_masks }
-
-spec fn Investigator.has_observed(self, before: Investigator, event: Event) -> Bool {
-  @has_logged(before, event)
-    and @interrupts == before.interrupts
-    and every line in 0..@interrupts.size { @has_timed(before, event, line) }
-}
-
-// A step joins the history, along with the masks that were open as it began.
-spec fn Investigator.has_logged(self, before: Investigator, event: Event) -> Bool {
-  @open_masks() == masks_after(before.open_masks(), event)
-    and if event is :request(_, _) {
-      @history() == before.history() and @now() == before.now()
-    } else {
-      @history().last() is some(step)
-        and @history() == before.history() + [step]
-        and step.event == event
-        and step.masks == before.open_masks()
-        and (step.start, step.end) == (before.now(), @now())
-        and step.end - step.start == history.cycles_of(event, @options.entry_cycles)
-    }
-}
-
-// What an event does to one line. Only its own requests and its own handler's entry change it.
-spec fn Investigator.has_timed(self, before: Investigator, event: Event, line: Int) -> Bool {
-  require 0 <= line < @interrupts.size, line < before.interrupts.size
-
-  match event {
-    :request(raised, at) if raised == line => @pending(line)
-        == with_request(before.pending(line), at)
-      and @served(line) == before.served(line)
-    :enter(entered) if entered == line => before.pending(line) is some(wait)
-      and @pending(line) is none
-      and @served(line)
-        == before.served(line) + [Served { wait, cycles: @now() - wait.requested_at }]
-    else => @pending(line) == before.pending(line) and @served(line) == before.served(line)
-  }
-}
-
-// The most passes of a loop that an event can take. Nothing about the run so far comes into it.
-pub spec fn work_limit(options: Options) -> Int {
-  12_000 + 2 * options.delays_kept + 64 * options.blockages_kept
-}
-
-// These events are never refused. README.md's rules allow others too.
-spec fn Investigator.is_plainly_possible(self, event: Event) -> Bool {
-  match event {
-    :request(line, at) => line < @interrupts.size and at == @now()
-    :enter(line) => @due() == line and @now() + @options.entry_cycles <= events.last_cycle
-    :execute(_, cycles) | :sleep(_, cycles) | :mask(_, cycles, _) =>
-      @due() is none and @now() + cycles <= events.last_cycle
-    :unmask(_, _) | :leave(_, _) => false
   }
 }
 
@@ -316,6 +230,16 @@ fn Investigator.enter(edit self, line: Line) fails Refusal {
   @watches[line].serve(@cpu, edit @steps, proof_only(old @cpu))
   @steps.add(:entry(line))
   @blocking.enter(line, previous, @cpu)
+
+  // Any other line that's pending was outranked, so its blockage goes on.
+  prove every other, watch in @watches {
+    other == line or is_covered(watch, @cpu.wiring.ranks[other], @blocking, @cpu)
+  } by {
+    if other != line {
+      stays_covered(watch, @cpu.wiring.ranks[other], old self, @blocking, @cpu)
+    }
+  }
+
   (@quick_cycles, @unwatched_cycles) = quick_limits(@cpu, @steps, @blocking)
 }
 

@@ -38,7 +38,7 @@ pub spec fn Histogram.holds(self, latencies: [Int]) -> Bool {
     }
 }
 
-pub spec fn Histogram.has_added(self, before: Histogram, latency: Cycles) -> Bool {
+internal spec fn Histogram.has_added(self, before: Histogram, latency: Cycles) -> Bool {
   @count == before.count + 1
     and (@least, @most) == (min(before.least, latency), max(before.most, latency))
     and every index in 0..bucket_count {
@@ -46,7 +46,12 @@ pub spec fn Histogram.has_added(self, before: Histogram, latency: Cycles) -> Boo
     }
 }
 
-pub proof fn Histogram.holds_one_more(self, before: Histogram, earlier: [Int], latency: Cycles) {
+internal proof fn Histogram.holds_one_more(
+  self,
+  before: Histogram,
+  earlier: [Int],
+  latency: Cycles,
+) {
   require before.holds(earlier), @has_added(before, latency)
   claim @holds(earlier + [latency])
 }

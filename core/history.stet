@@ -1,7 +1,6 @@
 // What claims say about the steps that have run. None of this is built.
 import ./controller { Mask }
 import ./events { Address, Event }
-import ./ledger { Context }
 import ./packing { Move }
 import ./wiring { Running, Wiring, after_leaving }
 
@@ -10,13 +9,13 @@ pub spec data Past {
   start: Int,
   end: Int,
   masks: List<Mask>,  // Those that were open throughout the step, from the outermost.
-  context: Context,
+  context: Int,       // The line of the handler that it belongs to, or 32 for the main program.
   running_before: Running,
   running_after: Running,
 }
 
 // Its length and its handlers are the ones that its event gives it.
-pub spec fn Past.is_possible(self, wiring: Wiring) -> Bool {
+internal spec fn Past.is_possible(self, wiring: Wiring) -> Bool {
   @start < @end
     and @end - @start == cycles_of(@event, wiring.entry_cycles)
     and wiring.has_context(@context)

@@ -194,6 +194,12 @@ pub fn Watch.serve(edit self, cpu: Controller, edit steps: Journal, before: Proo
   @current.finish(@line, cpu, is_served: true)
 
   prove @current.waited() == before.history and @current.is_sound(@line, cpu.wiring)
+  proof places_are_kept(
+    @worst.map(record => record.cycles()),
+    old @served,
+    Served { wait, cycles },
+    place,
+  )
   insert(edit @current, place, edit @worst)
   @cycles_to_beat = @worst[@worst.size - 1].cycles()
 }

@@ -88,11 +88,11 @@ proof fn lowest_come_first(ascending: [Int], level: Int) {
   }
 }
 
-pub spec fn Wiring.has_context(self, context: Context) -> Bool {
-  context == main_program or context < @priorities.size
+pub spec fn Wiring.has_context(self, context: Int) -> Bool {
+  context == main_program or 0 <= context < @priorities.size
 }
 
-pub spec fn Wiring.priority_of(self, context: Context) -> Int { @priorities.get(context) else 0 }
+pub spec fn Wiring.priority_of(self, context: Int) -> Int { @priorities.get(context) else 0 }
 
 pub inline fn Wiring.after_entering(self, running: Running, line: Line) -> Running {
   running | (u32(1) << @ranks[line])

@@ -121,3 +121,18 @@ pub proof fn Watch.is_left_alone(
 
   claim @is_recorded(history, steps)
 }
+
+// Putting a new wait's length in its place, or nowhere if it's too short, keeps the longest in
+// order.
+proof fn places_are_kept(lengths: [Int], waits: [Served], newest: Served, place: Int) {
+  require every at, cycles in lengths { is_in_place(cycles, at, waits) }
+  require 0 <= place <= lengths.size
+  require every at, cycles in lengths { (at < place) == (cycles >= newest.cycles) }
+  claim every at in 0..lengths.size {
+    is_in_place(
+      if at == place { newest.cycles } else { lengths[at - Int(at > place)] },
+      at,
+      waits + [newest],
+    )
+  }
+}
