@@ -71,6 +71,14 @@ spec fn Investigator.is_plainly_possible(self, event: Event) -> Bool {
   }
 }
 
+spec fn Investigator.can_report(self, digest: Digest, line: Line) -> Bool {
+  require line < @interrupts.size
+
+  digest.adds_up()
+    and digest.blames_fairly(@interrupts[line].priority)
+    and digest.can_be_shown(@interrupts.size)
+}
+
 // None of the line's waits, whether served or pending, was longer than its longest blockage allows.
 spec fn is_covered(watch: Watch, rank: Int, blocking: Blockages, cpu: Controller) -> Bool {
   longest = blocking.longest_cycles(rank, cpu.now())

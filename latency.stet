@@ -365,14 +365,14 @@ internal fn Investigator.pending_cycles(self, line: Line) -> Int? {
 
 internal fn Investigator.pending_digest(self, line: Line) -> Digest? {
   require line < @interrupts.size
-  claim if result is some(digest) { digest.can_be_shown(@interrupts.size) }
+  claim if result is some(digest) { @can_report(digest, line) }
 
   @watches[line].pending_record(@cpu)?.digest(line, @cpu.wiring, @steps)
 }
 
 internal fn Investigator.worst_digest(self, line: Line, place: Size) -> Digest? {
   require line < @interrupts.size
-  claim if result is some(digest) { digest.can_be_shown(@interrupts.size) }
+  claim if result is some(digest) { @can_report(digest, line) }
   claim result is none or place < @options.delays_kept
 
   @watches[line].worst_record(place)?.digest(line, @cpu.wiring, @steps)

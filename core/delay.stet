@@ -126,6 +126,15 @@ pub spec fn Activity.is_among(self, line_count: Int) -> Bool {
   }
 }
 
+pub spec fn Digest.adds_up(self) -> Bool {
+  total(@causes) == @cycles and @tallies.values().sum(tally => tally.cycles) == @cycles
+}
+
+pub spec fn Digest.blames_fairly(self, priority: Int) -> Bool {
+  (every share in @causes { share.cause.is_fair(priority) })
+    and every activity, _ in @tallies { activity.is_fair(priority) }
+}
+
 pub spec fn Digest.can_be_shown(self, line_count: Int) -> Bool {
   (every share in @causes { share.cause.is_among(line_count) })
     and every activity, _ in @tallies { activity.is_among(line_count) }
@@ -262,11 +271,15 @@ fn Record.listing(self, line: Line, wiring: Wiring, steps: Journal) -> List<Row>
 pub fn Record.digest(self, line: Line, wiring: Wiring, steps: Journal) -> Digest {
   proved require @can_be_explained(line, wiring, steps)
   claim result.can_be_shown(wiring.priorities.size)
+  claim result.adds_up() and result.blames_fairly(@reach())
+  claim (result.requested_at, result.cycles, result.lost) == (@requested_at, @cycles(), @lost)
 
   var tallies = Map<Activity, Tally>(), cursor = Cursor { start: @requested_at, running: @running }
   while cursor.start < @after.now {
     decreases @after.now - cursor.start
     invariant cursor.is_in(self, steps)
+    invariant cursor.start == @requested_at + tallies.values().sum(tally => tally.cycles)
+    invariant every activity, _ in tallies { activity.is_fair(@reach()) }
     invariant every activity, tally in tallies {
       activity.is_among(wiring.priorities.size) and tally.runs <= tally.cycles <= cursor.start
     }
