@@ -249,7 +249,6 @@ inline fn Blockages.stretch_of(self, rank: Rank, from: LineCount) -> LineCount {
   var at: LineCount = from
   while @stretches[at].high <= rank {
     decreases max_lines - at
-    invariant @is_boundary(at) and at <= rank
 
     at = @stretch_after(at)
   }

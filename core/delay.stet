@@ -255,12 +255,12 @@ fn Record.listing(self, line: Line, wiring: Wiring, steps: Journal) -> List<Row>
   while cursor.start < @after.now {
     decreases @after.now - cursor.start
     invariant cursor.is_in(self, steps) and are_end_to_end(rows, @requested_at)
+
+    // The rows so far add up to the cursor, which is why the listing adds up to the delay.
     invariant cursor.start == @requested_at + rows.sum(row => row.cycles)
     invariant cursor.start
       == if rows.last() is some(row) { row.start + row.cycles } else { @requested_at }
-    invariant every row in rows { row.activity.is_fair(@reach()) and row.is_true_to(@history) }
     invariant min(cursor.listed, steps.steps_kept) <= rows.size
-    invariant every at, row in rows { row.activity is not :unlisted(_) or at >= steps.steps_kept }
 
     rows.push(@next_row(edit cursor, line, wiring, steps))
   }

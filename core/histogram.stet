@@ -94,9 +94,6 @@ pub fn Histogram.buckets(self) -> List<Bucket> {
   var buckets = List<Bucket>()
   for index, count in @counts {
     invariant buckets.sum(bucket => bucket.count) == @counts[..index].sum()
-    invariant every bucket in buckets {
-      bucket.count > 0 and any at in 0..index { bucket == @bucket(at) }
-    }
 
     if count == 0 { continue }
     buckets.push(@bucket(index))

@@ -203,7 +203,6 @@ fn Journal.make_room(edit self) {
 
   number = @oldest_page()
   for line in 0..@recording_lines.bit_width() {
-    invariant @is_valid() and @has_only_held(old self)
     invariant every done in 0..line {
       if @records(done) { @holds_ring_pages(@excerpts[@excerpt_of(done)], 1) }
     }

@@ -103,7 +103,6 @@ pub fn unpack(bytes: [u8], edit slots: [Slot]) fails Malformed {
 
   var at = 0, address: Address = 0
   for done in 0..slots.size {
-    invariant 0 <= at <= bytes.size
     invariant every original: List<Slot> {
       if original.size == slots.size and packed(original, 0).is_prefix_of(bytes) {
         slots[..done] == original[..done]
@@ -162,6 +161,8 @@ inline fn put(edit bytes: [u8], edit at: Size, number: u64) {
     spec most = if number < 1 << 35 { 5 } else { 9 }
 
     invariant cost.steps() <= at - old at < most and rest < 1 << (7 * (most - (at - old at)))
+
+    // What's written and what's left make up the form that leb128.read expects.
     invariant bytes[..at] + leb128.encoding(rest) == (old bytes)[..old at] + leb128.encoding(number)
 
     bytes[at] = u8(rest % 128 + 128)
@@ -178,10 +179,6 @@ inline fn take_number(bytes: [u8], edit at: Int) -> Int fails Malformed {
   claim every number: Int {
     if number >= 0 and appears_at(bytes, leb128.encoding(number), old at) {
       succeeds and result == number and at == old at + leb128.encoding(number).size
-    }
-  } by {
-    if number >= 0 and appears_at(bytes, leb128.encoding(number), old at) {
-      leb128.reads_back(bytes[old at..], u64(number))
     }
   }
 

@@ -52,7 +52,6 @@ pub fn Wiring.new(priorities: [Priority], entry_cycles: Cycles) -> Wiring {
 
   lines = List.filled_by(priorities.size, line => Line(line))
   var ranks = [Rank(0); max_lines], lines_by_rank = [Line(0); max_lines]
-  spec unsorted = lines
   order = lines.sorted_by(line => (priorities[line], -line))
   for rank, line in order {
     ranks[line] = rank
@@ -65,8 +64,6 @@ pub fn Wiring.new(priorities: [Priority], entry_cycles: Cycles) -> Wiring {
   }
 
   spec ascending = order.map(line => Int(priorities[line]))
-  prove unsorted.map(line => Int(priorities[line])) == priorities
-  proof permutation_map(order, unsorted, line => Int(priorities[line]))
   prove every level in 0..=max_priority {
     every rank in 0..order.size {
       (rank < lines_blocked_by[level]) == (ascending[rank] <= level)

@@ -153,16 +153,12 @@ proof fn raise_is_latest(
     if priority <= from {
       latest_mask_of(after, priority) == latest_mask_of(before, priority)
     }
-  } by {
-    prove if priority <= from { after[..priority] == before[..priority] }
   }
 
   claim every priority in 1..=max_priority {
     if from < priority <= after[from].mask.level {
       latest_mask_of(after, priority) == after[from].mask
     }
-  } by {
-    prove if from < priority { after[..priority][from] == after[from] }
   }
 }
 

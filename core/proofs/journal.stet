@@ -110,8 +110,6 @@ spec fn packed_page(slots: [Slot], number: Int) -> [u8] {
 proof fn full_pages_stay(slots: [Slot], slot: Slot) {
   claim every number in 0..slots.size / page_size {
     packed_page(slots + [slot], number) == packed_page(slots, number)
-  } by {
-    prove page_of(slots + [slot], number) == page_of(slots, number)
   }
 }
 
@@ -135,8 +133,6 @@ spec fn Journal.has_only_held(self, before: Journal) -> Bool {
 proof fn holds_fit(excerpts: [Excerpt]) {
   claim excerpts.sum(excerpt => in_use(excerpt.pages))
     <= excerpts.sum(excerpt => excerpt.pages.size)
-
-  sum_le(excerpts, excerpt => in_use(excerpt.pages), excerpt => excerpt.pages.size)
 }
 
 proof fn every_hold_counts(excerpts: [Excerpt]) {

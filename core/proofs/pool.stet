@@ -72,6 +72,4 @@ proof fn pages_fit(accounts: [Account], blocks_each: Int, most_holds: Int) {
   claim accounts.sum(account => account.chain.size) <= most_holds * blocks_each
 
   sum_le(accounts, account => account.chain.size, account => account.holders * blocks_each)
-  prove accounts.sum(account => account.holders * blocks_each)
-    == accounts.sum(account => account.holders) * blocks_each
 }
