@@ -249,6 +249,24 @@ fn Investigator.leave(edit self, address: Address, cycles: Cycles) fails Refusal
   @cpu.leave(address, cycles)
   @steps.add(:leave(address, cycles))
   @blocking.release(address, cycles, @cpu)
+
+  // Each line that's pending was blocked, so its blockage goes on.
+  spec before = old self
+  prove every line, watch in @watches {
+    watch.pending() is none or @cpu.wiring.ranks[line] < before.cpu.blocked()
+  }
+
+  prove every rank in 0..before.cpu.blocked() {
+    @blocking.since(rank, @cpu.now(), cycles)
+      == before.blocking.since(rank, before.cpu.now(), before.cpu.last_step().cycles)
+  }
+
+  prove every line, watch in @watches {
+    is_covered(watch, @cpu.wiring.ranks[line], @blocking, @cpu)
+  } by {
+    stays_covered(watch, @cpu.wiring.ranks[line], before, @blocking, @cpu)
+  }
+
   (@quick_cycles, @unwatched_cycles) = quick_limits(@cpu, @steps, @blocking)
 }
 
