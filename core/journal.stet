@@ -262,12 +262,6 @@ fn Journal.hold_if_needed(edit self, id: ExcerptId, number: Position) {
   if max(start, number * page_size) >= min(end, (number + 1) * page_size) { return }
   page = @destination_for(number)
   at = number - start / page_size
-  spec released = @excerpts.with_item_at(Int(id), Excerpt {
-    ..before,
-    pages: before.pages.with_item_at(at, no_page),
-  })
-
-  proof holds_fit(released.without(Int(id)))
   proof holds_fit(@excerpts.without(Int(id)))
   prove before.pages[at] == no_page or holds_on(before.pages[at], @excerpts) > 0
   spec unreleased = @pool
