@@ -21,6 +21,7 @@
 6. An event takes a small fixed amount of work and no memory beyond what was set aside at the start,
    however long the run or the delay.
 7. An event that's refused changes nothing.
+8. No event and no report panics, since that would end a long run with nothing to show.
 
 ## Other rules
 - A request on the boundary between two steps may be reported before or after the second. If it's
@@ -29,3 +30,4 @@
 - The start of the run also starts a blockage, for a line that's outranked at cycle 0.
 - If two suspects took the same number of a blockage's cycles, the first to finish is its culprit.
 - The clock stops at cycle 2^62 - 1, and a step that would pass that is refused.
+- Options that no machine has the memory for make `Investigator.new` panic, before the run begins.

@@ -117,25 +117,36 @@ Linux chose to use a huge page. To run it:
 
 ## What's proved, and what's only tested
 
-These are proved, for calls that return:
+The claims are in latency.stet, and claims.stet defines their words. They hold after any events, and
+rely on Stet's own libraries being right.
 
-- A delay's causes add up to its cycle count. That each cycle goes to the right cause, and that the
-  listing adds up too, is only tested.
-- A mask that a delay blames has a level that blocks that interrupt's priority. That it was open at
-  the time is only tested.
-- A request on a line that's already pending is counted as lost, and leaves the earlier time as the
-  delay's start. The counts of served, lost and pending requests add up to the count of requests.
-  Passing each event to the right line, and ending its delay, are only tested.
-- A latency that's added to a histogram is counted once, in a bucket that covers it. Reading the
-  buckets back is only tested.
-- A refused event changes nothing.
-- `observe` never allocates, and never loops forever. The loops over blockages end because each
-  link is checked as it's followed. That its work doesn't grow with the length of the run or of a
-  delay is only measured, by the benchmark.
+| Rule | Proved | Only tested |
+|-|-|-|
+| Delays add up | A delay's causes are each positive, and add up to its cycle count. So do the rows of its listing, which run end to end from the request. Each row shows the step that really ran then. No step is left out until `steps_listed` have been listed, and the row for those that are has their true count. | How the cycles are divided among the causes, and the causes' order. |
+| Blame is fair | A blamed mask has a level that blocks the interrupt's priority. If a row blames it, it was open throughout that step. If it's among the causes, it was open throughout at least one of the delay's steps. | That it's the outermost one, and that a blamed handler outranks or equals the interrupt. |
+| Merged requests are lost | `observe` gives a request to its own line and no other. If one is pending there, the new one is counted as lost, and the wait runs from the earlier time. Only the entry to that line's handler ends it. `totals` and `pending_delay` report just that. | |
+| The worst are kept | Every served request's latency is counted in the bucket that covers it. `worst_delays` gives waits that really were served, with the greatest lengths in order, and as many as `delays_kept` allows. | Which of two equal delays are kept. A histogram's `shortest`, `longest` and `mean`. |
+| The estimate | It's at least every served delay, and at least what the delay of a request that has been waiting would be if it were accepted now. | That it's no larger than it should be, and the blockages' starts, lengths and culprits. It's also tested by replaying a run with that request added. |
+| Fixed work | `observe` never allocates. It takes at most 12,000 + 2 × `delays_kept` + 64 × `blockages_kept` passes of a loop, however long the run or the delay. That's a ceiling for the worst event. | The usual cost is only measured, by the benchmark. |
+| Refusals | A refused event changes nothing. A request on a known line at the current cycle is accepted. While the clock has room, so is the entry that's due, or an `execute`, `sleep` or `mask` if none is. A line that's due is the most urgent one pending. | Which other events are refused, and why. That a line is due just when it isn't blocked. |
 
-The rest is only tested, by examples and against a plain model on random runs: which events are
-refused, which delays are kept, the blockages and the estimate. The estimate is also tested by
-replaying a run with that request added. The text is tested by examples, and by a checksum of the
-soak's reports. Indexes, sums and the ranges of arguments are checked at run time, and a line, a
-priority or a cycle count that's outside its type's range panics, as does asking about a line that
-has no interrupt.
+The quick path for ordinary instructions is proved to do just what the full one would, and its cached
+limits are never out of date. The priorities never change.
+
+**No event, question or report can panic,** and the pool of pages never runs out, with three
+exceptions that are checked at run time:
+
+- A caller's mistake panics: more than 32 interrupts, a number outside its type's range, or a
+  question about a line that has no interrupt.
+- `Investigator.new` panics if the options ask for more memory than any machine has.
+- A counter would panic if it passed 2^63.
+
+That covers this package's code. It leaves out running out of memory in `new` or a report, the
+library that lays out tables, and a function that you pass to `details`.
+
+The figures that a report shows for a delay are proved to add up, and to blame only masks of a high
+enough level. The text itself is tested by examples, and by a checksum of the soak's reports.
+
+Everything in the last column is tested by examples or against a plain model. Short random runs are
+compared with it after every event. Long ones give 32 lines 6,000 or 60,000 events, with waits that
+pass the default `steps_listed`, and are compared along the way and at the end.
