@@ -127,7 +127,7 @@ rely on Stet's own libraries being right.
 | Merged requests are lost | `observe` gives a request to its own line and no other. If one is pending there, the new one is counted as lost, and the wait runs from the earlier time. Only the entry to that line's handler ends it. `totals` and `pending_delay` report just that. | |
 | The worst are kept | Every served request's latency is counted in the bucket that covers it. `worst_delays` gives waits that really were served, with the greatest lengths in order, and as many as `delays_kept` allows. | Which of two equal delays are kept. A histogram's `shortest`, `longest` and `mean`. |
 | The estimate | It's at least every served delay, and at least what the delay of a request that has been waiting would be if it were accepted now. | That it's no larger than it should be, and the blockages' starts, lengths and culprits. It's also tested by replaying a run with that request added. |
-| Fixed work | `observe` never allocates. It takes at most 12,000 + 2 × `delays_kept` + 64 × `blockages_kept` passes of a loop, however long the run or the delay. That's a ceiling for the worst event. | The usual cost is only measured, by the benchmark. |
+| Fixed work | `observe` never allocates, and always ends. | That its work doesn't grow. test/fixed_work.sh counts the work of each kind of event, and fails if that's any greater after a run, delays and a nest of masks that are 50 times as long. |
 | Refusals | A refused event changes nothing. A request on a known line at the current cycle is accepted. While the clock has room, so is the entry that's due, or an `execute`, `sleep` or `mask` if none is. A line that's due is the most urgent one pending. | Which other events are refused, and why. That a line is due just when it isn't blocked. |
 
 The quick path for ordinary instructions is proved to do just what the full one would, and its cached
@@ -147,6 +147,6 @@ library that lays out tables, and a function that you pass to `details`.
 The figures that a report shows for a delay are proved to add up, and to blame only masks of a high
 enough level. The text itself is tested by examples, and by a checksum of the soak's reports.
 
-Everything in the last column is tested by examples or against a plain model. Short random runs are
+The rest of the last column is tested by examples or against a plain model. Short random runs are
 compared with it after every event. Long ones give 32 lines 6,000 or 60,000 events, with waits that
 pass the default `steps_listed`, and are compared along the way and at the end.

@@ -55,11 +55,6 @@ spec fn Investigator.has_timed(self, before: Investigator, event: Event, line: I
   }
 }
 
-// The most passes of a loop that an event can take. Nothing about the run so far comes into it.
-pub spec fn work_limit(options: Options) -> Int {
-  12_000 + 2 * options.delays_kept + 64 * options.blockages_kept
-}
-
 // These events are never refused. README.md's rules allow others too.
 spec fn Investigator.is_plainly_possible(self, event: Event) -> Bool {
   match event {

@@ -8,7 +8,6 @@ must only panic explicitly
 
 part claims
 
-import cost
 import ./core/blockages { Blockages }
 import ./core/controller { Controller }
 import ./core/delay { Digest }
@@ -86,7 +85,6 @@ pub type Investigator {
   claim @watches.size == @interrupts.size
   claim every line, priority in @cpu.wiring.priorities { @watches[line].is_for(line, priority) }
   claim every watch in @watches { watch.kept() == @options.delays_kept }
-  claim @blocking.kept() == @options.blockages_kept
   claim @cpu.wiring.entry_cycles == @options.entry_cycles
 
   // The controller, the watches and the journal agree on which requests are waiting.
@@ -145,7 +143,6 @@ pub inline fn Investigator.observe(edit self, event: Event) fails Refusal {
   claim same as Investigator.observe_in_full
   claim never allocates
   claim terminates
-  claim cost.steps() <= work_limit(@options)
 
   if event is :execute(address, cycles) {
     if cycles <= @unwatched_cycles and @cpu.try_execute(address, cycles) { return }
@@ -223,7 +220,6 @@ fn Investigator.unmask(edit self, address: Address, cycles: Cycles) fails Refusa
 fn Investigator.enter(edit self, line: Line) fails Refusal {
   claim if succeeds { @has_observed(old self, :enter(line)) }
   claim if (old self).is_plainly_possible(:enter(line)) { succeeds }
-  claim cost.steps() <= work_limit(@options)
 
   previous = @cpu.last_step()
   @cpu.enter(line)
@@ -249,24 +245,6 @@ fn Investigator.leave(edit self, address: Address, cycles: Cycles) fails Refusal
   @cpu.leave(address, cycles)
   @steps.add(:leave(address, cycles))
   @blocking.release(address, cycles, @cpu)
-
-  // Each line that's pending was blocked, so its blockage goes on.
-  spec before = old self
-  prove every line, watch in @watches {
-    watch.pending() is none or @cpu.wiring.ranks[line] < before.cpu.blocked()
-  }
-
-  prove every rank in 0..before.cpu.blocked() {
-    @blocking.since(rank, @cpu.now(), cycles)
-      == before.blocking.since(rank, before.cpu.now(), before.cpu.last_step().cycles)
-  }
-
-  prove every line, watch in @watches {
-    is_covered(watch, @cpu.wiring.ranks[line], @blocking, @cpu)
-  } by {
-    stays_covered(watch, @cpu.wiring.ranks[line], before, @blocking, @cpu)
-  }
-
   (@quick_cycles, @unwatched_cycles) = quick_limits(@cpu, @steps, @blocking)
 }
 

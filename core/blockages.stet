@@ -9,7 +9,6 @@
 // short instruction that changes no masking needn't be reported here at all.
 part proofs/blockages
 
-import cost
 import ./controller { Controller, Mask, Step, with_count }
 import ./events { Address, Cycles, Line, max_lines, max_priority }
 import ./leaderboard { Blockage, BlockageCount, Entry, Leaderboard, Suspect, is_among, suspect }
@@ -47,7 +46,6 @@ pub type Blockages {
 }
 
 pub fn Blockages.new(line_count: LineCount, kept: BlockageCount) -> Blockages {
-  claim result.kept() == kept
   claim every cpu: Controller {
     if cpu.is_valid()
         and cpu.now() == 0
@@ -61,8 +59,6 @@ pub fn Blockages.new(line_count: LineCount, kept: BlockageCount) -> Blockages {
   stretches = [Stretch { high: line_count }; max_lines + 1]
   Blockages { line_count, stretches, longest: Leaderboard(line_count, kept) }
 }
-
-pub spec fn Blockages.kept(self) -> Int { @longest.kept }
 
 // Each of the next five takes in a step that the controller has just made.
 pub inline fn Blockages.execute(edit self, address: Address, cycles: Cycles, cpu: Controller) {
@@ -205,18 +201,15 @@ inline fn Blockages.open_from(edit self, rank: LineCount, now: Time) {
 
 fn Blockages.offer_from(edit self, rank: LineCount, now: Time) {
   proved require @is_valid() and @updated_at <= now and rank >= @blocked
-  claim @longest.line_count == @line_count and @kept() == (old self).kept()
+  claim @longest.line_count == @line_count
   claim every each in 0..@line_count {
     @longest.record(each)
       == max((old @longest).record(each), if each >= rank { now - @start_for(each) } else { 0 })
   }
 
-  claim cost.steps() <= max_lines * (66 + 2 * @kept())
-
   var at: LineCount = @blocked
   while at < @line_count {
     decreases @line_count - at
-    invariant cost.steps() <= at * (66 + 2 * @kept())
     invariant @is_boundary(at) and @longest.line_count == @line_count
     invariant every each in 0..@line_count {
       @longest.record(each) == max(

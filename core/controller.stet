@@ -94,6 +94,7 @@ pub spec fn Controller.has_stepped(self, before: Controller, event: Event) -> Bo
   @history == before.history + [step]
     and step.is_possible(@wiring)
     and @open_masks == masks_after(before.open_masks, event)
+    and (event is :enter(_) or before.due() is none)
     and @last_step().cycles == step.end - step.start
     and (@last_step().kind is :sleep) == (event is :sleep(_, _))
     and (every context: Context {

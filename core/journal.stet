@@ -265,6 +265,9 @@ fn Journal.hold_if_needed(edit self, id: ExcerptId, number: Position) {
   proof holds_fit(@excerpts.without(Int(id)))
   prove before.pages[at] == no_page or holds_on(before.pages[at], @excerpts) > 0
   spec unreleased = @pool
+  prove @pool.holders(page) > Int(before.pages[at] == page)
+  prove in_use(before.pages) < before.pages.size + Int(before.pages[at] != no_page)
+  prove @pool.hold_count() < @pool.limits.holds + Int(before.pages[at] != no_page)
   @pool.release(@excerpts[Int(id)].pages[at])
   @pool.hold(page)
   @excerpts[Int(id)].pages[at] = page

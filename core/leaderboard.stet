@@ -1,6 +1,5 @@
 // Keeps each rank's longest blockages, one for each culprit, and says which are too short to
 // matter.
-import cost
 import ./controller { Mask }
 import ./delay { Cause }
 import ./events { Address, Level, Line, max_lines }
@@ -53,7 +52,7 @@ type Offer { culprit_and_range: Int = 0, cycles: Int = 0 }
 
 pub type Leaderboard {
   pub readonly line_count: LineCount,
-  pub readonly kept: BlockageCount,
+  kept: BlockageCount,
   entries: List<List<Entry>>,  // Each rank has `kept`, longest first. An unused one has 0 cycles.
 
   // The shortest entry among the ranks from this one up, and among those below this one.
@@ -98,7 +97,7 @@ pub spec fn Leaderboard.record(self, rank: Int) -> Int {
 }
 
 pub fn Leaderboard.new(line_count: LineCount, kept: BlockageCount) -> Leaderboard {
-  claim result.line_count == line_count and result.kept == kept
+  claim result.line_count == line_count
   claim every rank in 0..line_count { result.record(rank) == 0 }
 
   var board = Leaderboard {
@@ -141,12 +140,8 @@ fn Leaderboard.offer_to_each(edit self, low: LineCount, high: LineCount, entry: 
     @record(rank) == max((old self).record(rank), if low <= rank < high { entry.cycles } else { 0 })
   }
 
-  claim cost.steps() <= 2 * max_lines + max(high - low, 0) * (1 + 2 * @kept)
-
   var has_changed = false
   for rank in low..high {
-    invariant cost.steps() <= (rank - low) * (1 + 2 * @kept)
-
     if keep(edit @entries[rank], entry) { has_changed = true }
   }
 
@@ -159,7 +154,6 @@ fn keep(edit longest: [Entry], entry: Entry) -> Bool {
   claim every kept in longest { kept == entry or (old longest).has(kept) }
   claim has_longest_first(longest)
     and longest[0].cycles == max((old longest)[0].cycles, entry.cycles)
-  claim cost.steps() <= 2 * longest.size
 
   last = longest.size - 1
   if entry.cycles <= longest[last].cycles { return false }

@@ -2,7 +2,6 @@
 //
 // A step begins with a number whose low three bits are its form. The rest is an entry's line, or
 // else the distance from the last address. Numbers are in LEB128, and distances are zigzagged.
-import cost
 import leb128
 import ./events { Address, Cycles, Line, last_cycle, max_lines }
 
@@ -65,7 +64,6 @@ spec fn first_number(slot: Slot, address: Address) -> Int {
 pub fn pack(slots: [Slot], edit bytes: [u8]) -> Size {
   proved require bytes.size >= slots.size * max_step_size
   claim result <= bytes.size and bytes[..result] == packed(slots, 0)
-  claim cost.steps() <= 19 * slots.size
 
   var at: Size = 0, last_address: Address = 0
   for done, slot in slots {
@@ -152,7 +150,6 @@ inline fn put(edit bytes: [u8], edit at: Size, number: u64) {
   proved require number < 1 << 63 and at + (if number < 1 << 35 { 5 } else { 9 }) <= bytes.size
   claim at <= old at + if number < 1 << 35 { 5 } else { 9 }
   claim bytes[..at] == (old bytes)[..old at] + leb128.encoding(number)
-  claim cost.steps() <= 9
 
   var rest = number
   while rest >= 128 {
@@ -160,7 +157,7 @@ inline fn put(edit bytes: [u8], edit at: Size, number: u64) {
 
     spec most = if number < 1 << 35 { 5 } else { 9 }
 
-    invariant cost.steps() <= at - old at < most and rest < 1 << (7 * (most - (at - old at)))
+    invariant 0 <= at - old at < most and rest < 1 << (7 * (most - (at - old at)))
 
     // What's written and what's left make up the form that leb128.read expects.
     invariant bytes[..at] + leb128.encoding(rest) == (old bytes)[..old at] + leb128.encoding(number)

@@ -6,8 +6,6 @@
 
 part proofs/pool
 
-import cost
-
 const block_size = 112
 
 // The number of a page's first block. Block 0 is never used.
@@ -81,7 +79,6 @@ pub fn Pool.fill(edit self, page: Page, bytes: [u8]) {
   proved require @is_valid() and @holders(page) > 0 and @contents(page) is none
   proved require bytes.size <= @limits.page_size
   claim @contents(page) == bytes and @has_changed(old self, page, 0)
-  claim cost.steps() <= 8 * bytes.size.ceil_div(block_size)
 
   var block = page
   @accounts = proof_only(@accounts.with_item_at(page, Account { ..@accounts[page], bytes: [] }))

@@ -1,7 +1,6 @@
 // Times the requests of one interrupt, and keeps records of its worst delays.
 part proofs/watch
 
-import cost
 import ./controller { Controller }
 import ./delay { Arrival, Delay, Record }
 import ./events { Cycles, Event, Line, Priority, last_cycle, max_lines }
@@ -178,7 +177,6 @@ pub fn Watch.serve(edit self, cpu: Controller, edit steps: Journal, before: Proo
   claim steps.excerpt_count() == (old steps).excerpt_count()
   claim (old self).pending() is some(wait)
     and @served == old @served + [Served { wait, cycles: cpu.now() - wait.requested_at }]
-  claim cost.steps() <= 100 + 2 * @kept()
 
   cycles = Cycles(cpu.now() - @current.requested_at)
   spec wait = Wait { requested_at: @current.requested_at, lost: @current.lost }

@@ -1,0 +1,56 @@
+// The runs in which test/fixed_work.sh counts the work of each kind of event.
+import latency { Address, Interrupt, Investigator, Options }
+
+const line_count = 8
+
+// Everything that could make an event slower is about this large: the depth of the masks, the
+// number of requests served, the delays that are kept, and the waits that are still going on.
+fn long_history(steps: Size) -> Investigator {
+  interrupts = List.filled_by(line_count, line => Interrupt { name: "", priority: 2 + line })
+  var run = Investigator(interrupts, Options { delays_kept: 1, steps_listed: 500_000 })
+  for _ in 0..steps { run.observe(:mask(0, 1, 1)) }
+  for _ in 0..steps / 16 {
+    begin_waits(edit run)
+    end_waits(edit run, 1)
+  }
+
+  begin_waits(edit run)
+  execute(edit run, steps)
+  end_waits(edit run, 1)
+  begin_waits(edit run)
+  execute(edit run, steps)
+  run
+}
+
+fn begin_waits(edit run: Investigator) {
+  run.observe(:mask(4, 1, 15))
+  request_all(edit run)
+}
+
+fn request_all(edit run: Investigator) {
+  for line in 0..line_count { run.observe(:request(line, run.now())) }
+}
+
+fn execute(edit run: Investigator, count: Size) {
+  for at in 0..count { run.observe(:execute(Address(at % 64), 1)) }
+}
+
+fn sleep_under_mask(edit run: Investigator) {
+  run.observe(:mask(8, 1, 3))
+  run.observe(:sleep(12, 5))
+  run.observe(:unmask(16, 1))
+}
+
+// A slow `unmask` makes these the worst delays and the longest blockages so far.
+fn end_waits(edit run: Investigator, unmask_cycles: Int) {
+  run.observe(:unmask(20, unmask_cycles))
+  while run.due() is some(line) {
+    run.observe(:enter(line))
+    run.observe(:leave(24, 1))
+  }
+}
+
+test "a long history has a long delay kept and another pending, both listed in full" {
+  run = long_history(8192)
+  expect run.worst_delays(0)[0].listing.size > 8192 and run.pending_delay(0)?.listing.size == 8192
+}
