@@ -21,7 +21,7 @@
 6. An event takes a small fixed amount of work and no memory beyond what was set aside at the start,
    however long the run or the delay.
 7. An event that's refused changes nothing.
-8. No event and no report panics, since that would end a long run with nothing to show.
+8. No event and no report panics or hangs, since that would end a long run with nothing to show.
 
 ## Other rules
 - A request on the boundary between two steps may be reported before or after the second. If it's

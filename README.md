@@ -133,8 +133,8 @@ rely on Stet's own libraries being right.
 The quick path for ordinary instructions is proved to do just what the full one would, and its cached
 limits are never out of date. The priorities never change.
 
-**No event, question or report can panic,** and the pool of pages never runs out, with three
-exceptions that are checked at run time:
+**No event, question or report can panic or loop forever,** and the pool of pages never runs out.
+proved.stet asks for that proof. It has three exceptions, which are checked at run time:
 
 - A caller's mistake panics: more than 32 interrupts, a number outside its type's range, or a
   question about a line that has no interrupt.
@@ -143,6 +143,10 @@ exceptions that are checked at run time:
 
 That covers this package's code. It leaves out running out of memory in `new` or a report, the
 library that lays out tables, and a function that you pass to `details`.
+
+`stet add` doesn't use the claims when it counts, so it still reports unproved guards and loops.
+Those guards stay in your build, but only the ones above can fail. Your first release proves the package's
+preconditions again, which takes a minute or two. slow/importer.sh tries that.
 
 The figures that a report shows for a delay are proved to add up, and to blame only masks of a high
 enough level. The text itself is tested by examples, and by a checksum of the soak's reports.

@@ -3,9 +3,6 @@
 
 pub module
 
-// A panic would end a soak run with no report.
-must only panic explicitly
-
 part claims
 
 import ./core/blockages { Blockages }
