@@ -130,8 +130,8 @@ rely on Stet's own libraries being right.
 | Fixed work | `observe` never allocates, and always ends. | That its work doesn't grow. test/fixed_work.sh counts the work of each kind of event, and fails if that's any greater after a run, delays and a nest of masks that are 50 times as long. |
 | Refusals | A refused event changes nothing. A request on a known line at the current cycle is accepted. While the clock has room, so is the entry that's due, or an `execute`, `sleep` or `mask` if none is. A line that's due is the most urgent one pending. | Which other events are refused, and why. That a line is due just when it isn't blocked. |
 
-The quick path for ordinary instructions is proved to do just what the full one would, and its cached
-limits are never out of date. The priorities never change.
+The quick path for ordinary instructions is proved to do just what the full one would, and its
+cached limits are never out of date. The priorities never change.
 
 **No event, question or report can panic or loop forever,** and the pool of pages never runs out.
 proved.stet asks for that proof. It has three exceptions, which are checked at run time:
@@ -145,8 +145,8 @@ That covers this package's code. It leaves out running out of memory in `new` or
 library that lays out tables, and a function that you pass to `details`.
 
 `stet add` doesn't use the claims when it counts, so it still reports unproved guards and loops.
-Those guards stay in your build, but only the ones above can fail. Your first release proves the package's
-preconditions again, which takes a minute or two. slow/importer.sh tries that.
+Those guards stay in your build, but only the ones above can fail. Your first release proves the
+package's preconditions again, which takes a minute or two. slow/importer.sh tries that.
 
 The figures that a report shows for a delay are proved to add up, and to blame only masks of a high
 enough level. The text itself is tested by examples, and by a checksum of the soak's reports.

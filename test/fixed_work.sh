@@ -16,9 +16,11 @@ var run = long_history(each(8192, 409600))
                   sleep_under_mask(run)
 END
 
-# The figures are totals since the start. Both lengths leave the journal at the same place in a page.
+# The figures are totals since the start.
+# Both lengths leave the journal at the same place in a page.
 awk '
-  /=>/ { if ($0 !~ /=> ok/) { print; failed = 1 }; call = $0; sub(/^ +/, "", call); sub(/ =>.*/, "", call) }
+  /=>/ && !/=> ok/ { print; failed = 1 }
+  /=>/ { call = $0; sub(/^ +/, "", call); sub(/ =>.*/, "", call) }
   /cost for 8192:/ { short = $4 - short_total; short_total = $4 }
   /cost for 409600:/ {
     long = $4 - long_total
