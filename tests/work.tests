@@ -54,3 +54,16 @@ test "a long history has a long delay kept and another pending, both listed in f
   run = long_history(8192)
   expect run.worst_delays(0)[0].listing.size > 8192 and run.pending_delay(0)?.listing.size == 8192
 }
+
+// This runs out of time if each event goes through the unused room.
+test "a run with room for far more findings than it has is still quick" {
+  options = Options { delays_kept: 100_000, blockages_kept: 100_000, steps_listed: 0 }
+  var run = Investigator([Interrupt { name: "", priority: 5 }], options)
+  for n in 0..2000 {
+    run.observe(:mask(Address(n), 1, 15))
+    run.observe(:request(0, run.now()))
+    end_waits(edit run, 100 + n)
+  }
+
+  expect run.totals(0).latencies.count == 2000 and run.longest_blockages(0).size == 2001
+}
