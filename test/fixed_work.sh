@@ -1,10 +1,14 @@
 #!/bin/sh
-# Fails if events take more work after a history that's 50 times as long. `stet eval --cost` counts
-# work and not time, so every machine gets the same figures. Each line goes on from the one above.
+# Fails if events take more work after a longer history, or with more room for findings that isn't
+# used. `stet eval --cost` counts work and not time, so every machine gets the same figures.
 set -e
 mkdir -p tmp
-stet eval tests/work.tests --cost --for 5m > tmp/fixed_work.txt <<'END'
-var run = long_history(each(8192, 409600))
+
+# Gives the same events to the runs that a function makes of a small and of a large number.
+compare() {
+  # Each line goes on from the one above.
+  stet eval tests/work.tests --cost --for 5m > tmp/fixed_work.txt <<END
+var run = $1(each($2, $3))
   execute(run, 512)
     request_all(run)
       sleep_under_mask(run)
@@ -16,18 +20,22 @@ var run = long_history(each(8192, 409600))
                   sleep_under_mask(run)
 END
 
-# The figures are totals since the start.
-# Both lengths leave the journal at the same place in a page.
-awk '
-  /=>/ && !/=> ok/ { print; failed = 1 }
-  /=>/ { call = $0; sub(/^ +/, "", call); sub(/ =>.*/, "", call) }
-  /cost for 8192:/ { short = $4 - short_total; short_total = $4 }
-  /cost for 409600:/ {
-    long = $4 - long_total
-    long_total = $4
-    if (++stages == 1) next
-    print call ": " short " units of work, and " long " after the longer history"
-    if (long > short) failed = 1
-  }
-  END { exit failed || stages != 10 }
-' tmp/fixed_work.txt
+  # The figures are totals since the start.
+  echo "$1($2) and $1($3):"
+  awk -v small_label="$2:" -v large_label="$3:" '
+    /=>/ && !/=> ok/ { print; failed = 1 }
+    /=>/ { call = $0; sub(/^ +/, "", call); sub(/ =>.*/, "", call) }
+    /cost for/ && $3 == small_label { small = $4 - small_total; small_total = $4 }
+    /cost for/ && $3 == large_label {
+      large = $4 - large_total
+      large_total = $4
+      if (++stages == 1) next
+      print "  " call ": " small " and " large " units of work"
+      if (large > small) failed = 1
+    }
+    END { exit failed || stages != 10 }
+  ' tmp/fixed_work.txt
+}
+
+compare long_history 8192 409600  # Both leave the journal at the same place in a page.
+compare spare_room 100 1000

@@ -1,13 +1,22 @@
 // The runs in which test/fixed_work.sh counts the work of each kind of event.
-import latency { Address, Interrupt, Investigator, Options }
+import latency { Address, BlockageCount, Interrupt, Investigator, Options }
 
 const line_count = 8
 
 // Everything that could make an event slower is about this large: the depth of the masks, the
 // number of requests served, the delays that are kept, and the waits that are still going on.
 fn long_history(steps: Size) -> Investigator {
+  history(steps, Options { delays_kept: 1, steps_listed: 500_000 })
+}
+
+// A short history, with room for this many findings of each kind. It has fewer than 100.
+fn spare_room(kept: BlockageCount) -> Investigator {
+  history(64, Options { delays_kept: kept, blockages_kept: kept, steps_listed: 256 })
+}
+
+fn history(steps: Size, options: Options) -> Investigator {
   interrupts = List.filled_by(line_count, line => Interrupt { name: "", priority: 2 + line })
-  var run = Investigator(interrupts, Options { delays_kept: 1, steps_listed: 500_000 })
+  var run = Investigator(interrupts, options)
   for _ in 0..steps { run.observe(:mask(0, 1, 1)) }
   for _ in 0..steps / 16 {
     begin_waits(edit run)
