@@ -157,7 +157,10 @@ fn keep(edit longest: [Entry], entry: Entry) -> Bool {
 
   last = longest.size - 1
   if entry.cycles <= longest[last].cycles { return false }
-  var at = longest.find_where(other => other.culprit == entry.culprit) else last
+
+  // The search ends at the first unused entry, since there may be very many.
+  var at =
+    longest.find_where(other => other.culprit == entry.culprit or other.cycles == 0) else last
   if entry.cycles <= longest[at].cycles { return false }
   while at > 0 and longest[at - 1].cycles < entry.cycles {
     longest[at] = longest[at - 1]

@@ -178,6 +178,9 @@ pub fn Watch.serve(edit self, cpu: Controller, edit steps: Journal, before: Proo
   claim (old self).pending() is some(wait)
     and @served == old @served + [Served { wait, cycles: cpu.now() - wait.requested_at }]
 
+  prove @served.count(each => each.cycles > 0) == @served.size
+  prove every at, record in @worst { (record.cycles() > 0) == (at < @latencies.count) }
+
   cycles = Cycles(cpu.now() - @current.requested_at)
   spec wait = Wait { requested_at: @current.requested_at, lost: @current.lost }
   spec earlier = @served.map(each => each.cycles)
@@ -198,7 +201,10 @@ pub fn Watch.serve(edit self, cpu: Controller, edit steps: Journal, before: Proo
     Served { wait, cycles },
     place,
   )
-  insert(edit @current, place, edit @worst)
+
+  // The records past these are still unused, and there may be very many.
+  used = min(@latencies.count, @worst.size)
+  insert(edit @current, place, edit @worst[..used])
   @cycles_to_beat = @worst[@worst.size - 1].cycles()
 }
 
