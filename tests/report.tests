@@ -1,4 +1,4 @@
-import latency { Address, Investigator, Options }
+import latency { Address, Interrupt, Investigator, Options }
 import ./elevator { after, door, sensor }
 
 // The door's request is still pending at the end.
@@ -89,4 +89,10 @@ test "a listing stays lined up when names are wide or have control characters" {
     "       +41     1       1  a\u{fffd}b\u{fffd}            level 5 mask at a\u{fffd}b\u{fffd}",
     "       +42     1      10  (enter sensor)  entry to sensor",
   ]
+}
+
+// A name that was read from a file with CR LF line endings would look like this.
+test "a control character in an interrupt's name doesn't reach the heading" {
+  run = Investigator([Interrupt { name: "sensor\r", priority: 5 }])
+  expect run.details(0).starts_with("== sensor\u{fffd}: line 0, priority 5 ==\n")
 }
