@@ -1,4 +1,4 @@
-import latency { Address, Interrupt, Investigator, Options }
+import latency { Address, Event, Interrupt, Investigator, Options }
 import ./elevator { after, door, sensor }
 
 // The door's request is still pending at the end.
@@ -95,4 +95,31 @@ test "a listing stays lined up when names are wide or have control characters" {
 test "a control character in an interrupt's name doesn't reach the heading" {
   run = Investigator([Interrupt { name: "sensor\r", priority: 5 }])
   expect run.details(0).starts_with("== sensor\u{fffd}: line 0, priority 5 ==\n")
+}
+
+fn same_name(_address: Address, name: Text) -> Text { name }
+
+// Its reports have every kind of section, row and cause.
+fn reports_with(interrupt_name: Str, address_name: Text) -> Text {
+  var run = Investigator([Interrupt { name: interrupt_name, priority: 5 }])
+  trace: List<Event> = [
+    :mask(0, 2, 5),
+    :request(0, 0),
+    :unmask(4, 2),
+    :enter(0),
+    :request(0, 5),
+    :execute(8, 1),
+  ]
+
+  for event in trace { run.observe(event) }
+  run.summary() + run.details(0, same_name(_, address_name))
+}
+
+test "no name adds a line to a report, or anything that's unsafe to print" (
+  interrupt_name: Text,
+  address_name: Text,
+) {
+  lines = reports_with(interrupt_name, address_name).split('\n').list()
+  expect lines.size == reports_with("a", "b").split('\n').count()
+  for line in lines { expect not line.chars.any(char => char.is_unsafe_to_print()) }
 }
