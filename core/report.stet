@@ -43,7 +43,7 @@ pub fn Report.details(self, line: Line) -> Text {
   require line < @subject.interrupts.size
 
   interrupt = @subject.interrupts[line]
-  var text = "== {interrupt.name}: line {line}, priority {interrupt.priority} ==\n"
+  var text = "== {printable(interrupt.name)}: line {line}, priority {interrupt.priority} ==\n"
   text.add(section("Latencies, in cycles", bars(@subject.totals(line).latencies)))
   text.add(section("Longest blockages", @blockage_table(@subject.longest_blockages(line))))
   if @subject.estimate(line) is some(estimate) {
