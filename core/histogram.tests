@@ -17,4 +17,5 @@ test "the longest possible latency has a bucket" {
   for _ in 0..3 { histogram.add(events.last_cycle) }
   expect histogram.buckets()
     == [Bucket { shortest: 15 << 58, longest: events.last_cycle, count: 3 }]
+  expect histogram.mean() == F64(events.last_cycle)
 }

@@ -111,6 +111,8 @@ fn Run.expect_histogram(self, line: Line) {
   histogram = @real.totals(line).latencies
   latencies = @plain.served(line).map(wait => @plain.cycles_of(wait))
   expect histogram.shortest() == latencies.min() and histogram.longest() == latencies.max()
+  expect histogram.mean()
+    == if latencies.is_empty() { none } else { F64(latencies.sum()) / F64(latencies.size) }
   expect histogram.buckets().sum(bucket => bucket.count) == latencies.size
   for bucket in histogram.buckets() {
     expect bucket.count == latencies.count(cycles => bucket.shortest <= cycles <= bucket.longest)
@@ -173,6 +175,24 @@ fn Run.expect_pending_delay(self, line: Line) {
 test "a pending request's delay so far is explained" (seed: u64) {
   run = random_run(seed)
   for line in run.lines() { run.expect_pending_delay(line) }
+}
+
+// When each activity of a delay first ran, how often, and for how many cycles in all.
+fn tallies_of(delay: Delay) -> List<Text> {
+  delay.listing.group_by(row => row.activity).map((_, rows) => {
+    "+{rows[0].start - delay.requested_at} {rows.size} {rows.sum(row => row.cycles)}"
+  })
+}
+
+test "a report's listings have the figures of the delays that they show" (seed: u64) {
+  run = random_run(seed)
+  for line in run.lines() {
+    var delays = run.real.worst_delays(line)
+    if run.real.pending_delay(line) is some(pending) { delays.insert(0, pending) }
+    details = run.real.details(line)
+    rows = details.lines().filter(row => row.trim().starts_with("+"))
+    expect rows.map(row => row.words().list()[..3].join(" ")) == delays.flat_map(tallies_of)
+  }
 }
 
 fn Run.expect_blockages(self, line: Line) {
