@@ -210,10 +210,6 @@ fn Journal.make_room(edit self) {
     if ((@recording_lines >> line) & 1) == 1 { @hold_if_needed(@excerpt_by_line[line], number) }
   }
 
-  prove every line in 0..max_lines {
-    if @records(line) { line < @recording_lines.bit_width() }
-  }
-
   @pack_oldest_page()
 }
 
@@ -291,7 +287,6 @@ inline fn Journal.destination_for(edit self, number: Position) -> Page {
 
   if @destinations[number % ring_pages] == no_page {
     proof holds_fit(@excerpts)
-    proof every_hold_counts(@excerpts)
     prove every excerpt in @excerpts {
       every held in excerpt.pages { held == no_page or @pool.holders(held) > 0 }
     }

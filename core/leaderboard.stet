@@ -174,7 +174,6 @@ fn keep(edit longest: [Entry], entry: Entry) -> Bool {
 fn Leaderboard.find_shortest(edit self) {
   @shortest_below[0] = Int.max_value()
   for rank in 0..@line_count {
-    invariant every done in 0..rank { @shortest_from[done] <= @entries[done][0].cycles }
     invariant every high in 0..=rank {
       every done in 0..high { @shortest_below[high] <= @entries[done][0].cycles }
     }

@@ -157,6 +157,7 @@ inline fn put(edit bytes: [u8], edit at: Size, number: u64) {
 
     spec most = if number < 1 << 35 { 5 } else { 9 }
 
+    // What's left fits in the bytes that are left, at seven bits each.
     invariant 0 <= at - old at < most and rest < 1 << (7 * (most - (at - old at)))
 
     // What's written and what's left make up the form that leb128.read expects.

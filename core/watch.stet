@@ -219,6 +219,8 @@ inline fn insert(edit record: Record, place: Size, edit worst: [Record]) {
 
   for next in place..worst.size {
     invariant identical(record, if next == place { old record } else { (old worst)[next - 1] })
+
+    // Those before `next` have moved, and the rest are where they were.
     invariant every at, now in worst {
       identical(
         now,
