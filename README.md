@@ -64,7 +64,9 @@ Delay 1: 215 cycles from cycle 100, with 1 request lost
 | `estimate(line)` | The delay of a request that had arrived as the longest of those began. |
 | `summary()`, `details(line)` | The findings as text. `details` can take a function that names addresses. |
 
-The estimate only knows the paths that the firmware took, so it isn't a worst-case guarantee.
+The estimate only knows the paths that the firmware took, so it isn't a worst-case guarantee. If its
+blockage `is_ongoing`, as when a mask is never closed, it only counts the cycles so far. `details`
+then says "at least", but `summary` just gives the number.
 
 demo/ has a small simulator that you can start from, and an elevator whose position sensor is
 sometimes late. To run it: `stet build demo/main.stet -o tmp/demo && tmp/demo`.
@@ -102,13 +104,19 @@ to blame for the most cycles.
 
 All memory is set aside at the start. Most of it is room for the listings at their very worst: about
 17 bytes × `steps_listed` × (`delays_kept` + 1) for each line, or 350 KB by default. A step usually
-takes under 2 bytes of that, and Linux only supplies the pages that get used.
+takes under 2 bytes of that, and Linux only supplies the pages that get used. But it may refuse to
+set aside more than the machine has, and then `Investigator.new` runs out of memory. With 24 GB and
+32 lines, a `steps_listed` of 1 million worked, and 10 million didn't.
 
 With 32 lines, an event took 1 to 2 ns on ordinary firmware, and 4 to 9 ns on traces that do little
-but mask, interrupt or starve. Two kinds of step cost more. One that sets a new longest blockage is
-offered to each line, which took 300 ns. And during a long wait, one in 256 packs the steps before
-it. To time 100 million events of each kind:
-`stet build bench/main.stet -o tmp/bench && tmp/bench 100`.
+but mask, interrupt or starve. To time 100 million events of each kind:
+`stet build bench/main.stet -o tmp/bench && tmp/bench 100`. Three kinds of step cost more:
+
+- During a long wait, one in 256 packs the steps before it.
+- One that ends a blockage worth keeping is offered to each line, and goes through those that are
+  kept already. That took 300 ns by default, and 80 µs with 1,000 kept for each of 32 lines.
+- An entry that ends one of the worst delays goes through those that are kept already. That took
+  30 µs with 1,000 kept. So `delays_kept` isn't a way to log every delay of a long run.
 
 bench/soak.stet runs an elevator's firmware with 24 interrupts. A billion steps took 3 to 7 s on a
 noisy machine, mostly in its simulator. The whole program peaked at about 1 MB, or under 3 MB when
@@ -123,11 +131,11 @@ rely on Stet's own libraries being right.
 | Rule | Proved | Only tested |
 |-|-|-|
 | Delays add up | A delay's causes are each positive, and add up to its cycle count. So do the rows of its listing, which run end to end from the request. Each row shows the step that really ran then. No step is left out until `steps_listed` have been listed, and the row for those that are has their true count. | How the cycles are divided among the causes, and the causes' order. |
-| Blame is fair | A blamed mask has a level that blocks the interrupt's priority. If a row blames it, it was open throughout that step. If it's among the causes, it was open throughout at least one of the delay's steps. | That it's the outermost one, and that a blamed handler outranks or equals the interrupt. |
+| Blame is fair | A mask that's blamed for a delay has a level that blocks the interrupt's priority. If a row blames it, it was open throughout that step. If it's among the causes, it was open throughout at least one of the delay's steps. | That it's the outermost one, and that a blamed handler outranks or equals the interrupt. That a mask which is a blockage's culprit blocked the line. |
 | Merged requests are lost | `observe` gives a request to its own line and no other. If one is pending there, the new one is counted as lost, and the wait runs from the earlier time. Only the entry to that line's handler ends it. `totals` and `pending_delay` report just that. | |
-| The worst are kept | Every served request's latency is counted in the bucket that covers it. `worst_delays` gives waits that really were served, with the greatest lengths in order, and as many as `delays_kept` allows. | Which of two equal delays are kept. A histogram's `shortest`, `longest` and `mean`. |
+| The worst are kept | Every served request's latency is counted in the bucket that covers it. `worst_delays` gives waits that really were served, with the greatest lengths in order, and as many as `delays_kept` allows. | Which of two equal delays are kept, and that one isn't given twice in place of the other. A histogram's `shortest`, `longest` and `mean`. |
 | The estimate | It's at least every served delay, and at least what the delay of a request that has been waiting would be if it were accepted now. | That it's no larger than it should be, and the blockages' starts, lengths and culprits. It's also tested by replaying a run with that request added. |
-| Fixed work | `observe` never allocates, and always ends. | That its work doesn't grow. test/fixed_work.sh counts the work of each kind of event, and fails if that's any greater after a run, delays and a nest of masks that are 50 times as long. |
+| Fixed work | `observe` never allocates, and always ends. | That its work has a limit, which the options set. test/fixed_work.sh counts the work of each kind of event. It fails if that's any greater after a run, delays and a nest of masks that are 50 times as long, or with 10 times the room for findings. |
 | Refusals | A refused event changes nothing. A request on a known line at the current cycle is accepted. While the clock has room, so is the entry that's due, or an `execute`, `sleep` or `mask` if none is. A line that's due is the most urgent one pending. | Which other events are refused, and why. That a line is due just when it isn't blocked. |
 
 The quick path for ordinary instructions is proved to do just what the full one would, and its
@@ -138,7 +146,7 @@ proved.stet asks for that proof. It has three exceptions, which are checked at r
 
 - A caller's mistake panics: more than 32 interrupts, a number outside its type's range, or a
   question about a line that has no interrupt.
-- `Investigator.new` panics if the options ask for more memory than any machine has.
+- `Investigator.new` may panic if the options ask for more memory than any machine has.
 - A counter would panic if it passed 2^63.
 
 That covers this package's code. It leaves out running out of memory in `new` or a report, the
@@ -149,7 +157,8 @@ Those guards stay in your build, but only the ones above can fail. Your first re
 package's preconditions again, which takes a minute or two. slow/importer.sh tries that.
 
 The figures that a report shows for a delay are proved to add up, and to blame only masks of a high
-enough level. The text itself is tested by examples, and by a checksum of the soak's reports.
+enough level. That its listings match `worst_delays` and `pending_delay` is tested on random runs.
+The text itself is tested by examples, and by a checksum of the soak's reports.
 
 The rest of the last column is tested by examples or against a plain model. Short random runs are
 compared with it after every event. Long ones give 32 lines 6,000 or 60,000 events, with waits that
