@@ -1,24 +1,20 @@
 # Notes
 
 ## Open questions
-- **What is the invented controller?** SPEC.md doesn't say, so README.md defines one. A trace that
-  it couldn't have produced is refused, since any explanation of that trace would be a guess.
-- **Whose simulator runs the firmware?** The caller's. The package only watches its events.
-- **When does a delay end?** At the handler's first instruction, so it includes the controller's
-  entry. The request stops being pending when that entry begins.
-- **Who is to blame when a mask and a handler both block a request?** The handler, whose
+None.
+
+## Decided by the owner
+- **The invented controller** is the one that README.md defines. A trace that it couldn't have
+  produced is refused, since any explanation of that trace would be a guess.
+- **The caller's simulator runs the firmware.** The package only watches its events.
+- **A delay ends** at the handler's first instruction, so it includes the controller's entry. The
+  request stops being pending when that entry begins.
+- **When a mask and a handler both block a request,** the handler is to blame, since its
   instructions are the ones that run. Among nested masks, it's the outermost one that blocks it.
-- **How can a delay of any length be listed with fixed work and memory?** It can't, so the listing
-  has a limit that the caller sets, and says what it left out. The causes cover the whole delay.
-  It lists the first steps, so a long delay's `unmask` and the handlers after it aren't shown. It
-  could list some from each end.
-- **Will anyone keep thousands of delays or blockages?** It's assumed not. They're kept in order, so
-  keeping one more costs in proportion to those already kept. A heap would make that much less.
-- **Should the summary mark an estimate whose blockage hasn't ended?** It doesn't, so a mask that's
-  never closed gives a plain number there. The details say "at least".
-- **Should a step of 0 cycles, or a slow wake from `sleep`, be allowed?** Neither is. The first
-  panics as a caller's mistake, and the second is refused. A simulator can add the time that
-  waking takes to `entry_cycles`, but then every entry pays it.
+- **Nobody is expected to keep thousands of delays or blockages,** so keeping one more may cost in
+  proportion to those already kept.
+- **A step of 0 cycles** panics as a caller's mistake, and **a slow wake from `sleep`** is refused.
+- **An importer's first release** may spend a minute or two proving.
 
 ## Rules that must always hold
 1. The causes listed for a delay add up to its exact cycle count.
@@ -31,8 +27,14 @@
    however long the run or the delay.
 7. An event that's refused changes nothing.
 8. No event and no report panics or hangs, since that would end a long run with nothing to show.
+9. A listing runs end to end from the request and adds up to the delay's exact cycles. Each listed
+   row shows the step that really ran, and a mask that it blames really blocked that interrupt.
+10. The summary and the details always agree on whether an estimate is "at least". It is just when
+    its blockage is ongoing.
 
 ## Other rules
+- A listing has a delay's first `steps_listed` steps, and its last 1,024 or `steps_listed`, whichever
+  is fewer. None is listed twice, and one unlisted row stands for any between the two ends.
 - A request on the boundary between two steps may be reported before or after the second. If it's
   reported after, it just missed that boundary, and waits for the step. But one that would end a
   `sleep` can't wait for it, so at a sleep's start it has to be reported first, or it's refused.
