@@ -65,8 +65,8 @@ Delay 1: 215 cycles from cycle 100, with 1 request lost
 | `summary()`, `details(line)` | The findings as text. `details` can take a function that names addresses. |
 
 The estimate only knows the paths that the firmware took, so it isn't a worst-case guarantee. If its
-blockage `is_ongoing`, as when a mask is never closed, it only counts the cycles so far. `details`
-then says "at least", but `summary` just gives the number.
+blockage `is_ongoing`, as when a mask is never closed, it only counts the cycles so far. `summary`
+and `details` then both say "at least".
 
 demo/ has a small simulator that you can start from, and an elevator whose position sensor is
 sometimes late. To run it: `stet build demo/main.stet -o tmp/demo && tmp/demo`.

@@ -1,6 +1,6 @@
 // Writes an investigator's findings for a person to read.
 import unicode { Align }
-import ../latency { Investigator }
+import ../latency { Estimate, Investigator }
 import ./leaderboard { Blockage }
 import ./delay { Activity, Cause, Digest, Tally }
 import ./events { Address, Line }
@@ -31,7 +31,7 @@ pub fn Report.summary(self) -> Text {
       cell(totals.latencies.shortest()),
       totals.latencies.mean().map(mean => mean.to_fixed(1)) else "-",
       cell(totals.latencies.longest()),
-      cell(@subject.estimate(line)?.cycles),
+      @subject.estimate(line).map(estimate => "{qualifier(estimate)}{estimate.cycles}") else "-",
       cell(@subject.pending_cycles(line)),
     ])
   }
@@ -47,8 +47,8 @@ pub fn Report.details(self, line: Line) -> Text {
   text.add(section("Latencies, in cycles", bars(@subject.totals(line).latencies)))
   text.add(section("Longest blockages", @blockage_table(@subject.longest_blockages(line))))
   if @subject.estimate(line) is some(estimate) {
-    qualifier = if estimate.blockage.is_ongoing { "at least " } else { "" }
-    text.add("  A request as the longest began would wait {qualifier}{cycles(estimate.cycles)}.\n")
+    wait = "{qualifier(estimate)}{cycles(estimate.cycles)}"
+    text.add("  A request as the longest began would wait {wait}.\n")
   }
 
   if @subject.pending_digest(line) is some(pending) {
@@ -65,6 +65,11 @@ pub fn Report.details(self, line: Line) -> Text {
   }
 
   text
+}
+
+// An estimate is only a floor until its blockage ends.
+fn qualifier(estimate: Estimate) -> Str {
+  if estimate.blockage.is_ongoing { "at least " } else { "" }
 }
 
 fn bars(latencies: Histogram) -> Text {

@@ -1,4 +1,4 @@
-// The controller that the examples in this folder use. Entering a handler takes it 10 cycles.
+// The controller that most examples in this folder use. Entering a handler takes it 10 cycles.
 import latency { Event, Interrupt, Investigator, Options }
 
 pub const door = 0

@@ -216,6 +216,17 @@ test "no request was ever later than the estimate" (seed: u64) {
   }
 }
 
+test "both reports say \"at least\" just when an estimate's blockage is ongoing" (seed: u64) {
+  run = random_run(seed)
+  summary = run.real.summary()
+  for line in run.lines() {
+    longest = run.plain.blockages(line).sorted_by(blockage => -blockage.cycles)
+    is_ongoing = longest.first()?.is_ongoing else false
+    expect summary.lines()[1 + line].contains("at least") == is_ongoing
+    expect run.real.details(line).contains("at least") == is_ongoing
+  }
+}
+
 test "a request that arrives as the longest blockage begins is as late as estimated" (seed: u64) {
   run = random_run(seed)
   if run.lines().is_empty() { return }

@@ -20,11 +20,11 @@ fn short_run(options: Options = Options {}) -> Investigator {
 
 test "the summary has a row for each interrupt" {
   expect short_run().summary() == """
-    interrupt  priority  requests  lost  best  mean  worst  estimate  pending for
-    door              2         1     0     -     -      -        63           13
-    sensor            5         2     1    52  52.0     52        53            -
-    bus               5         0     0     -     -      -        63            -
-    brake             9         0     0     -     -      -        30            -
+    interrupt  priority  requests  lost  best  mean  worst     estimate  pending for
+    door              2         1     0     -     -      -  at least 63           13
+    sensor            5         2     1    52  52.0     52           53            -
+    bus               5         0     0     -     -      -  at least 63            -
+    brake             9         0     0     -     -      -           30            -
 
     """
 }
