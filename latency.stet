@@ -239,8 +239,9 @@ fn Investigator.enter(edit self, line: Line) fails Refusal {
 fn Investigator.leave(edit self, address: Address, cycles: Cycles) fails Refusal {
   claim if succeeds { @has_observed(old self, :leave(address, cycles)) }
 
+  handler = @cpu.ledger.running
   @cpu.leave(address, cycles)
-  @steps.add(:leave(address, cycles))
+  @steps.add(:leave(address, cycles, Line(handler)))
   @blocking.release(address, cycles, @cpu)
   (@quick_cycles, @unwatched_cycles) = quick_limits(@cpu, @steps, @blocking)
 }

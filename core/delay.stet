@@ -333,15 +333,15 @@ fn Record.next_row(self, edit cursor: Cursor, line: Line, wiring: Wiring, steps:
 
   // The request was pending as each of the other steps began, so something blocked it.
   move = steps.step(@excerpt, cursor.listed, edit cursor.page)
-  prove move_of(step.event) == move
+  prove move_of(step) == move
   if move is :entry(entered) {
     cursor.running = wiring.after_entering(cursor.running, entered)
   }
 
   cause = @blocker(wiring.innermost(cursor.running), line, wiring)
-  if move is :leave(_, _) { cursor.running = after_leaving(cursor.running) }
+  if move is :leave(_, _, _) { cursor.running = after_leaving(cursor.running) }
   row = match move {
-    :instruction(address, cycles) | :leave(address, cycles) => Row {
+    :instruction(address, cycles) | :leave(address, cycles, _) => Row {
       start,
       cycles,
       activity: :instruction(address, cause),

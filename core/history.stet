@@ -1,6 +1,6 @@
 // What claims say about the steps that have run. None of this is built.
 import ./controller { Mask }
-import ./events { Address, Event }
+import ./events { Address, Event, Line }
 import ./packing { Move }
 import ./wiring { Running, Wiring, after_leaving }
 
@@ -57,12 +57,12 @@ pub spec fn address_of(event: Event) -> Address? {
   }
 }
 
-// What the journal should be given for an event.
-pub spec fn move_of(event: Event) -> Move? {
-  match event {
+// What the journal should be given for a step.
+pub spec fn move_of(step: Past) -> Move? {
+  match step.event {
     :request(_, _) => none
     :enter(line) => :entry(line)
-    :leave(address, cycles) => :leave(address, cycles)
+    :leave(address, cycles) => :leave(address, cycles, try Line.of(step.context))
     :execute(address, cycles) | :sleep(address, cycles) => :instruction(address, cycles)
     :mask(address, cycles, _) | :unmask(address, cycles) => :instruction(address, cycles)
   }

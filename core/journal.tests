@@ -46,7 +46,7 @@ test "an excerpt keeps its steps while others come and go" (size: u8, actions: L
 
 // Steps that pack as badly as any can.
 fn far_and_slow(count: Size, line: Line) -> List<Move> {
-  List.filled_by(count, at => :leave(Address((at % 2) << 31), events.last_cycle - line))
+  List.filled_by(count, at => :leave(Address((at % 2) << 31), events.last_cycle - line, line))
 }
 
 test "there's still room when every excerpt is full of the largest steps" {

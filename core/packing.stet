@@ -5,36 +5,39 @@
 import leb128
 import ./events { Address, Cycles, Line, last_cycle, max_lines }
 
-// What a listing needs to know of a step that ran while a request was waiting.
-pub type Move = instruction(Address, Cycles) | leave(Address, Cycles) | entry(Line)
+// What a listing needs to know of a step that ran while a request was waiting. A `leave` names the
+// handler that it ends, so that steps can be followed backward as well as forward.
+pub type Move = instruction(Address, Cycles) | leave(Address, Cycles, Line) | entry(Line)
 
 // A Move that can be stored without any work. `cycles` is negated for a `leave`, and is 0 for an
 // entry, whose line is in place of its address.
-pub data Slot { address: Address = 0, cycles: Int = 0 }
-  where -last_cycle <= cycles <= last_cycle and (cycles != 0 or address < max_lines)
+pub data Slot { address: Address = 0, line_left: u32 = 0, cycles: Int = 0 }
+  where -last_cycle <= cycles <= last_cycle
+    and (cycles != 0 or address < max_lines)
+    and if cycles < 0 { line_left < max_lines } else { line_left == 0 }
 
 pub inline fn Move.slot(self) -> Slot {
   claim result.move() == self
 
   match self {
     :instruction(address, cycles) => Slot { address, cycles }
-    :leave(address, cycles) => Slot { address, cycles: -cycles }
+    :leave(address, cycles, line) => Slot { address, line_left: u32(line), cycles: -cycles }
     :entry(line) => Slot { address: Address(line), cycles: 0 }
   }
 }
 
 pub fn Slot.move(self) -> Move {
   if @cycles > 0 { return :instruction(@address, @cycles) }
-  if @cycles < 0 { :leave(@address, -@cycles) } else { :entry(Line(@address)) }
+  if @cycles < 0 { :leave(@address, -@cycles, Line(@line_left)) } else { :entry(Line(@address)) }
 }
 
 // The forms from 1 up to these are instructions of that many cycles.
 const slow_form = 6   // Its cycles follow.
-const leave_form = 7  // So do these.
+const leave_form = 7  // So do these, and then its line.
 const entry_form = 0
 
-// The first number has up to 35 bits, and the cycles have up to 62.
-pub const max_step_size = 5 + 9
+// The first number has up to 35 bits, the cycles have up to 62, and a line has 5.
+pub const max_step_size = 5 + 9 + 1
 
 // The bytes of these steps, when the last instruction before them was at this address.
 pub spec fn packed(slots: [Slot], address: Address) -> [u8] {
@@ -45,10 +48,12 @@ pub spec fn packed(slots: [Slot], address: Address) -> [u8] {
 
 spec fn bytes_of(slot: Slot, address: Address) -> [u8] {
   leb128.encoding(first_number(slot, address))
-    + if 0 <= slot.cycles < slow_form {
+    + if slot.cycles < 0 {
+      leb128.encoding(-slot.cycles) + leb128.encoding(slot.line_left)
+    } else if slot.cycles < slow_form {
       []
     } else {
-      leb128.encoding(max(slot.cycles, -slot.cycles))
+      leb128.encoding(slot.cycles)
     }
 }
 
@@ -83,6 +88,7 @@ pub fn pack(slots: [Slot], edit bytes: [u8]) -> Size {
     } else {
       put(edit bytes, edit at, distance + if slot.cycles > 0 { slow_form } else { leave_form })
       put(edit bytes, edit at, u64(slot.cycles.abs()))
+      if slot.cycles < 0 { put(edit bytes, edit at, u64(slot.line_left)) }
     }
   }
 
@@ -134,7 +140,9 @@ inline fn take_slot(bytes: [u8], edit at: Int, edit address: Address) -> Slot fa
   address = address +% from_zigzag(rest)
   number = if form < slow_form { form } else { take_number(bytes, edit at) }
   cycles = Cycles.of(number) else fail Malformed {}
-  Slot { address, cycles: if form == leave_form { -cycles } else { cycles } }
+  if form != leave_form { return Slot { address, cycles } }
+  line = Line.of(take_number(bytes, edit at)) else fail Malformed {}
+  Move.leave(address, cycles, line).slot()
 }
 
 inline fn zigzag(distance: u32) -> u32 {
@@ -145,17 +153,21 @@ inline fn zigzag(distance: u32) -> u32 {
 
 inline fn from_zigzag(number: u32) -> u32 { (number >> 1) ^ (0 -% (number & 1)) }
 
+spec fn most_bytes(number: Int) -> Int {
+  if number < 1 << 7 { 1 } else if number < 1 << 35 { 5 } else { 9 }
+}
+
 // leb128.put appends to a List, which may allocate.
 inline fn put(edit bytes: [u8], edit at: Size, number: u64) {
-  proved require number < 1 << 63 and at + (if number < 1 << 35 { 5 } else { 9 }) <= bytes.size
-  claim at <= old at + if number < 1 << 35 { 5 } else { 9 }
+  proved require number < 1 << 63 and at + most_bytes(number) <= bytes.size
+  claim at <= old at + most_bytes(number)
   claim bytes[..at] == (old bytes)[..old at] + leb128.encoding(number)
 
   var rest = number
   while rest >= 128 {
     decreases rest
 
-    spec most = if number < 1 << 35 { 5 } else { 9 }
+    spec most = most_bytes(number)
 
     // What's left fits in the bytes that are left, at seven bits each.
     invariant 0 <= at - old at < most and rest < 1 << (7 * (most - (at - old at)))

@@ -16,7 +16,7 @@ test "steps survive being packed" (moves: List<Move>) {
 }
 
 test "the farthest and slowest step fits" {
-  moves: List<Move> = [:leave(1 << 31, events.last_cycle)]
+  moves: List<Move> = [:leave(1 << 31, events.last_cycle, max_lines - 1)]
   expect packed_moves(moves).size == max_step_size and unpacked(packed_moves(moves), 1) == moves
 }
 

@@ -76,7 +76,7 @@ pub spec fn Arrival.accounts_for(self, context: Context, spent: Int, history: [P
 pub spec fn Arrival.is_listed(self, history: [Past], slots: [Slot]) -> Bool {
   @steps_before >= 0
     and slots.size == history.size - @steps_before
-    and every at, slot in slots { slot.move() == move_of(history[@steps_before + at].event) }
+    and every at, slot in slots { slot.move() == move_of(history[@steps_before + at]) }
 }
 
 // The history up to the handler's entry.

@@ -84,7 +84,8 @@ pub proof fn Watch.records_step(
   require @is_recorded(before.history, earlier),
     cpu.has_stepped(before, event),
     steps.has_added(earlier, move)
-  require move_of(event) == move, steps.excerpt_count() == earlier.excerpt_count()
+  require cpu.history.last() is some(step) and move_of(step) == move
+  require steps.excerpt_count() == earlier.excerpt_count()
 
   claim @is_recorded(cpu.history, steps)
 }
