@@ -5,6 +5,9 @@
 // overwritten, that page is packed into the pool, where all the excerpts that cover it share it.
 // An excerpt lets go of its old pages one at a time, as it takes new ones, so forgetting a long
 // delay costs no more than forgetting a short one.
+//
+// An excerpt keeps its first steps, its head, and its last, its tail. While it's being recorded,
+// its tail is always in the ring, so the steps between the two are never packed for it.
 part proofs/journal
 
 import ./events { Line, last_cycle, max_lines }
@@ -15,6 +18,9 @@ const page_size = 256
 const ring_pages = 8
 const ring_size = ring_pages * page_size
 
+// A tail has no more steps than this. It has to fit in the ring, beside the page being written.
+const max_tail = 1024
+
 // The pool's blocks for more pages than this wouldn't fit in a List.
 const max_holds = 1 << 43
 
@@ -23,8 +29,13 @@ pub type ExcerptId = distinct Int
 // Steps and their pages are numbered from the first that the journal was given.
 type Position = Int where it >= 0
 
-// Covers the steps from `start` up to `end`.
+// Covers the steps from `start` up to `end`. `pages` has places for its head, and then its tail.
 type Excerpt { pages: List<Page>, start: Position = 0, end: Position? = 0 }
+
+type Side = head | tail
+
+// The steps that one side of an excerpt keeps, and the place for the first of their pages.
+type Span { start: Position, end: Position, first_place: Size }
 
 pub type Journal {
   pub readonly written: Position = 0,
@@ -92,14 +103,24 @@ pub spec fn Journal.has_added(self, before: Journal, move: Move) -> Bool {
     }
 }
 
-// Each excerpt keeps its first `steps_kept` steps, and only counts the rest.
+pub fn tail_size(steps_kept: Size) -> Size { min(steps_kept, max_tail) }
+
+// The steps may begin partway through a page.
+fn pages_for(steps: Size) -> Size {
+  if steps == 0 { 0 } else { steps.ceil_div(page_size) + 1 }
+}
+
+// Each excerpt keeps its first `steps_kept` steps and its last `tail_size(steps_kept)`, and only
+// counts any between them.
 pub fn Journal.new(excerpt_count: Size, steps_kept: Size) -> Journal {
   claim result.is_valid() and result.written == 0 and not result.is_recording()
   claim result.excerpt_count() == excerpt_count and result.steps_kept == steps_kept
 
-  // An excerpt may begin partway through a page.
-  pages_each = steps_kept.ceil_div(page_size) + 1
-  if excerpt_count > max_holds / pages_each { panic("no machine has room for these listings") }
+  pages_each = pages_for(steps_kept) + pages_for(tail_size(steps_kept))
+  if pages_each > 0 and excerpt_count > max_holds / pages_each {
+    panic("no machine has room for these listings")
+  }
+
   excerpts = List.filled_by(excerpt_count, _ => Excerpt { pages: List.filled(pages_each, no_page) })
   proof sum_bounds(excerpts, excerpt => excerpt.pages.size, pages_each, pages_each)
   Journal {
@@ -152,9 +173,11 @@ pub fn Journal.keep(edit self, line: Line) {
   oldest = @oldest_page()
   for age in 0..ring_pages {
     invariant @is_valid() and @has_only_held(old self)
-    invariant @holds_ring_pages(@excerpts[kept], age)
+    invariant @holds_ring_pages(@excerpts[kept], :head, age)
+    invariant @holds_ring_pages(@excerpts[kept], :tail, age)
 
-    @hold_if_needed(id, oldest + age)
+    @hold_if_needed(id, :head, oldest + age)
+    @hold_if_needed(id, :tail, oldest + age)
   }
 
   @discard(line)
@@ -204,10 +227,12 @@ fn Journal.make_room(edit self) {
   number = @oldest_page()
   for line in 0..@recording_lines.bit_width() {
     invariant every done in 0..line {
-      if @records(done) { @holds_ring_pages(@excerpts[@excerpt_of(done)], 1) }
+      if @records(done) { @holds_ring_pages(@excerpts[@excerpt_of(done)], :head, 1) }
     }
 
-    if ((@recording_lines >> line) & 1) == 1 { @hold_if_needed(@excerpt_by_line[line], number) }
+    if ((@recording_lines >> line) & 1) == 1 {
+      @hold_if_needed(@excerpt_by_line[line], :head, number)
+    }
   }
 
   @pack_oldest_page()
@@ -216,7 +241,7 @@ fn Journal.make_room(edit self) {
 inline fn Journal.pack_oldest_page(edit self) {
   proved require @is_valid() and not @has_room()
   proved require every line in 0..max_lines {
-    if @records(line) { @holds_ring_pages(@excerpts[@excerpt_of(line)], 1) }
+    if @records(line) { @holds_ring_pages(@excerpts[@excerpt_of(line)], :head, 1) }
   }
 
   claim @is_valid()
@@ -239,25 +264,25 @@ inline fn Journal.pack_oldest_page(edit self) {
   }
 }
 
-// Has an excerpt hold this page of the ring, if it keeps any of the page's steps.
-fn Journal.hold_if_needed(edit self, id: ExcerptId, number: Position) {
+// Has an excerpt hold this page of the ring, if this side keeps any of the page's steps.
+fn Journal.hold_if_needed(edit self, id: ExcerptId, side: Side, number: Position) {
   spec before = (old @excerpts)[Int(id)]
   proved require @is_valid() and 0 <= Int(id) < @excerpts.size and before.end is none
   proved require @room_until - ring_size <= number * page_size < @room_until
   claim @is_valid() and @has_only_held(old self)
   claim every other, excerpt in @excerpts { other == Int(id) or excerpt == (old @excerpts)[other] }
   claim every at, page in @excerpts[Int(id)].pages {
-    if before.start / page_size + at == number and @needs(before, number) {
+    if @span(before, side).number_at(at) == number and @span(before, side).needs(number) {
       page != no_page and page == @destinations[number % ring_pages]
     } else {
       before.pages.get(at) == page
     }
   }
 
-  (start, end) = @kept_by(id)
-  if max(start, number * page_size) >= min(end, (number + 1) * page_size) { return }
+  span = @span(@excerpts[Int(id)], side)
+  if max(span.start, number * page_size) >= min(span.end, (number + 1) * page_size) { return }
   page = @destination_for(number)
-  at = number - start / page_size
+  at = span.place_of(number)
   proof holds_fit(@excerpts.without(Int(id)))
   prove before.pages[at] == no_page or holds_on(before.pages[at], @excerpts) > 0
   spec unreleased = @pool
@@ -298,11 +323,24 @@ inline fn Journal.destination_for(edit self, number: Position) -> Page {
   @destinations[number % ring_pages]
 }
 
-fn Journal.kept_by(self, id: ExcerptId) -> (Position, Position) {
-  proved require @is_valid() and 0 <= Int(id) < @excerpts.size
+// A tail leaves out any steps that the head has.
+inline fn Journal.span(self, excerpt: Excerpt, side: Side) -> Span {
+  (start, end) = (excerpt.start, excerpt.end else @written)
+  head_end = start + min(end - start, @steps_kept)
+  match side {
+    :head => Span { start, end: head_end, first_place: 0 }
+    :tail => Span {
+      start: max(head_end, end - tail_size(@steps_kept)),
+      end,
+      first_place: pages_for(@steps_kept),
+    }
+  }
+}
 
-  start = @excerpts[Int(id)].start
-  (start, start + min(@step_count(id), @steps_kept))
+fn Span.place_of(self, number: Position) -> Int {
+  proved require @needs(number)
+
+  @first_place + number - @start / page_size
 }
 
 // The number of steps that an excerpt covers, whether or not it kept them.
@@ -330,22 +368,25 @@ pub spec fn OpenPage.is_from(self, journal: Journal) -> Bool {
 // One of the steps that an excerpt kept.
 pub inline fn Journal.step(self, id: ExcerptId, index: Size, edit page: OpenPage) -> Move {
   proved require @is_valid() and @can_read(Int(id)) and page.is_from(self)
-  proved require index < min(@steps_of(Int(id)).size, @steps_kept)
+  spec count = @steps_of(Int(id)).size
+  proved require index < count and (index < @steps_kept or index >= count - tail_size(@steps_kept))
   claim result == @steps_of(Int(id))[index].move() and page.is_from(self)
 
   position = @excerpts[Int(id)].start + index
   if position >= @room_until - ring_size { return @ring[position % ring_size].move() }
-  if position / page_size != page.number { @open(id, position / page_size, edit page) }
+  side: Side = if index < @steps_kept { :head } else { :tail }
+  if position / page_size != page.number { @open(id, side, position / page_size, edit page) }
   page.slots[position % page_size].move()
 }
 
-fn Journal.open(self, id: ExcerptId, number: Position, edit page: OpenPage) {
+fn Journal.open(self, id: ExcerptId, side: Side, number: Position, edit page: OpenPage) {
   proved require @is_valid() and @can_read(Int(id))
-  proved require @needs(@excerpts[Int(id)], number) and number * page_size < @room_until - ring_size
+  proved require @span(@excerpts[Int(id)], side).needs(number)
+  proved require number * page_size < @room_until - ring_size
   claim page.number == number and page.is_from(self)
 
   excerpt = @excerpts[Int(id)]
-  bytes = @pool.read(excerpt.pages[number - excerpt.start / page_size])
+  bytes = @pool.read(excerpt.pages[@span(excerpt, side).place_of(number)])
   prove packed(page_of(@slots, number), 0).is_prefix_of(bytes)
   unpack(bytes, edit page.slots) catch _ { never }
   page.number = number

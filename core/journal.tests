@@ -3,12 +3,17 @@ import ./events { Address }
 type FewLines = Int where 0 <= it < 3
 type Action = toggle(FewLines, use_spare: Bool, is_kept: Bool) | add(count: u8)
 
-// Returns the steps that an excerpt kept, and how many more followed them.
+// Returns the steps that an excerpt kept, and how many it left out.
 fn Journal.read(self, id: ExcerptId) -> (List<Move>, Int) {
-  count = min(@step_count(id), @steps_kept)
+  count = @step_count(id)
   var moves = List<Move>(), page = OpenPage()
-  for index in 0..count { moves.push(@step(id, index, edit page)) }
-  (moves, @step_count(id) - count)
+  for index in 0..count {
+    if index < @steps_kept or index >= count - tail_size(@steps_kept) {
+      moves.push(@step(id, index, edit page))
+    }
+  }
+
+  (moves, count - moves.size)
 }
 
 test "an excerpt keeps its steps while others come and go" (size: u8, actions: List<Action>) {
@@ -40,7 +45,9 @@ test "an excerpt keeps its steps while others come and go" (size: u8, actions: L
 
   for id, steps in plain {
     (kept, more) = journal.read(ExcerptId(id))
-    expect kept == steps.first_items(steps_kept) and kept.size + more == steps.size
+    head = steps.first_items(steps_kept)
+    expect kept == head + steps[head.size..].last_items(min(steps_kept, 1024))
+    expect kept.size + more == steps.size
   }
 }
 
@@ -57,7 +64,31 @@ test "there's still room when every excerpt is full of the largest steps" {
     journal.keep(line)
   }
 
-  expect journal.read(ExcerptId(1)) == (far_and_slow(ring_size, 1), 2 * ring_size + 2)
+  expect journal.read(ExcerptId(1))
+    == (far_and_slow(ring_size + max_tail, 1), 2 * ring_size + 2 - max_tail)
+}
+
+fn numbered(count: Size) -> List<Move> { List.filled_by(count, at => :instruction(Address(at), 1)) }
+
+fn Journal.record(edit self, line: Line, count: Size) {
+  @begin(line, ExcerptId(line))
+  for move in numbered(count) { @add(move) }
+}
+
+test "both ends outlive the ring, wherever they fall in their pages" {
+  steps_kept = each(1, 256, 257, 1023, 1024, 1025)
+  left_out = each(0, 1, 255, ring_size)
+  steps = numbered(steps_kept + left_out + min(steps_kept, 1024))
+  expected = (steps[..steps_kept] + steps[steps_kept + left_out..], left_out)
+
+  var journal = Journal(2, steps_kept)
+  journal.record(1, each(0, 1, 255))
+  journal.discard(1)
+  journal.record(0, steps.size)
+  expect journal.read(ExcerptId(0)) == expected
+  journal.keep(0)
+  journal.record(1, 2 * ring_size)
+  expect journal.read(ExcerptId(0)) == expected
 }
 
 test "a short wait that's kept outlives the ring" {

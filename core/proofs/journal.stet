@@ -7,16 +7,16 @@ pub spec fn Journal.is_valid(self) -> Bool {
     and @counts_holds()
     and @has_blank_destinations()
     and (every excerpt in @excerpts {
-      excerpt.pages.size == @steps_kept.ceil_div(page_size) + 1
+      excerpt.pages.size == pages_for(@steps_kept) + pages_for(tail_size(@steps_kept))
         and excerpt.start <= (excerpt.end else @written) <= @written
-        and (excerpt.end is none
-          or (@has_packed_pages(excerpt) and @holds_ring_pages(excerpt, ring_pages)))
+        and (excerpt.end is none or (@holds_all(excerpt, :head) and @holds_all(excerpt, :tail)))
     })
     and (every line in 0..max_lines {
       if @records(line) {
         @excerpts.get(@excerpt_of(line)) is some(excerpt)
           and excerpt.end is none
-          and @has_packed_pages(excerpt)
+          and @has_packed_pages(excerpt, :head)
+          and max(excerpt.start, @written - max_tail) >= @room_until - ring_size
       }
     })
     and every line in 0..max_lines {
@@ -67,28 +67,36 @@ spec fn Journal.has_blank_destinations(self) -> Bool {
   }
 }
 
-// The excerpt keeps some of this page's steps.
-spec fn Journal.needs(self, excerpt: Excerpt, number: Int) -> Bool {
-  end = min(excerpt.end else @written, excerpt.start + @steps_kept)
-  max(excerpt.start, number * page_size) < min(end, (number + 1) * page_size)
+// It has some of this page's steps.
+spec fn Span.needs(self, number: Int) -> Bool {
+  max(@start, number * page_size) < min(@end, (number + 1) * page_size)
 }
 
-// The pool has each page that it needs and that has left the ring.
-spec fn Journal.has_packed_pages(self, excerpt: Excerpt) -> Bool {
+// The page that it would hold in this place.
+spec fn Span.number_at(self, place: Int) -> Int { @start / page_size + place - @first_place }
+
+spec fn Journal.holds_all(self, excerpt: Excerpt, side: Side) -> Bool {
+  @has_packed_pages(excerpt, side) and @holds_ring_pages(excerpt, side, ring_pages)
+}
+
+// The pool has each page that this side needs and that has left the ring.
+spec fn Journal.has_packed_pages(self, excerpt: Excerpt, side: Side) -> Bool {
+  span = @span(excerpt, side)
   every at, page in excerpt.pages {
-    number = excerpt.start / page_size + at
-    if number < @room_until / page_size - ring_pages and @needs(excerpt, number) {
+    number = span.number_at(at)
+    if number < @room_until / page_size - ring_pages and span.needs(number) {
       page != no_page and @pool.contents(page) == packed_page(@slots, number)
     }
   }
 }
 
 // Of the ring's oldest few pages, it holds the destination of each one that it needs.
-spec fn Journal.holds_ring_pages(self, excerpt: Excerpt, count: Int) -> Bool {
+spec fn Journal.holds_ring_pages(self, excerpt: Excerpt, side: Side, count: Int) -> Bool {
+  span = @span(excerpt, side)
   oldest = @room_until / page_size - ring_pages
   every at, page in excerpt.pages {
-    number = excerpt.start / page_size + at
-    if oldest <= number < oldest + count and @needs(excerpt, number) {
+    number = span.number_at(at)
+    if oldest <= number < oldest + count and span.needs(number) {
       page != no_page and page == @destinations[number % ring_pages]
     }
   }
