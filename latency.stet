@@ -54,8 +54,8 @@ pub data Options {
   // How many of each interrupt's worst delays to keep.
   delays_kept: Size = 4,
 
-  // How many steps of a delay to list between its first step and its handler's entry. Any more are
-  // summed up in one row, and are still counted in the delay's causes.
+  // How many steps of a delay to list after its request. As many again, up to 1,024, are listed at
+  // its end. Any between are summed up in one row, and are still counted in the delay's causes.
   steps_listed: Size = 4096,
 
   // How many of each interrupt's longest blockages to keep. The estimate needs at least one.

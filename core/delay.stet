@@ -4,7 +4,7 @@ part proofs/delay
 import ./controller { Controller, Mask, Step }
 import ./events { Address, Line, max_priority }
 import ./history { Past, address_of, move_of }
-import ./journal { ExcerptId, Journal, OpenPage }
+import ./journal { ExcerptId, Journal, OpenPage, tail_size }
 import ./ledger { Context, Ledger, Time, main_program }
 import ./packing { Slot }
 import ./wiring { Running, Wiring, after_leaving }
@@ -25,7 +25,7 @@ pub data Share { cause: Cause, cycles: Int }
 pub type Activity =
   | instruction(Address, Cause)
   | entry(Line, Cause)
-  // This many steps, which came after `Options.steps_listed` others.
+  // This many steps, which came between the two ends that are listed.
   | unlisted(steps: Int)
 
 // A step of a delay. The first only counts the cycles that came after the request.
@@ -166,6 +166,7 @@ pub data Record {
 
   // The rest is filled in by `finish`.
   after: Ledger = Ledger(),
+  running_at_end: Running = 0,  // The handlers when the excerpt's last step ended.
   is_served: Bool = false,
   history: ProofOnly<List<Past>> = proof_only([]),
 
@@ -176,8 +177,10 @@ pub data Record {
 
 pub fn Record.finish(edit self, line: Line, cpu: Controller, is_served: Bool) {
   require line < cpu.wiring.priorities.size
+  proved require not is_served or cpu.running != 0
 
   @after = cpu.ledger
+  @running_at_end = if is_served { after_leaving(cpu.running) } else { cpu.running }
   @is_served = is_served
   @history = proof_only(cpu.history)
   @mask = cpu.latest_mask(line)
@@ -325,10 +328,10 @@ fn Record.next_row(self, edit cursor: Cursor, line: Line, wiring: Wiring, steps:
 
   spec step = @history[@steps_before + cursor.listed]
   prove step == @waited()[@steps_before + cursor.listed] and step.is_possible(wiring)
-  if cursor.listed == steps.steps_kept {
-    cursor.start = @after.now - @own_entry(wiring)
-    cursor.listed += steps_left
-    return Row { start, cycles: cursor.start - start, activity: :unlisted(steps_left) }
+  left_out = steps_left - tail_size(steps.steps_kept)
+  if cursor.listed == steps.steps_kept and left_out > 0 {
+    @skip_to(cursor.listed + left_out, edit cursor, wiring, steps)
+    return Row { start, cycles: cursor.start - start, activity: :unlisted(left_out) }
   }
 
   // The request was pending as each of the other steps began, so something blocked it.
@@ -352,6 +355,30 @@ fn Record.next_row(self, edit cursor: Cursor, line: Line, wiring: Wiring, steps:
   cursor.start += row.cycles
   cursor.listed += 1
   row
+}
+
+// Moves the cursor to a step in the excerpt's tail. The steps before that weren't kept, so its time
+// and its handlers are found by undoing the steps from the end.
+fn Record.skip_to(self, index: Int, edit cursor: Cursor, wiring: Wiring, steps: Journal) {
+  cursor.start = @after.now - @own_entry(wiring)
+  cursor.running = @running_at_end
+  cursor.listed = steps.step_count(@excerpt)
+  while cursor.listed > index {
+    decreases cursor.listed - index
+
+    cursor.listed -= 1
+    match steps.step(@excerpt, cursor.listed, edit cursor.page) {
+      :instruction(_, cycles) => cursor.start -= cycles
+      :leave(_, cycles, left) => {
+        cursor.start -= cycles
+        cursor.running = wiring.after_entering(cursor.running, left)
+      }
+      :entry(_) => {
+        cursor.start -= wiring.entry_cycles
+        cursor.running = after_leaving(cursor.running)
+      }
+    }
+  }
 }
 
 fn Record.own_entry(self, wiring: Wiring) -> Int {

@@ -118,8 +118,8 @@ test "a delay that's too long to list still has exact causes" {
 
   delay = run.worst_delays(sensor)[0]
   expect delay.causes.map(share => share.cycles) == [30_001, 15, 10]
-  expect delay.listing.map(row => row.cycles) == [3, 3, 30_010, 10]
-  expect delay.listing[2].activity == :unlisted(10_001)
+  expect delay.listing.map(row => row.cycles) == [3, 3, 30_004, 5, 1, 10]
+  expect delay.listing[2].activity == :unlisted(9_999)
 }
 
 test "a delay as long as the clock allows is exact" {

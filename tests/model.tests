@@ -8,8 +8,9 @@ type Scope = masked(Address, level: Int, since: Int) | handling(Line, since: Int
 // A step, with the scopes that were open and the lines that were pending as it began.
 type Past { event: Event, start: Int, end: Int, scopes: List<Scope>, pending: List<Line> }
 
-// The requests that were pending together, and when their handler began.
-pub data Wait { line: Line, requests: List<Int>, served_at: Int? = none }
+// The requests that were pending together, how many steps came before, and when their handler
+// began.
+pub data Wait { line: Line, requests: List<Int>, steps_before: Int, served_at: Int? = none }
 
 pub fn Wait.start(self) -> Int { @requests.sorted()[0] }
 
@@ -63,7 +64,10 @@ pub fn Model.allows(self, event: Event) -> Bool {
 pub fn Model.observe(edit self, event: Event) {
   match event {
     :request(line, at) => {
-      if not @pending().has(line) { @waits.push(Wait { line, requests: [] }) }
+      if not @pending().has(line) {
+        @waits.push(Wait { line, requests: [], steps_before: @history.size })
+      }
+
       @waits[@latest_wait(line)].requests.push(at)
     }
     :execute(_, cycles) | :sleep(_, cycles) => @step(event, cycles)
@@ -154,7 +158,19 @@ pub fn Model.causes_of(self, wait: Wait) -> Map<Cause, Int> {
   causes
 }
 
-pub fn Model.listing_of(self, wait: Wait) -> List<Row> {
+pub fn Model.listing_of(self, wait: Wait, steps_listed: Size) -> List<Row> {
+  rows = @full_listing_of(wait)
+  counted =
+    @history[wait.steps_before..].filter(step => step.end < (wait.served_at else (@now + 1)))
+  left_out = counted.size - steps_listed - min(steps_listed, 1024)
+  if left_out <= 0 { return rows }
+  (start, end) = (counted[steps_listed].start, counted[steps_listed + left_out - 1].end)
+  var listing = rows.filter(row => row.start < start)
+  listing.push(Row { start, cycles: end - start, activity: :unlisted(left_out) })
+  listing + rows.filter(row => row.start >= end)
+}
+
+fn Model.full_listing_of(self, wait: Wait) -> List<Row> {
   @steps_of(wait).map(((step, cause)) => Row {
     start: step.start,
     cycles: step.end - step.start,

@@ -1,5 +1,5 @@
 // Compares the package with the model, on random runs.
-import latency { Address, Delay, Event, Interrupt, Investigator, Line, Options, Row }
+import latency { Address, Delay, Event, Interrupt, Investigator, Line, Options }
 import random { Rng }
 import sim
 import ./model { Model, Wait }
@@ -130,24 +130,7 @@ fn Run.expect_explains(self, delay: Delay, wait: Wait) {
   expect Map.of(delay.causes, share => (share.cause, share.cycles)) == @plain.causes_of(wait)
   expect delay.causes.sum(share => share.cycles) == delay.cycles
   expect delay.causes.is_sorted_by(share => -share.cycles)
-  @expect_lists(delay.listing, @plain.listing_of(wait))
-}
-
-fn Run.expect_lists(self, listing: [Row], whole: [Row]) {
-  var next = 0
-  for row in listing {
-    if row.activity is :unlisted(steps) {
-      expect @options.steps_listed <= next <= @options.steps_listed + 1
-      expect row.start == whole[next].start
-      expect row.cycles == whole[next..next + steps].sum(left_out => left_out.cycles)
-      next += steps
-    } else {
-      expect row == whole[next]
-      next += 1
-    }
-  }
-
-  expect next == whole.size
+  expect delay.listing == @plain.listing_of(wait, @options.steps_listed)
 }
 
 fn Run.expect_worst_delays(self, line: Line) {
@@ -278,7 +261,7 @@ fn long_run(edit rng: Rng, options: Options, event_count: Size) -> Run {
   while run.trace.size < event_count {
     for _ in 0..rng.below(150) { run.offer(random_event(edit rng, run.plain)) }
     while run.plain.due() is some(due) { run.offer(:enter(due)) }
-    for _ in 0..rng.below([300, 2500, 5000][rng.below(3)]) {
+    for _ in 0..rng.below([300, 2500, 6024][rng.below(3)]) {
       run.offer(next_instruction(edit rng, edit address))
     }
 
