@@ -9,26 +9,30 @@ import ./events { Address, Cycles, Line, last_cycle, max_lines }
 // handler that it ends, so that steps can be followed backward as well as forward.
 pub type Move = instruction(Address, Cycles) | leave(Address, Cycles, Line) | entry(Line)
 
-// A Move that can be stored without any work. `cycles` is negated for a `leave`, and is 0 for an
-// entry, whose line is in place of its address.
-pub data Slot { address: Address = 0, line_left: u32 = 0, cycles: Int = 0 }
+// A Move that can be stored as two words. `cycles` is negated for a `leave`, whose line is above
+// its address. It's 0 for an entry, whose line is in place of its address.
+pub data Slot { operands: Int = 0, cycles: Int = 0 }
   where -last_cycle <= cycles <= last_cycle
-    and (cycles != 0 or address < max_lines)
-    and if cycles < 0 { line_left < max_lines } else { line_left == 0 }
+    and 0 <= operands < max_lines << 32
+    and (cycles < 0 or operands < 1 << 32)
+    and (cycles != 0 or operands < max_lines)
+
+inline fn Slot.address(self) -> Address { Address(@operands % (1 << 32)) }
+inline fn Slot.line_left(self) -> Line { @operands / (1 << 32) }
 
 pub inline fn Move.slot(self) -> Slot {
   claim result.move() == self
 
   match self {
-    :instruction(address, cycles) => Slot { address, cycles }
-    :leave(address, cycles, line) => Slot { address, line_left: u32(line), cycles: -cycles }
-    :entry(line) => Slot { address: Address(line), cycles: 0 }
+    :instruction(address, cycles) => Slot { operands: address, cycles }
+    :leave(address, cycles, line) => Slot { operands: (line << 32) + address, cycles: -cycles }
+    :entry(line) => Slot { operands: line, cycles: 0 }
   }
 }
 
 pub fn Slot.move(self) -> Move {
-  if @cycles > 0 { return :instruction(@address, @cycles) }
-  if @cycles < 0 { :leave(@address, -@cycles, Line(@line_left)) } else { :entry(Line(@address)) }
+  if @cycles > 0 { return :instruction(@address(), @cycles) }
+  if @cycles < 0 { :leave(@address(), -@cycles, @line_left()) } else { :entry(Line(@operands)) }
 }
 
 // The forms from 1 up to these are instructions of that many cycles.
@@ -43,13 +47,13 @@ pub const max_step_size = 5 + 9 + 1
 pub spec fn packed(slots: [Slot], address: Address) -> [u8] {
   slot = slots.first() else return []
   bytes_of(slot, address)
-    + packed(slots[1..], if slot.cycles == 0 { address } else { slot.address })
+    + packed(slots[1..], if slot.cycles == 0 { address } else { slot.address() })
 }
 
 spec fn bytes_of(slot: Slot, address: Address) -> [u8] {
   leb128.encoding(first_number(slot, address))
     + if slot.cycles < 0 {
-      leb128.encoding(-slot.cycles) + leb128.encoding(slot.line_left)
+      leb128.encoding(-slot.cycles) + leb128.encoding(slot.line_left())
     } else if slot.cycles < slow_form {
       []
     } else {
@@ -60,9 +64,9 @@ spec fn bytes_of(slot: Slot, address: Address) -> [u8] {
 spec fn first_number(slot: Slot, address: Address) -> Int {
   claim 0 <= result < 1 << 35
 
-  if slot.cycles == 0 { return Int(slot.address) * 8 + entry_form }
+  if slot.cycles == 0 { return Int(slot.address()) * 8 + entry_form }
   form = if slot.cycles < 0 { leave_form } else { min(slot.cycles, slow_form) }
-  Int(zigzag(slot.address -% address)) * 8 + form
+  Int(zigzag(slot.address() -% address)) * 8 + form
 }
 
 // Returns the number of bytes that it wrote.
@@ -76,19 +80,19 @@ pub fn pack(slots: [Slot], edit bytes: [u8]) -> Size {
     invariant bytes[..at] + packed(slots[done..], last_address) == packed(slots, 0)
 
     if slot.cycles == 0 {
-      put(edit bytes, edit at, u64(slot.address) * 8 + entry_form)
+      put(edit bytes, edit at, u64(slot.address()) * 8 + entry_form)
       continue
     }
 
     // Addresses wrap around, so a distance always fits in 32 bits.
-    distance = u64(zigzag(slot.address -% last_address)) * 8
-    last_address = slot.address
+    distance = u64(zigzag(slot.address() -% last_address)) * 8
+    last_address = slot.address()
     if 0 < slot.cycles < slow_form {
       put(edit bytes, edit at, distance + u64(slot.cycles))
     } else {
       put(edit bytes, edit at, distance + if slot.cycles > 0 { slow_form } else { leave_form })
       put(edit bytes, edit at, u64(slot.cycles.abs()))
-      if slot.cycles < 0 { put(edit bytes, edit at, u64(slot.line_left)) }
+      if slot.cycles < 0 { put(edit bytes, edit at, u64(slot.line_left())) }
     }
   }
 
@@ -121,7 +125,7 @@ pub fn unpack(bytes: [u8], edit slots: [Slot]) fails Malformed {
 inline fn take_slot(bytes: [u8], edit at: Int, edit address: Address) -> Slot fails Malformed {
   claim if succeeds {
     0 <= at <= bytes.size
-      and address == if result.cycles == 0 { old address } else { result.address }
+      and address == if result.cycles == 0 { old address } else { result.address() }
   }
 
   claim every slot: Slot {
@@ -140,7 +144,7 @@ inline fn take_slot(bytes: [u8], edit at: Int, edit address: Address) -> Slot fa
   address = address +% from_zigzag(rest)
   number = if form < slow_form { form } else { take_number(bytes, edit at) }
   cycles = Cycles.of(number) else fail Malformed {}
-  if form != leave_form { return Slot { address, cycles } }
+  if form != leave_form { return Move.instruction(address, cycles).slot() }
   line = Line.of(take_number(bytes, edit at)) else fail Malformed {}
   Move.leave(address, cycles, line).slot()
 }
