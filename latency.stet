@@ -289,6 +289,9 @@ pub fn Investigator.worst_delays(self, line: Line) -> List<Delay> {
     worst.is_true_to(@history()) and worst.lists_at_least(@options.steps_listed)
   }
 
+  // The last steps are listed, and then the handler's entry.
+  claim every worst in result { worst.lists_last(min(@options.steps_listed, 1024) + 1) }
+
   claim result.size == min(@options.delays_kept, @served(line).size)
   claim every place, worst in result {
     worst.line == line
@@ -307,7 +310,9 @@ pub fn Investigator.pending_delay(self, line: Line) -> Delay? {
   }
 
   claim if result is some(pending) {
-    pending.is_true_to(@history()) and pending.lists_at_least(@options.steps_listed)
+    pending.is_true_to(@history())
+      and pending.lists_at_least(@options.steps_listed)
+      and pending.lists_last(min(@options.steps_listed, 1024))
   }
 
   claim (result is none) == (@pending(line) is none)

@@ -300,6 +300,7 @@ pub inline fn Controller.leave(edit self, address: Address, cycles: Cycles) fail
   if @has_open_mask() { fail :mask_left_open }
   @run(address, cycles)
   @pop()
+  proof @wiring.leaving_is_undone(@running)
   @running = after_leaving(@running)
   @ledger.switch_to(@wiring.innermost(@running))
   @remember(proof_only(old self), :leave(address, cycles))

@@ -107,6 +107,13 @@ pub spec fn Delay.lists_at_least(self, steps: Int) -> Bool {
   every at, row in @listing { row.activity is not :unlisted(_) or at >= steps }
 }
 
+// If any steps are left out, one row stands for them all, and just this many rows follow it.
+pub spec fn Delay.lists_last(self, rows: Int) -> Bool {
+  every at, row in @listing {
+    row.activity is not :unlisted(_) or @listing.size - 1 - at == rows
+  }
+}
+
 // Every mask that's blamed, as a cause or in the listing, blocks this priority.
 pub spec fn Delay.blames_fairly(self, priority: Int) -> Bool {
   (every share in @causes { share.cause.is_fair(priority) })
@@ -196,6 +203,7 @@ pub fn Record.cycles(self) -> Int { @after.now - @requested_at }
 pub fn Record.explain(self, line: Line, wiring: Wiring, steps: Journal) -> Delay {
   proved require @can_be_explained(line, wiring, steps)
   claim result.is_true_to(@history) and result.lists_at_least(steps.steps_kept)
+  claim result.lists_last(tail_size(steps.steps_kept) + Int(@is_served))
   claim result.adds_up() and result.blames_fairly(@reach())
   claim result.line == line and result.cycles == @cycles()
   claim result.requested_at == @requested_at and result.lost == @lost
@@ -253,6 +261,10 @@ fn Record.listing(self, line: Line, wiring: Wiring, steps: Journal) -> List<Row>
   claim every row in result { row.activity.is_fair(@reach()) and row.is_true_to(@history) }
   claim result.sum(row => row.cycles) == @cycles() and are_end_to_end(result, @requested_at)
   claim every at, row in result { row.activity is not :unlisted(_) or at >= steps.steps_kept }
+  claim every at, row in result {
+    row.activity is not :unlisted(_)
+      or result.size - 1 - at == tail_size(steps.steps_kept) + Int(@is_served)
+  }
 
   var rows = List<Row>(), cursor = Cursor { start: @requested_at, running: @running }
   while cursor.start < @after.now {
@@ -264,6 +276,11 @@ fn Record.listing(self, line: Line, wiring: Wiring, steps: Journal) -> List<Row>
     invariant cursor.start
       == if rows.last() is some(row) { row.start + row.cycles } else { @requested_at }
     invariant min(cursor.listed, steps.steps_kept) <= rows.size
+    invariant every at, row in rows {
+      row.activity is not :unlisted(_)
+        or rows.size - 1 - at + cursor.rows_left(self)
+          == tail_size(steps.steps_kept) + Int(@is_served)
+    }
 
     rows.push(@next_row(edit cursor, line, wiring, steps))
   }
@@ -307,8 +324,12 @@ fn Record.next_row(self, edit cursor: Cursor, line: Line, wiring: Wiring, steps:
   claim result.activity.is_among(wiring.priorities.size)
   claim (result.start, result.start + result.cycles) == (old cursor.start, cursor.start)
   claim result.activity.is_fair(@reach()) and result.is_true_to(@history)
+  claim cursor.rows_left(self) == (old cursor).rows_left(self) - 1
+    or result.activity is :unlisted(_)
   claim if result.activity is :unlisted(_) {
     old cursor.listed == steps.steps_kept
+      and cursor.rows_left(self) == tail_size(steps.steps_kept) + Int(@is_served)
+      and cursor.rows_left(self) < (old cursor).rows_left(self)
   } else {
     cursor.listed <= old cursor.listed + 1
   }
@@ -330,7 +351,10 @@ fn Record.next_row(self, edit cursor: Cursor, line: Line, wiring: Wiring, steps:
   prove step == @waited()[@steps_before + cursor.listed] and step.is_possible(wiring)
   left_out = steps_left - tail_size(steps.steps_kept)
   if cursor.listed == steps.steps_kept and left_out > 0 {
-    @skip_to(cursor.listed + left_out, edit cursor, wiring, steps)
+    @skip_to(cursor.listed + left_out, edit cursor, line, wiring, steps)
+    spec last = @steps_before + cursor.listed - 1
+    prove cursor.start == @waited()[last].end and @waited()[last] == @history[last]
+    proof time_passes(@waited(), last + 1 - left_out, last)
     return Row { start, cycles: cursor.start - start, activity: :unlisted(left_out) }
   }
 
@@ -359,12 +383,27 @@ fn Record.next_row(self, edit cursor: Cursor, line: Line, wiring: Wiring, steps:
 
 // Moves the cursor to a step in the excerpt's tail. The steps before that weren't kept, so its time
 // and its handlers are found by undoing the steps from the end.
-fn Record.skip_to(self, index: Int, edit cursor: Cursor, wiring: Wiring, steps: Journal) {
+fn Record.skip_to(
+  self,
+  index: Int,
+  edit cursor: Cursor,
+  line: Line,
+  wiring: Wiring,
+  steps: Journal,
+) {
+  spec count = @waited().size - @steps_before
+  proved require @can_be_explained(line, wiring, steps) and cursor.page.is_from(steps)
+  proved require max(count - tail_size(steps.steps_kept), 0) <= index <= count
+  claim cursor.listed == index and cursor.page.is_from(steps)
+  claim cursor.is_between_steps(self, wiring)
+
   cursor.start = @after.now - @own_entry(wiring)
   cursor.running = @running_at_end
   cursor.listed = steps.step_count(@excerpt)
   while cursor.listed > index {
     decreases cursor.listed - index
+    invariant index <= cursor.listed <= count and cursor.page.is_from(steps)
+    invariant cursor.is_between_steps(self, wiring)
 
     cursor.listed -= 1
     match steps.step(@excerpt, cursor.listed, edit cursor.page) {

@@ -21,11 +21,15 @@ internal spec fn Past.is_possible(self, wiring: Wiring) -> Bool {
     and wiring.has_context(@context)
     and match @event {
       :enter(line) => @running_after == wiring.after_entering(@running_before, line)
+        and @running_after != 0
+        and @running_before == after_leaving(@running_after)
         and @context == line
         and @context == wiring.innermost(@running_after)
       :leave(_, _) => @running_before != 0
         and @running_after == after_leaving(@running_before)
         and @context == wiring.innermost(@running_before)
+        and Line.of(@context) is some(line)
+        and @running_before == wiring.after_entering(@running_after, line)
       else => @running_after == @running_before and @context == wiring.innermost(@running_before)
     }
 }

@@ -366,10 +366,11 @@ pub spec fn OpenPage.is_from(self, journal: Journal) -> Bool {
 }
 
 // One of the steps that an excerpt kept.
-pub inline fn Journal.step(self, id: ExcerptId, index: Size, edit page: OpenPage) -> Move {
+pub inline fn Journal.step(self, id: ExcerptId, index: Int, edit page: OpenPage) -> Move {
   proved require @is_valid() and @can_read(Int(id)) and page.is_from(self)
   spec count = @steps_of(Int(id)).size
-  proved require index < count and (index < @steps_kept or index >= count - tail_size(@steps_kept))
+  proved require 0 <= index < count
+  proved require index < @steps_kept or index >= count - tail_size(@steps_kept)
   claim result == @steps_of(Int(id))[index].move() and page.is_from(self)
 
   position = @excerpts[Int(id)].start + index
@@ -386,7 +387,11 @@ fn Journal.open(self, id: ExcerptId, side: Side, number: Position, edit page: Op
   claim page.number == number and page.is_from(self)
 
   excerpt = @excerpts[Int(id)]
-  bytes = @pool.read(excerpt.pages[@span(excerpt, side).place_of(number)])
+  at = @span(excerpt, side).place_of(number)
+  prove @has_packed_pages(excerpt, side) by { cases side }
+  prove @span(excerpt, side).number_at(at) == number and 0 <= at < excerpt.pages.size
+  prove @pool.contents(excerpt.pages[at]) == packed_page(@slots, number)
+  bytes = @pool.read(excerpt.pages[at])
   prove packed(page_of(@slots, number), 0).is_prefix_of(bytes)
   unpack(bytes, edit page.slots) catch _ { never }
   page.number = number

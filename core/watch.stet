@@ -6,7 +6,7 @@ import ./delay { Arrival, Delay, Record }
 import ./events { Cycles, Event, Line, Priority, last_cycle, max_lines }
 import ./histogram { Histogram }
 import ./history { Past, move_of }
-import ./journal { ExcerptId, Journal }
+import ./journal { ExcerptId, Journal, tail_size }
 import ./ledger { Context, Time }
 import ./packing { Move }
 
@@ -243,7 +243,9 @@ pub fn Watch.totals(self) -> Totals {
 pub fn Watch.worst_delays(self, cpu: Controller, steps: Journal) -> List<Delay> {
   proved require @follows(cpu) and steps.is_valid() and @is_recorded(cpu.history, steps)
   claim every delay in result {
-    delay.is_true_to(cpu.history) and delay.lists_at_least(steps.steps_kept)
+    delay.is_true_to(cpu.history)
+      and delay.lists_at_least(steps.steps_kept)
+      and delay.lists_last(tail_size(steps.steps_kept) + 1)
   }
 
   claim result.size == min(@kept(), @served.size)

@@ -115,3 +115,9 @@ pub proof fn Wiring.handlers_nest(self, running: Running, line: Line) {
   claim inside.bit_width() == @ranks[line] + 1 and @innermost(inside) == line
   claim after_leaving(inside) == running
 }
+
+// Leaving the innermost handler is undone by entering it again.
+pub proof fn Wiring.leaving_is_undone(self, running: Running) {
+  require running != 0, running.bit_width() <= @priorities.size
+  claim @after_entering(after_leaving(running), Line(@innermost(running))) == running
+}

@@ -89,6 +89,7 @@ pub spec fn Record.is_sound(self, line: Line, wiring: Wiring) -> Bool {
   accepted_at = @after.now - own_entry
   line < wiring.priorities.size
     and @arrival().has_waited(wiring.priorities[line], wiring, @waited(), @mask, accepted_at)
+    and (@waited().last()?.running_after else 0) == @running_at_end
     and (every context: Context {
       @arrival().accounts_for(
         context,
@@ -124,10 +125,36 @@ spec fn Cursor.is_in(self, record: Record, steps: Journal) -> Bool {
     } else if next < waited.size {
       @start == waited[next].start
         and @running == waited[next].running_before
-        and @listed <= steps.steps_kept
+        and (@listed <= steps.steps_kept or waited.size - next <= tail_size(steps.steps_kept))
     } else {
       @start == record.after.now or (record.is_served and record.history.last()?.start == @start)
     }
+}
+
+// It has the time and the handlers that the excerpt's first `listed` steps led to.
+spec fn Cursor.is_between_steps(self, record: Record, wiring: Wiring) -> Bool {
+  match record.waited().get(record.steps_before + @listed) {
+    some(next) => @start == next.start and @running == next.running_before
+    none =>
+      @start == record.after.now - record.own_entry(wiring) and @running == record.running_at_end
+  }
+}
+
+// How many more rows there would be if no step were left out.
+spec fn Cursor.rows_left(self, record: Record) -> Int {
+  Int(@start < record.before.now)
+    + (record.waited().size - record.steps_before - @listed)
+    + Int(record.is_served and @start < record.after.now)
+}
+
+// Steps that run end to end take some time between them.
+proof fn time_passes(history: [Past], first: Int, last: Int) {
+  require 0 <= first <= last < history.size
+  require every at in first..=last { history[at].start < history[at].end }
+  require every at in first + 1..=last { history[at].start == history[at - 1].end }
+  claim history[first].start < history[last].end
+
+  if first < last { time_passes(history, first, last - 1) }
 }
 
 pub proof fn Delay.stays_true(self, history: [Past], longer: [Past]) {
