@@ -252,6 +252,19 @@ test "the findings are right after every event, and not just the last" (seed: u6
   }
 }
 
+// Handlers come and go among the unlisted steps here, so the last rows often begin inside several.
+test "a few steps from each end are right, however the handlers nest between them" (seed: u64) {
+  var rng = random.new(seed)
+  priorities = List.filled_by(8, _ => 1 + rng.below(15))
+  var run = Run(priorities, Options { steps_listed: 1 + rng.below(8) })
+  for _ in 0..500 {
+    run.offer(random_event(edit rng, run.plain))
+    run.expect_pending_delay(rng.below(8))
+  }
+
+  for line in run.lines() { run.expect_worst_delays(line) }
+}
+
 // Gives 32 lines bursts of any events, between stretches of instructions that are often longer than
 // the journal's ring or the listing. Some lines are compared after each stretch, and all at the
 // end.

@@ -9,6 +9,9 @@ fn long_history(steps: Size) -> Investigator {
   history(steps, Options { delays_kept: 1, steps_listed: 500_000 })
 }
 
+// The same, with delays that are too long to list in full.
+fn unlisted_history(steps: Size) -> Investigator { history(steps, Options { delays_kept: 1 }) }
+
 // A short history, with room for this many findings of each kind. It has fewer than 100.
 fn spare_room(kept: BlockageCount) -> Investigator {
   history(64, Options { delays_kept: kept, blockages_kept: kept, steps_listed: 256 })
