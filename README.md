@@ -89,6 +89,13 @@ A **delay** runs from the first request to the end of its handler's entry. Each 
 the innermost handler that blocks the line, or else on the outermost mask that does, or else on the
 instruction or entry that was under way.
 
+A delay's **listing** begins with what was left of the step that the request arrived in, and ends
+with its handler's entry, unless it's still pending. Of the steps between those, it has the first
+`steps_listed`, and the last 1,024, or the last `steps_listed` if that's fewer. So it shows how a
+long delay ended. No step is listed twice. If any are left out, one `unlisted` row stands between the
+two ends, with their exact count, start and cycles. `details` gives a repeated step with the same
+cause one row, which counts its listed runs from both ends.
+
 A **blockage** runs from one moment at which a request on the line would have been accepted to the
 next, whether or not one was waiting. Its culprit is the masked section, handler run or step that's
 to blame for the most cycles.
@@ -99,14 +106,16 @@ to blame for the most cycles.
 |-|-|-|
 | `entry_cycles` | 12 | The length of a handler's entry. |
 | `delays_kept` | 4 | The worst delays kept for each line. |
-| `steps_listed` | 4096 | The steps listed for a delay. The rest share one row, and its causes stay exact. |
+| `steps_listed` | 4096 | The steps listed at a delay's start. As many again, up to 1,024, are listed at its end. Any between share one row, and its causes stay exact. |
 | `blockages_kept` | 4 | The longest blockages kept for each line. |
 
-All memory is set aside at the start. Most of it is room for the listings at their very worst: about
-17 bytes × `steps_listed` × (`delays_kept` + 1) for each line, or 350 KB by default. A step usually
-takes under 2 bytes of that, and Linux only supplies the pages that get used. But it may refuse to
-set aside more than the machine has, and then `Investigator.new` runs out of memory. With 24 GB and
-32 lines, a `steps_listed` of 1 million worked, and 10 million didn't.
+All memory is set aside at the start. Most of it is room for the listings at their very worst, and
+each line has `delays_kept` + 1 of them. Each end of a listing gets 4.5 KB for every 256 steps or
+part of that, and 4.5 KB more, unless `steps_listed` is 0. That's about 18 bytes a step, or 500 KB
+for each line by default. A step usually takes under 2 bytes of that, and Linux only supplies the
+pages that get used. But it may refuse to set aside more than the machine has, and then
+`Investigator.new` runs out of memory. With 24 GB and 32 lines, a `steps_listed` of 1 million worked,
+and 10 million didn't.
 
 With 32 lines, an event took 1 to 2 ns on ordinary firmware, and 4 to 9 ns on traces that do little
 but mask, interrupt or starve. To time 100 million events of each kind:
@@ -119,8 +128,8 @@ but mask, interrupt or starve. To time 100 million events of each kind:
   30 µs with 1,000 kept. So `delays_kept` isn't a way to log every delay of a long run.
 
 bench/soak.stet runs an elevator's firmware with 24 interrupts. A billion steps took 3 to 7 s on a
-noisy machine, mostly in its simulator. The whole program peaked at about 1 MB, or under 3 MB when
-Linux chose to use a huge page. To run it:
+noisy machine, mostly in its simulator. The whole program peaked at about 1.5 MB, and takes 2 MB
+more if Linux chooses to use a huge page. To run it:
 `stet build bench/soak.stet -o tmp/soak && tmp/soak 1000`.
 
 ## What's proved, and what's only tested
@@ -130,12 +139,12 @@ rely on Stet's own libraries being right.
 
 | Rule | Proved | Only tested |
 |-|-|-|
-| Delays add up | A delay's causes are each positive, and add up to its cycle count. So do the rows of its listing, which run end to end from the request. Each row shows the step that really ran then. No step is left out until `steps_listed` have been listed, and the row for those that are has their true count. | How the cycles are divided among the causes, and the causes' order. |
+| Delays add up | A delay's causes are each positive, and add up to its cycle count. So do the rows of its listing, which run end to end from the request. Each row, at either end, shows the step that really ran then. Any steps that are left out share one row, with their true count. At least `steps_listed` rows come before it. After it come just the last 1,024 steps, or `steps_listed` if that's fewer, and the handler's entry if there was one. | How the cycles are divided among the causes, and the causes' order. That exactly `steps_listed` steps are listed at the start. |
 | Blame is fair | A mask that's blamed for a delay has a level that blocks the interrupt's priority. If a row blames it, it was open throughout that step. If it's among the causes, it was open throughout at least one of the delay's steps. | That it's the outermost one, and that a blamed handler outranks or equals the interrupt. That a mask which is a blockage's culprit blocked the line. |
 | Merged requests are lost | `observe` gives a request to its own line and no other. If one is pending there, the new one is counted as lost, and the wait runs from the earlier time. Only the entry to that line's handler ends it. `totals` and `pending_delay` report just that. | |
 | The worst are kept | Every served request's latency is counted in the bucket that covers it. `worst_delays` gives waits that really were served, with the greatest lengths in order, and as many as `delays_kept` allows. | Which of two equal delays are kept, and that one isn't given twice in place of the other. A histogram's `shortest`, `longest` and `mean`. |
 | The estimate | It's at least every served delay, and at least what the delay of a request that has been waiting would be if it were accepted now. | That it's no larger than it should be, and the blockages' starts, lengths and culprits. It's also tested by replaying a run with that request added. |
-| Fixed work | `observe` never allocates, and always ends. | That its work has a limit, which the options set. test/fixed_work.sh counts the work of each kind of event. It fails if that's any greater after a run, delays and a nest of masks that are 50 times as long, or with 10 times the room for findings. |
+| Fixed work | `observe` never allocates, and always ends. | That its work has a limit, which the options set. test/fixed_work.sh counts the work of each kind of event. It fails if that's any greater after a run, delays and a nest of masks that are 50 times as long, whether or not they fit in a listing, or with 10 times the room for findings. |
 | Refusals | A refused event changes nothing. A request on a known line at the current cycle is accepted. While the clock has room, so is the entry that's due, or an `execute`, `sleep` or `mask` if none is. A line that's due is the most urgent one pending. | Which other events are refused, and why. That a line is due just when it isn't blocked. |
 
 The quick path for ordinary instructions is proved to do just what the full one would, and its
@@ -158,8 +167,9 @@ package's preconditions again, which takes a minute or two. slow/importer.sh tri
 
 The figures that a report shows for a delay are proved to add up, and to blame only masks of a high
 enough level. That its listings match `worst_delays` and `pending_delay` is tested on random runs.
+So is that `summary` and `details` both say "at least" just when an estimate's blockage is ongoing.
 The text itself is tested by examples, and by a checksum of the soak's reports.
 
 The rest of the last column is tested by examples or against a plain model. Short random runs are
 compared with it after every event. Long ones give 32 lines 6,000 or 60,000 events, with waits that
-pass the default `steps_listed`, and are compared along the way and at the end.
+overflow the default listing, and are compared along the way and at the end.

@@ -382,7 +382,7 @@ fn Record.next_row(self, edit cursor: Cursor, line: Line, wiring: Wiring, steps:
 }
 
 // Moves the cursor to a step in the excerpt's tail. The steps before that weren't kept, so its time
-// and its handlers are found by undoing the steps from the end.
+// and its handlers are found by undoing the steps from the end. Only the proof needs `line`.
 fn Record.skip_to(
   self,
   index: Int,
