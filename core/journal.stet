@@ -226,6 +226,7 @@ fn Journal.make_room(edit self) {
 
   number = @oldest_page()
   for line in 0..@recording_lines.bit_width() {
+    // Only heads have to hold the page, since no tail that's being recorded reaches back to it.
     invariant every done in 0..line {
       if @records(done) { @holds_ring_pages(@excerpts[@excerpt_of(done)], :head, 1) }
     }
@@ -251,7 +252,6 @@ inline fn Journal.pack_oldest_page(edit self) {
   page = replace(edit @destinations[number % ring_pages], no_page)
   if page == no_page { return }
   var bytes = [u8(0); page_size * max_step_size]
-  prove @ring.chunk(number % ring_pages, page_size) == page_of(@slots, number)
   size = pack(@ring.chunk(number % ring_pages, page_size), edit bytes)
   prove bytes[..size] == packed_page(@slots, number)
   @pool.fill(page, bytes[..size])
@@ -388,11 +388,9 @@ fn Journal.open(self, id: ExcerptId, side: Side, number: Position, edit page: Op
 
   excerpt = @excerpts[Int(id)]
   at = @span(excerpt, side).place_of(number)
-  prove @has_packed_pages(excerpt, side) by { cases side }
-  prove @span(excerpt, side).number_at(at) == number and 0 <= at < excerpt.pages.size
+  prove @has_packed_pages(excerpt, side)
   prove @pool.contents(excerpt.pages[at]) == packed_page(@slots, number)
   bytes = @pool.read(excerpt.pages[at])
-  prove packed(page_of(@slots, number), 0).is_prefix_of(bytes)
   unpack(bytes, edit page.slots) catch _ { never }
   page.number = number
 }

@@ -178,7 +178,6 @@ pub fn Watch.serve(edit self, cpu: Controller, edit steps: Journal, before: Proo
   claim (old self).pending() is some(wait)
     and @served == old @served + [Served { wait, cycles: cpu.now() - wait.requested_at }]
 
-  prove @served.count(each => each.cycles > 0) == @served.size
   prove every at, record in @worst { (record.cycles() > 0) == (at < @latencies.count) }
 
   cycles = Cycles(cpu.now() - @current.requested_at)
