@@ -33,8 +33,8 @@ None.
     its blockage is ongoing.
 
 ## Other rules
-- A listing has a delay's first `steps_listed` steps, and its last 1,024 or `steps_listed`, whichever
-  is fewer. None is listed twice, and one unlisted row stands for any between the two ends.
+- A listing has a delay's first `steps_listed` steps, and its last 1,024 or `steps_listed`,
+  whichever is fewer. None is listed twice, and one unlisted row stands for any between the ends.
 - A request on the boundary between two steps may be reported before or after the second. If it's
   reported after, it just missed that boundary, and waits for the step. But one that would end a
   `sleep` can't wait for it, so at a sleep's start it has to be reported first, or it's refused.

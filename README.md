@@ -92,9 +92,9 @@ instruction or entry that was under way.
 A delay's **listing** begins with what was left of the step that the request arrived in, and ends
 with its handler's entry, unless it's still pending. Of the steps between those, it has the first
 `steps_listed`, and the last 1,024, or the last `steps_listed` if that's fewer. So it shows how a
-long delay ended. No step is listed twice. If any are left out, one `unlisted` row stands between the
-two ends, with their exact count, start and cycles. `details` gives a repeated step with the same
-cause one row, which counts its listed runs from both ends.
+long delay ended. No step is listed twice. If any are left out, one `unlisted` row stands between
+the two ends, with their exact count, start and cycles. `details` gives a repeated step with the
+same cause one row, which counts its listed runs from both ends.
 
 A **blockage** runs from one moment at which a request on the line would have been accepted to the
 next, whether or not one was waiting. Its culprit is the masked section, handler run or step that's
@@ -114,8 +114,8 @@ each line has `delays_kept` + 1 of them. Each end of a listing gets 4.5 KB for e
 part of that, and 4.5 KB more, unless `steps_listed` is 0. That's about 18 bytes a step, or 500 KB
 for each line by default. A step usually takes under 2 bytes of that, and Linux only supplies the
 pages that get used. But it may refuse to set aside more than the machine has, and then
-`Investigator.new` runs out of memory. With 24 GB and 32 lines, a `steps_listed` of 1 million worked,
-and 10 million didn't.
+`Investigator.new` runs out of memory. With 24 GB and 32 lines, a `steps_listed` of 1 million
+worked, and 10 million didn't.
 
 With 32 lines, an event took 1 to 2 ns on ordinary firmware, and 4 to 9 ns on traces that do little
 but mask, interrupt or starve. To time 100 million events of each kind:
