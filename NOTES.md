@@ -31,6 +31,10 @@ None.
    row shows the step that really ran, and a mask that it blames really blocked that interrupt.
 10. The summary and the details always agree on whether an estimate is "at least". It is just when
     its blockage is ongoing.
+11. Every late delay is counted in exactly one group, however many culprits there are. The groups
+    add up to the line's exact late count, and a line with a late delay is always `missed`.
+12. A group's worst delay really happened, and rules 1 and 2 hold for it and for the culprit.
+13. Deadlines change no other finding, and a line without one sets aside no room for groups.
 
 ## Other rules
 - A listing has a delay's first `steps_listed` steps, and its last 1,024 or `steps_listed`,
@@ -39,6 +43,11 @@ None.
   reported after, it just missed that boundary, and waits for the step. But one that would end a
   `sleep` can't wait for it, so at a sleep's start it has to be reported first, or it's refused.
 - The requests of one step may be reported in any order. The earliest on a line counts as the first.
+- Of two groups with as many late delays and equally long worst ones, the one whose worst delay was
+  requested earlier comes first, whichever got its group first.
+- Two masks are the same culprit just if they have the same address and the same level.
+- The deadline's section writes its counts with commas, as in "27 late of 6,670 served". The
+  summary's columns have none.
 - The start of the run also starts a blockage, for a line that's outranked at cycle 0.
 - If two suspects took the same number of a blockage's cycles, the first to finish is its culprit.
 - The clock stops at cycle 2^62 - 1, and a step that would pass that is refused.
