@@ -12,6 +12,7 @@ import ./core/events
 import ./core/histogram
 import ./core/history { masks_after }
 import ./core/journal { Journal }
+import ./core/lateness { Lateness }
 import ./core/leaderboard
 import ./core/ledger { Time }
 import ./core/report { Report, hex_address }
@@ -43,9 +44,13 @@ pub type Share = delay.Share
 pub type Blockage = leaderboard.Blockage
 pub type BlockageCount = leaderboard.BlockageCount
 
+pub type Deadline = lateness.Deadline
+pub type DeadlineStatus = lateness.DeadlineStatus
+pub type Verdict = lateness.Verdict
+
 pub const max_lines = events.max_lines
 
-pub data Interrupt { name: Text, priority: Priority }
+pub data Interrupt { name: Text, priority: Priority, deadline: Deadline? = none }
 
 pub data Options {
   // How long the controller takes from accepting a request to the handler's first instruction.
@@ -125,7 +130,13 @@ pub fn Investigator.new(interrupts: [Interrupt], options: Options = Options {}) 
   Investigator {
     interrupts,
     cpu: Controller(Wiring(interrupts.map(interrupt => interrupt.priority), options.entry_cycles)),
-    watches: List.filled_by(interrupts.size, line => Watch(line, options.delays_kept)),
+    watches: List.filled_by(interrupts.size, line => {
+      Watch(
+        line,
+        options.delays_kept,
+        interrupts[line].deadline.map(deadline => Lateness(deadline)),
+      )
+    }),
     steps: Journal(interrupts.size * (options.delays_kept + 1), options.steps_listed),
     blocking: Blockages(interrupts.size, options.blockages_kept),
     options: proof_only(options),
@@ -353,6 +364,18 @@ pub fn Investigator.estimate(self, line: Line) -> Estimate? {
   longest = @longest_blockages(line)
   blockage = try longest.first()
   Estimate { cycles: blockage.cycles + @cpu.wiring.entry_cycles, blockage }
+}
+
+// How the line has kept its deadline in the run so far. It's none if the line has no deadline.
+// Like the estimate, `met` says nothing about paths that the firmware didn't take.
+pub fn Investigator.deadline_status(self, line: Line) -> DeadlineStatus? {
+  require line < @interrupts.size
+
+  entry_cycles = @cpu.wiring.entry_cycles
+  @watches[line].lateness?.status(
+    soonest: @pending_cycles(line).map(waited => waited + entry_cycles),
+    estimate: @estimate(line)?.cycles else entry_cycles,
+  )
 }
 
 // The reports ask these three, which never hold a whole listing.

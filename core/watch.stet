@@ -7,6 +7,7 @@ import ./events { Cycles, Event, Line, Priority, last_cycle, max_lines }
 import ./histogram { Histogram }
 import ./history { Past, move_of }
 import ./journal { ExcerptId, Journal, tail_size }
+import ./lateness { Lateness }
 import ./ledger { Context, Time }
 import ./packing { Move }
 
@@ -40,6 +41,7 @@ pub type Watch {
   latencies: Histogram = Histogram(),
   current: Record,
   worst: List<Record>,  // The longest comes first. A record that's still unused has 0 cycles.
+  pub readonly lateness: Lateness?,  // It's none if the line has no deadline.
   pub readonly served: ProofOnly<List<Served>> = proof_only([]),
   pub readonly first_excerpt: ProofOnly<Int>,
 }
@@ -104,7 +106,7 @@ pub spec fn Watch.is_for(self, line: Int, priority: Int) -> Bool {
 pub spec fn Watch.kept(self) -> Int { @worst.size }
 
 // Each line has `kept + 1` of the journal's excerpts, which its records pass between them.
-pub fn Watch.new(line: Line, kept: Size) -> Watch {
+pub fn Watch.new(line: Line, kept: Size, take lateness: Lateness?) -> Watch {
   claim result.first_excerpt == line * (kept + 1) and result.kept() == kept
 
   first = line * (kept + 1)
@@ -112,6 +114,7 @@ pub fn Watch.new(line: Line, kept: Size) -> Watch {
     line,
     current: Record { excerpt: ExcerptId(first + kept) },
     worst: List.filled_by(kept, at => Record { excerpt: ExcerptId(first + at) }),
+    lateness,
     first_excerpt: proof_only(first),
   }
 }
@@ -187,6 +190,7 @@ pub fn Watch.serve(edit self, cpu: Controller, edit steps: Journal, before: Proo
   @is_pending = false
   @latencies.add(cycles)
   proof @latencies.holds_one_more(old @latencies, earlier, cycles)
+  if edit @lateness is some(lateness) and cycles > lateness.deadline { lateness.add() }
   if cycles <= @cycles_to_beat { return steps.discard(@line) }
 
   place = @worst.find_where(record => record.cycles() < cycles) else return steps.discard(@line)

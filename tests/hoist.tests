@@ -1,22 +1,45 @@
 // A controller whose three handlers can all nest. Entering one takes the default 12 cycles.
-import latency { Event, Interrupt, Investigator, Options }
+import latency { Cycles, Deadline, Event, Interrupt, Investigator, Options }
 
 pub const sensor = 0
 pub const motor = 1
 pub const timer = 2
 
-pub fn after(trace: [Event], options: Options = Options {}) -> Investigator {
+pub fn with_deadline(
+  deadline: Deadline?,
+  options: Options = Options {},
+  motor_deadline: Deadline? = none,
+) -> Investigator {
   interrupts = [
-    Interrupt { name: "sensor", priority: 5 },
-    Interrupt { name: "motor", priority: 9 },
+    Interrupt { name: "sensor", priority: 5, deadline },
+    Interrupt { name: "motor", priority: 9, deadline: motor_deadline },
     Interrupt { name: "timer", priority: 12 },
   ]
 
-  var run = Investigator(interrupts, options)
+  Investigator(interrupts, options)
+}
+
+pub fn after(trace: [Event], options: Options = Options {}) -> Investigator {
+  var run = with_deadline(none, options)
   go_on(edit run, trace)
   run
 }
 
 pub fn go_on(edit run: Investigator, trace: [Event]) {
   for event in trace { run.observe(event) }
+}
+
+pub fn serve_sensor(edit run: Investigator) { go_on(edit run, [:enter(sensor), :leave(0xc8, 10)]) }
+
+// In each of these episodes, the sensor waits for an instruction of this many cycles.
+pub fn masked(edit run: Investigator, cycles: Cycles) {
+  run.observe(:mask(0x10, 1, level: 7))
+  go_on(edit run, [:request(sensor, run.now()), :execute(0x14, cycles), :unmask(0x18, 1)])
+  serve_sensor(edit run)
+}
+
+pub fn outranked(edit run: Investigator, cycles: Cycles) {
+  go_on(edit run, [:request(sensor, run.now()), :request(motor, run.now())])
+  go_on(edit run, [:enter(motor), :execute(0x80, cycles), :leave(0x84, 10)])
+  serve_sensor(edit run)
 }

@@ -1,6 +1,6 @@
 // A slow, plain investigator, written from README.md's rules. It remembers the whole run, searches
 // it to answer each question, and shares only types with the package.
-import latency { Address, Blockage, Cause, Event, Line, Mask, Row }
+import latency { Address, Blockage, Cause, DeadlineStatus, Event, Line, Mask, Row, Verdict }
 
 // `since` tells two runs of the same code apart.
 type Scope = masked(Address, level: Int, since: Int) | handling(Line, since: Int)
@@ -214,4 +214,21 @@ fn Model.culprit(self, steps: [Past], line: Line) -> Cause {
   })
 
   suspects.sorted_by(((cycles, finish, _)) => (-cycles, finish))[0].2
+}
+
+fn Model.late(self, line: Line, deadline: Int) -> List<Wait> {
+  @served(line).filter(wait => @cycles_of(wait) > deadline)
+}
+
+pub fn Model.status(self, line: Line, deadline: Int) -> DeadlineStatus {
+  late = @late(line, deadline).size
+  is_overdue = @waits.any(wait => {
+    wait.line == line and wait.served_at is none and @cycles_of(wait) + @entry_cycles > deadline
+  })
+
+  estimate = (@blockages(line).map(blockage => blockage.cycles).max() else 0) + @entry_cycles
+  var verdict = Verdict.met
+  if estimate > deadline { verdict = :at_risk }
+  if late > 0 or is_overdue { verdict = :missed }
+  DeadlineStatus { deadline, verdict, late, is_overdue }
 }

@@ -1,5 +1,5 @@
 // Compares the package with the model, on random runs.
-import latency { Address, Delay, Event, Interrupt, Investigator, Line, Options }
+import latency { Address, Deadline, Delay, Event, Interrupt, Investigator, Line, Options }
 import random { Rng }
 import sim
 import ./model { Model, Wait }
@@ -45,9 +45,18 @@ fn random_priorities(edit rng: Rng, line_count: Size) -> List<Int> {
   List.filled_by(line_count, _ => [1, 4, 5, 9, 15][rng.below(5)])
 }
 
-fn Run.new(priorities: [Int], options: Options) -> Run {
+// Most lines get one, and it's often close to the length of an entry.
+fn random_deadline(edit rng: Rng) -> Deadline? {
+  if rng.chance(0.25) { none } else { 1 + rng.below([15, 40, 1000][rng.below(3)]) }
+}
+
+fn Run.new(edit rng: Rng, priorities: [Int], options: Options) -> Run {
+  interrupts = priorities.map(priority => {
+    Interrupt { name: "", priority, deadline: random_deadline(edit rng) }
+  })
+
   Run {
-    real: Investigator(priorities.map(priority => Interrupt { name: "", priority }), options),
+    real: Investigator(interrupts, options),
     plain: Model { priorities, entry_cycles: options.entry_cycles },
     options,
     trace: [],
@@ -72,7 +81,8 @@ fn random_run(seed: u64) -> Run {
   var rng = random.new(seed)
   line_count = if rng.chance(0.1) { 32 } else { rng.below(7) }
   priorities = random_priorities(edit rng, line_count)
-  var run = Run(priorities, random_options(edit rng))
+  options = random_options(edit rng)
+  var run = Run(edit rng, priorities, options)
   has_stretches = line_count < 32 and rng.chance(0.2)
   var stretch_left = 0, address: Address = 0
   for _ in 0..rng.below(if has_stretches { 5000 } else { 800 }) {
@@ -234,18 +244,30 @@ test "a request that arrives as the longest blockage begins is as late as estima
   expect replay.worst_delays(line)[0].cycles == estimate.cycles
 }
 
+fn Run.expect_deadline_status(self, line: Line) {
+  expect @real.deadline_status(line)
+    == @real.interrupts[line].deadline.map(deadline => @plain.status(line, deadline))
+}
+
+test "late delays and overdue requests are found, and give the verdict" (seed: u64) {
+  run = random_run(seed)
+  for line in run.lines() { run.expect_deadline_status(line) }
+}
+
 fn Run.expect_findings(self, line: Line) {
   @expect_totals(line)
   @expect_histogram(line)
   @expect_worst_delays(line)
   @expect_pending_delay(line)
   @expect_blockages(line)
+  @expect_deadline_status(line)
 }
 
 test "the findings are right after every event, and not just the last" (seed: u64) {
   var rng = random.new(seed)
   priorities = random_priorities(edit rng, 1 + rng.below(4))
-  var run = Run(priorities, random_options(edit rng))
+  options = random_options(edit rng)
+  var run = Run(edit rng, priorities, options)
   for _ in 0..120 {
     run.offer(random_event(edit rng, run.plain))
     for line in run.lines() { run.expect_findings(line) }
@@ -256,7 +278,8 @@ test "the findings are right after every event, and not just the last" (seed: u6
 test "a few steps from each end are right, however the handlers nest between them" (seed: u64) {
   var rng = random.new(seed)
   priorities = List.filled_by(8, _ => 1 + rng.below(15))
-  var run = Run(priorities, Options { steps_listed: 1 + rng.below(8) })
+  options = Options { steps_listed: 1 + rng.below(8) }
+  var run = Run(edit rng, priorities, options)
   for _ in 0..500 {
     run.offer(random_event(edit rng, run.plain))
     run.expect_pending_delay(rng.below(8))
@@ -270,7 +293,7 @@ test "a few steps from each end are right, however the handlers nest between the
 // end.
 fn long_run(edit rng: Rng, options: Options, event_count: Size) -> Run {
   priorities = List.filled_by(32, _ => 1 + rng.below(15))
-  var run = Run(priorities, options), address: Address = 0
+  var run = Run(edit rng, priorities, options), address: Address = 0
   while run.trace.size < event_count {
     for _ in 0..rng.below(150) { run.offer(random_event(edit rng, run.plain)) }
     while run.plain.due() is some(due) { run.offer(:enter(due)) }
