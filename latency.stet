@@ -46,6 +46,8 @@ pub type BlockageCount = leaderboard.BlockageCount
 
 pub type Deadline = lateness.Deadline
 pub type DeadlineStatus = lateness.DeadlineStatus
+pub type LateDelay = lateness.LateDelay
+pub type LateGroup = lateness.LateGroup
 pub type Verdict = lateness.Verdict
 
 pub const max_lines = events.max_lines
@@ -65,6 +67,9 @@ pub data Options {
 
   // How many of each interrupt's longest blockages to keep. The estimate needs at least one.
   blockages_kept: BlockageCount = 4,
+
+  // How many culprits of an interrupt's late delays get a group each. Any more share one.
+  groups_kept: Size = 32,
 }
 
 // The delay of a request that had arrived at the very start of this blockage.
@@ -131,11 +136,8 @@ pub fn Investigator.new(interrupts: [Interrupt], options: Options = Options {}) 
     interrupts,
     cpu: Controller(Wiring(interrupts.map(interrupt => interrupt.priority), options.entry_cycles)),
     watches: List.filled_by(interrupts.size, line => {
-      Watch(
-        line,
-        options.delays_kept,
-        interrupts[line].deadline.map(deadline => Lateness(deadline)),
-      )
+      late = interrupts[line].deadline.map(deadline => Lateness(deadline, options.groups_kept))
+      Watch(line, options.delays_kept, late)
     }),
     steps: Journal(interrupts.size * (options.delays_kept + 1), options.steps_listed),
     blocking: Blockages(interrupts.size, options.blockages_kept),
@@ -376,6 +378,14 @@ pub fn Investigator.deadline_status(self, line: Line) -> DeadlineStatus? {
     soonest: @pending_cycles(line).map(waited => waited + entry_cycles),
     estimate: @estimate(line)?.cycles else entry_cycles,
   )
+}
+
+// All of the line's late delays, grouped by culprit. The group with the most comes first, then the
+// one with the longer worst delay, then the one with the earlier. The others, if any, come last.
+pub fn Investigator.late_groups(self, line: Line) -> List<LateGroup> {
+  require line < @interrupts.size
+
+  @watches[line].lateness?.late_groups(line, @cpu.wiring) else []
 }
 
 // The reports ask these three, which never hold a whole listing.

@@ -218,7 +218,7 @@ pub fn Record.explain(self, line: Line, wiring: Wiring, steps: Journal) -> Delay
   }
 }
 
-fn Record.causes(self, line: Line, wiring: Wiring) -> List<Share> {
+pub fn Record.causes(self, line: Line, wiring: Wiring) -> List<Share> {
   proved require @is_sound(line, wiring)
   claim every share in result {
     share.cycles > 0 and share.cause.had_part(@history, @requested_at, @after.now)
@@ -254,6 +254,34 @@ fn Record.causes(self, line: Line, wiring: Wiring) -> List<Share> {
 
   add_share(edit shares, :entry(line), own_entry)
   shares.sorted_by(share => -share.cycles)
+}
+
+// The largest of the causes, leaving out the handler's own entry unless there's no other. In a tie
+// a mask comes first, then handlers from the lowest line, and then any other. An event has to find
+// this without allocating, so it can't ask `causes`.
+pub fn Record.culprit(self, line: Line, wiring: Wiring) -> Cause {
+  proved require @is_sound(line, wiring)
+
+  first = Share { cause: @first_cause(line, wiring), cycles: @before.now - @requested_at }
+  was_blocked = first.cause is :mask(_) | :handler(_)
+  nothing = Share { cause: :entry(line), cycles: 0 }
+  var mask = nothing, handler = nothing
+  (before, after) = (@before.spent(), @after.spent())
+  for context in 0..after.size {
+    var cycles = after[context] - before[context]
+    if context == line { cycles -= @own_entry(wiring) }
+    if was_blocked and context == @first_step.context { cycles += first.cycles }
+    if cycles == 0 { continue }
+    cause = @blocker(Context(context), line, wiring)
+    if cause is :mask(_) {
+      mask = Share { cause, cycles: mask.cycles + cycles }
+    } else if cycles > handler.cycles {
+      handler = Share { cause, cycles }
+    }
+  }
+
+  largest = if mask.cycles >= handler.cycles { mask } else { handler }
+  if first.cycles > largest.cycles { first.cause } else { largest.cause }
 }
 
 fn Record.listing(self, line: Line, wiring: Wiring, steps: Journal) -> List<Row> {

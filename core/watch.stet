@@ -190,7 +190,11 @@ pub fn Watch.serve(edit self, cpu: Controller, edit steps: Journal, before: Proo
   @is_pending = false
   @latencies.add(cycles)
   proof @latencies.holds_one_more(old @latencies, earlier, cycles)
-  if edit @lateness is some(lateness) and cycles > lateness.deadline { lateness.add() }
+  if edit @lateness is some(lateness) and cycles > lateness.deadline {
+    @current.finish(@line, cpu, is_served: true)
+    lateness.add(@current, @line, cpu.wiring)
+  }
+
   if cycles <= @cycles_to_beat { return steps.discard(@line) }
 
   place = @worst.find_where(record => record.cycles() < cycles) else return steps.discard(@line)

@@ -1,5 +1,5 @@
 // A controller whose three handlers can all nest. Entering one takes the default 12 cycles.
-import latency { Cycles, Deadline, Event, Interrupt, Investigator, Options }
+import latency { Address, Cycles, Deadline, Event, Interrupt, Investigator, Options }
 
 pub const sensor = 0
 pub const motor = 1
@@ -42,4 +42,45 @@ pub fn outranked(edit run: Investigator, cycles: Cycles) {
   go_on(edit run, [:request(sensor, run.now()), :request(motor, run.now())])
   go_on(edit run, [:enter(motor), :execute(0x80, cycles), :leave(0x84, 10)])
   serve_sensor(edit run)
+}
+
+pub fn slow(edit run: Investigator, address: Address, cycles: Cycles) {
+  go_on(edit run, [:execute(address, cycles), :request(sensor, run.now())])
+  serve_sensor(edit run)
+}
+
+// The motor's handler makes the sensor late more often, but the mask makes it later.
+pub fn two_culprits(
+  options: Options = Options {},
+  motor_deadline: Deadline? = none,
+) -> Investigator {
+  var run = with_deadline(100, options, motor_deadline)
+  masked(edit run, 500)
+  for cycles in [100, 150, 150, 50] { outranked(edit run, cycles) }
+  masked(edit run, 300)
+  run
+}
+
+pub fn four_culprits(options: Options) -> Investigator {
+  var run = with_deadline(100, options)
+  slow(edit run, 0x20, 100)
+  slow(edit run, 0x24, 110)
+  masked(edit run, 900)
+  outranked(edit run, 200)
+  slow(edit run, 0x20, 95)
+  masked(edit run, 100)
+  run
+}
+
+// The sensor's request has just become overdue, and another has merged into it.
+pub fn overdue() -> Investigator {
+  var run = with_deadline(100)
+  go_on(edit run, [:mask(0x10, 1, level: 7), :execute(0x14, 50)])
+  go_on(edit run, [
+    :request(sensor, 30),
+    :request(sensor, 10),
+    :execute(0x14, 47),
+    :execute(0x14, 1),
+  ])
+  run
 }

@@ -232,3 +232,40 @@ pub fn Model.status(self, line: Line, deadline: Int) -> DeadlineStatus {
   if late > 0 or is_overdue { verdict = :missed }
   DeadlineStatus { deadline, verdict, late, is_overdue }
 }
+
+pub fn Model.culprit_of(self, wait: Wait) -> Cause {
+  var causes = @causes_of(wait)
+  if causes.size > 1 { _ = causes.swap_remove(:entry(wait.line)) }
+  causes.keys().sorted_by(cause => (-causes[cause], place_in_tie(cause)))[0]
+}
+
+fn place_in_tie(cause: Cause) -> Int {
+  match cause {
+    :mask(_) => -1
+    :handler(line) => line
+    :instruction(_) | :entry(_) => 32
+  }
+}
+
+// Each culprit's late waits, from the worst. The others have no culprit.
+pub fn Model.groups(self, line: Line, deadline: Int, room: Size) -> List<(Cause?, List<Wait>)> {
+  var named = Map<Cause, List<Wait>>(), others = List<Wait>()
+  for wait in @late(line, deadline) {
+    culprit = @culprit_of(wait)
+    if named.has(culprit) or named.size < room {
+      named.get_or_insert(culprit, []).push(wait)
+    } else {
+      others.push(wait)
+    }
+  }
+
+  var groups = List<(Cause?, List<Wait>)>()
+  for culprit, waits in named { groups.push((culprit, @worst_first(waits))) }
+  groups.sort_by(((_, waits)) => (-waits.size, -@cycles_of(waits[0]), waits[0].start()))
+  if not others.is_empty() { groups.push((none, @worst_first(others))) }
+  groups
+}
+
+fn Model.worst_first(self, waits: [Wait]) -> List<Wait> {
+  waits.sorted_by(wait => (-@cycles_of(wait), wait.start()))
+}

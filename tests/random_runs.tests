@@ -38,6 +38,7 @@ fn random_options(edit rng: Rng) -> Options {
     delays_kept: rng.below(5),
     steps_listed: [0, 5, 70, 800, 4096][rng.below(5)],
     blockages_kept: 1 + rng.below(5),
+    groups_kept: [0, 1, 2, 5, 32][rng.below(5)],
   }
 }
 
@@ -254,6 +255,56 @@ test "late delays and overdue requests are found, and give the verdict" (seed: u
   for line in run.lines() { run.expect_deadline_status(line) }
 }
 
+fn Run.expect_late_groups(self, line: Line) {
+  groups = @real.late_groups(line)
+  deadline = @real.interrupts[line].deadline else {
+    expect groups.is_empty()
+    return
+  }
+
+  expected = @plain.groups(line, deadline, @options.groups_kept)
+  expect groups.size == expected.size
+  for at, (culprit, waits) in expected {
+    (group, worst, wait) = (groups[at], groups[at].worst, waits[0])
+    expect group.culprit == culprit and group.late == waits.size
+    expect group.lost == waits.sum(each => each.requests.size - 1)
+    expect worst.requested_at == wait.start() and worst.cycles == @plain.cycles_of(wait)
+    expect worst.lost == wait.requests.size - 1
+    expect Map.of(worst.causes, share => (share.cause, share.cycles)) == @plain.causes_of(wait)
+    expect worst.causes.is_sorted_by(share => -share.cycles)
+  }
+}
+
+test "every late delay is in its culprit's group, or else among the others" (seed: u64) {
+  run = random_run(seed)
+  for line in run.lines() { run.expect_late_groups(line) }
+}
+
+// With so few lengths to choose from, causes and groups often tie.
+test "culprits and groups are right when every step is one cycle or two" (seed: u64) {
+  var rng = random.new(seed)
+  interrupts =
+    List.filled_by(6, _ => Interrupt { name: "", priority: 1 + rng.below(6), deadline: 1 })
+  options = Options { entry_cycles: 1 + rng.below(2), steps_listed: 0 }
+  plain = Model {
+    priorities: interrupts.map(each => each.priority),
+    entry_cycles: options.entry_cycles,
+  }
+
+  var run = Run { real: Investigator(interrupts, options), plain, options, trace: [] }
+  for _ in 0..500 {
+    run.offer(match random_event(edit rng, run.plain) {
+      :execute(address, cycles) | :sleep(address, cycles) => :execute(address, 1 + cycles % 2)
+      :mask(address, _, level) => :mask(address, 1, level)
+      :unmask(address, _) => :unmask(address, 1)
+      :leave(address, _) => :leave(address, 1)
+      event => event
+    })
+  }
+
+  for line in run.lines() { run.expect_late_groups(line) }
+}
+
 fn Run.expect_findings(self, line: Line) {
   @expect_totals(line)
   @expect_histogram(line)
@@ -261,6 +312,7 @@ fn Run.expect_findings(self, line: Line) {
   @expect_pending_delay(line)
   @expect_blockages(line)
   @expect_deadline_status(line)
+  @expect_late_groups(line)
 }
 
 test "the findings are right after every event, and not just the last" (seed: u64) {
