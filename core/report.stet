@@ -2,9 +2,10 @@
 import unicode { Align }
 import ../latency { Estimate, Investigator }
 import ./leaderboard { Blockage }
-import ./delay { Activity, Cause, Digest, Tally }
+import ./delay { Activity, Cause, Digest, Share, Tally }
 import ./events { Address, Line }
 import ./histogram { Histogram }
+import ./lateness { DeadlineStatus, LateGroup }
 import ./ledger { Time }
 
 const bar_width = 30
@@ -21,9 +22,12 @@ pub fn Report.summary(self) -> Text {
     ],
   ]
 
+  has_deadlines = @subject.interrupts.any(interrupt => interrupt.deadline is not none)
+  if has_deadlines { rows[0].append(["deadline", "late", "verdict"]) }
+
   for line, interrupt in @subject.interrupts {
     totals = @subject.totals(line)
-    rows.push([
+    var row: List<Text> = [
       interrupt.name,
       "{interrupt.priority}",
       "{totals.requests}",
@@ -33,10 +37,20 @@ pub fn Report.summary(self) -> Text {
       cell(totals.latencies.longest()),
       @subject.estimate(line).map(estimate => "{qualifier(estimate)}{estimate.cycles}") else "-",
       cell(@subject.pending_cycles(line)),
-    ])
+    ]
+
+    if has_deadlines { row.append(deadline_cells(@subject.deadline_status(line))) }
+    rows.push(row)
   }
 
   unicode.format_table(rows, [Align.left] + List.filled(rows[0].size - 1, Align.right))
+}
+
+fn deadline_cells(status: DeadlineStatus?) -> List<Text> {
+  match status {
+    some(known) => ["{known.deadline}", "{known.late}", "{known.verdict}"]
+    none => ["-", "-", "-"]
+  }
 }
 
 pub fn Report.details(self, line: Line) -> Text {
@@ -51,9 +65,16 @@ pub fn Report.details(self, line: Line) -> Text {
     text.add("  A request as the longest began would wait {wait}.\n")
   }
 
-  if @subject.pending_digest(line) is some(pending) {
-    @explain("Still pending", pending, edit text)
+  var pending_title = "Still pending"
+  if @subject.deadline_status(line) is some(status) {
+    served = @subject.totals(line).latencies.count
+    text.add("\nDeadline of {cycles(status.deadline)}: {status.verdict}, ")
+    text.add("{status.late.with_commas()} late of {served.with_commas()} served\n")
+    for group in @subject.late_groups(line) { @add_group(group, edit text) }
+    if status.is_overdue { pending_title.add(" and overdue") }
   }
+
+  if @subject.pending_digest(line) is some(pending) { @explain(pending_title, pending, edit text) }
 
   spec most = @subject.options.delays_kept
   var place: Size = 0
@@ -97,21 +118,41 @@ fn Report.blockage_table(self, longest: [Blockage]) -> Text {
   unicode.format_table(rows, [:right])
 }
 
+fn Report.add_group(self, group: LateGroup, edit text: Text) {
+  name = match group.culprit {
+    some(culprit) => printable(@cause_name(culprit))
+    none => "others (raise Options.groups_kept to split them)"
+  }
+
+  worst = group.worst
+  text.add("  {name}: {group.late.with_commas()} late, {requests(group.lost)} lost\n")
+  text.add("    {delay_heading("Worst", worst.cycles, worst.requested_at, worst.lost)}\n")
+  for row in @cause_table(worst.causes).lines() { text.add("      {row}\n") }
+}
+
 fn Report.explain(self, title: Str, late: Digest, edit text: Text) {
   proved require late.can_be_shown(@subject.interrupts.size)
 
-  var heading = "{title}: {cycles(late.cycles)} from cycle {late.requested_at}"
-  if late.lost > 0 {
-    heading.add(", with {late.lost.with_noun("request", "requests")} lost")
-  }
-
+  heading = delay_heading(title, late.cycles, late.requested_at, late.lost)
   if late.cycles == 0 { return text.add("\n{heading}\n") }
 
-  var causes = List<List<Text>>()
-  for share in late.causes { causes.push(["{share.cycles}", @cause_name(share.cause)]) }
-  text.add(section(heading, "{unicode.format_table(causes, [:right])}"))
+  text.add(section(heading, @cause_table(late.causes)))
   text.add("\n")
   @add_listing(late.tallies, edit text)
+}
+
+fn delay_heading(title: Str, length: Int, requested_at: Int, lost: Int) -> Text {
+  var heading = "{title}: {cycles(length)} from cycle {requested_at}"
+  if lost > 0 { heading.add(", with {requests(lost)} lost") }
+  heading
+}
+
+fn Report.cause_table(self, causes: [Share]) -> Text {
+  proved require every share in causes { share.cause.is_among(@subject.interrupts.size) }
+
+  var rows = List<List<Text>>()
+  for share in causes { rows.push(["{share.cycles}", @cause_name(share.cause)]) }
+  unicode.format_table(rows, [:right])
 }
 
 // This table can have thousands of rows, so it's laid out here, with no Text for each cell.
@@ -195,3 +236,4 @@ fn section(heading: Str, body: Str) -> Text {
 
 fn cell(number: Int?) -> Text { number.map(value => "{value}") else "-" }
 fn cycles(count: Int) -> Text { count.with_noun("cycle", "cycles") }
+fn requests(count: Int) -> Text { count.with_noun("request", "requests") }

@@ -101,13 +101,17 @@ fn same_name(_address: Address, name: Text) -> Text { name }
 
 // Its reports have every kind of section, row and cause.
 fn reports_with(interrupt_name: Str, address_name: Text) -> Text {
-  var run = Investigator([Interrupt { name: interrupt_name, priority: 5 }])
+  var run = Investigator([Interrupt { name: interrupt_name, priority: 5, deadline: 1 }])
   trace: List<Event> = [
     :mask(0, 2, 5),
     :request(0, 0),
     :unmask(4, 2),
     :enter(0),
     :request(0, 5),
+    :execute(8, 1),
+    :leave(12, 1),
+    :enter(0),
+    :request(0, 20),
     :execute(8, 1),
   ]
 
