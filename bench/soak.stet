@@ -1,7 +1,8 @@
 // A soak run of an elevator controller's firmware, on a simulator that gives one event at a time
-// and asks after every step which interrupt is due. Its argument is how many million steps to run.
-// It prints the summary and every interrupt's details, and logs how long they took.
-import latency { Address, Event, Interrupt, Investigator, Level, Line }
+// and asks after every step which interrupt is due. Its arguments are how many million steps to
+// run, and optionally a deadline for every line. It prints the summary and every interrupt's
+// details, and logs how long they took.
+import latency { Address, Deadline, Event, Interrupt, Investigator, Level, Line }
 import random { Rng }
 
 const line_count = 24
@@ -138,10 +139,11 @@ fn Board.next_request(edit self) -> Event {
   :request(line, at)
 }
 
-fn soak(steps: Int) -> Investigator {
+fn soak(steps: Int, deadline: Deadline?) -> Investigator {
   var investigator = Investigator(List.filled_by(line_count, line => Interrupt {
     name: if line < timer_count { "timer{line}" } else { "bus{line - timer_count}" },
     priority: 1 + line % 8,
+    deadline,
   }))
 
   var board = Board()
@@ -161,14 +163,15 @@ fn soak(steps: Int) -> Investigator {
 
 fn main() -> u8 {
   args = Env.args()
-  millions = (if args is [count] { count.to_int() } else { none }) else -1
-  if not (0 <= millions <= 1_000_000) {
-    Log.line("usage: soak MILLIONS_OF_STEPS")
+  millions = args.first()?.to_int() else -1
+  deadline = if args is [_, cycles] { Deadline.of(cycles.to_int() else 0) } else { none }
+  if not (0 <= millions <= 1_000_000) or (args.size > 1 and deadline is none) {
+    Log.line("usage: soak MILLIONS_OF_STEPS [DEADLINE]")
     return 2
   }
 
   start = Clock.monotonic()
-  investigator = soak(millions * 1_000_000)
+  investigator = soak(millions * 1_000_000, deadline)
   end = Clock.monotonic()
   Console.print(investigator.summary())
   for line in 0..line_count { Console.print(investigator.details(line)) }

@@ -40,3 +40,5 @@ END
 compare long_history 8192 409600  # Both leave the journal at the same place in a page.
 compare unlisted_history 8192 409600
 compare spare_room 100 1000
+compare many_culprits 256 12800
+compare spare_groups 100 1000

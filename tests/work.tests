@@ -1,5 +1,5 @@
 // The runs in which test/fixed_work.sh counts the work of each kind of event.
-import latency { Address, BlockageCount, Interrupt, Investigator, Options }
+import latency { Address, BlockageCount, Deadline, Interrupt, Investigator, Options }
 
 const line_count = 8
 
@@ -17,9 +17,29 @@ fn spare_room(kept: BlockageCount) -> Investigator {
   history(64, Options { delays_kept: kept, blockages_kept: kept, steps_listed: 256 })
 }
 
+// Every delay is late, and each line has had this many culprits.
+fn many_culprits(count: Size, options: Options = Options {}) -> Investigator {
+  var run = all_lines(options, deadline: 1)
+  for n in 0..count {
+    run.observe(:mask(Address(100 + n), 1, 15))
+    request_all(edit run)
+    end_waits(edit run, 100)
+  }
+
+  begin_waits(edit run)
+  run
+}
+
+fn spare_groups(kept: Size) -> Investigator { many_culprits(50, Options { groups_kept: kept }) }
+
+fn all_lines(options: Options, deadline: Deadline? = none) -> Investigator {
+  interrupts =
+    List.filled_by(line_count, line => Interrupt { name: "", priority: 2 + line, deadline })
+  Investigator(interrupts, options)
+}
+
 fn history(steps: Size, options: Options) -> Investigator {
-  interrupts = List.filled_by(line_count, line => Interrupt { name: "", priority: 2 + line })
-  var run = Investigator(interrupts, options)
+  var run = all_lines(options)
   for _ in 0..steps { run.observe(:mask(0, 1, 1)) }
   for _ in 0..steps / 16 {
     begin_waits(edit run)
@@ -78,4 +98,23 @@ test "a run with room for far more findings than it has is still quick" {
   }
 
   expect run.totals(0).latencies.count == 2000 and run.longest_blockages(0).size == 2001
+}
+
+// This runs out of time if each late delay goes through the groups that are in use.
+test "a run with very many groups is still quick" {
+  count = 50_000
+  var run =
+    Investigator([Interrupt { name: "", priority: 5, deadline: 1 }], Options { groups_kept: count })
+  for n in 0..2 * count {
+    run.observe(:mask(Address(4 * (n % count)), 1, 15))
+    run.observe(:request(0, run.now()))
+    end_waits(edit run, 100)
+  }
+
+  expect run.late_groups(0).count(group => group.late == 2) == count
+}
+
+test "a line with no deadline sets aside no room for groups" {
+  run = all_lines(Options { groups_kept: 1 << 56 })
+  expect run.late_groups(0).is_empty()
 }
