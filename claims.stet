@@ -66,6 +66,12 @@ spec fn Investigator.is_plainly_possible(self, event: Event) -> Bool {
   }
 }
 
+spec fn Investigator.is_late(self, served: Served, line: Line) -> Bool {
+  require line < @interrupts.size
+
+  @interrupts[line].deadline is some(deadline) and served.cycles > deadline
+}
+
 spec fn Investigator.can_report(self, digest: Digest, line: Line) -> Bool {
   require line < @interrupts.size
 

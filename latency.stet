@@ -92,6 +92,7 @@ pub type Investigator {
   claim @watches.size == @interrupts.size
   claim every line, priority in @cpu.wiring.priorities { @watches[line].is_for(line, priority) }
   claim every watch in @watches { watch.kept() == @options.delays_kept }
+  claim every line, watch in @watches { watch.deadline() == @interrupts[line].deadline }
   claim @cpu.wiring.entry_cycles == @options.entry_cycles
 
   // The controller, the watches and the journal agree on which requests are waiting.
@@ -372,6 +373,24 @@ pub fn Investigator.estimate(self, line: Line) -> Estimate? {
 // Like the estimate, `met` says nothing about paths that the firmware didn't take.
 pub fn Investigator.deadline_status(self, line: Line) -> DeadlineStatus? {
   require line < @interrupts.size
+  claim result?.deadline == @interrupts[line].deadline
+  claim if result is some(status) {
+    status.late == @served(line).count(each => each.cycles > status.deadline)
+      and status.is_overdue
+        == (@pending(line) is some(wait)
+          and @now() - wait.requested_at + @options.entry_cycles > status.deadline)
+      and (status.verdict is :missed) == (status.late > 0 or status.is_overdue)
+  }
+
+  claim if result is some(status) and status.verdict is not :missed {
+    (status.verdict is :at_risk)
+      == ((@estimate(line)?.cycles else @options.entry_cycles) > status.deadline)
+  }
+
+  // One late delay is enough, whatever has happened since.
+  claim every each in @served(line) {
+    if result is some(status) and status.verdict is not :missed { each.cycles <= status.deadline }
+  }
 
   entry_cycles = @cpu.wiring.entry_cycles
   @watches[line].lateness?.status(
@@ -384,8 +403,16 @@ pub fn Investigator.deadline_status(self, line: Line) -> DeadlineStatus? {
 // one with the longer worst delay, then the one with the earlier. The others, if any, come last.
 pub fn Investigator.late_groups(self, line: Line) -> List<LateGroup> {
   require line < @interrupts.size
+  spec late = @served(line).filter(each => @is_late(each, line))
+  claim result.sum(group => group.late) == late.size
+  claim result.sum(group => group.lost) == late.sum(each => each.wait.lost)
+  claim every group in result { group.late > 0 and late.has(group.worst.served()) }
+  claim every group in result { group.worst.adds_up() and group.is_true_to(@history()) }
+  claim every group in result {
+    group.blames_fairly(@interrupts[line].priority) and group.can_be_shown(@interrupts.size)
+  }
 
-  @watches[line].lateness?.late_groups(line, @cpu.wiring) else []
+  @watches[line].late_groups(@cpu)
 }
 
 // The reports ask these three, which never hold a whole listing.

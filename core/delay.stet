@@ -74,7 +74,7 @@ pub spec fn Delay.is_true_to(self, history: [Past]) -> Bool {
   }) and every row in @listing { row.is_true_to(history) }
 }
 
-spec fn Cause.had_part(self, history: [Past], from: Int, until: Int) -> Bool {
+pub spec fn Cause.had_part(self, history: [Past], from: Int, until: Int) -> Bool {
   any step in history { from < step.end <= until and @is_true_of(step) }
 }
 
@@ -147,7 +147,7 @@ pub spec fn Digest.can_be_shown(self, line_count: Int) -> Bool {
     and every activity, _ in @tallies { activity.is_among(line_count) }
 }
 
-spec fn Cause.is_fair(self, priority: Int) -> Bool {
+pub spec fn Cause.is_fair(self, priority: Int) -> Bool {
   if self is :mask(mask) { mask.level >= priority } else { true }
 }
 
@@ -260,7 +260,9 @@ pub fn Record.causes(self, line: Line, wiring: Wiring) -> List<Share> {
 // a mask comes first, then handlers from the lowest line, and then any other. An event has to find
 // this without allocating, so it can't ask `causes`.
 pub fn Record.culprit(self, line: Line, wiring: Wiring) -> Cause {
-  proved require @is_sound(line, wiring)
+  proved require @is_sound(line, wiring) and @is_served
+  claim result.had_part(@history, @requested_at, @after.now)
+  claim result.is_among(wiring.priorities.size) and result.is_fair(@reach())
 
   first = Share { cause: @first_cause(line, wiring), cycles: @before.now - @requested_at }
   was_blocked = first.cause is :mask(_) | :handler(_)
@@ -268,6 +270,11 @@ pub fn Record.culprit(self, line: Line, wiring: Wiring) -> Cause {
   var mask = nothing, handler = nothing
   (before, after) = (@before.spent(), @after.spent())
   for context in 0..after.size {
+    invariant 0
+      <= mask.cycles
+      <= after[..context].sum() + (if context > @first_step.context { first.cycles } else { 0 })
+    invariant @can_blame(mask.cause, wiring) and @can_blame(handler.cause, wiring)
+
     var cycles = after[context] - before[context]
     if context == line { cycles -= @own_entry(wiring) }
     if was_blocked and context == @first_step.context { cycles += first.cycles }

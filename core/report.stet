@@ -119,6 +119,8 @@ fn Report.blockage_table(self, longest: [Blockage]) -> Text {
 }
 
 fn Report.add_group(self, group: LateGroup, edit text: Text) {
+  proved require group.can_be_shown(@subject.interrupts.size)
+
   name = match group.culprit {
     some(culprit) => printable(@cause_name(culprit))
     none => "others (raise Options.groups_kept to split them)"

@@ -7,7 +7,7 @@ import ./events { Cycles, Event, Line, Priority, last_cycle, max_lines }
 import ./histogram { Histogram }
 import ./history { Past, move_of }
 import ./journal { ExcerptId, Journal, tail_size }
-import ./lateness { Lateness }
+import ./lateness { LateGroup, Lateness }
 import ./ledger { Context, Time }
 import ./packing { Move }
 
@@ -63,6 +63,11 @@ pub type Watch {
   }
   claim every record in @worst { @cycles_to_beat <= record.cycles() }
 
+  // The late ones are all in groups.
+  claim if @lateness is some(lateness) { lateness.holds(@served) }
+  claim if @is_pending { @current.lost >= 0 }
+  claim (@lateness?.lost() else 0) + (if @is_pending { @current.lost } else { 0 }) <= @lost
+
   // Each record has an excerpt of its own.
   claim @owns(Int(@current.excerpt))
   claim every place, record in @worst {
@@ -71,7 +76,7 @@ pub type Watch {
       and every earlier in 0..place { @worst[earlier].excerpt != record.excerpt }
   }
 
-spec fn served_in(record: Record) -> Served {
+pub spec fn served_in(record: Record) -> Served {
   Served {
     wait: Wait { requested_at: record.requested_at, lost: record.lost },
     cycles: record.cycles(),
@@ -104,9 +109,11 @@ pub spec fn Watch.is_for(self, line: Int, priority: Int) -> Bool {
 }
 
 pub spec fn Watch.kept(self) -> Int { @worst.size }
+pub spec fn Watch.deadline(self) -> Int? { @lateness?.deadline }
 
 // Each line has `kept + 1` of the journal's excerpts, which its records pass between them.
 pub fn Watch.new(line: Line, kept: Size, take lateness: Lateness?) -> Watch {
+  proved require if lateness is some(late) { late.holds([]) }
   claim result.first_excerpt == line * (kept + 1) and result.kept() == kept
 
   first = line * (kept + 1)
@@ -173,7 +180,7 @@ pub fn Watch.serve(edit self, cpu: Controller, edit steps: Journal, before: Proo
   proved require steps.is_valid() and @is_recorded(before.history, steps)
   spec priority = cpu.wiring.priorities[old @line]
   claim @is_for(old @line, priority)
-  claim @kept() == (old self).kept()
+  claim @kept() == (old self).kept() and @deadline() == (old self).deadline()
   claim @pending() is none
   claim @follows(cpu) and @is_recorded(before.history, steps)
   claim steps.is_valid() and steps.leaves_others(old steps, @line, (old self).excerpt())
@@ -190,9 +197,8 @@ pub fn Watch.serve(edit self, cpu: Controller, edit steps: Journal, before: Proo
   @is_pending = false
   @latencies.add(cycles)
   proof @latencies.holds_one_more(old @latencies, earlier, cycles)
-  if edit @lateness is some(lateness) and cycles > lateness.deadline {
-    @current.finish(@line, cpu, is_served: true)
-    lateness.add(@current, @line, cpu.wiring)
+  if edit @lateness is some(lateness) {
+    add_if_late(edit lateness, @current, @line, cpu, before, proof_only(old @served))
   }
 
   if cycles <= @cycles_to_beat { return steps.discard(@line) }
@@ -213,6 +219,34 @@ pub fn Watch.serve(edit self, cpu: Controller, edit steps: Journal, before: Proo
   used = min(@latencies.count, @worst.size)
   insert(edit @current, place, edit @worst[..used])
   @cycles_to_beat = @worst[@worst.size - 1].cycles()
+}
+
+// Takes the record of a request whose handler has just been entered.
+fn add_if_late(
+  edit lateness: Lateness,
+  request: Record,
+  line: Line,
+  cpu: Controller,
+  before: ProofOnly<Controller>,
+  earlier: ProofOnly<List<Served>>,
+) {
+  spec wait = Wait { requested_at: request.requested_at, lost: request.lost }
+  proved require before.is_pending(line) and cpu.has_stepped(before, :enter(line))
+  proved require identical(cpu.wiring, before.wiring)
+  proved require is_waiting(request.arrival(), cpu.wiring.priorities[line], before)
+  proved require lateness.follows(line, cpu.wiring, before.history) and lateness.holds(earlier)
+  proved require 0 <= request.lost <= Int.max_value() - lateness.lost()
+  claim lateness.follows(line, cpu.wiring, cpu.history)
+  claim lateness.holds(earlier + [Served { wait, cycles: cpu.now() - wait.requested_at }])
+  claim lateness.deadline == old lateness.deadline
+  claim lateness.lost() <= (old lateness).lost() + request.lost
+
+  proof lateness.keeps_following(line, cpu.wiring, before.history, cpu.history)
+  if cpu.now() - request.requested_at <= lateness.deadline { return }
+  var record = copy request
+  record.finish(line, cpu, is_served: true)
+  prove record.waited() == before.history and record.is_sound(line, cpu.wiring)
+  lateness.add(record, line, cpu.wiring, earlier)
 }
 
 // Each record from this place on moves down one, and the one that drops out takes the new one's
@@ -269,6 +303,14 @@ pub fn Watch.worst_delays(self, cpu: Controller, steps: Journal) -> List<Delay> 
   }
 
   List.filled_by(count, place => @worst[place].explain(@line, cpu.wiring, steps))
+}
+
+pub fn Watch.late_groups(self, cpu: Controller) -> List<LateGroup> {
+  proved require @follows(cpu)
+  claim result.sum(group => group.late) == (@lateness?.late else 0)
+  claim result.sum(group => group.lost) == (@lateness?.lost() else 0)
+
+  @lateness?.late_groups(@line, cpu.wiring, cpu.history, @served) else []
 }
 
 // The record in this place among the worst, if that many requests have been served.

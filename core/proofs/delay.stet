@@ -164,3 +164,9 @@ pub proof fn Delay.stays_true(self, history: [Past], longer: [Past]) {
 
   claim @is_true_to(longer)
 }
+
+spec fn Record.can_blame(self, cause: Cause, wiring: Wiring) -> Bool {
+  cause.had_part(@history, @requested_at, @after.now)
+    and cause.is_among(wiring.priorities.size)
+    and cause.is_fair(@reach())
+}

@@ -12,6 +12,7 @@ pub spec fn Watch.follows(self, cpu: Controller) -> Bool {
         record.is_sound(@line, cpu.wiring) and record.history.is_prefix_of(cpu.history)
       }
     }
+    and if @lateness is some(lateness) { lateness.follows(@line, cpu.wiring, cpu.history) }
 }
 
 spec fn is_waiting(arrival: Arrival, priority: Priority, cpu: Controller) -> Bool {
