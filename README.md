@@ -2,7 +2,8 @@
 
 A Stet package that finds the stretches where simulated firmware keeps interrupts waiting. Give it
 your simulator's events, and for each interrupt it keeps a latency histogram, explains the worst
-delays instruction by instruction, and estimates how late the interrupt could have been.
+delays instruction by instruction, and estimates how late the interrupt could have been. If an
+interrupt has a deadline, it also counts the late responses, and says what made them late.
 
 ## Start here
 
@@ -62,6 +63,8 @@ Delay 1: 215 cycles from cycle 100, with 1 request lost
 | `pending_delay(line)` | The same for a request that's still waiting. |
 | `longest_blockages(line)` | The longest stretches in which the line couldn't be served, one for each culprit. |
 | `estimate(line)` | The delay of a request that had arrived as the longest of those began. |
+| `deadline_status(line)` | The line's `deadline`, `verdict` and `late` count, and whether a request `is_overdue`. It's none without a deadline. |
+| `late_groups(line)` | All of the line's late delays, grouped by culprit. |
 | `summary()`, `details(line)` | The findings as text. `details` can take a function that names addresses. |
 
 The estimate only knows the paths that the firmware took, so it isn't a worst-case guarantee. If its
@@ -100,6 +103,47 @@ A **blockage** runs from one moment at which a request on the line would have be
 next, whether or not one was waiting. Its culprit is the masked section, handler run or step that's
 to blame for the most cycles.
 
+## Deadlines
+
+Give an interrupt a deadline of 1 cycle or more, as in
+`Interrupt { name: "sensor", priority: 5, deadline: 100 }`. That changes no other finding.
+
+- A served delay is **late** if it's longer than the deadline. A lost request isn't itself late.
+- A pending request is **overdue** if its wait so far, plus an entry, is longer than the deadline.
+  It isn't counted as late until it's served.
+- The **verdict** on the run so far is `missed` if any delay was late or a request is overdue.
+  Otherwise it's `at risk` if the estimate is longer than the deadline, and else `met`. Until there
+  is an estimate, the entry's length stands in for it.
+
+**`met` isn't a worst-case guarantee.** Like the estimate, it only knows the paths that the firmware
+took, and only counts an ongoing blockage's cycles so far.
+
+A late delay's **culprit** is its largest cause, leaving out its own handler's entry unless that's
+its only cause. In a tie a mask comes first, then handlers from the lowest line, then any other.
+
+Each line groups all of the run's late delays by culprit, whatever the other options are. A group
+has its `culprit`, its count of `late` delays, the requests `lost` in them, and its `worst` delay,
+with exact causes but no listing. The earlier of two equal delays is the worst. The first
+`groups_kept` culprits to make a delay late each get a group, and keep it. All further ones share
+one more, the **others**, whose `culprit` is none. Groups come with the most late delays first, then
+the longer worst delay, then the earlier one. The others, if any, come last.
+
+If any interrupt has a deadline, `summary` ends with the columns `deadline`, `late` and `verdict`.
+In `details`, an overdue request is headed `Still pending and overdue`, and a line with a deadline
+has this section before its delays:
+
+```text
+Deadline of 100 cycles: missed, 5 late of 6 served
+  motor handler: 3 late, 0 requests lost
+    Worst: 184 cycles from cycle 668
+      172  motor handler
+       12  entry to sensor
+  level 7 mask at 0x0010: 2 late, 0 requests lost
+    Worst: 513 cycles from cycle 1
+      501  level 7 mask at 0x0010
+       12  entry to sensor
+```
+
 ## Options and costs
 
 | Option | Default | |
@@ -108,6 +152,7 @@ to blame for the most cycles.
 | `delays_kept` | 4 | The worst delays kept for each line. |
 | `steps_listed` | 4096 | The steps listed at a delay's start. As many again, up to 1,024, are listed at its end. Any between share one row, and its causes stay exact. |
 | `blockages_kept` | 4 | The longest blockages kept for each line. |
+| `groups_kept` | 32 | The culprits of late delays that get a group of their own, for each line with a deadline. It may be 0. |
 
 All memory is set aside at the start. Most of it is room for the listings at their very worst, and
 each line has `delays_kept` + 1 of them. Each end of a listing gets 4.5 KB for every 256 steps or
@@ -117,20 +162,27 @@ pages that get used. But it may refuse to set aside more than the machine has, a
 `Investigator.new` runs out of memory. With 24 GB and 32 lines, a `steps_listed` of 1 million
 worked, and 10 million didn't.
 
+A line with a deadline also has `groups_kept` + 1 groups of about 700 bytes, or 22 KB by default,
+which take memory whether or not they're used. A line without one has none.
+
 With 32 lines, an event took 1 to 2 ns on ordinary firmware, and 4 to 9 ns on traces that do little
 but mask, interrupt or starve. To time 100 million events of each kind:
-`stet build bench/main.stet -o tmp/bench && tmp/bench 100`. Three kinds of step cost more:
+`stet build bench/main.stet -o tmp/bench && tmp/bench 100`. Four kinds of step cost more:
 
 - During a long wait, one in 256 packs the steps before it.
 - One that ends a blockage worth keeping is offered to each line, and goes through those that are
   kept already. That took 300 ns by default, and 80 µs with 1,000 kept for each of 32 lines.
 - An entry that ends one of the worst delays goes through those that are kept already. That took
   30 µs with 1,000 kept. So `delays_kept` isn't a way to log every delay of a long run.
+- An entry that ends a late delay finds its culprit and its group, in a search that never passes
+  more than 38 groups. That added about 250 ns by default, and 2 µs with 100,000 groups in use on
+  each of 32 lines.
 
 bench/soak.stet runs an elevator's firmware with 24 interrupts. A billion steps took 3 to 7 s on a
 noisy machine, mostly in its simulator. The whole program peaked at about 1.5 MB, and takes 2 MB
 more if Linux chooses to use a huge page. To run it:
-`stet build bench/soak.stet -o tmp/soak && tmp/soak 1000`.
+`stet build bench/soak.stet -o tmp/soak && tmp/soak 1000`. With `tmp/soak 1000 2000`, every line
+has a deadline of 2,000 cycles. That runs 0.3% more instructions.
 
 ## What's proved, and what's only tested
 
@@ -144,7 +196,9 @@ rely on Stet's own libraries being right.
 | Merged requests are lost | `observe` gives a request to its own line and no other. If one is pending there, the new one is counted as lost, and the wait runs from the earlier time. Only the entry to that line's handler ends it. `totals` and `pending_delay` report just that. | |
 | The worst are kept | Every served request's latency is counted in the bucket that covers it. `worst_delays` gives waits that really were served, with the greatest lengths in order, and as many as `delays_kept` allows. | Which of two equal delays are kept, and that one isn't given twice in place of the other. A histogram's `shortest`, `longest` and `mean`. |
 | The estimate | It's at least every served delay, and at least what the delay of a request that has been waiting would be if it were accepted now. | That it's no larger than it should be, and the blockages' starts, lengths and culprits. It's also tested by replaying a run with that request added. |
-| Fixed work | `observe` never allocates, and always ends. | That its work has a limit, which the options set. test/fixed_work.sh counts the work of each kind of event. It fails if that's any greater after a run, delays and a nest of masks that are 50 times as long, whether or not they fit in a listing, or with 10 times the room for findings. |
+| The verdict | A line has a status just if it was given a deadline. Its late count is exactly the served delays that were longer. `is_overdue` and the verdict follow the rules above, from the line's waits and its estimate, so a line with a late delay is always `missed`. | That deadlines change no other finding. |
+| Late groups add up | The groups' counts are each positive, and add up to the line's late count, however many culprits there are. Their lost requests add up to those lost in its late delays. A group's worst is a late delay that really was served, and its causes are each positive and add up to it. A mask that's one of them, or the culprit, has a level that blocks the interrupt, and was open throughout at least one of that delay's steps. | Which cause is the culprit, which group a delay joins, and which culprits get their own. That the worst is its group's longest, and the groups' order. |
+| Fixed work | `observe` never allocates, and always ends. | That its work has a limit, which the options set. test/fixed_work.sh counts the work of each kind of event. It fails if that's any greater after a run, delays and a nest of masks that are 50 times as long, whether or not they fit in a listing, or after 50 times as many culprits of late delays, or with 10 times the room for findings. Another test times out if a late delay goes through all the groups in use. |
 | Refusals | A refused event changes nothing. A request on a known line at the current cycle is accepted. While the clock has room, so is the entry that's due, or an `execute`, `sleep` or `mask` if none is. A line that's due is the most urgent one pending. | Which other events are refused, and why. That a line is due just when it isn't blocked. |
 
 The quick path for ordinary instructions is proved to do just what the full one would, and its
@@ -168,7 +222,8 @@ package's preconditions again, which takes a minute or two. slow/importer.sh tri
 The figures that a report shows for a delay are proved to add up, and to blame only masks of a high
 enough level. That its listings match `worst_delays` and `pending_delay` is tested on random runs.
 So is that `summary` and `details` both say "at least" just when an estimate's blockage is ongoing.
-The text itself is tested by examples, and by a checksum of the soak's reports.
+The text itself is tested by examples, and by a checksum of the soak's reports. With deadlines,
+the soak has to give the same text, apart from what they add.
 
 The rest of the last column is tested by examples or against a plain model. Short random runs are
 compared with it after every event. Long ones give 32 lines 6,000 or 60,000 events, with waits that
