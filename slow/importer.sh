@@ -12,12 +12,13 @@ cat > src/main.stet <<'END'
 import elevator/latency { Interrupt, Investigator }
 
 fn main() {
-  var run = Investigator([Interrupt { name: "sensor", priority: 5 }])
+  var run = Investigator([Interrupt { name: "sensor", priority: 5, deadline: 11 }])
   run.observe(:request(0, run.now()))
   Console.print("{run.pending_delay(0)?.cycles else 0} {run.due() else 0}")
   run.observe(:enter(0))
   Console.print("{run.totals(0).requests} {run.worst_delays(0).size}")
   Console.print("{run.longest_blockages(0).size} {run.estimate(0)?.cycles else 0}")
+  Console.print("{run.deadline_status(0)?.verdict else :met} {run.late_groups(0).size}")
   Console.print(run.summary() + run.details(0))
 }
 END
