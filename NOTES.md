@@ -1,7 +1,15 @@
 # Notes
 
 ## Open questions
-None.
+The ticket for starting afresh doesn't say what becomes of things that are still under way. For now
+they're kept whole, so a program that starts afresh too early still sees its boot.
+- **Should a request that's pending be measured from before the fresh start?** It is, with the
+  requests that merged into it, since rules 3, 4 and 11 outrank "forgets the counts". So one that
+  waited through the boot makes its line `missed`, unless it's served before starting afresh.
+- **Should an ongoing blockage count from its real start, or only from the fresh start?** It counts
+  from its real start. Rule 5 needs that if a request is waiting in it. If none is, cutting it short
+  would follow the ticket's "forgets" more closely, but could call a line `met` in the middle of a
+  blockage that's longer than its deadline.
 
 ## Decided by the owner
 - **The invented controller** is the one that README.md defines. A trace that it couldn't have
@@ -17,6 +25,8 @@ None.
 - **An importer's first release** may spend a minute or two proving.
 
 ## Rules that must always hold
+Once a program has started afresh, these are about the delays that hadn't ended by then.
+
 1. The causes listed for a delay add up to its exact cycle count.
 2. A mask that's blamed for a delay really did block that interrupt's priority.
 3. Requests that merge while pending are counted as lost, and timing runs from the first.
@@ -35,6 +45,10 @@ None.
     add up to the line's exact late count, and a line with a late delay is always `missed`.
 12. A group's worst delay really happened, and rules 1 and 2 hold for it and for the culprit.
 13. Deadlines change no other finding, and a line without one sets aside no room for groups.
+14. Starting afresh never changes the clock, which line is due, or which events are accepted.
+15. A delay that had already ended is in none of the findings after starting afresh.
+16. Starting afresh takes no memory beyond what was set aside at the start, however often it's done.
+    Its time may go by that room, but not by the length of the run.
 
 ## Other rules
 - A listing has a delay's first `steps_listed` steps, and its last 1,024 or `steps_listed`,
@@ -48,7 +62,14 @@ None.
 - Two masks are the same culprit just if they have the same address and the same level.
 - The deadline's section writes its counts with commas, as in "27 late of 6,670 served". The
   summary's columns have none.
-- The start of the run also starts a blockage, for a line that's outranked at cycle 0.
+- The start of the run also starts a blockage, for a line that's outranked at cycle 0. So does a
+  fresh start, for a line that's outranked by a request that's reported after it, at the same cycle.
+- Starting afresh keeps a blockage that has only just ended, if the request that's due waited in it.
+- A request that arrived before the fresh start's cycle, but is reported after it, counts as if it
+  had been reported first. That can bring back the blockage that it arrived in, on its own line and
+  those that it outranks.
+- Starting afresh again at the same cycle changes nothing, even if requests were reported between.
+- `Measured from cycle 50002` has no commas, like every other cycle number.
 - If two suspects took the same number of a blockage's cycles, the first to finish is its culprit.
 - The clock stops at cycle 2^62 - 1, and a step that would pass that is refused.
 - Options that the machine hasn't the memory for stop `Investigator.new`, before the run begins.
