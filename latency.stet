@@ -86,6 +86,7 @@ pub type Investigator {
   watches: List<Watch>,
   steps: Journal,
   blocking: Blockages,
+  fresh_start: Time? = none,
   pub readonly options: ProofOnly<Options>,
 }
   claim @cpu.wiring.priorities == @interrupts.map(interrupt => interrupt.priority)
@@ -264,6 +265,16 @@ inline fn quick_limits(cpu: Controller, steps: Journal, blocking: Blockages) -> 
   quick_cycles = if cpu.due() is none { blocking.short_cycles } else { 0 }
   (quick_cycles, if steps.is_recording() { 0 } else { quick_cycles })
 }
+
+// Forgets what has been found so far, on every line, while the simulation carries on. A request
+// that's pending is kept whole.
+pub fn Investigator.start_afresh(edit self) {
+  for edit watch in @watches { watch.start_afresh() }
+  @fresh_start = @cpu.now()
+}
+
+// The cycle at which it last started afresh. It's none if it never has.
+pub fn Investigator.started_afresh_at(self) -> Int? { @fresh_start }
 
 // The cycle at which the last step ended.
 pub fn Investigator.now(self) -> Int { @cpu.now() }

@@ -140,6 +140,12 @@ pub fn Lateness.new(deadline: Deadline, groups_kept: Size) -> Lateness {
   Lateness { deadline, groups: List.filled(groups_kept + 1, Group {}) }
 }
 
+// Forgets every late delay, and frees all the groups.
+pub fn Lateness.clear(edit self) {
+  (@late, @culprit_count) = (0, 0)
+  @groups.fill(Group {})
+}
+
 // Takes the finished record of a late delay.
 pub fn Lateness.add(
   edit self,

@@ -277,6 +277,19 @@ inline fn insert(edit record: Record, place: Size, edit worst: [Record]) {
   }
 }
 
+// Forgets the waits that have ended. One that's pending goes on, with the requests lost in it.
+pub fn Watch.start_afresh(edit self) {
+  @lost = if @is_pending { @current.lost } else { 0 }
+  @requests = @lost + Int(@is_pending)
+  @latencies = Histogram()
+  @served = proof_only([])
+  if edit @lateness is some(lateness) { lateness.clear() }
+
+  // The journal needn't be told, since an excerpt lets go of its old pages as it's used again.
+  for edit record in @worst { record = Record { excerpt: record.excerpt } }
+  @cycles_to_beat = 0
+}
+
 pub fn Watch.totals(self) -> Totals {
   Totals { requests: @requests, lost: @lost, is_pending: @is_pending, latencies: @latencies }
 }

@@ -87,6 +87,8 @@ pub fn Model.observe(edit self, event: Event) {
   }
 }
 
+pub fn Model.start_afresh(edit self) { @waits.retain(wait => wait.served_at is none) }
+
 fn Model.step(edit self, event: Event, cycles: Int) {
   @history.push(Past {
     event,

@@ -77,6 +77,13 @@ fn Run.offer(edit self, event: Event) {
   expect @real.due() == @plain.due() and @real.now() == @plain.now
 }
 
+fn Run.start_afresh(edit self) {
+  @real.start_afresh()
+  @plain.start_afresh()
+  expect @real.due() == @plain.due() and @real.now() == @plain.now
+  expect @real.started_afresh_at() == @plain.now
+}
+
 // Some runs have long stretches of instructions.
 fn random_run(seed: u64) -> Run {
   var rng = random.new(seed)
@@ -322,6 +329,23 @@ test "the findings are right after every event, and not just the last" (seed: u6
   var run = Run(edit rng, priorities, options)
   for _ in 0..120 {
     run.offer(random_event(edit rng, run.plain))
+    for line in run.lines() { run.expect_findings(line) }
+  }
+}
+
+test "the findings are right after every event, however often a run starts afresh" (seed: u64) {
+  var rng = random.new(seed)
+  priorities = random_priorities(edit rng, 1 + rng.below(5))
+  options = random_options(edit rng)
+  var run = Run(edit rng, priorities, options)
+  how_often = [0.02, 0.1, 0.4][rng.below(3)]
+  for _ in 0..150 {
+    if rng.chance(how_often) {
+      run.start_afresh()
+    } else {
+      run.offer(random_event(edit rng, run.plain))
+    }
+
     for line in run.lines() { run.expect_findings(line) }
   }
 }
