@@ -187,6 +187,7 @@ fn Investigator.request(edit self, line: Line, at: Int) fails Refusal {
 
   @cpu.request(line, at)
   @watches[line].request(Time(at), @cpu, edit @steps, proof_only(old @cpu))
+  @blocking.request(line, Time(at), @cpu)
   (@quick_cycles, @unwatched_cycles) = quick_limits(@cpu, @steps, @blocking)
 }
 
@@ -267,10 +268,13 @@ inline fn quick_limits(cpu: Controller, steps: Journal, blocking: Blockages) -> 
 }
 
 // Forgets what has been found so far, on every line, while the simulation carries on. A request
-// that's pending is kept whole.
+// that's pending is kept whole, and so is a blockage that's ongoing or that it has waited in.
 pub fn Investigator.start_afresh(edit self) {
+  due_has_waited = @cpu.due() is some(due) and @pending_cycles(due) != 0
   for edit watch in @watches { watch.start_afresh() }
+  @blocking.start_afresh(due_has_waited, @cpu)
   @fresh_start = @cpu.now()
+  (@quick_cycles, @unwatched_cycles) = quick_limits(@cpu, @steps, @blocking)
 }
 
 // The cycle at which it last started afresh. It's none if it never has.

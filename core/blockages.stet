@@ -42,6 +42,12 @@ pub type Blockages {
   barriers: [Barrier; max_priority] = [Barrier {}; max_priority],
   barrier_count: Size = 0,
   longest: Leaderboard,
+
+  // The last fresh start ended the stretches of the ranks from `forgotten_from` up. They're put by
+  // until the next step, since a request that arrived in one may still be reported.
+  forgotten_at: Time = 0,
+  forgotten_from: LineCount = 0,
+  forgotten: [Stretch; max_lines] = [Stretch {}; max_lines],
   heads: ProofOnly<List<LineCount>> = proof_only(range_list(0, max_lines).map(_ => LineCount(0))),
 }
 
@@ -174,6 +180,42 @@ pub inline fn Blockages.release(edit self, address: Address, cycles: Cycles, cpu
   @blocked = low
   is_short = cpu.now() - @stretches[low].start <= @longest.to_beat_below(high)
   @short_cycles = if is_short { min(@short_cycles, @longest.to_beat_from(low)) } else { 0 }
+}
+
+// Forgets every blockage but those that are ongoing. The rank that's due keeps its latest too, if
+// its request waited in that.
+pub fn Blockages.start_afresh(edit self, due_has_waited: Bool, cpu: Controller) {
+  now = cpu.now()
+  if now == @forgotten_at { return }
+  if @updated_at != now {
+    last = cpu.last_step()
+    @begin_top(now, suspect(:instruction(last.address)), last.cycles)
+  }
+
+  for rank in @blocked..@line_count {
+    @forgotten[rank] = @stretches[@stretch_of(rank, from: @blocked)]
+  }
+
+  @longest.clear()
+  @begin_top(now, 0, 0)
+  (@forgotten_at, @forgotten_from) = (now, @blocked)
+  if cpu.due() is some(due) { @recall_below(cpu.wiring.ranks[due] + Int(due_has_waited)) }
+}
+
+// A request from before the fresh start counts as if it had been reported first.
+pub inline fn Blockages.request(edit self, line: Line, at: Time, cpu: Controller) {
+  if at < @forgotten_at { @recall_below(cpu.wiring.ranks[line] + 1) }
+}
+
+// Gives the ranks below this one the stretches that they had before the fresh start.
+fn Blockages.recall_below(edit self, high: LineCount) {
+  while @forgotten_from < high {
+    rank = @forgotten_from
+    @stretches[rank + 1] = @stretches[rank]
+    @stretches[rank] = Stretch { ..@forgotten[rank], high: rank + 1 }
+    @heads = proof_only(joined_from(@heads, rank + 1))
+    @forgotten_from = rank + 1
+  }
 }
 
 inline fn Blockages.raise(edit self, barrier: Barrier) {

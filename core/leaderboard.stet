@@ -111,6 +111,13 @@ pub fn Leaderboard.new(line_count: LineCount, kept: BlockageCount) -> Leaderboar
   board
 }
 
+// Forgets every blockage that it has been offered.
+pub fn Leaderboard.clear(edit self) {
+  for edit longest in @entries { longest.fill(Entry {}) }
+  @offers.fill(Offer {})
+  @find_shortest()
+}
+
 // A blockage has to be longer than this to be kept for any rank from this one up.
 pub fn Leaderboard.to_beat_from(self, low: LineCount) -> Int { @shortest_from[low] }
 

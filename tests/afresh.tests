@@ -1,6 +1,8 @@
 // What starting afresh forgets, and what it keeps.
-import latency { Cause, Investigator, Mask, Options }
-import ./hoist { go_on, masked, outranked, overdue, sensor, serve_sensor, slow, with_deadline }
+import latency { Cause, Investigator, Line, Mask, Options }
+import ./hoist {
+  go_on, masked, motor, outranked, overdue, sensor, serve_sensor, slow, timer, with_deadline,
+}
 
 const episode_mask = Cause.mask(Mask { address: 0x10, level: 7 })
 
@@ -22,6 +24,42 @@ fn counts(run: Investigator) -> (Int, Int) {
   (totals.requests, totals.lost)
 }
 
+// A line's longest blockages, each with the cycle that it began at.
+fn blockages(run: Investigator, line: Line = sensor) -> List<(Int, Int)> {
+  run.longest_blockages(line).map(blockage => (blockage.cycles, blockage.start))
+}
+
+fn estimates(run: Investigator) -> List<Int?> {
+  [sensor, motor, timer].map(line => run.estimate(line)?.cycles)
+}
+
+fn booting() -> Investigator {
+  var run = with_deadline(100)
+  go_on(edit run, [:mask(0x00, 1, level: 15), :execute(0x04, 50_000)])
+  run
+}
+
+fn booted() -> Investigator {
+  var run = booting()
+  run.observe(:unmask(0x08, 1))
+  run
+}
+
+test "a deadline can be met once the boot is forgotten" {
+  var run = booted()
+  expect estimates(run) == [50_014, 50_014, 50_014]
+  expect run.deadline_status(sensor)?.verdict == :at_risk and run.started_afresh_at() is none
+
+  run.start_afresh()
+  expect run.started_afresh_at() == 50_002 and run.now() == 50_002
+  for line in [sensor, motor, timer] { expect blockages(run, line) == [] }
+  expect estimates(run) == [none, none, none] and run.deadline_status(sensor)?.verdict == :met
+
+  masked(edit run, 50)
+  expect delays(run) == [(63, 50_003)] and run.estimate(sensor)?.cycles == 64
+  expect run.deadline_status(sensor)?.verdict == :met
+}
+
 fn shorter_episodes() -> Investigator {
   var run = with_deadline(100)
   masked(edit run, 500)
@@ -37,15 +75,16 @@ test "shorter delays take the place of those that were forgotten" {
   expect delays(run) == [(313, 719), (84, 1042)]
   listings = run.worst_delays(sensor).map(delay => delay.listing.map(row => row.cycles))
   expect listings == [[300, 1, 12], [12, 50, 10, 12]]
+  expect blockages(run) == [(302, 718), (94, 1020), (22, 1114)]
   expect groups(run) == [(episode_mask, 1, 313, 719)]
 }
 
-test "a shorter delay is kept even if there was no room left" {
-  var run = with_deadline(100, Options { delays_kept: 1 })
+test "a shorter delay and blockage are kept even if there was no room left" {
+  var run = with_deadline(100, Options { delays_kept: 1, blockages_kept: 1 })
   masked(edit run, 500)
   run.start_afresh()
   masked(edit run, 50)
-  expect delays(run) == [(63, 525)]
+  expect delays(run) == [(63, 525)] and blockages(run) == [(52, 524)]
 }
 
 fn two_lost() -> Investigator {
@@ -63,7 +102,7 @@ test "the counts begin again" {
   run.start_afresh()
   expect counts(run) == (0, 0) and run.deadline_status(sensor)?.late == 0
   slow(edit run, 0x20, 3)
-  expect counts(run) == (1, 0) and delays(run) == [(15, 224)]
+  expect counts(run) == (1, 0) and delays(run) == [(15, 224)] and run.estimate(sensor)?.cycles == 34
 }
 
 test "the room for groups goes to the first culprits again" {
@@ -96,4 +135,56 @@ test "a pending request is timed from the first, and keeps those that were lost 
   serve_sensor(edit run)
   expect counts(run) == (2, 1) and groups(run) == [(episode_mask, 1, 102, 10)]
   expect run.worst_delays(sensor)[0].listing.map(row => row.cycles) == [41, 47, 1, 1, 12]
+}
+
+test "an ongoing blockage is kept whole, but only on the lines that it blocks" {
+  var run = with_deadline(100)
+  go_on(edit run, [:execute(0x0c, 900), :mask(0x10, 1, level: 7), :execute(0x14, 500)])
+  run.start_afresh()
+  expect estimates(run) == [513, none, none] and run.estimate(sensor)?.blockage.is_ongoing == true
+  run.observe(:unmask(0x18, 1))
+  expect blockages(run) == [(502, 900)] and estimates(run) == [514, 13, 13]
+}
+
+test "a request keeps the blockage that it arrived in, however late it's reported" {
+  var run = booted()
+  if each(true, false) {
+    run.observe(:request(motor, 50_001))
+    run.start_afresh()
+  } else {
+    run.start_afresh()
+    run.observe(:request(motor, 50_001))
+  }
+
+  // The sensor is outranked, so its blockage goes on.
+  expect estimates(run) == [50_014, 50_014, none]
+  go_on(edit run, [:enter(motor), :leave(0x84, 10)])
+  expect estimates(run) == [50_036, 50_014, 24]
+}
+
+test "a request that hasn't waited yet keeps no blockage on its line" {
+  var run = booted()
+  run.observe(:request(sensor, run.now()))
+  run.start_afresh()
+  expect estimates(run) == [none, none, none] and run.due() == sensor
+}
+
+test "the boot doesn't come back if a line is outranked just after the fresh start" {
+  var run = booted()
+  run.start_afresh()
+  outranked(edit run, 50)
+  expect delays(run) == [(84, 50_002)] and blockages(run) == [(72, 50_002), (22, 50_074)]
+  expect run.deadline_status(sensor)?.verdict == :met
+}
+
+test "a request that waited through the boot is late, unless it's served first" {
+  var run = booting()
+  go_on(edit run, [:request(sensor, 10), :unmask(0x08, 1)])
+  run.start_afresh()
+  serve_sensor(edit run)
+  expect delays(run) == [(50_004, 10)] and run.estimate(sensor)?.cycles == 50_014
+  expect run.deadline_status(sensor)?.verdict == :missed
+
+  run.start_afresh()
+  expect run.deadline_status(sensor)?.verdict == :met
 }

@@ -14,6 +14,10 @@ pub data Wait { line: Line, requests: List<Int>, steps_before: Int, served_at: I
 
 pub fn Wait.start(self) -> Int { @requests.sorted()[0] }
 
+// How things stood at a fresh start. `waiting` has the lines whose requests arrived before its
+// cycle.
+type FreshStart { at: Int, scopes: List<Scope>, pending: List<Line>, waiting: List<Line> }
+
 pub data Model {
   priorities: List<Int>,
   entry_cycles: Int,
@@ -21,6 +25,7 @@ pub data Model {
   scopes: List<Scope> = [],
   waits: List<Wait> = [],
   history: List<Past> = [],
+  fresh_starts: List<FreshStart> = [],
 }
 
 fn Model.blocks(self, scope: Scope, line: Line) -> Bool {
@@ -69,6 +74,9 @@ pub fn Model.observe(edit self, event: Event) {
       }
 
       @waits[@latest_wait(line)].requests.push(at)
+      for edit fresh in @fresh_starts {
+        if at < fresh.at { fresh.waiting.push(line) }
+      }
     }
     :execute(_, cycles) | :sleep(_, cycles) => @step(event, cycles)
     :mask(address, cycles, level) => {
@@ -87,7 +95,17 @@ pub fn Model.observe(edit self, event: Event) {
   }
 }
 
-pub fn Model.start_afresh(edit self) { @waits.retain(wait => wait.served_at is none) }
+pub fn Model.start_afresh(edit self) {
+  if @fresh_starts.last()?.at == @now { return }
+  @waits.retain(wait => wait.served_at is none)
+  waiting = @waits.filter(wait => wait.start() < @now).map(wait => wait.line)
+  @fresh_starts.push(FreshStart { at: @now, scopes: @scopes, pending: @pending(), waiting })
+}
+
+// A blockage outlives a fresh start if it's ongoing, or a request is waiting in it.
+fn Model.keeps_blockage(self, fresh: FreshStart, line: Line) -> Bool {
+  fresh.waiting.has(line) or @winner(fresh.pending + fresh.waiting + [line], fresh.scopes) != line
+}
 
 fn Model.step(edit self, event: Event, cycles: Int) {
   @history.push(Past {
@@ -184,19 +202,23 @@ fn Model.full_listing_of(self, wait: Wait) -> List<Row> {
   })
 }
 
-// Every blockage of the run, in order.
+// Every blockage that hasn't been forgotten, in order.
 pub fn Model.blockages(self, line: Line) -> List<Blockage> {
   var stretches = List<List<Past>>(), was_idle = true
   for step in @history {
     if @would_wake(step, line) {
       was_idle = true
-      continue
+    } else {
+      is_opening = @winner(step.pending + [line], step.scopes) == line
+      if is_opening or was_idle { stretches.push([]) }
+      stretches[stretches.size - 1].push(step)
+      was_idle = false
     }
 
-    is_opening = @winner(step.pending + [line], step.scopes) == line
-    if is_opening or was_idle { stretches.push([]) }
-    stretches[stretches.size - 1].push(step)
-    was_idle = false
+    if @fresh_starts.first_where(fresh => fresh.at == step.end) is some(fresh) {
+      if not @keeps_blockage(fresh, line) { was_idle = true }
+      stretches = if was_idle { [] } else { copy stretches.last_items(1) }
+    }
   }
 
   is_blocked = @winner(@pending() + [line], @scopes) != line

@@ -84,7 +84,7 @@ fn Run.start_afresh(edit self) {
   expect @real.started_afresh_at() == @plain.now
 }
 
-// Some runs have long stretches of instructions.
+// Some runs have long stretches of instructions, and some start afresh.
 fn random_run(seed: u64) -> Run {
   var rng = random.new(seed)
   line_count = if rng.chance(0.1) { 32 } else { rng.below(7) }
@@ -92,6 +92,7 @@ fn random_run(seed: u64) -> Run {
   options = random_options(edit rng)
   var run = Run(edit rng, priorities, options)
   has_stretches = line_count < 32 and rng.chance(0.2)
+  starts_afresh = rng.chance(0.3)
   var stretch_left = 0, address: Address = 0
   for _ in 0..rng.below(if has_stretches { 5000 } else { 800 }) {
     if has_stretches and stretch_left == 0 and run.plain.due() is none and rng.chance(0.05) {
@@ -106,6 +107,7 @@ fn random_run(seed: u64) -> Run {
     }
 
     run.offer(event)
+    if starts_afresh and rng.chance(0.005) { run.start_afresh() }
   }
 
   run
@@ -248,6 +250,7 @@ test "a request that arrives as the longest blockage begins is as late as estima
 
   expect (replay.due() == line) == not estimate.blockage.is_ongoing
   if estimate.blockage.is_ongoing { return }
+  if run.real.started_afresh_at() is not none { replay.start_afresh() }  // It may have had worse.
   replay.observe(:enter(line))
   expect replay.worst_delays(line)[0].cycles == estimate.cycles
 }
@@ -367,7 +370,12 @@ test "a few steps from each end are right, however the handlers nest between the
 // Gives 32 lines bursts of any events, between stretches of instructions that are often longer than
 // the journal's ring or the listing. Some lines are compared after each stretch, and all at the
 // end.
-fn long_run(edit rng: Rng, options: Options, event_count: Size) -> Run {
+fn long_run(
+  edit rng: Rng,
+  options: Options,
+  event_count: Size,
+  starts_afresh: Bool = false,
+) -> Run {
   priorities = List.filled_by(32, _ => 1 + rng.below(15))
   var run = Run(edit rng, priorities, options), address: Address = 0
   while run.trace.size < event_count {
@@ -378,6 +386,7 @@ fn long_run(edit rng: Rng, options: Options, event_count: Size) -> Run {
     }
 
     for _ in 0..2 { run.expect_findings(rng.below(32)) }
+    if starts_afresh and rng.chance(0.3) { run.start_afresh() }
   }
 
   for line in run.lines() { run.expect_findings(line) }
@@ -399,4 +408,17 @@ test "the findings are right in a long run at the default options" {
     .any(delay => { delay.listing.any(row => row.activity is :unlisted(_)) }))
 
   expect overflows >= 16  // Otherwise the run wouldn't be testing what it's meant to.
+}
+
+// Each wait is recorded over one that was forgotten, while others go on from before.
+test "the findings are right in a long run that starts afresh" {
+  set_time_limit(120s)
+  var rng = random.new(2)
+  run = long_run(
+    edit rng,
+    Options { delays_kept: 1, steps_listed: 800 },
+    30_000,
+    starts_afresh: true,
+  )
+  expect run.plain.fresh_starts.size >= 3
 }
