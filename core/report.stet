@@ -43,7 +43,12 @@ pub fn Report.summary(self) -> Text {
     rows.push(row)
   }
 
-  unicode.format_table(rows, [Align.left] + List.filled(rows[0].size - 1, Align.right))
+  alignments = [Align.left] + List.filled(rows[0].size - 1, Align.right)
+  @measured_from() + unicode.format_table(rows, alignments)
+}
+
+fn Report.measured_from(self) -> Text {
+  @subject.started_afresh_at().map(cycle => "Measured from cycle {cycle}\n") else ""
 }
 
 fn deadline_cells(status: DeadlineStatus?) -> List<Text> {
@@ -58,6 +63,7 @@ pub fn Report.details(self, line: Line) -> Text {
 
   interrupt = @subject.interrupts[line]
   var text = "== {printable(interrupt.name)}: line {line}, priority {interrupt.priority} ==\n"
+  text.add(@measured_from())
   text.add(section("Latencies, in cycles", bars(@subject.totals(line).latencies)))
   text.add(section("Longest blockages", @blockage_table(@subject.longest_blockages(line))))
   if @subject.estimate(line) is some(estimate) {

@@ -188,3 +188,49 @@ test "a request that waited through the boot is late, unless it's served first" 
   run.start_afresh()
   expect run.deadline_status(sensor)?.verdict == :met
 }
+
+test "the summary begins with the cycle that it's measured from" {
+  expect shorter_episodes().summary() == """
+    Measured from cycle 718
+    interrupt  priority  requests  lost  best   mean  worst  estimate  pending for  deadline  late  verdict
+    sensor            5         2     0    84  198.5    313       314            -       100     1   missed
+    motor             9         1     0    12   12.0     12       312            -         -     -        -
+    timer            12         0     0     -      -      -       312            -         -     -        -
+
+    """
+}
+
+test "the details have that cycle under their heading" {
+  var run = two_lost()
+  run.start_afresh()
+  expect run.details(sensor) == """
+    == sensor: line 0, priority 5 ==
+    Measured from cycle 224
+
+    Latencies, in cycles: none
+
+    Longest blockages: none
+
+    Deadline of 100 cycles: met, 0 late of 0 served
+
+    """
+}
+
+fn reports(run: Investigator) -> Text {
+  run.summary() + run.details(sensor) + run.details(motor) + run.details(timer)
+}
+
+test "it can start afresh before any event, and twice is the same as once" {
+  var once = with_deadline(100)
+  once.start_afresh()
+  expect once.summary().starts_with("Measured from cycle 0\n")
+  masked(edit once, 500)
+  once.start_afresh()
+
+  var twice = copy once
+  twice.start_afresh()
+  expect twice.started_afresh_at() == 524 and reports(twice) == reports(once)
+  outranked(edit once, 50)
+  outranked(edit twice, 50)
+  expect reports(twice) == reports(once)
+}

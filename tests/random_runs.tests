@@ -222,10 +222,11 @@ test "no request was ever later than the estimate" (seed: u64) {
 test "both reports say \"at least\" just when an estimate's blockage is ongoing" (seed: u64) {
   run = random_run(seed)
   summary = run.real.summary()
+  rows = summary.lines()[if run.plain.fresh_starts.is_empty() { 1 } else { 2 }..]
   for line in run.lines() {
     longest = run.plain.blockages(line).sorted_by(blockage => -blockage.cycles)
     is_ongoing = longest.first()?.is_ongoing else false
-    expect summary.lines()[1 + line].contains("at least") == is_ongoing
+    expect rows[line].contains("at least") == is_ongoing
     expect run.real.details(line).contains("at least") == is_ongoing
   }
 }
