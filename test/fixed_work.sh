@@ -1,10 +1,12 @@
 #!/bin/sh
 # Fails if events take more work after a longer history, or with more room for findings that isn't
-# used. `stet eval --cost` counts work and not time, so every machine gets the same figures.
+# used, or if starting afresh takes more after a longer history. `stet eval --cost` counts work and
+# not time, so every machine gets the same figures.
 set -e
 mkdir -p tmp
 
 # Gives the same events to the runs that a function makes of a small and of a large number.
+# A fourth argument is the last call to make.
 compare() {
   # Each line goes on from the one above.
   stet eval tests/work.tests --cost --for 5m > tmp/fixed_work.txt <<END
@@ -18,6 +20,7 @@ var run = $1(each($2, $3))
               execute(run, 4096)
                 end_waits(run, 1)
                   sleep_under_mask(run)
+                    ${4:-execute(run, 1)}
 END
 
   # The figures are totals since the start.
@@ -33,12 +36,13 @@ END
       print "  " call ": " small " and " large " units of work"
       if (large > small) failed = 1
     }
-    END { exit failed || stages != 10 }
+    END { exit failed || stages != 11 }
   ' tmp/fixed_work.txt
 }
 
-compare long_history 8192 409600  # Both leave the journal at the same place in a page.
-compare unlisted_history 8192 409600
+# Both sizes leave the journal at the same place in a page.
+compare long_history 8192 409600 'run.start_afresh()'
+compare unlisted_history 8192 409600 'run.start_afresh()'
 compare spare_room 100 1000
-compare many_culprits 256 12800
+compare many_culprits 256 12800 'run.start_afresh()'
 compare spare_groups 100 1000
