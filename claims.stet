@@ -1,7 +1,8 @@
 // The words that latency.stet's claims use. None of this is built.
 part of latency
 
-// For claims, these two are the request that's waiting on a line, and all those that were served.
+// For claims, these two are the request that's waiting on a line, and all those that were served
+// since the last fresh start.
 pub spec fn Investigator.pending(self, line: Int) -> Wait? {
   require 0 <= line < @interrupts.size
 
@@ -18,9 +19,15 @@ pub spec fn Investigator.served(self, line: Int) -> List<Served> {
 pub spec fn Investigator.history(self) -> [Past] { @cpu.history }
 pub spec fn Investigator.open_masks(self) -> [Mask] { @cpu.open_masks }
 
+// Their controllers are in the same state, whatever each has found.
+pub spec fn Investigator.is_in_step_with(self, other: Investigator) -> Bool {
+  identical(@cpu, other.cpu)
+}
+
 spec fn Investigator.has_observed(self, before: Investigator, event: Event) -> Bool {
   @has_logged(before, event)
     and @interrupts == before.interrupts
+    and @started_afresh_at() == before.started_afresh_at()
     and every line in 0..@interrupts.size { @has_timed(before, event, line) }
 }
 
@@ -64,6 +71,13 @@ spec fn Investigator.is_plainly_possible(self, event: Event) -> Bool {
       @due() is none and @now() + cycles <= events.last_cycle
     :unmask(_, _) | :leave(_, _) => false
   }
+}
+
+// An open mask or a running handler blocks this line.
+spec fn Investigator.is_blocked(self, line: Int) -> Bool {
+  require 0 <= line < @interrupts.size
+
+  @interrupts[line].priority <= @cpu.level()
 }
 
 spec fn Investigator.is_late(self, served: Served, line: Line) -> Bool {

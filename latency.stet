@@ -116,6 +116,7 @@ pub type Investigator {
 
   // Each line's longest blockage covers all of its waits.
   claim @blocking.follows(@cpu)
+  claim if @blocking.has_recalled(@cpu.now()) { @cpu.due() is not none }
   claim every line, watch in @watches {
     is_covered(watch, @cpu.wiring.ranks[line], @blocking, @cpu)
   }
@@ -130,6 +131,7 @@ pub fn Investigator.new(interrupts: [Interrupt], options: Options = Options {}) 
   require interrupts.size <= max_lines
   claim result.interrupts == interrupts and result.options == options
   claim result.now() == 0 and result.history() == [] and result.open_masks() == []
+  claim result.started_afresh_at() is none
   claim every line in 0..interrupts.size {
     result.pending(line) is none and result.served(line) == []
   }
@@ -270,9 +272,40 @@ inline fn quick_limits(cpu: Controller, steps: Journal, blocking: Blockages) -> 
 // Forgets what has been found so far, on every line, while the simulation carries on. A request
 // that's pending is kept whole, and so is a blockage that's ongoing or that it has waited in.
 pub fn Investigator.start_afresh(edit self) {
-  due_has_waited = @cpu.due() is some(due) and @pending_cycles(due) != 0
-  for edit watch in @watches { watch.start_afresh() }
+  claim @is_in_step_with(old self) and @now() == (old self).now() and @due() == (old self).due()
+  claim @started_afresh_at() == @now()
+  claim every line in 0..@interrupts.size {
+    @served(line) == [] and @pending(line) == (old self).pending(line)
+  }
+
+  claim every line in 0..@interrupts.size {
+    if @due() is none and not @is_blocked(line) { @estimate(line) is none }
+  }
+
+  claim never allocates
+  claim terminates
+
+  due_has_waited = @due() is some(due) and @watches[due].has_waited(@cpu.now())
+  for line in 0..@watches.size {
+    invariant @watches.size == (old @watches).size
+    invariant every at, watch in @watches {
+      was = (old @watches)[at]
+      if at < line { watch.is_fresh_from(was, @cpu, @steps) } else { identical(watch, was) }
+    }
+
+    @watches[line].start_afresh(proof_only(@cpu), proof_only(@steps))
+  }
+
   @blocking.start_afresh(due_has_waited, @cpu)
+
+  // Any line that's pending and isn't due is blocked or outranked, so its blockage is ongoing.
+  prove every line in 0..@watches.size {
+    rank = @cpu.wiring.ranks[line]
+    if @cpu.is_pending(line) and rank >= @cpu.blocked() {
+      @cpu.due() is some(due) and (line == due or rank < @cpu.wiring.ranks[due])
+    }
+  }
+
   @fresh_start = @cpu.now()
   (@quick_cycles, @unwatched_cycles) = quick_limits(@cpu, @steps, @blocking)
 }
@@ -360,6 +393,7 @@ pub fn Investigator.pending_delay(self, line: Line) -> Delay? {
 pub fn Investigator.longest_blockages(self, line: Line) -> List<Blockage> {
   require line < @interrupts.size
   claim every blockage in result { blockage.culprit.is_among(@interrupts.size) }
+  claim result.is_empty() == (@blocking.longest_cycles(@cpu.wiring.ranks[line], @now()) == 0)
   claim every each in @served(line) {
     result.first() is some(longest) and each.cycles <= longest.cycles + @options.entry_cycles
   }

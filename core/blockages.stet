@@ -185,6 +185,20 @@ pub inline fn Blockages.release(edit self, address: Address, cycles: Cycles, cpu
 // Forgets every blockage but those that are ongoing. The rank that's due keeps its latest too, if
 // its request waited in that.
 pub fn Blockages.start_afresh(edit self, due_has_waited: Bool, cpu: Controller) {
+  spec cycles = cpu.last_step().cycles
+  spec kept = if cpu.due() is some(due) { cpu.wiring.ranks[due] + Int(due_has_waited) } else { 0 }
+  proved require @follows(cpu) and cpu.is_valid()
+  claim @follows(cpu) and @forgotten_at == cpu.now()
+  claim every rank in 0..max(@blocked, kept) {
+    @since(rank, cpu.now(), cycles) == (old self).since(rank, cpu.now(), cycles)
+  }
+
+  claim every rank in 0..@line_count { @since(rank, cpu.now(), cycles) <= cpu.now() }
+  claim if cpu.due() is none and not (old self).has_recalled(cpu.now()) {
+    not @has_recalled(cpu.now())
+      and every rank in @blocked..@line_count { @longest_cycles(rank, cpu.now()) == 0 }
+  }
+
   now = cpu.now()
   if now == @forgotten_at { return }
   if @updated_at != now {
@@ -204,12 +218,28 @@ pub fn Blockages.start_afresh(edit self, due_has_waited: Bool, cpu: Controller) 
 
 // A request from before the fresh start counts as if it had been reported first.
 pub inline fn Blockages.request(edit self, line: Line, at: Time, cpu: Controller) {
+  spec cycles = cpu.last_step().cycles
+  spec rank = cpu.wiring.ranks[line]
+  proved require @follows(cpu) and line < @line_count and cpu.now() - cycles <= at <= cpu.now()
+  proved require at == cpu.now() or rank < @blocked or cpu.last_step().kind is not :sleep
+  claim @follows(cpu) and @covers(old self, cpu.now(), cycles)
+  claim @since(rank, cpu.now(), cycles) <= at
+  claim if rank < @blocked {
+    @has_recalled(cpu.now()) == (old self).has_recalled(cpu.now())
+  }
+
   if at < @forgotten_at { @recall_below(cpu.wiring.ranks[line] + 1) }
 }
 
 // Gives the ranks below this one the stretches that they had before the fresh start.
 fn Blockages.recall_below(edit self, high: LineCount) {
+  proved require @is_valid() and @can_recall() and high <= @line_count
+  claim @has_recalled_from(old self) and @forgotten_from == max(old @forgotten_from, high)
+
   while @forgotten_from < high {
+    decreases high - @forgotten_from
+    invariant @has_recalled_from(old self) and @forgotten_from <= max(old @forgotten_from, high)
+
     rank = @forgotten_from
     @stretches[rank + 1] = @stretches[rank]
     @stretches[rank] = Stretch { ..@forgotten[rank], high: rank + 1 }

@@ -142,6 +142,9 @@ pub fn Lateness.new(deadline: Deadline, groups_kept: Size) -> Lateness {
 
 // Forgets every late delay, and frees all the groups.
 pub fn Lateness.clear(edit self) {
+  claim @deadline == old @deadline and @holds([]) and @lost() == 0
+  claim every group in @groups { group.late == 0 }
+
   (@late, @culprit_count) = (0, 0)
   @groups.fill(Group {})
 }

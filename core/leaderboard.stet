@@ -113,6 +113,10 @@ pub fn Leaderboard.new(line_count: LineCount, kept: BlockageCount) -> Leaderboar
 
 // Forgets every blockage that it has been offered.
 pub fn Leaderboard.clear(edit self) {
+  claim every rank in 0..@line_count { @record(rank) == 0 }
+
+  @shortest_from.fill(0)
+  @shortest_below.fill(0)
   for edit longest in @entries { longest.fill(Entry {}) }
   @offers.fill(Offer {})
   @find_shortest()

@@ -278,7 +278,10 @@ inline fn insert(edit record: Record, place: Size, edit worst: [Record]) {
 }
 
 // Forgets the waits that have ended. One that's pending goes on, with the requests lost in it.
-pub fn Watch.start_afresh(edit self) {
+pub fn Watch.start_afresh(edit self, cpu: ProofOnly<Controller>, steps: ProofOnly<Journal>) {
+  proved require @follows(cpu) and @is_recorded(cpu.history, steps)
+  claim @is_fresh_from(old self, cpu, steps)
+
   @lost = if @is_pending { @current.lost } else { 0 }
   @requests = @lost + Int(@is_pending)
   @latencies = Histogram()
@@ -289,6 +292,9 @@ pub fn Watch.start_afresh(edit self) {
   for edit record in @worst { record = Record { excerpt: record.excerpt } }
   @cycles_to_beat = 0
 }
+
+// A request is pending, and arrived before this cycle.
+pub fn Watch.has_waited(self, now: Time) -> Bool { @is_pending and @current.requested_at < now }
 
 pub fn Watch.totals(self) -> Totals {
   Totals { requests: @requests, lost: @lost, is_pending: @is_pending, latencies: @latencies }

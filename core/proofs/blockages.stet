@@ -9,10 +9,63 @@ pub spec fn Blockages.follows(self, cpu: Controller) -> Bool {
     and @blocked == cpu.blocked()
     and @barrier_tops() == cpu.blocked_counts()
     and @is_current(cpu.now(), last.cycles)
-    and every rank in 0..@line_count {
-      @since(rank, cpu.now(), last.cycles)
+    and (every rank in 0..@line_count {
+      @real_start(rank, cpu.now(), last.cycles)
         <= cpu.now() - if last.kind is :sleep and rank >= @blocked { 0 } else { last.cycles }
+    })
+    and if @forgotten_at == cpu.now() {
+      @can_recall()
+    } else {
+      @forgotten_at <= cpu.now() - last.cycles
     }
+}
+
+// No step has run since the fresh start, and the stretches that it ended could be put back.
+spec fn Blockages.can_recall(self) -> Bool {
+  @updated_at == @forgotten_at
+    and @blocked <= @forgotten_from <= @line_count
+    and @is_boundary(@forgotten_from)
+    and (every rank in 0..@line_count { @longest.record(rank) == 0 })
+    and every rank in @forgotten_from..@line_count {
+      stretch = @forgotten[rank]
+      @heads[rank] == @forgotten_from
+        and stretch.start <= @start_for(rank) == @forgotten_at
+        and is_among(stretch.culprit, @line_count)
+        and every lower in 0..rank {
+          stretch.start
+            >= if lower < @forgotten_from { @start_for(lower) } else { @forgotten[lower].start }
+        }
+    }
+}
+
+// Some more ranks have their stretches back, and the others are as they were.
+spec fn Blockages.has_recalled_from(self, before: Blockages) -> Bool {
+  @is_valid()
+    and @can_recall()
+    and @forgotten_from >= before.forgotten_from
+    and every rank in 0..@line_count {
+      is_recalled = before.forgotten_from <= rank < @forgotten_from
+      @start_for(rank) == if is_recalled { @forgotten[rank].start } else { before.start_for(rank) }
+    }
+}
+
+// The same as `since`, had there been no fresh start at this cycle.
+spec fn Blockages.real_start(self, rank: Rank, now: Int, last_cycles: Int) -> Int {
+  is_forgotten = @forgotten_at == now and rank >= @forgotten_from
+  if is_forgotten { @forgotten[rank].start } else { @since(rank, now, last_cycles) }
+}
+
+// It has started afresh at this cycle, and given some rank its stretch back.
+pub spec fn Blockages.has_recalled(self, now: Int) -> Bool {
+  @forgotten_at == now and @forgotten_from > @blocked
+}
+
+// No rank's blockage began any later or got any shorter.
+pub spec fn Blockages.covers(self, before: Blockages, now: Int, last_cycles: Int) -> Bool {
+  every rank in 0..@line_count {
+    @since(rank, now, last_cycles) <= before.since(rank, now, last_cycles)
+      and @longest_cycles(rank, now) >= before.longest_cycles(rank, now)
+  }
 }
 
 // When this rank's latest blockage began.
@@ -36,7 +89,7 @@ pub spec fn Blockages.is_ready_for(self, cycles: Int, cpu: Controller) -> Bool {
 
 // No rank's longest blockage got shorter, and those that were blocked had no opening.
 pub spec fn Blockages.has_passed(self, before: Blockages, cycles: Int, cpu: Controller) -> Bool {
-  @follows(cpu) and every rank in 0..@line_count {
+  @follows(cpu) and @forgotten_at < cpu.now() and every rank in 0..@line_count {
     @longest_cycles(rank, cpu.now()) >= before.longest_cycles(rank, cpu.now() - cycles)
       and (rank >= before.blocked or @since(rank, cpu.now(), cycles) == before.start_for(rank))
   }
@@ -60,6 +113,7 @@ spec fn Blockages.barrier_tops(self) -> [Int] {
 spec fn Blockages.is_valid(self) -> Bool {
   @is_chain()
     and @line_count == @longest.line_count
+    and @forgotten_at <= @updated_at
     and @barrier_count <= max_priority
     and @blocked == (if @barrier_count == 0 { 0 } else { @barriers[@barrier_count - 1].high })
     and (every at in 0..@barrier_count { @is_boundary(@barriers[at].high) })

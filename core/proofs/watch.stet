@@ -60,6 +60,17 @@ pub spec fn Watch.is_recorded(self, history: [Past], steps: Journal) -> Bool {
     }
 }
 
+// It has forgotten the waits that were served, and nothing else.
+pub spec fn Watch.is_fresh_from(self, before: Watch, cpu: Controller, steps: Journal) -> Bool {
+  @served == []
+    and @pending() == before.pending()
+    and @is_for(before.line, events.max_priority)
+    and (@kept(), @deadline()) == (before.kept(), before.deadline())
+    and @first_excerpt == before.first_excerpt
+    and @follows(cpu)
+    and @is_recorded(cpu.history, steps)
+}
+
 pub spec fn Watch.owns(self, id: Int) -> Bool { @first_excerpt <= id <= @first_excerpt + @kept() }
 
 // The excerpt that its next wait will be recorded in, if it isn't recording one now.
