@@ -16,6 +16,7 @@ pub fn carries_on_the_same(take run: Investigator, later: [Event]) -> Bool {
   var plain = copy run, fresh = run
   fresh.start_afresh()
   for event in later {
+    // Only the controller decides what's accepted, and no finding ever changes it.
     invariant fresh.is_in_step_with(plain)
 
     if not agree_on(event, edit fresh, edit plain) { return false }

@@ -19,6 +19,8 @@ fn main() {
   Console.print("{run.totals(0).requests} {run.worst_delays(0).size}")
   Console.print("{run.longest_blockages(0).size} {run.estimate(0)?.cycles else 0}")
   Console.print("{run.deadline_status(0)?.verdict else :met} {run.late_groups(0).size}")
+  run.start_afresh()
+  Console.print("{run.started_afresh_at() else 0}")
   Console.print(run.summary() + run.details(0))
 }
 END
