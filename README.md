@@ -65,6 +65,7 @@ Delay 1: 215 cycles from cycle 100, with 1 request lost
 | `estimate(line)` | The delay of a request that had arrived as the longest of those began. |
 | `deadline_status(line)` | The line's `deadline`, `verdict` and `late` count, and whether a request `is_overdue`. It's none without a deadline. |
 | `late_groups(line)` | All of the line's late delays, grouped by culprit. |
+| `start_afresh()`, `started_afresh_at()` | Forgets what has been found so far, such as a boot. The second gives the cycle at which it last did, if it has. |
 | `summary()`, `details(line)` | The findings as text. `details` can take a function that names addresses. |
 
 The estimate only knows the paths that the firmware took, so it isn't a worst-case guarantee. If its
@@ -144,6 +145,46 @@ Deadline of 100 cycles: missed, 5 late of 6 served
        12  entry to sensor
 ```
 
+## Starting afresh
+
+Firmware boots with interrupts masked, and that one blockage would set every estimate for the rest
+of the run. So start afresh once it has booted:
+
+```stet
+var investigator = Investigator([Interrupt { name: "sensor", priority: 5, deadline: 100 }])
+boot: List<Event> = [:mask(0x00, 1, level: 15), :execute(0x04, 50_000), :unmask(0x08, 1)]
+for event in boot { investigator.observe(event) }  // The estimate is 50,014, so it's at risk.
+
+investigator.start_afresh()
+investigator.observe(:execute(0x0c, 3))
+Console.print(investigator.summary())
+```
+
+```text
+Measured from cycle 50002
+interrupt  priority  requests  lost  best  mean  worst  estimate  pending for  deadline  late  verdict
+sensor            5         0     0     -     -      -        15            -       100     0      met
+```
+
+You can do that between any two events, as often as you like. Every line forgets its counts,
+histogram, worst delays, blockages, estimate, late count and groups, and all of its room for groups
+is free again. So a deadline that was `missed` can be `met`. Wherever this page speaks of the run's
+findings, it means those since the last fresh start. `details` has the same `Measured from` line,
+under its heading.
+
+The simulation carries on. Cycles are still numbered from the start of the run, masks stay open,
+handlers keep running, and the interrupts, deadlines and options are as they were.
+
+**What's still under way is kept whole,** so it can begin before the cycle that's measured from:
+
+- A pending request is still timed from when it arrived. It's counted, along with those that were
+  lost in it, and its delay is explained in full.
+- A blockage keeps its real start if it's ongoing, or if a pending request has waited in it. That
+  includes a request from the last step that you only report after starting afresh.
+
+So to be rid of the boot, start afresh when its mask is closed, and the handlers of any requests
+that waited for it have returned.
+
 ## Options and costs
 
 | Option | Default | |
@@ -178,6 +219,10 @@ but mask, interrupt or starve. To time 100 million events of each kind:
   more than 38 groups. That added about 250 ns by default, and 2 µs with 100,000 groups in use on
   each of 32 lines.
 
+Starting afresh goes through the room for delays, blockages and groups, however long the run was.
+With 32 lines that all have deadlines, it took about 50 µs by default. With room for 1,000 delays,
+1,000 blockages and 100,000 groups on each, it took 0.4 s.
+
 bench/soak.stet runs an elevator's firmware with 24 interrupts. A billion steps took 3 to 7 s on a
 noisy machine, mostly in its simulator. The whole program peaked at about 1.5 MB, and takes 2 MB
 more if Linux chooses to use a huge page. To run it:
@@ -186,18 +231,19 @@ has a deadline of 2,000 cycles. That runs 0.3% more instructions.
 
 ## What's proved, and what's only tested
 
-The claims are in latency.stet, and claims.stet defines their words. They hold after any events, and
-rely on Stet's own libraries being right.
+The claims are in latency.stet and proved.stet, and claims.stet defines their words. They hold after
+any events and fresh starts, and rely on Stet's own libraries being right.
 
 | Rule | Proved | Only tested |
 |-|-|-|
 | Delays add up | A delay's causes are each positive, and add up to its cycle count. So do the rows of its listing, which run end to end from the request. Each row, at either end, shows the step that really ran then. Any steps that are left out share one row, with their true count. At least `steps_listed` rows come before it. After it come just the last 1,024 steps, or `steps_listed` if that's fewer, and the handler's entry if there was one. | How the cycles are divided among the causes, and the causes' order. That exactly `steps_listed` steps are listed at the start. |
 | Blame is fair | A mask that's blamed for a delay has a level that blocks the interrupt's priority. If a row blames it, it was open throughout that step. If it's among the causes, it was open throughout at least one of the delay's steps. | That it's the outermost one, and that a blamed handler outranks or equals the interrupt. That a mask which is a blockage's culprit blocked the line. |
-| Merged requests are lost | `observe` gives a request to its own line and no other. If one is pending there, the new one is counted as lost, and the wait runs from the earlier time. Only the entry to that line's handler ends it. `totals` and `pending_delay` report just that. | |
+| Merged requests are lost | `observe` gives a request to its own line and no other. If one is pending there, the new one is counted as lost, and the wait runs from the earlier time. Only the entry to that line's handler ends it, and a fresh start doesn't. `totals` and `pending_delay` report just that. | |
 | The worst are kept | Every served request's latency is counted in the bucket that covers it. `worst_delays` gives waits that really were served, with the greatest lengths in order, and as many as `delays_kept` allows. | Which of two equal delays are kept, and that one isn't given twice in place of the other. A histogram's `shortest`, `longest` and `mean`. |
 | The estimate | It's at least every served delay, and at least what the delay of a request that has been waiting would be if it were accepted now. | That it's no larger than it should be, and the blockages' starts, lengths and culprits. It's also tested by replaying a run with that request added. |
 | The verdict | A line has a status just if it was given a deadline. Its late count is exactly the served delays that were longer. `is_overdue` and the verdict follow the rules above, from the line's waits and its estimate, so a line with a late delay is always `missed`. | That deadlines change no other finding. |
 | Late groups add up | The groups' counts are each positive, and add up to the line's late count, however many culprits there are. Their lost requests add up to those lost in its late delays. A group's worst is a late delay that really was served, and its causes are each positive and add up to it. A mask that's one of them, or the culprit, has a level that blocks the interrupt, and was open throughout at least one of that delay's steps. | Which cause is the culprit, which group a delay joins, and which culprits get their own. That the worst is its group's longest, and the groups' order. |
+| Starting afresh | Whatever events follow, the same ones are accepted as without it, with the same clock and the same line due. It forgets every served request, so the totals, worst delays, late count and groups above are just of those served since, or still pending. A pending request keeps its time and its lost count. If no line is due, one that isn't blocked is left with no estimate. `started_afresh_at` gives its cycle, and is none before the first. It never allocates, and always ends. | Which blockages are kept otherwise, and that a forgotten one doesn't come back. That the room for groups is free again. That it takes no more work after a run that's 50 times as long. |
 | Fixed work | `observe` never allocates, and always ends. | That its work has a limit, which the options set. test/fixed_work.sh counts the work of each kind of event. It fails if that's any greater after a run, delays and a nest of masks that are 50 times as long, whether or not they fit in a listing, or after 50 times as many culprits of late delays, or with 10 times the room for findings. Another test times out if a late delay goes through all the groups in use. |
 | Refusals | A refused event changes nothing. A request on a known line at the current cycle is accepted. While the clock has room, so is the entry that's due, or an `execute`, `sleep` or `mask` if none is. A line that's due is the most urgent one pending. | Which other events are refused, and why. That a line is due just when it isn't blocked. |
 
@@ -226,5 +272,5 @@ The text itself is tested by examples, and by a checksum of the soak's reports. 
 the soak has to give the same text, apart from what they add.
 
 The rest of the last column is tested by examples or against a plain model. Short random runs are
-compared with it after every event. Long ones give 32 lines 6,000 or 60,000 events, with waits that
-overflow the default listing, and are compared along the way and at the end.
+compared with it after every event, and some start afresh. Long ones give 32 lines 6,000 or 60,000
+events, with waits that overflow the default listing, and are compared along the way and at the end.
