@@ -461,6 +461,9 @@ pub fn Investigator.late_groups(self, line: Line) -> List<LateGroup> {
     group.blames_fairly(@interrupts[line].priority) and group.can_be_shown(@interrupts.size)
   }
 
+  // An importer's release has to find this proof afresh, and may not without these two steps.
+  prove @watches[line].late_waits() == late
+  prove @cpu.wiring.priorities[@watches[line].line] == @interrupts[line].priority
   @watches[line].late_groups(@cpu)
 }
 

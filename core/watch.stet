@@ -111,6 +111,10 @@ pub spec fn Watch.is_for(self, line: Int, priority: Int) -> Bool {
 pub spec fn Watch.kept(self) -> Int { @worst.size }
 pub spec fn Watch.deadline(self) -> Int? { @lateness?.deadline }
 
+pub spec fn Watch.late_waits(self) -> [Served] {
+  @served.filter(each => @deadline() is some(deadline) and each.cycles > deadline)
+}
+
 // Each line has `kept + 1` of the journal's excerpts, which its records pass between them.
 pub fn Watch.new(line: Line, kept: Size, take lateness: Lateness?) -> Watch {
   proved require if lateness is some(late) { late.holds([]) }
@@ -326,8 +330,17 @@ pub fn Watch.worst_delays(self, cpu: Controller, steps: Journal) -> List<Delay> 
 
 pub fn Watch.late_groups(self, cpu: Controller) -> List<LateGroup> {
   proved require @follows(cpu)
+  spec late = @late_waits()
   claim result.sum(group => group.late) == (@lateness?.late else 0)
   claim result.sum(group => group.lost) == (@lateness?.lost() else 0)
+  claim result.sum(group => group.late) == late.size
+  claim result.sum(group => group.lost) == late.sum(each => each.wait.lost)
+  claim every group in result { group.late > 0 and late.has(group.worst.served()) }
+  claim every group in result { group.worst.adds_up() and group.is_true_to(cpu.history) }
+  claim every group in result {
+    group.blames_fairly(cpu.wiring.priorities[@line])
+      and group.can_be_shown(cpu.wiring.priorities.size)
+  }
 
   @lateness?.late_groups(@line, cpu.wiring, cpu.history, @served) else []
 }
