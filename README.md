@@ -231,46 +231,55 @@ has a deadline of 2,000 cycles. That runs 0.3% more instructions.
 
 ## What's proved, and what's only tested
 
-The claims are in latency.stet and proved.stet, and claims.stet defines their words. They hold after
-any events and fresh starts, and rely on Stet's own libraries being right.
+The proofs hold after any events and fresh starts, and rely on Stet's own libraries being right. The
+claims are in latency.stet and proved.stet, and claims.stet defines their words.
+
+They cover the values that calls return. **The text of `summary` and `details` is only tested.**
+`details` is proved to be given delays that add up and only blame masks of a high enough level, but
+not to print them rightly.
 
 | Rule | Proved | Only tested |
 |-|-|-|
-| Delays add up | A delay's causes are each positive, and add up to its cycle count. So do the rows of its listing, which run end to end from the request. Each row, at either end, shows the step that really ran then. Any steps that are left out share one row, with their true count. At least `steps_listed` rows come before it. After it come just the last 1,024 steps, or `steps_listed` if that's fewer, and the handler's entry if there was one. | How the cycles are divided among the causes, and the causes' order. That exactly `steps_listed` steps are listed at the start. |
+| Delays add up | A delay's causes are each positive, and add up to its cycle count. So do the rows of its listing, which run end to end from the request. Each row shows the step that really ran then. | How the cycles are divided among the causes, and the causes' order. |
+| A long listing shows both ends | Any steps that are left out share one row, with their true count. At least `steps_listed` rows come before it. After it come just the last 1,024 steps, or `steps_listed` if that's fewer, and the handler's entry if there was one. | That exactly `steps_listed` steps are listed at the start. |
 | Blame is fair | A mask that's blamed for a delay has a level that blocks the interrupt's priority. If a row blames it, it was open throughout that step. If it's among the causes, it was open throughout at least one of the delay's steps. | That it's the outermost one, and that a blamed handler outranks or equals the interrupt. That a mask which is a blockage's culprit blocked the line. |
-| Merged requests are lost | `observe` gives a request to its own line and no other. If one is pending there, the new one is counted as lost, and the wait runs from the earlier time. Only the entry to that line's handler ends it, and a fresh start doesn't. `totals` and `pending_delay` report just that. | |
-| The worst are kept | Every served request's latency is counted in the bucket that covers it. `worst_delays` gives waits that really were served, with the greatest lengths in order, and as many as `delays_kept` allows. | Which of two equal delays are kept, and that one isn't given twice in place of the other. A histogram's `shortest`, `longest` and `mean`. |
-| The estimate | It's at least every served delay, and at least what the delay of a request that has been waiting would be if it were accepted now. | That it's no larger than it should be, and the blockages' starts, lengths and culprits. It's also tested by replaying a run with that request added. |
-| The verdict | A line has a status just if it was given a deadline. Its late count is exactly the served delays that were longer. `is_overdue` and the verdict follow the rules above, from the line's waits and its estimate, so a line with a late delay is always `missed`. | That deadlines change no other finding. |
+| Merged requests are lost | A request counts on its own line and no other. If one is pending there, the new one is counted as lost, and the wait runs from the earlier time. Only the entry to that line's handler ends the wait. `totals` and `pending_delay` report just that. | |
+| The worst are kept | Every served request's latency is counted in the bucket that covers it. `worst_delays` gives the longest delays that really were served, longest first, and as many as `delays_kept` allows. | Which of two equal delays is kept, and that one isn't given twice in place of the other. A histogram's `shortest`, `longest` and `mean`. |
+| The estimate | It's never less than a served delay. Nor is it less than the delay of a request that has been waiting, were that accepted now. | **That it covers a blockage in which no request waited,** and that it's no larger than it should be. The blockages' starts, lengths and culprits, and which are ongoing. |
+| The verdict | A line has a verdict just if it has a deadline. Its late count is exactly the served delays that were longer. It's `missed` just if one was late or a request is overdue. Otherwise the estimate decides between `at risk` and `met`, by the rule above. | That the estimate is right, as above, so `met` rests partly on tests. That deadlines change no other finding. |
 | Late groups add up | The groups' counts are each positive, and add up to the line's late count, however many culprits there are. Their lost requests add up to those lost in its late delays. A group's worst is a late delay that really was served, and its causes are each positive and add up to it. A mask that's one of them, or the culprit, has a level that blocks the interrupt, and was open throughout at least one of that delay's steps. | Which cause is the culprit, which group a delay joins, and which culprits get their own. That the worst is its group's longest, and the groups' order. |
-| Starting afresh | Whatever events follow, the same ones are accepted as without it, with the same clock and the same line due. It forgets every served request, so the totals, worst delays, late count and groups above are just of those served since, or still pending. A pending request keeps its time and its lost count. If no line is due, one that isn't blocked is left with no estimate. `started_afresh_at` gives its cycle, and is none before the first. It never allocates, and always ends. | Which blockages are kept otherwise, and that a forgotten one doesn't come back. That the room for groups is free again. That it takes no more work after a run that's 50 times as long. |
-| Fixed work | `observe` never allocates, and always ends. | That its work has a limit, which the options set. test/fixed_work.sh counts the work of each kind of event. It fails if that's any greater after a run, delays and a nest of masks that are 50 times as long, whether or not they fit in a listing, or after 50 times as many culprits of late delays, or with 10 times the room for findings. Another test times out if a late delay goes through all the groups in use. |
-| Refusals | A refused event changes nothing. A request on a known line at the current cycle is accepted. While the clock has room, so is the entry that's due, or an `execute`, `sleep` or `mask` if none is. A line that's due is the most urgent one pending. | Which other events are refused, and why. That a line is due just when it isn't blocked. |
+| Starting afresh leaves the simulation alone | The same events are accepted afterward as without it, with the same clock and the same line due. A pending request keeps its time and its lost count. | |
+| Starting afresh forgets | No request that was already served is left in the totals, worst delays, late count or groups. If no line is due, each line that isn't blocked has no estimate at that moment. `started_afresh_at` gives the cycle, and is none before the first fresh start. | Which blockages count afterward. A request from the last step that's reported later can bring a forgotten one back. That the room for groups is free again. |
+| Fixed work | `observe` and `start_afresh` never allocate memory, and always end. | That the options limit their work, however long the run. |
+| Refusals | A refused event changes nothing. A request on a known line at the current cycle is accepted. Until the clock runs out, so is the entry that's due, or an `execute`, `sleep` or `mask` if none is. A line that's due is the most urgent one pending. | Whether any other event is accepted, including every `unmask` and `leave`, and the reason for a refusal. That a line is due just when it isn't blocked. |
 
-The quick path for ordinary instructions is proved to do just what the full one would, and its
-cached limits are never out of date. The priorities never change.
+The shortcut that `observe` takes for ordinary instructions is proved to change no answer.
 
-**No event, question or report can panic or loop forever,** and the pool of pages never runs out.
-proved.stet asks for that proof. It has three exceptions, which are checked at run time:
+**No event, question or report can panic or loop forever,** and the room for listings never runs
+out. That's proved, with three exceptions that are checked at run time:
 
-- A caller's mistake panics: more than 32 interrupts, a number outside its type's range, or a
-  question about a line that has no interrupt.
+- A caller's mistake panics: more than 32 interrupts, a number outside its type's range, such as a
+  step of 0 cycles, or a question about a line that has no interrupt.
 - `Investigator.new` may panic if the options ask for more memory than any machine has.
 - A counter would panic if it passed 2^63.
 
 That covers this package's code. It leaves out running out of memory in `new` or a report, the
 library that lays out tables, and a function that you pass to `details`.
 
-`stet add` doesn't use the claims when it counts, so it still reports unproved guards and loops.
-Those guards stay in your build, but only the ones above can fail. Your first release proves the
-package's preconditions again, which takes a minute or two. slow/importer.sh tries that.
+`stet add` still reports unproved guards and loops, since its count doesn't use the claims. Those
+guards stay in your build, but only the ones above can fail. Your first release repeats some of the
+package's proofs, which takes a minute or two. slow/importer.sh tries that.
 
-The figures that a report shows for a delay are proved to add up, and to blame only masks of a high
-enough level. That its listings match `worst_delays` and `pending_delay` is tested on random runs.
-So is that `summary` and `details` both say "at least" just when an estimate's blockage is ongoing.
-The text itself is tested by examples, and by a checksum of the soak's reports. With deadlines,
-the soak has to give the same text, apart from what they add.
+The rest is tested in these ways:
 
-The rest of the last column is tested by examples or against a plain model. Short random runs are
-compared with it after every event, and some start afresh. Long ones give 32 lines 6,000 or 60,000
-events, with waits that overflow the default listing, and are compared along the way and at the end.
+- **Findings** are tested by examples and against a plain model. Short random runs are compared with
+  it after every event, and some start afresh. Long ones give 32 lines 6,000 or 60,000 events, with
+  waits that overflow the default listing. The estimate is also tested by replaying a run with a
+  request added at the start of its blockage.
+- **Reports** are tested by examples, and by a checksum of the soak's reports. Deadlines may only
+  add to that text. Random runs check that listings match `worst_delays` and `pending_delay`, and
+  that both reports say "at least" just when an estimate's blockage is ongoing.
+- **Work** is counted by test/fixed_work.sh. Neither an event nor a fresh start may take more after
+  50 times as long a run, delays and nest of masks, or 50 times as many culprits of late delays. An
+  event may take no more with 10 times the room for findings. Another test times out if a late delay
+  goes through all the groups in use.
