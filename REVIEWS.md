@@ -56,3 +56,68 @@ in NOTES.md.
    again, and the sensor goes from `met` to `at risk`.
 4. **A line can be `met` while it loses requests.** After 0x04 (50), sensor requests at cycles 1, 20
    and 40, and its entry, 2 of its 3 requests are lost and it's `met`.
+
+## 2027-01-08, second review, at 4eb6982
+
+One new bug was found, in speed. No wrong answer or report was found. The first review's bug is
+still there: its input B gives the same 50,036.
+
+### What was tried
+
+This looked where the first review didn't, again through programs that import the package.
+
+- **The reports' text,** against a new model in Python that writes `summary` and `details` in full.
+  That covered every run of up to 6 events and fresh starts, from a small set of steps on two lines
+  (594,546 reports), and 2,500 random runs. Those had named addresses, options of 0, refusals and
+  their wording, and going back to a `copy` of the investigator. All agreed, leaving aside the order
+  of equal causes. The mean rounds a half up.
+- **Other builds.** Long runs work in an importer's tests, `stet run` and `--dev` build.
+  slow/importer.sh passes.
+- **Programs that never start afresh.** The soak prints the same text as before the ticket, and the
+  benchmark's times are the same, within this machine's noise.
+- **Costs,** changing one thing at a time: the room for blockages, the code's addresses, and asking
+  for the verdict after every step, which took about 160 ns by default. Peak memory didn't grow
+  over 30 million events, with or without fresh starts.
+
+### Bugs
+
+**1. With `blockages_kept` raised, ordinary instructions can be hundreds of times slower for the
+whole run, depending on where the code is in memory.**
+
+- **Input:** 32 lines, with priorities of 1 + line % 15. The firmware loops over two routines, one at
+  address 0 and one at B. Each is N `execute`s of 2 cycles, 4 bytes apart. There are no masks or
+  requests. Give it 20 million events, in a program made by `stet build`.
+- **Right answer:** under a second, wherever the second routine is. Rule 6 in NOTES.md gives an
+  event a small fixed amount of work. README.md names four kinds of step that cost more, and after
+  the first time round the loop, none of these is one. `longest_blockages` is the same then as at
+  the end, on every line. The owner allowed a cost for keeping one more, but no more are kept.
+- **What it did:** it took up to nearly 5 minutes.
+
+  | `blockages_kept` | N | B | Time | An event |
+  |-|-|-|-|-|
+  | 4 | 450 | 0x37000 | 0.04 s | 2 ns |
+  | 1,000 | 450 | 0x38000 | 0.5 s | 26 ns |
+  | 1,000 | 450 | 0x37000 | **288 s** | 14,400 ns |
+  | 100 | 45 | 0x10000 | 0.4 s | 19 ns |
+  | 100 | 45 | 0xf000 | **24 s** | 1,200 ns |
+
+  With only 3 lines, the third row took 28 s. Those two addresses were picked to be bad, but a
+  milder form is usual. With 1,000 kept, 20 random layouts of 900 instructions took 57 to 498 ns an
+  event, and evenly spaced ones took 24. It wasn't seen with the default of 4, or in the soak's
+  larger firmware with up to 1,000 kept.
+
+### For the owner to decide
+
+These follow README.md, but could mislead a user. The lines are those of the first review.
+
+1. **A storm of short handlers is blamed on something else.** Mask at 0x10 (1) to level 7; 0x14 (30);
+   unmask at 0x18 (1). Then 100 times over: a motor request at the current cycle; enter motor; leave
+   at 0x84 (10). The sensor is `at risk` for "2,232 cycles from cycle 0, level 7 mask at 0x0010".
+   The mask took 32 of those and the motor 2,200, yet the sensor's details never name the motor,
+   since each run of a handler is weighed alone.
+2. **Idling under a mask counts as a blockage.** Mask at 0x10 (1) to level 15; sleep at 0x14 (10,000);
+   a sensor request at cycle 10001; unmask at 0x18 (1); enter sensor. The delay is 13, but every
+   estimate is 10,014 and the sensor is `at risk`. That's right for this controller, where a blocked
+   request doesn't end a sleep. But much real firmware idles this way, on chips where it does.
+3. **A `copy` of an investigator takes all of its room at once,** about 16 MB with 32 lines and the
+   defaults. A simulator that kept 50 checkpoints used over 800 MB. README.md doesn't mention copies.
