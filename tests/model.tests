@@ -229,12 +229,14 @@ pub fn Model.blockages(self, line: Line) -> List<Blockage> {
   })
 }
 
-// Of those that took the most cycles, the first to finish.
+// Of those that took the most cycles in all, the first to finish its last run. Any that haven't
+// finished come after those, from the outermost.
 fn Model.culprit(self, steps: [Past], line: Line) -> Cause {
-  suspects = steps.group_by(step => @blocker(step, line)).map((scope, own) => {
-    is_open = scope is some(open) and @scopes.has(open)
-    finish = if is_open { @now + 1 } else { own[own.size - 1].end }
-    (own.sum(step => step.end - step.start), finish, @blame(own[0], line))
+  suspects = steps.group_by(step => @blame(step, line)).map((cause, own) => {
+    last = own[own.size - 1]
+    depth = @scopes.find_where(scope => @blocker(last, line) == scope)
+    finish = if depth is some(outside) { @now + 1 + outside } else { last.end }
+    (own.sum(step => step.end - step.start), finish, cause)
   })
 
   suspects.sorted_by(((cycles, finish, _)) => (-cycles, finish))[0].2

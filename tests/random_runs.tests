@@ -1,5 +1,5 @@
 // Compares the package with the model, on random runs.
-import latency { Address, Deadline, Delay, Event, Interrupt, Investigator, Line, Options }
+import latency { Address, Blockage, Deadline, Delay, Event, Interrupt, Investigator, Line, Options }
 import random { Rng }
 import sim
 import ./model { Model, Wait }
@@ -236,19 +236,7 @@ test "a request that arrives as the longest blockage begins is as late as estima
   if run.lines().is_empty() { return }
   line = Line(Sim.below(run.lines().size))
   estimate = run.real.estimate(line) else return
-  start = estimate.blockage.start
-
-  var replay = Investigator(run.real.interrupts, Options { ..run.options, delays_kept: 1 })
-  var has_arrived = false
-  for event in run.trace {
-    if replay.now() == start + estimate.blockage.cycles and event is not :request(_, _) { break }
-    replay.observe(event)
-    if not has_arrived and replay.now() > start {
-      replay.observe(:request(line, start))
-      has_arrived = true
-    }
-  }
-
+  var replay = run.replay_through(estimate.blockage, line)
   expect (replay.due() == line) == not estimate.blockage.is_ongoing
   if estimate.blockage.is_ongoing { return }
   if run.real.started_afresh_at() is not none { replay.start_afresh() }  // It may have had worse.
@@ -352,6 +340,76 @@ test "the findings are right after every event, however often a run starts afres
 
     for line in run.lines() { run.expect_findings(line) }
   }
+}
+
+// Requests come so often here that a blockage has many runs of each handler. The steps are short,
+// so that suspects often tie.
+fn stormy_event(edit rng: Rng, plain: Model) -> Event {
+  if plain.due() is some(due) and rng.chance(0.8) { return :enter(due) }
+  (address, cycles) = (Address(4 * rng.below(3)), 1 + rng.below(3))
+  match rng.below(12) {
+    0..=3 => :request(rng.below(plain.priorities.size), plain.now - rng.below(2))
+    4 => :mask(address, cycles, rng.below(7))
+    5 | 6 => :unmask(address, cycles)
+    7 => :execute(address, cycles * cycles)
+    else => :leave(address, cycles)
+  }
+}
+
+// Makes the check after each event of a storm, and after each fresh start in it.
+fn through_storm(seed: u64, check: fn(Run, Line)) {
+  var rng = random.new(seed)
+  priorities = List.filled_by(2 + rng.below(4), _ => 1 + rng.below(6))
+  options = Options { entry_cycles: 1 + rng.below(3), steps_listed: 0, blockages_kept: 8 }
+  var run = Run(edit rng, priorities, options)
+  how_often = [0.0, 0.05, 0.3][rng.below(3)]
+  for _ in 0..200 {
+    if rng.chance(how_often) {
+      run.start_afresh()
+    } else {
+      run.offer(stormy_event(edit rng, run.plain))
+    }
+
+    check(run, rng.below(priorities.size))
+  }
+}
+
+test "the longest blockages are right all through a storm" (seed: u64) {
+  through_storm(seed, (run, _) => {
+    for line in run.lines() { run.expect_blockages(line) }
+  })
+}
+
+// Runs it again to the end of a blockage, with a request added as that began.
+fn Run.replay_through(self, blockage: Blockage, line: Line) -> Investigator {
+  var replay = Investigator(@real.interrupts, Options { ..@options, delays_kept: 1 })
+  var has_arrived = false
+  for event in @trace {
+    if replay.now() == blockage.start + blockage.cycles and event is not :request(_, _) { break }
+    replay.observe(event)
+    if not has_arrived and replay.now() > blockage.start {
+      replay.observe(:request(line, blockage.start))
+      has_arrived = true
+    }
+  }
+
+  replay
+}
+
+// This goes by the causes of a real delay, so it doesn't rest on the model's idea of a culprit.
+fn Run.expect_culprits_took_most(self, line: Line) {
+  for blockage in @real.longest_blockages(line) {
+    delay = @replay_through(blockage, line).pending_delay(line) else panic("it's still waiting")
+    expect delay.cycles == blockage.cycles
+    expect delay.causes.first_where(share => share.cause == blockage.culprit)?.cycles
+      == delay.causes.map(share => share.cycles).max()
+  }
+}
+
+test "nothing is to blame for more of a blockage than its culprit" (seed: u64) {
+  run = random_run(seed)
+  for line in run.lines() { run.expect_culprits_took_most(line) }
+  through_storm(seed, (stormy, line) => stormy.expect_culprits_took_most(line))
 }
 
 // Handlers come and go among the unlisted steps here, so the last rows often begin inside several.
