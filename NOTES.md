@@ -49,6 +49,8 @@ Once a program has started afresh, these are about the delays that hadn't ended 
 15. A delay that had already ended is in none of the findings after starting afresh.
 16. Starting afresh takes no memory beyond what was set aside at the start, however often it's done.
     Its time may go by that room, but not by the length of the run.
+17. No handler, mask or step is to blame for more of a blockage's cycles than its culprit. All of a
+    handler's runs in it count together, even if it's ongoing or outlives a fresh start.
 
 ## Other rules
 - A listing has a delay's first `steps_listed` steps, and its last 1,024 or `steps_listed`,
@@ -70,7 +72,8 @@ Once a program has started afresh, these are about the delays that hadn't ended 
   those that it outranks.
 - Starting afresh again at the same cycle changes nothing, even if requests were reported between.
 - `Measured from cycle 50002` has no commas, like every other cycle number.
-- If two suspects took the same number of a blockage's cycles, the first to finish is its culprit.
+- If two suspects took the same number of a blockage's cycles, the first to finish is its culprit,
+  going by a handler's last run in it. If neither has finished, it's the outer one.
 - The clock stops at cycle 2^62 - 1, and a step that would pass that is refused.
 - Options that the machine hasn't the memory for stop `Investigator.new`, before the run begins.
 - Reports show a control character in a name as U+FFFD.

@@ -101,8 +101,9 @@ the two ends, with their exact count, start and cycles. `details` gives a repeat
 same cause one row, which counts its listed runs from both ends.
 
 A **blockage** runs from one moment at which a request on the line would have been accepted to the
-next, whether or not one was waiting. Its culprit is the masked section, handler run or step that's
-to blame for the most cycles.
+next, whether or not one was waiting. Its culprit is the masked section, handler or step that's to
+blame for the most cycles. All of a handler's runs in that blockage count together, as in a delay's
+causes, so a storm of short runs is blamed on its handler.
 
 ## Deadlines
 

@@ -25,8 +25,13 @@ type Barrier {
   high: LineCount = 0,
   cause: Suspect = 0,
   context: Context = main_program,
+  is_handler: Bool = false,
   spent_before: Time = 0,
 }
+
+// The cycles that a handler had spent by the start of a stretch. Its runs in that stretch count
+// together, so they're measured from here. No mask or step can be blamed twice in one stretch.
+type Baseline { start: Time = 0, spent: Time = 0 }
 
 pub type Blockages {
   // An instruction that takes no more than this, and changes no masking, can be left out. It's 0 if
@@ -42,6 +47,10 @@ pub type Blockages {
   barriers: [Barrier; max_priority] = [Barrier {}; max_priority],
   barrier_count: Size = 0,
   longest: Leaderboard,
+
+  // For each stretch, and each handler that has returned in it. Any with another start are left
+  // over from earlier stretches, so that a new one has nothing to clear.
+  baselines: [[Baseline; max_lines + 1]; max_lines] = [[Baseline {}; max_lines + 1]; max_lines],
 
   // The last fresh start ended the stretches of the ranks from `forgotten_from` up. They're put by
   // until the next step, since a request that arrived in one may still be reported.
@@ -142,7 +151,7 @@ pub inline fn Blockages.enter(edit self, line: Line, previous: Step, cpu: Contro
   @stretches[rank] = Stretch { high, start, culprit: cause, culprit_cycles: cycles }
   @heads = proof_only(joined_from(@heads, rank))
   spent_before = cpu.ledger.spent_by(context) - cycles
-  @raise(Barrier { low: 0, high, cause, context, spent_before })
+  @raise(Barrier { low: 0, high, cause, context, is_handler: true, spent_before })
   @begin_top(cpu.now(), suspect(:entry(line)), cycles)
 }
 
@@ -161,7 +170,7 @@ pub inline fn Blockages.release(edit self, address: Address, cycles: Cycles, cpu
 
   @barrier_count -= 1
   barrier = @barriers[@barrier_count]
-  taken = barrier.cycles(cpu)
+  spent = cpu.ledger.spent_by(barrier.context)
   spec unweighed = @stretches
   var at: LineCount = barrier.low
   while at < high {
@@ -172,7 +181,9 @@ pub inline fn Blockages.release(edit self, address: Address, cycles: Cycles, cpu
         and is_among(@stretches[k].culprit, @line_count)
     }
 
-    @stretches[at].weigh(barrier.cause, taken)
+    baseline = @baseline_of(barrier, at)
+    if barrier.is_handler { @baselines[at][barrier.context] = baseline }
+    @stretches[at].weigh(barrier.cause, spent - baseline.spent)
     at = @stretch_after(at)
   }
 
@@ -206,8 +217,11 @@ pub fn Blockages.start_afresh(edit self, due_has_waited: Bool, cpu: Controller) 
     @begin_top(now, suspect(:instruction(last.address)), last.cycles)
   }
 
+  // A stretch that's recalled is split into one for each rank, so each gets its baselines.
   for rank in @blocked..@line_count {
-    @forgotten[rank] = @stretches[@stretch_of(rank, from: @blocked)]
+    at = @stretch_of(rank, from: @blocked)
+    @forgotten[rank] = @stretches[at]
+    @baselines[rank] = @baselines[at]
   }
 
   @longest.clear()
@@ -321,7 +335,12 @@ inline fn Blockages.stretch_of(self, rank: Rank, from: LineCount) -> LineCount {
   at
 }
 
-fn Barrier.cycles(self, cpu: Controller) -> Int { cpu.ledger.spent_by(@context) - @spent_before }
+// The stretch at this index blames the barrier's cause for all that its context has spent since.
+inline fn Blockages.baseline_of(self, barrier: Barrier, at: Rank) -> Baseline {
+  (start, earlier) = (@stretches[at].start, @baselines[at][barrier.context])
+  if barrier.is_handler and earlier.start == start { return earlier }
+  Baseline { start, spent: barrier.spent_before }
+}
 
 // Makes this the culprit, if it has taken more of the stretch than anything else.
 inline fn Stretch.weigh(edit self, cause: Suspect, cycles: Int) {
@@ -352,9 +371,13 @@ fn Blockages.latest_for(self, rank: Rank, cpu: Controller) -> Entry {
   claim result.cycles == if @is_stale(rank, cpu.now()) { 0 } else { cpu.now() - @start_for(rank) }
 
   if rank >= @blocked and @updated_at != cpu.now() { return Entry {} }
-  var stretch = copy @stretches[@stretch_of(rank, from: 0)]
+  at = @stretch_of(rank, from: 0)
+  var stretch = copy @stretches[at]
   for barrier in @barriers[..@barrier_count] {
-    if barrier.low <= rank < barrier.high { stretch.weigh(barrier.cause, barrier.cycles(cpu)) }
+    if barrier.low <= rank < barrier.high {
+      spent = cpu.ledger.spent_by(barrier.context)
+      stretch.weigh(barrier.cause, spent - @baseline_of(barrier, at).spent)
+    }
   }
 
   stretch.until(cpu.now())

@@ -11,7 +11,7 @@ pub type BlockageCount = Size where it >= 1
 pub data Blockage {
   start: Int,
   cycles: Int,
-  culprit: Cause,    // The one masked section, handler run or step that took the most of them.
+  culprit: Cause,    // The one masked section, handler or step that took the most of them.
   is_ongoing: Bool,  // If it is, `cycles` is its length so far.
 }
 
