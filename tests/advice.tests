@@ -1,0 +1,65 @@
+// Following README.md's advice on when to start afresh gets rid of the boot.
+import latency { Event }
+import ./hoist { go_on, motor, sensor, timer, with_deadline }
+import ./model { Model }
+
+const boot: List<Event> = [:mask(0x00, 1, level: 15), :execute(0x04, 50_000), :unmask(0x08, 1)]
+const timer_run: List<Event> = [:enter(timer), :leave(0x84, 10)]
+
+// README.md's advice, for the moment before the `next` event.
+fn is_advised(plain: Model, _next: Event) -> Bool {
+  waited = plain.waits.filter(wait => wait.start() < 50_002)
+  have_returned = plain.scopes.is_empty() and waited.all(wait => wait.served_at is not none)
+  plain.now >= 50_002 and (waited.is_empty() or have_returned)
+}
+
+// Tries starting afresh at each moment of this trace at which that's advised.
+fn expect_advice_works(trace: [Event]) {
+  events = trace + [:execute(0x0c, 3)]
+  var plain = Model { priorities: [5, 9, 12], entry_cycles: 12 }, tries = 0
+  for at, event in events {
+    if at > 0 and is_advised(plain, event) {
+      var run = with_deadline(100)
+      go_on(edit run, events[..at])
+      run.start_afresh()
+      go_on(edit run, events[at..])
+      expect run.deadline_status(sensor)?.verdict == :met
+      tries += 1
+    }
+
+    plain.observe(event)
+  }
+
+  expect tries > 0
+}
+
+test "the boot is forgotten if a request arrives as it ends" {
+  expect_advice_works(boot + [:request(timer, 50_002)] + timer_run)
+}
+
+test "the boot is forgotten if a request arrives in its last step" {
+  expect_advice_works(boot + [:request(timer, 50_001)] + timer_run)
+}
+
+test "the boot is forgotten if a request arrives in the handler of one that waited for it" {
+  motor_run: List<Event> = [:request(motor, 50_020), :enter(motor), :leave(0x84, 10)]
+  expect_advice_works(boot[..2] + [:request(timer, 1000)] + boot[2..] + timer_run + motor_run)
+}
+
+test "only what follows the fresh start is left once that request's handler has returned" {
+  var run = with_deadline(100)
+  go_on(edit run, boot + [:request(timer, 50_002)] + timer_run)
+  run.start_afresh()
+  run.observe(:execute(0x0c, 3))
+  expect run.longest_blockages(sensor).map(found => (found.cycles, found.start)) == [(3, 50_024)]
+  expect run.estimate(sensor)?.cycles == 15 and run.deadline_status(sensor)?.verdict == :met
+}
+
+test "the boot is kept by starting afresh while a line is due" {
+  var run = with_deadline(100)
+  go_on(edit run, boot + [:request(timer, 50_002)])
+  run.start_afresh()
+  go_on(edit run, timer_run)
+  expect run.estimate(sensor)?.cycles == 50_036
+  expect run.deadline_status(sensor)?.verdict == :at_risk
+}
