@@ -1,10 +1,14 @@
 // Following README.md's advice on when to start afresh gets rid of the boot.
-import latency { Event }
+import latency { Event, Investigator, Line, Options }
+import random { Rng }
 import ./hoist { go_on, motor, sensor, timer, with_deadline }
 import ./model { Model }
+import ./random_runs { random_event }
 
 const boot: List<Event> = [:mask(0x00, 1, level: 15), :execute(0x04, 50_000), :unmask(0x08, 1)]
 const timer_run: List<Event> = [:enter(timer), :leave(0x84, 10)]
+
+fn plain_hoist() -> Model { Model { priorities: [5, 9, 12], entry_cycles: 12 } }
 
 // README.md's advice, for the moment before the `next` event.
 fn is_advised(plain: Model, _next: Event) -> Bool {
@@ -16,9 +20,9 @@ fn is_advised(plain: Model, _next: Event) -> Bool {
 // Tries starting afresh at each moment of this trace at which that's advised.
 fn expect_advice_works(trace: [Event]) {
   events = trace + [:execute(0x0c, 3)]
-  var plain = Model { priorities: [5, 9, 12], entry_cycles: 12 }, tries = 0
+  var plain = plain_hoist(), tries = 0
   for at, event in events {
-    if at > 0 and is_advised(plain, event) {
+    if is_advised(plain, event) {
       var run = with_deadline(100)
       go_on(edit run, events[..at])
       run.start_afresh()
@@ -62,4 +66,41 @@ test "the boot is kept by starting afresh while a line is due" {
   go_on(edit run, timer_run)
   expect run.estimate(sensor)?.cycles == 50_036
   expect run.deadline_status(sensor)?.verdict == :at_risk
+}
+
+// The boot, and then some random events.
+fn random_trace(edit rng: Rng) -> List<Event> {
+  var plain = plain_hoist(), trace = boot
+  for event in boot { plain.observe(event) }
+  while trace.size < 200 {
+    event = random_event(edit rng, plain)
+    if not plain.allows(event) { continue }
+    plain.observe(event)
+    trace.push(event)
+  }
+
+  trace
+}
+
+// The cycles at which all of the delays and blockages in a line's findings begin.
+fn beginnings(run: Investigator, line: Line) -> List<Int> {
+  var cycles = run.longest_blockages(line).map(blockage => blockage.start)
+  cycles.append(run.worst_delays(line).map(delay => delay.requested_at))
+  cycles.append(run.late_groups(line).map(group => group.worst.requested_at))
+  if run.pending_delay(line) is some(delay) { cycles.push(delay.requested_at) }
+  cycles
+}
+
+test "after starting afresh as advised, no delay or blockage begins before that cycle" (seed: u64) {
+  var rng = random.new(seed), plain = plain_hoist()
+  var run = with_deadline(12, Options { delays_kept: 8, blockages_kept: 8 }, motor_deadline: 1)
+  for event in random_trace(edit rng) {
+    if is_advised(plain, event) and rng.chance(0.5) { run.start_afresh() }
+    run.observe(event)
+    plain.observe(event)
+    fresh_start = run.started_afresh_at() else continue
+    for line in [sensor, motor, timer] {
+      expect beginnings(run, line).filter(cycle => cycle < fresh_start) == []
+    }
+  }
 }

@@ -9,7 +9,7 @@ data Run { real: Investigator, plain: Model, options: Options, trace: List<Event
 fn Run.lines(self) -> List<Line> { List.filled_by(@plain.priorities.size, line => Line(line)) }
 
 // Any event at all, whether or not it's possible now. There are few addresses, so that they repeat.
-fn random_event(edit rng: Rng, plain: Model) -> Event {
+pub fn random_event(edit rng: Rng, plain: Model) -> Event {
   if plain.due() is some(due) and rng.chance(0.6) { return :enter(due) }
   address = Address(4 * rng.below(6))
   cycles = 1 + rng.below(if rng.chance(0.1) { 300 } else { 3 })
