@@ -1,15 +1,7 @@
 # Notes
 
 ## Open questions
-The ticket for starting afresh doesn't say what becomes of things that are still under way. For now
-they're kept whole, so a program that starts afresh too early still sees its boot.
-- **Should a request that's pending be measured from before the fresh start?** It is, with the
-  requests that merged into it, since rules 3, 4 and 11 outrank "forgets the counts". So one that
-  waited through the boot makes its line `missed`, unless it's served before starting afresh.
-- **Should an ongoing blockage count from its real start, or only from the fresh start?** It counts
-  from its real start. Rule 5 needs that if a request is waiting in it. If none is, cutting it short
-  would follow the ticket's "forgets" more closely, but could call a line `met` in the middle of a
-  blockage that's longer than its deadline.
+There are none.
 
 ## Decided by the owner
 - **The invented controller** is the one that README.md defines. A trace that it couldn't have
@@ -23,6 +15,9 @@ they're kept whole, so a program that starts afresh too early still sees its boo
   proportion to those already kept.
 - **A step of 0 cycles** panics as a caller's mistake, and **a slow wake from `sleep`** is refused.
 - **An importer's first release** may spend a minute or two proving.
+- **A request that's pending at a fresh start** is kept whole, with its lost requests.
+- **A blockage that's ongoing at a fresh start** keeps its real start even if nothing waits in it,
+  since a false `met` is worse than an old estimate.
 
 ## Rules that must always hold
 Once a program has started afresh, these are about the delays that hadn't ended by then.
@@ -51,6 +46,8 @@ Once a program has started afresh, these are about the delays that hadn't ended 
     Its time may go by that room, but not by the length of the run.
 17. No handler, mask or step is to blame for more of a blockage's cycles than its culprit. All of a
     handler's runs in it count together, even if it's ongoing or outlives a fresh start.
+18. After starting afresh as README.md advises, no delay or blockage in the findings begins before
+    that cycle.
 
 ## Other rules
 - A listing has a delay's first `steps_listed` steps, and its last 1,024 or `steps_listed`,

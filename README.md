@@ -183,8 +183,15 @@ handlers keep running, and the interrupts, deadlines and options are as they wer
 - A blockage keeps its real start if it's ongoing, or if a pending request has waited in it. That
   includes a request from the last step that you only report after starting afresh.
 
-So to be rid of the boot, start afresh when its mask is closed, and the handlers of any requests
-that waited for it have returned.
+**So to be rid of the boot, start afresh when all of these hold:**
+
+- The last step's requests have all been reported.
+- No mask is open.
+- No handler is running.
+- No line is `due()`.
+
+Then no delay or blockage in the findings begins before that cycle. At any other moment, some of the
+boot may be kept.
 
 ## Options and costs
 

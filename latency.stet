@@ -270,7 +270,9 @@ inline fn quick_limits(cpu: Controller, steps: Journal, blocking: Blockages) -> 
 }
 
 // Forgets what has been found so far, on every line, while the simulation carries on. A request
-// that's pending is kept whole, and so is a blockage that's ongoing or that it has waited in.
+// that's pending is kept whole, and so is a blockage that's ongoing or that it has waited in. To
+// keep nothing, call this when the last step's requests have all been reported, no mask is open,
+// no handler is running and no line is due.
 pub fn Investigator.start_afresh(edit self) {
   claim @is_in_step_with(old self) and @now() == (old self).now() and @due() == (old self).due()
   claim @started_afresh_at() == @now()

@@ -11,10 +11,9 @@ const timer_run: List<Event> = [:enter(timer), :leave(0x84, 10)]
 fn plain_hoist() -> Model { Model { priorities: [5, 9, 12], entry_cycles: 12 } }
 
 // README.md's advice, for the moment before the `next` event.
-fn is_advised(plain: Model, _next: Event) -> Bool {
-  waited = plain.waits.filter(wait => wait.start() < 50_002)
-  have_returned = plain.scopes.is_empty() and waited.all(wait => wait.served_at is not none)
-  plain.now >= 50_002 and (waited.is_empty() or have_returned)
+fn is_advised(plain: Model, next: Event) -> Bool {
+  has_booted = plain.now > 0
+  has_booted and next is not :request(_, _) and plain.scopes.is_empty() and plain.due() is none
 }
 
 // Tries starting afresh at each moment of this trace at which that's advised.
