@@ -3,7 +3,7 @@ import latency { Event, Investigator, Line, Options }
 import random { Rng }
 import ./hoist { go_on, motor, sensor, timer, with_deadline }
 import ./model { Model }
-import ./random_runs { random_event }
+import ./random_events { random_event }
 
 const boot: List<Event> = [:mask(0x00, 1, level: 15), :execute(0x04, 50_000), :unmask(0x08, 1)]
 const timer_run: List<Event> = [:enter(timer), :leave(0x84, 10)]

@@ -3,28 +3,11 @@ import latency { Address, Blockage, Deadline, Delay, Event, Interrupt, Investiga
 import random { Rng }
 import sim
 import ./model { Model, Wait }
+import ./random_events { random_event, stormy_event }
 
 data Run { real: Investigator, plain: Model, options: Options, trace: List<Event> }
 
 fn Run.lines(self) -> List<Line> { List.filled_by(@plain.priorities.size, line => Line(line)) }
-
-// Any event at all, whether or not it's possible now. There are few addresses, so that they repeat.
-pub fn random_event(edit rng: Rng, plain: Model) -> Event {
-  if plain.due() is some(due) and rng.chance(0.6) { return :enter(due) }
-  address = Address(4 * rng.below(6))
-  cycles = 1 + rng.below(if rng.chance(0.1) { 300 } else { 3 })
-  line = rng.below(min(plain.priorities.size + 1, 32))
-  match rng.below(22) {
-    0..=2 => :request(line, plain.now - rng.below(plain.now - plain.last_step_start() + 1))
-    3 => :request(line, plain.now + 1 - rng.below(6))
-    4..=6 => :mask(address, cycles, rng.below(16))
-    7..=10 => :unmask(address, cycles)
-    11..=15 => :leave(address, cycles)
-    16 => :enter(line)
-    17 => :sleep(address, cycles)
-    else => :execute(address, cycles)
-  }
-}
 
 // An instruction that usually follows the one at this address, but may be anywhere and very slow.
 fn next_instruction(edit rng: Rng, edit address: Address) -> Event {
@@ -339,20 +322,6 @@ test "the findings are right after every event, however often a run starts afres
     }
 
     for line in run.lines() { run.expect_findings(line) }
-  }
-}
-
-// Requests come so often here that a blockage has many runs of each handler. The steps are short,
-// so that suspects often tie.
-fn stormy_event(edit rng: Rng, plain: Model) -> Event {
-  if plain.due() is some(due) and rng.chance(0.8) { return :enter(due) }
-  (address, cycles) = (Address(4 * rng.below(3)), 1 + rng.below(3))
-  match rng.below(12) {
-    0..=3 => :request(rng.below(plain.priorities.size), plain.now - rng.below(2))
-    4 => :mask(address, cycles, rng.below(7))
-    5 | 6 => :unmask(address, cycles)
-    7 => :execute(address, cycles * cycles)
-    else => :leave(address, cycles)
   }
 }
 
