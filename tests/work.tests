@@ -1,5 +1,10 @@
 // The runs in which test/fixed_work.sh counts the work of each kind of event.
-import latency { Address, BlockageCount, Deadline, Interrupt, Investigator, Options }
+import latency {
+  Address, BlockageCount, Cycles, Deadline, Interrupt, Investigator, Level, Line, Options,
+  max_lines,
+}
+import random
+import ./hoist { go_on }
 
 const line_count = 8
 
@@ -117,4 +122,48 @@ test "a run with very many groups is still quick" {
 test "a line with no deadline sets aside no room for groups" {
   run = all_lines(Options { groups_kept: 1 << 56 })
   expect run.late_groups(0).is_empty()
+}
+
+// A masked section at any address, and perhaps a handler after it.
+data Episode { address: Address, cycles: [Cycles; 3], level: Level, line: Line? }
+
+fn random_episodes(seed: u64) -> List<Episode> {
+  var rng = random.new(seed)
+  List.filled_by(300, _ => Episode {
+    address: Address.wrap(rng.next() >> rng.between(32, 48)),
+    cycles: [1 + rng.below(3), 1 + rng.below(40), 1 + rng.below(3)],
+    level: rng.below(16),
+    line: if rng.chance(0.2) { rng.below(max_lines) } else { none },
+  })
+}
+
+// It ends with a sleep, so its blockages are the same whatever runs next. Once it has been played,
+// playing it again changes none of those that are kept.
+fn play(edit run: Investigator, episode: Episode) {
+  (address, cycles) = (episode.address, episode.cycles)
+  run.observe(:mask(address, cycles[0], episode.level))
+  run.observe(:execute(address +% 4, cycles[1]))
+  run.observe(:unmask(address +% 8, cycles[2]))
+  if episode.line is some(line) {
+    go_on(edit run, [:request(line, run.now()), :enter(line), :leave(24, 1)])
+  }
+
+  run.observe(:sleep(0, 1))
+}
+
+fn after_playing(episodes: [Episode], kept: BlockageCount) -> Investigator {
+  interrupts = List.filled_by(max_lines, line => Interrupt { name: "", priority: 1 + line % 15 })
+  var run = Investigator(interrupts, Options { delays_kept: 0, blockages_kept: kept })
+  for episode in episodes { play(edit run, episode) }
+  run
+}
+
+test "playing episodes again changes no kept blockage" {
+  episodes = random_episodes(1)
+  before = after_playing(episodes, each(4, 1000))
+  var run = copy before
+  for episode in episodes { play(edit run, episode) }
+  for line in 0..max_lines {
+    expect run.longest_blockages(line) == before.longest_blockages(line)
+  }
 }
