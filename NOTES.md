@@ -48,6 +48,8 @@ Once a program has started afresh, these are about the delays that hadn't ended 
     handler's runs in it count together, even if it's ongoing or outlives a fresh start.
 18. After starting afresh as README.md advises, no delay or blockage in the findings begins before
     that cycle.
+19. A step that changes no kept blockage takes little work, wherever the code lies and however many
+    are kept.
 
 ## Other rules
 - A listing has a delay's first `steps_listed` steps, and its last 1,024 or `steps_listed`,

@@ -219,13 +219,20 @@ but mask, interrupt or starve. To time 100 million events of each kind:
 `stet build bench/main.stet -o tmp/bench && tmp/bench 100`. Four kinds of step cost more:
 
 - During a long wait, one in 256 packs the steps before it.
-- One that ends a blockage worth keeping is offered to each line, and goes through those that are
-  kept already. That took 300 ns by default, and 80 µs with 1,000 kept for each of 32 lines.
+- One that ends a blockage worth keeping, for a new culprit or as a culprit's longest, goes through
+  those that are kept already. That took 300 ns by default, and 50 to 80 µs with 1,000 kept for each
+  of 32 lines.
 - An entry that ends one of the worst delays goes through those that are kept already. That took
   30 µs with 1,000 kept. So `delays_kept` isn't a way to log every delay of a long run.
 - An entry that ends a late delay finds its culprit and its group, in a search that never passes
   more than 38 groups. That added about 250 ns by default, and 2 µs with 100,000 groups in use on
   each of 32 lines.
+
+A step that changes no kept blockage takes little work, wherever the code lies and however many are
+kept. At worst, each blockage that it ends takes a binary search, and a few comparisons for each
+line. With 1,000 kept for each of 32 lines, a loop of 900 instructions took about 20 ns an event,
+and under 100 ns at addresses that were picked to be bad. To time 20 million of those events:
+`stet build bench/loop.stet -o tmp/loop && tmp/loop 1000 450 $((0x37000))`.
 
 Starting afresh goes through the room for delays, blockages and groups, however long the run was.
 With 32 lines that all have deadlines, it took about 50 µs by default. With room for 1,000 delays,

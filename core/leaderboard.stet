@@ -1,12 +1,17 @@
 // Keeps each rank's longest blockages, one for each culprit, and says which are too short to
 // matter.
+import hint
 import ./controller { Mask }
 import ./delay { Cause }
 import ./events { Address, Level, Line, max_lines }
+import ./holdings { Holdings, Ranks, only }
 import ./ledger { Time }
 import ./wiring { LineCount, Rank }
 
 pub type BlockageCount = Size where it >= 1
+
+// Going through this many entries for each rank is quicker than keeping an index of them.
+const few_kept = 4
 
 pub data Blockage {
   start: Int,
@@ -62,6 +67,9 @@ pub type Leaderboard {
   // A cache, so that a culprit which recurs isn't offered to each rank every time. Up to `kept`
   // culprits can recur for a rank without being too short, so its size goes by that.
   offers: List<Offer>,
+
+  // When that cache misses, this spares each rank a search of its entries, unless they'll change.
+  holdings: Holdings?,
 }
   claim @entries.size == @line_count and @offers.size > 0
   claim every longest in @entries { longest.size == @kept and has_longest_first(longest) }
@@ -82,9 +90,20 @@ pub type Leaderboard {
       if offer.covers(rank) { offer.cycles <= longest[0].cycles }
     }
   }
+  claim every rank, longest in @entries {
+    if @holdings is some(holdings) { holdings.are_within(rank, longest[0].cycles) }
+  }
 
 spec fn has_longest_first(entries: [Entry]) -> Bool {
   every entry in entries { entry.cycles <= entries[0].cycles }
+}
+
+// A rank's entries are those from `before`, and perhaps this one, and the longest is still first.
+spec fn has_taken(longest: [Entry], before: [Entry], entry: Entry, is_offered: Bool) -> Bool {
+  longest.size == before.size > 0
+    and has_longest_first(longest)
+    and longest[0].cycles == max(before[0].cycles, if is_offered { entry.cycles } else { 0 })
+    and every kept in longest { kept == entry or before.has(kept) }
 }
 
 spec fn Offer.covers(self, rank: Int) -> Bool {
@@ -105,6 +124,7 @@ pub fn Leaderboard.new(line_count: LineCount, kept: BlockageCount) -> Leaderboar
     kept,
     entries: List.filled(line_count, List.filled(kept, Entry {})),
     offers: List.filled(max_lines * kept, Offer {}),
+    holdings: if kept > few_kept { Holdings(line_count * kept) } else { none },
   }
 
   board.find_shortest()
@@ -119,6 +139,7 @@ pub fn Leaderboard.clear(edit self) {
   @shortest_below.fill(0)
   for edit longest in @entries { longest.fill(Entry {}) }
   @offers.fill(Offer {})
+  if edit @holdings is some(holdings) { holdings.clear() }
   @find_shortest()
 }
 
@@ -151,35 +172,79 @@ fn Leaderboard.offer_to_each(edit self, low: LineCount, high: LineCount, entry: 
     @record(rank) == max((old self).record(rank), if low <= rank < high { entry.cycles } else { 0 })
   }
 
+  hint.no_inline()  // The cache usually spares this, and its callers are quicker without it.
   var has_changed = false
-  for rank in low..high {
-    if keep(edit @entries[rank], entry) { has_changed = true }
+  if edit @holdings is some(holdings) {
+    has_changed = keep_indexed(edit @entries, edit holdings, low, high, entry)
+  } else {
+    for rank in low..high {
+      if keep(edit @entries[rank], entry) is not none { has_changed = true }
+    }
   }
 
   if has_changed { @find_shortest() }
 }
 
+// Keeps an entry for the ranks in `low..high`, and only searches those that it will change.
+fn keep_indexed(
+  edit entries: [List<Entry>],
+  edit holdings: Holdings,
+  low: LineCount,
+  high: LineCount,
+  entry: Entry,
+) -> Bool {
+  proved require high <= entries.size <= max_lines
+  proved require every rank, longest in entries {
+    longest.size > 0 and has_longest_first(longest) and holdings.are_within(rank, longest[0].cycles)
+  }
+
+  claim every rank, longest in entries {
+    has_taken(longest, (old entries)[rank], entry, is_offered: low <= rank < high)
+      and holdings.are_within(rank, longest[0].cycles)
+  }
+
+  holders = holdings.holders_of(entry)
+  var keepers: Ranks = 0
+  for rank in low..high {
+    invariant every each, longest in entries {
+      has_taken(longest, (old entries)[each], entry, is_offered: low <= each < rank)
+        and holdings.are_within(each, longest[0].cycles)
+        and (entry.cycles <= longest[0].cycles or not has_bit(holders | keepers, each))
+    }
+
+    if (holders & only(rank)) != 0 { continue }
+    dropped = keep(edit entries[rank], entry) else continue
+    holdings.remove(dropped, rank)
+    keepers |= only(rank)
+  }
+
+  if keepers != 0 { holdings.add(entry, keepers) }
+  keepers != 0
+}
+
 // Keeps an entry if it beats its culprit's longest, or else the shortest of those that are kept.
-fn keep(edit longest: [Entry], entry: Entry) -> Bool {
+// It returns the one that was dropped for it, which may be an unused one.
+fn keep(edit longest: [Entry], entry: Entry) -> Entry? {
   proved require longest.size > 0 and has_longest_first(longest)
   claim every kept in longest { kept == entry or (old longest).has(kept) }
   claim has_longest_first(longest)
     and longest[0].cycles == max((old longest)[0].cycles, entry.cycles)
 
   last = longest.size - 1
-  if entry.cycles <= longest[last].cycles { return false }
+  if entry.cycles <= longest[last].cycles { return none }
 
   // The search ends at the first unused entry, since there may be very many.
   var at =
     longest.find_where(other => other.culprit == entry.culprit or other.cycles == 0) else last
-  if entry.cycles <= longest[at].cycles { return false }
+  dropped = longest[at]
+  if entry.cycles <= dropped.cycles { return none }
   while at > 0 and longest[at - 1].cycles < entry.cycles {
     longest[at] = longest[at - 1]
     at -= 1
   }
 
   longest[at] = entry
-  true
+  dropped
 }
 
 fn Leaderboard.find_shortest(edit self) {

@@ -20,7 +20,7 @@ fn random_options(edit rng: Rng) -> Options {
     entry_cycles: 1 + rng.below(12),
     delays_kept: rng.below(5),
     steps_listed: [0, 5, 70, 800, 4096][rng.below(5)],
-    blockages_kept: 1 + rng.below(5),
+    blockages_kept: 1 + rng.below(8),
     groups_kept: [0, 1, 2, 5, 32][rng.below(5)],
   }
 }

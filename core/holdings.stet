@@ -1,0 +1,107 @@
+// An index of the leaderboard by culprit. It says which ranks already keep a blockage that's as
+// long, without going through what each of them keeps.
+//
+// It's sorted and not hashed, so no choice of addresses can make a search slow.
+import ./leaderboard { Entry, Suspect }
+import ./ledger { Time }
+import ./wiring { Rank }
+
+// A bit for each rank.
+pub type Ranks = u64
+
+pub inline fn only(rank: Rank) -> Ranks { Ranks(1) << rank }
+
+// The ranks whose entry for this culprit has this many cycles. A rank has one entry for a culprit,
+// so no culprit has more holdings than there are ranks.
+type Holding { culprit: Suspect = 0, cycles: Time = 0, ranks: Ranks = 0 }
+
+pub type Holdings {
+  count: Size = 0,
+  holdings: List<Holding>,  // The first `count` are in use, in order of culprit and then of cycles.
+}
+  claim @count <= @holdings.size
+  claim every at in 0..@count {
+    every earlier in 0..at {
+      not @holdings[at].goes_before(@holdings[earlier].culprit, @holdings[earlier].cycles)
+    }
+  }
+
+// None of this rank's holdings is longer than this.
+pub spec fn Holdings.are_within(self, rank: Int, cycles: Int) -> Bool {
+  every at in 0..@count {
+    if has_bit(@holdings[at].ranks, rank) { @holdings[at].cycles <= cycles }
+  }
+}
+
+// It needs room for as many as the leaderboard has entries.
+pub fn Holdings.new(room: Size) -> Holdings { Holdings { holdings: List.filled(room, Holding {}) } }
+
+pub fn Holdings.clear(edit self) { @count = 0 }
+
+// The ranks that keep a blockage of this culprit that's at least as long.
+pub fn Holdings.holders_of(self, entry: Entry) -> Ranks {
+  claim every rank: Rank {
+    if has_bit(result, rank) { not @are_within(rank, entry.cycles - 1) }
+  }
+
+  var ranks: Ranks = 0
+  for holding in @holdings[@place_of(entry)..@count] {
+    if holding.culprit != entry.culprit { break }
+    ranks |= holding.ranks
+  }
+
+  ranks
+}
+
+// Each holding stands for an entry, so there's room once those that were dropped are removed.
+// That's only tested, but a holding that was left out would cost time and change no answer.
+pub fn Holdings.add(edit self, entry: Entry, ranks: Ranks) {
+  claim every rank: Rank {
+    every cycles: Int {
+      if (old self).are_within(rank, cycles)
+          and (entry.cycles <= cycles or not has_bit(ranks, rank)) {
+        @are_within(rank, cycles)
+      }
+    }
+  }
+
+  at = @place_of(entry)
+  if @is_at(at, entry) {
+    @holdings[at].ranks |= ranks
+  } else if @count < @holdings.size {
+    @holdings.copy_items(at, at + 1, @count - at)
+    @holdings[at] = Holding { culprit: entry.culprit, cycles: entry.cycles, ranks }
+    @count += 1
+  }
+}
+
+pub fn Holdings.remove(edit self, entry: Entry, rank: Rank) {
+  claim every each: Rank {
+    every cycles: Int {
+      if (old self).are_within(each, cycles) { @are_within(each, cycles) }
+    }
+  }
+
+  at = @place_of(entry)
+  if not @is_at(at, entry) { return }
+  @holdings[at].ranks &= ~only(rank)
+  if @holdings[at].ranks == 0 {
+    @count -= 1
+    @holdings.copy_items(at + 1, at, @count - at)
+  }
+}
+
+// Where this entry's holding is, or would go.
+inline fn Holdings.place_of(self, entry: Entry) -> Size {
+  @holdings[..@count].partition_point(holding => {
+    holding.goes_before(entry.culprit, entry.cycles)
+  })
+}
+
+inline fn Holding.goes_before(self, culprit: Suspect, cycles: Time) -> Bool {
+  @culprit < culprit or (@culprit == culprit and @cycles < cycles)
+}
+
+inline fn Holdings.is_at(self, at: Size, entry: Entry) -> Bool {
+  at < @count and @holdings[at].culprit == entry.culprit and @holdings[at].cycles == entry.cycles
+}
