@@ -105,6 +105,10 @@ next, whether or not one was waiting. Its culprit is the masked section, handler
 blame for the most cycles. All of a handler's runs in that blockage count together, as in a delay's
 causes, so a storm of short runs is blamed on its handler.
 
+**Idling under a mask counts as a blockage,** since a blocked request doesn't end a `sleep` here. A
+sleep of 10,000 cycles under a level 15 mask makes every estimate over 10,000. On many real chips a
+masked request does end the sleep, so these estimates are too long for firmware that idles that way.
+
 ## Deadlines
 
 Give an interrupt a deadline of 1 cycle or more, as in
@@ -210,6 +214,9 @@ for each line by default. A step usually takes under 2 bytes of that, and Linux 
 pages that get used. But it may refuse to set aside more than the machine has, and then
 `Investigator.new` runs out of memory. With 24 GB and 32 lines, a `steps_listed` of 1 million
 worked, and 10 million didn't.
+
+**A `copy` of an investigator takes all of that room at once,** used or not. That's about 16 MB with
+32 lines and the default options. Fifty copies took 790 MB, where the original took under 1 MB.
 
 A line with a deadline also has `groups_kept` + 1 groups of about 700 bytes, or 22 KB by default,
 which take memory whether or not they're used. A line without one has none.

@@ -57,6 +57,20 @@ test "a sleep only blocks the lines that are masked" {
   expect run.estimate(door)?.cycles == 1_000_013
 }
 
+test "a sleep under a mask is a blockage, even if the request that ends it hardly waits" {
+  run = after([
+    :mask(0, 1, 15),
+    :sleep(4, 10_000),
+    :request(sensor, 10_001),
+    :unmask(8, 1),
+    :enter(sensor),
+  ])
+
+  expect run.worst_delays(sensor)[0].cycles == 11
+  for line in [door, sensor, bus, brake] { expect run.estimate(line)?.blockage.start == 0 }
+  expect run.estimate(sensor)?.cycles == 10_012
+}
+
 test "a slow instruction among quick ones is the culprit, and not the short handler after it" {
   var run = after([], Options { blockages_kept: 1 })
   for _ in 0..5 { run.observe(:execute(0, 1)) }
