@@ -267,12 +267,12 @@ not to print them rightly.
 | Blame is fair | A mask that's blamed for a delay has a level that blocks the interrupt's priority. If a row blames it, it was open throughout that step. If it's among the causes, it was open throughout at least one of the delay's steps. | That it's the outermost one, and that a blamed handler outranks or equals the interrupt. That a mask which is a blockage's culprit blocked the line. |
 | Merged requests are lost | A request counts on its own line and no other. If one is pending there, the new one is counted as lost, and the wait runs from the earlier time. Only the entry to that line's handler ends the wait. `totals` and `pending_delay` report just that. | |
 | The worst are kept | Every served request's latency is counted in the bucket that covers it. `worst_delays` gives the longest delays that really were served, longest first, and as many as `delays_kept` allows. | Which of two equal delays is kept, and that one isn't given twice in place of the other. A histogram's `shortest`, `longest` and `mean`. |
-| The estimate | It's never less than a served delay. Nor is it less than the delay of a request that has been waiting, were that accepted now. | **That it covers a blockage in which no request waited,** and that it's no larger than it should be. The blockages' starts, lengths and culprits, and which are ongoing. |
+| The estimate | It's never less than a served delay. Nor is it less than the delay of a request that has been waiting, were that accepted now. | **That it covers a blockage in which no request waited,** and that it's no larger than it should be. The blockages' starts and lengths, and which are ongoing. That nothing took more of a blockage than its culprit. |
 | The verdict | A line has a verdict just if it has a deadline. Its late count is exactly the served delays that were longer. It's `missed` just if one was late or a request is overdue. Otherwise the estimate decides between `at risk` and `met`, by the rule above. | That the estimate is right, as above, so `met` rests partly on tests. That deadlines change no other finding. |
 | Late groups add up | The groups' counts are each positive, and add up to the line's late count, however many culprits there are. Their lost requests add up to those lost in its late delays. A group's worst is a late delay that really was served, and its causes are each positive and add up to it. A mask that's one of them, or the culprit, has a level that blocks the interrupt, and was open throughout at least one of that delay's steps. | Which cause is the culprit, which group a delay joins, and which culprits get their own. That the worst is its group's longest, and the groups' order. |
 | Starting afresh leaves the simulation alone | The same events are accepted afterward as without it, with the same clock and the same line due. A pending request keeps its time and its lost count. | |
-| Starting afresh forgets | No request that was already served is left in the totals, worst delays, late count or groups. If no line is due, each line that isn't blocked has no estimate at that moment. `started_afresh_at` gives the cycle, and is none before the first fresh start. | Which blockages count afterward. A request from the last step that's reported later can bring a forgotten one back. That the room for groups is free again. |
-| Fixed work | `observe` and `start_afresh` never allocate memory, and always end. | That the options limit their work, however long the run. |
+| Starting afresh forgets | No request that was already served is left in the totals, worst delays, late count or groups. If no line is due, each line that isn't blocked has no estimate at that moment. `started_afresh_at` gives the cycle, and is none before the first fresh start. | Which blockages count afterward. A request from the last step that's reported later can bring a forgotten one back. That nothing begins before a fresh start that's made as advised. That the room for groups is free again. |
+| Fixed work | `observe` and `start_afresh` never allocate memory, and always end. | That the options limit their work, however long the run. That a step which changes no kept blockage takes little. |
 | Refusals | A refused event changes nothing. A request on a known line at the current cycle is accepted. Until the clock runs out, so is the entry that's due, or an `execute`, `sleep` or `mask` if none is. A line that's due is the most urgent one pending. | Whether any other event is accepted, including every `unmask` and `leave`, and the reason for a refusal. That a line is due just when it isn't blocked. |
 
 The shortcut that `observe` takes for ordinary instructions is proved to change no answer.
@@ -297,11 +297,13 @@ The rest is tested in these ways:
 - **Findings** are tested by examples and against a plain model. Short random runs are compared with
   it after every event, and some start afresh. Long ones give 32 lines 6,000 or 60,000 events, with
   waits that overflow the default listing. The estimate is also tested by replaying a run with a
-  request added at the start of its blockage.
+  request added at the start of its blockage. So is each blockage's culprit, which has to be that
+  request's largest cause, in storms of handlers too. Other runs start afresh as advised.
 - **Reports** are tested by examples, and by a checksum of the soak's reports. Deadlines may only
   add to that text. Random runs check that listings match `worst_delays` and `pending_delay`, and
   that both reports say "at least" just when an estimate's blockage is ongoing.
 - **Work** is counted by test/fixed_work.sh. Neither an event nor a fresh start may take more after
   50 times as long a run, delays and nest of masks, or 50 times as many culprits of late delays. An
   event may take no more with 10 times the room for findings. Another test times out if a late delay
-  goes through all the groups in use.
+  goes through all the groups in use. test/repeated_work.sh limits the work of steps that change no
+  kept blockage, at random addresses with up to 1,000 kept, and test/loop.sh limits a loop's time.
