@@ -1,7 +1,9 @@
 # Notes
 
 ## Open questions
-There are none.
+- **Who is the culprit if two suspects in an ongoing blockage tie, and neither has finished?** The
+  ticket only says that the first to finish wins. It's the outer one, such as a mask that a handler
+  has interrupted.
 
 ## Decided by the owner
 - **The invented controller** is the one that README.md defines. A trace that it couldn't have
@@ -72,7 +74,7 @@ Once a program has started afresh, these are about the delays that hadn't ended 
 - Starting afresh again at the same cycle changes nothing, even if requests were reported between.
 - `Measured from cycle 50002` has no commas, like every other cycle number.
 - If two suspects took the same number of a blockage's cycles, the first to finish is its culprit,
-  going by a handler's last run in it. If neither has finished, it's the outer one.
+  going by a handler's last run in it.
 - The clock stops at cycle 2^62 - 1, and a step that would pass that is refused.
 - Options that the machine hasn't the memory for stop `Investigator.new`, before the run begins.
 - Reports show a control character in a name as U+FFFD.
