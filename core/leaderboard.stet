@@ -1,6 +1,5 @@
 // Keeps each rank's longest blockages, one for each culprit, and says which are too short to
 // matter.
-import hint
 import ./controller { Mask }
 import ./delay { Cause }
 import ./events { Address, Level, Line, max_lines }
@@ -172,7 +171,6 @@ fn Leaderboard.offer_to_each(edit self, low: LineCount, high: LineCount, entry: 
     @record(rank) == max((old self).record(rank), if low <= rank < high { entry.cycles } else { 0 })
   }
 
-  hint.no_inline()  // The cache usually spares this, and its callers are quicker without it.
   var has_changed = false
   if edit @holdings is some(holdings) {
     has_changed = keep_indexed(edit @entries, edit holdings, low, high, entry)
