@@ -1,5 +1,6 @@
 import latency { Cause, Investigator, Line, Mask, Options }
 import ./elevator { after, brake, bus, door, sensor }
+import ./hoist
 
 fn longest(run: Investigator, line: Line) -> List<(Int, Int, Cause)> {
   run.longest_blockages(line).map(found => (found.start, found.cycles, found.culprit))
@@ -44,6 +45,28 @@ test "a culprit that recurs is listed once" {
   )
 
   expect longest(run, sensor) == [(50, 60, :instruction(0)), (117, 9, :instruction(8))]
+}
+
+// The leaderboard only has an index if it keeps more than 4.
+test "room for one more blockage only adds the next longest" {
+  kept = each(4, 5)
+  var run = hoist.with_deadline(100, Options { blockages_kept: kept })
+  hoist.go_on(edit run, [
+    :execute(0x20, 5),
+    :execute(0x24, 9),
+    :execute(0x28, 7),
+    :execute(0x2c, 9),
+  ])
+  hoist.go_on(edit run, [:execute(0x30, 6), :execute(0x34, 8), :execute(0x20, 10)])
+  expected: List<(Int, Int, Cause)> = [
+    (44, 10, :instruction(0x20)),
+    (5, 9, :instruction(0x24)),
+    (21, 9, :instruction(0x2c)),
+    (36, 8, :instruction(0x34)),
+    (14, 7, :instruction(0x28)),
+  ]
+
+  expect longest(run, hoist.sensor) == expected[..kept]
 }
 
 test "a mask that's never closed counts, and is marked as ongoing" {

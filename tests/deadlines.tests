@@ -37,6 +37,16 @@ test "a request is overdue once its entry can't end in time, and late once it's 
   expect_status(run, :missed, late: 1)
 }
 
+test "a line can meet its deadline while it loses requests" {
+  var run = with_deadline(100)
+  go_on(edit run, [:execute(0x04, 50), :request(sensor, 1), :request(sensor, 20)])
+  go_on(edit run, [:request(sensor, 40), :enter(sensor)])
+  totals = run.totals(sensor)
+  expect totals.requests == 3 and totals.lost == 2 and totals.latencies.longest() == 61
+  expect run.estimate(sensor)?.cycles == 62
+  expect_status(run, :met, late: 0)
+}
+
 test "with no estimate yet, the verdict goes by the entry's length" {
   expect_status(with_deadline(12), :met, late: 0)
   var run = with_deadline(11)

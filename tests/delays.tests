@@ -1,5 +1,6 @@
 import latency { Cause, Event, Interrupt, Investigator, Mask, Options, Share }
 import ./elevator { after, brake, bus, door, sensor }
+import ./hoist
 
 fn sensor_causes(trace: [Event]) -> List<(Cause, Int)> {
   after(trace).worst_delays(sensor)[0].causes.map(share => (share.cause, share.cycles))
@@ -57,6 +58,17 @@ test "a handler of the same priority is blamed, and a less urgent one only for i
   ]) == [(:handler(bus), 13), (:entry(sensor), 10)]
   expect sensor_causes([:request(door, 0), :enter(door), :request(sensor, 4), :enter(sensor)])
     == [(:entry(sensor), 10), (:entry(door), 6)]
+}
+
+test "a request on a boundary waits for the next step if it's reported after that" {
+  var before = hoist.with_deadline(100), later = hoist.with_deadline(100)
+  hoist.go_on(edit before, [:execute(0x20, 5), :request(hoist.sensor, 5), :enter(hoist.sensor)])
+  expect before.worst_delays(hoist.sensor)[0].cycles == 12
+
+  hoist.go_on(edit later, [:execute(0x20, 5), :execute(0x24, 40)])
+  hoist.go_on(edit later, [:request(hoist.sensor, 5), :enter(hoist.sensor)])
+  delay = later.worst_delays(hoist.sensor)[0]
+  expect delay.cycles == 52 and delay.causes[0] == Share { cause: :instruction(0x24), cycles: 40 }
 }
 
 test "only the worst delays are kept, and the earlier one wins a tie" {

@@ -85,6 +85,17 @@ test "a handler's own entry is only the culprit if there's no other cause" {
   expect outline(run) == [(:instruction(0x20), 1, 15, 22), (:entry(sensor), 1, 12, 0)]
 }
 
+test "masks at one address are different culprits if their levels differ" {
+  var run = with_deadline(100)
+  masked(edit run, 200)
+  go_on(edit run, [:mask(0x10, 1, level: 8), :request(sensor, 225), :execute(0x14, 150)])
+  go_on(edit run, [:unmask(0x18, 1), :enter(sensor)])
+  higher = Cause.mask(Mask { address: 0x10, level: 8 })
+  expect run.longest_blockages(sensor)[..2].map(found => (found.cycles, found.start, found.culprit))
+    == [(202, 0, mask), (152, 224, higher)]
+  expect outline(run) == [(mask, 1, 213, 1), (higher, 1, 163, 225)]
+}
+
 test "the first culprits keep their groups, and the others share one that comes last" {
   run = four_culprits(Options { groups_kept: 2 })
   expect outline(run)

@@ -1,5 +1,6 @@
 import latency { Address, Event, Interrupt, Investigator, Options }
 import ./elevator { after, door, sensor }
+import ./hoist
 
 // The door's request is still pending at the end.
 fn short_run(options: Options = Options {}) -> Investigator {
@@ -27,6 +28,18 @@ test "the summary has a row for each interrupt" {
     brake             9         0     0     -     -      -           30            -
 
     """
+}
+
+test "the summary rounds a mean's half up" {
+  var run = hoist.with_deadline(100)
+  for _ in 0..3 {
+    run.observe(:request(hoist.sensor, run.now()))
+    hoist.serve_sensor(edit run)
+  }
+
+  hoist.go_on(edit run, [:request(hoist.sensor, 65), :enter(hoist.sensor)])
+  expect run.worst_delays(hoist.sensor).map(delay => delay.cycles) == [13, 12, 12, 12]
+  expect run.summary().contains("sensor            5         4     0    12  12.3     13")
 }
 
 test "the details explain a delay, with a loop folded into one row" {

@@ -68,6 +68,28 @@ test "a storm wins a tie with a mask that outlasts it" {
   expect blockages(run) == [(89, 0, :handler(motor))]
 }
 
+// The mask has taken 21 cycles, and the motor's handler has been entered inside it.
+fn interrupted_section() -> Investigator {
+  var run = with_deadline(100)
+  open_section(edit run, 21)
+  go_on(edit run, [:request(motor, 22), :enter(motor)])
+  run
+}
+
+test "of two suspects that tie and haven't finished, the outer one is the culprit" {
+  var run = interrupted_section()
+  run.observe(:execute(0x80, 9))
+  expect blockages(run) == [(43, 0, section_mask)] and is_ongoing(run)
+  run.observe(:execute(0x80, 1))
+  expect blockages(run) == [(44, 0, :handler(motor))] and is_ongoing(run)
+}
+
+test "a handler that has finished wins a tie with a mask that hasn't" {
+  var run = interrupted_section()
+  run.observe(:leave(0x84, 9))
+  expect blockages(run) == [(43, 0, :handler(motor))] and is_ongoing(run)
+}
+
 test "a handler's runs in other blockages don't count" {
   var run = with_deadline(100)
   for _ in 0..100 {
