@@ -13,10 +13,8 @@ import ./controller { Controller, Mask, Step, with_count }
 import ./events { Address, Cycles, Line, max_lines, max_priority }
 import ./leaderboard { Blockage, BlockageCount, Entry, Leaderboard, Suspect, is_among, suspect }
 import ./ledger { Context, Time, main_program }
+import ./stretch { Blame, Stretch, blame_instruction, no_culprit }
 import ./wiring { LineCount, Rank }
-
-// A blockage in progress, for the ranks from its own index up to `high`, where the next one is.
-type Stretch { high: LineCount = 0, start: Time = 0, culprit: Suspect = 0, culprit_cycles: Int = 0 }
 
 // An open mask or a running handler. The ranks in `low..high` blame it for the cycles that its
 // context spends, which leaves out those of any handler that interrupts it.
@@ -84,7 +82,7 @@ pub inline fn Blockages.execute(edit self, address: Address, cycles: Cycles, cpu
 
   if cycles <= @short_cycles { return }
   @open_from(@blocked, cpu.now() - cycles)
-  @begin_top(cpu.now(), suspect(:instruction(address)), cycles)
+  @begin_top(cpu.now(), blame_instruction(address, cycles))
 }
 
 // A sleep delays nothing, so it leaves a stretch of no cycles, which only an entry can extend.
@@ -95,7 +93,7 @@ pub inline fn Blockages.sleep(edit self, cycles: Cycles, cpu: Controller) {
   claim @has_passed(old self, cycles, cpu)
 
   @open_from(@blocked, cpu.now() - cycles)
-  @begin_top(cpu.now(), 0, 0)
+  @begin_top(cpu.now(), no_culprit)
 }
 
 pub inline fn Blockages.mask(edit self, address: Address, cycles: Cycles, cpu: Controller) {
@@ -108,17 +106,17 @@ pub inline fn Blockages.mask(edit self, address: Address, cycles: Cycles, cpu: C
   (low, high) = (@blocked, cpu.blocked())
   if high == low { return @execute(address, cycles, cpu) }
   start = Time(cpu.now() - cycles)
-  culprit = suspect(:instruction(address))
+  culprit = blame_instruction(address, cycles)
   @open_from(low, start)
 
   // The lines that a new barrier blocks get a stretch of their own, so that only they can blame it.
-  @stretches[low] = Stretch { high, start, culprit, culprit_cycles: cycles }
+  @stretches[low] = Stretch { high, start, culprit }
   @heads = proof_only(joined_from(@heads, low))
   cause = suspect(:mask(Mask { address, level: cpu.level() }))
   context = cpu.ledger.running
   spent_before = cpu.ledger.spent_by(context)
   @raise(Barrier { low, high, cause, context, spent_before })
-  @begin_top(cpu.now(), culprit, cycles)
+  @begin_top(cpu.now(), culprit)
 }
 
 pub inline fn Blockages.enter(edit self, line: Line, previous: Step, cpu: Controller) {
@@ -139,20 +137,18 @@ pub inline fn Blockages.enter(edit self, line: Line, previous: Step, cpu: Contro
   (context, cycles) = (Context(line), cpu.wiring.entry_cycles)
   (rank, high) = (cpu.wiring.ranks[line], cpu.blocked())
   start = Time(cpu.now() - cycles)
-  if @updated_at != start {
-    @begin_top(start, suspect(:instruction(previous.address)), previous.cycles)
-  }
+  @catch_up(start, previous)
 
   // The ranks below this line's don't get an opening, so their stretches go on.
   @open_from(rank, start)
   @stretches[@stretch_of(rank, from: @blocked)].high = rank
 
   cause = suspect(:handler(line))
-  @stretches[rank] = Stretch { high, start, culprit: cause, culprit_cycles: cycles }
+  @stretches[rank] = Stretch { high, start, culprit: Blame { cause, cycles } }
   @heads = proof_only(joined_from(@heads, rank))
   spent_before = cpu.ledger.spent_by(context) - cycles
   @raise(Barrier { low: 0, high, cause, context, is_handler: true, spent_before })
-  @begin_top(cpu.now(), suspect(:entry(line)), cycles)
+  @begin_top(cpu.now(), Blame { cause: suspect(:entry(line)), cycles })
 }
 
 // The step is an `unmask` or a `leave`.
@@ -166,7 +162,7 @@ pub inline fn Blockages.release(edit self, address: Address, cycles: Cycles, cpu
   (low, high) = (cpu.blocked(), @blocked)
   if low == high { return @execute(address, cycles, cpu) }
   @open_from(high, cpu.now() - cycles)
-  @begin_top(cpu.now(), suspect(:instruction(address)), cycles)
+  @begin_top(cpu.now(), blame_instruction(address, cycles))
 
   @barrier_count -= 1
   barrier = @barriers[@barrier_count]
@@ -178,12 +174,12 @@ pub inline fn Blockages.release(edit self, address: Address, cycles: Cycles, cpu
     invariant every k in 0..=max_lines {
       @stretches[k].high == unweighed[k].high
         and @stretches[k].start == unweighed[k].start
-        and is_among(@stretches[k].culprit, @line_count)
+        and is_among(@stretches[k].culprit.cause, @line_count)
     }
 
     baseline = @baseline_of(barrier, at)
     if barrier.is_handler { @baselines[at][barrier.context] = baseline }
-    @stretches[at].weigh(barrier.cause, spent - baseline.spent)
+    @stretches[at].weigh(Blame { cause: barrier.cause, cycles: spent - baseline.spent })
     at = @stretch_after(at)
   }
 
@@ -212,10 +208,7 @@ pub fn Blockages.start_afresh(edit self, due_has_waited: Bool, cpu: Controller) 
 
   now = cpu.now()
   if now == @forgotten_at { return }
-  if @updated_at != now {
-    last = cpu.last_step()
-    @begin_top(now, suspect(:instruction(last.address)), last.cycles)
-  }
+  @catch_up(now, cpu.last_step())
 
   // A stretch that's recalled is split into one for each rank, so each gets its baselines.
   for rank in @blocked..@line_count {
@@ -225,7 +218,7 @@ pub fn Blockages.start_afresh(edit self, due_has_waited: Bool, cpu: Controller) 
   }
 
   @longest.clear()
-  @begin_top(now, 0, 0)
+  @begin_top(now, no_culprit)
   (@forgotten_at, @forgotten_from) = (now, @blocked)
   if cpu.due() is some(due) { @recall_below(cpu.wiring.ranks[due] + Int(due_has_waited)) }
 }
@@ -268,16 +261,27 @@ inline fn Blockages.raise(edit self, barrier: Barrier) {
   @blocked = barrier.high
 }
 
-// Begins the stretch of the ranks that aren't blocked, with the step that has just ended.
-inline fn Blockages.begin_top(edit self, now: Time, culprit: Suspect, cycles: Time) {
-  proved require cycles <= now
+// An entry or a fresh start can make the last step part of a blockage that goes on. If that step
+// was left out, this begins its stretch after all. Only a short instruction is ever left out.
+inline fn Blockages.catch_up(edit self, now: Time, last: Step) {
+  proved require @updated_at == now or last.cycles <= now
 
-  start = Time(now - cycles)
-  @stretches[@blocked] = Stretch { high: @line_count, start, culprit, culprit_cycles: cycles }
+  if @updated_at != now {
+    @begin_top(now, blame_instruction(last.address, last.cycles))
+  }
+}
+
+// Begins the stretch of the ranks that aren't blocked, with the step that has just ended. With
+// `no_culprit`, it begins now and has no cycles yet.
+inline fn Blockages.begin_top(edit self, now: Time, step: Blame) {
+  proved require 0 <= step.cycles <= now
+
+  start = Time(now - step.cycles)
+  @stretches[@blocked] = Stretch { high: @line_count, start, culprit: step }
   @heads = proof_only(joined_from(@heads, @blocked))
   @updated_at = now
   to_beat = @longest.to_beat_from(@blocked)
-  @short_cycles = if cycles <= to_beat { to_beat } else { 0 }
+  @short_cycles = if step.cycles <= to_beat { to_beat } else { 0 }
 }
 
 // Gives an opening to this rank and those above it. The caller then replaces their stretches.
@@ -342,17 +346,6 @@ inline fn Blockages.baseline_of(self, barrier: Barrier, at: Rank) -> Baseline {
   Baseline { start, spent: barrier.spent_before }
 }
 
-// Makes this the culprit, if it has taken more of the stretch than anything else.
-inline fn Stretch.weigh(edit self, cause: Suspect, cycles: Int) {
-  if cycles > @culprit_cycles { (@culprit, @culprit_cycles) = (cause, cycles) }
-}
-
-fn Stretch.until(self, now: Time) -> Entry {
-  proved require @start <= now
-
-  Entry { start: @start, cycles: now - @start, culprit: @culprit }
-}
-
 pub fn Blockages.longest_for(self, rank: Rank, cpu: Controller) -> List<Blockage> {
   proved require @follows(cpu) and rank < @line_count
   claim (result.first()?.cycles else 0) == @longest_cycles(rank, cpu.now())
@@ -376,7 +369,7 @@ fn Blockages.latest_for(self, rank: Rank, cpu: Controller) -> Entry {
   for barrier in @barriers[..@barrier_count] {
     if barrier.low <= rank < barrier.high {
       spent = cpu.ledger.spent_by(barrier.context)
-      stretch.weigh(barrier.cause, spent - @baseline_of(barrier, at).spent)
+      stretch.weigh(Blame { cause: barrier.cause, cycles: spent - @baseline_of(barrier, at).spent })
     }
   }
 

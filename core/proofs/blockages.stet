@@ -30,7 +30,7 @@ spec fn Blockages.can_recall(self) -> Bool {
       stretch = @forgotten[rank]
       @heads[rank] == @forgotten_from
         and stretch.start <= @start_for(rank) == @forgotten_at
-        and is_among(stretch.culprit, @line_count)
+        and is_among(stretch.culprit.cause, @line_count)
         and every lower in 0..rank {
           stretch.start
             >= if lower < @forgotten_from { @start_for(lower) } else { @forgotten[lower].start }
@@ -124,7 +124,7 @@ spec fn Blockages.is_valid(self) -> Bool {
     and (every rank in 0..@line_count {
       every lower in 0..rank { @start_for(lower) <= @start_for(rank) }
     })
-    and (every stretch in @stretches { is_among(stretch.culprit, @line_count) })
+    and (every stretch in @stretches { is_among(stretch.culprit.cause, @line_count) })
     and (every barrier in @barriers { is_among(barrier.cause, @line_count) })
     and @short_cycles >= 0
     and every rank in @blocked..@line_count {
