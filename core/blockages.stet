@@ -9,27 +9,13 @@
 // short instruction that changes no masking needn't be reported here at all.
 part proofs/blockages
 
+import ./barriers { Barrier, Barriers }
 import ./controller { Controller, Mask, Step, with_count }
 import ./events { Address, Cycles, Line, max_lines, max_priority }
-import ./leaderboard { Blockage, BlockageCount, Entry, Leaderboard, Suspect, is_among, suspect }
-import ./ledger { Context, Time, main_program }
+import ./leaderboard { Blockage, BlockageCount, Entry, Leaderboard, is_among, suspect }
+import ./ledger { Context, Time }
 import ./stretch { Blame, Stretch, blame_instruction, no_culprit }
 import ./wiring { LineCount, Rank }
-
-// An open mask or a running handler. The ranks in `low..high` blame it for the cycles that its
-// context spends, which leaves out those of any handler that interrupts it.
-type Barrier {
-  low: LineCount = 0,
-  high: LineCount = 0,
-  cause: Suspect = 0,
-  context: Context = main_program,
-  is_handler: Bool = false,
-  spent_before: Time = 0,
-}
-
-// The cycles that a handler had spent by the start of a stretch. Its runs in that stretch count
-// together, so they're measured from here. No mask or step can be blamed twice in one stretch.
-type Baseline { start: Time = 0, spent: Time = 0 }
 
 pub type Blockages {
   // An instruction that takes no more than this, and changes no masking, can be left out. It's 0 if
@@ -42,13 +28,8 @@ pub type Blockages {
   line_count: LineCount,
   blocked: LineCount = 0,
   stretches: [Stretch; max_lines + 1],
-  barriers: [Barrier; max_priority] = [Barrier {}; max_priority],
-  barrier_count: Size = 0,
+  barriers: Barriers = Barriers(),
   longest: Leaderboard,
-
-  // For each stretch, and each handler that has returned in it. Any with another start are left
-  // over from earlier stretches, so that a new one has nothing to clear.
-  baselines: [[Baseline; max_lines + 1]; max_lines] = [[Baseline {}; max_lines + 1]; max_lines],
 
   // The last fresh start ended the stretches of the ranks from `forgotten_from` up. They're put by
   // until the next step, since a request that arrived in one may still be reported.
@@ -147,7 +128,7 @@ pub inline fn Blockages.enter(edit self, line: Line, previous: Step, cpu: Contro
   @stretches[rank] = Stretch { high, start, culprit: Blame { cause, cycles } }
   @heads = proof_only(joined_from(@heads, rank))
   spent_before = cpu.ledger.spent_by(context) - cycles
-  @raise(Barrier { low: 0, high, cause, context, is_handler: true, spent_before })
+  @raise(Barrier { low: 0, high, cause, context, spent_before })
   @begin_top(cpu.now(), Blame { cause: suspect(:entry(line)), cycles })
 }
 
@@ -163,25 +144,7 @@ pub inline fn Blockages.release(edit self, address: Address, cycles: Cycles, cpu
   if low == high { return @execute(address, cycles, cpu) }
   @open_from(high, cpu.now() - cycles)
   @begin_top(cpu.now(), blame_instruction(address, cycles))
-
-  @barrier_count -= 1
-  barrier = @barriers[@barrier_count]
-  spent = cpu.ledger.spent_by(barrier.context)
-  spec unweighed = @stretches
-  var at: LineCount = barrier.low
-  while at < high {
-    decreases high - at
-    invariant every k in 0..=max_lines {
-      @stretches[k].high == unweighed[k].high
-        and @stretches[k].start == unweighed[k].start
-        and is_among(@stretches[k].culprit.cause, @line_count)
-    }
-
-    baseline = @baseline_of(barrier, at)
-    if barrier.is_handler { @baselines[at][barrier.context] = baseline }
-    @stretches[at].weigh(Blame { cause: barrier.cause, cycles: spent - baseline.spent })
-    at = @stretch_after(at)
-  }
+  @barriers.lower(edit @stretches, cpu.ledger)
 
   // Of the stretches that can now end, the lowest is the oldest.
   @blocked = low
@@ -214,7 +177,7 @@ pub fn Blockages.start_afresh(edit self, due_has_waited: Bool, cpu: Controller) 
   for rank in @blocked..@line_count {
     at = @stretch_of(rank, from: @blocked)
     @forgotten[rank] = @stretches[at]
-    @baselines[rank] = @baselines[at]
+    @barriers.copy_baselines(from: at, to: rank)
   }
 
   @longest.clear()
@@ -256,8 +219,7 @@ fn Blockages.recall_below(edit self, high: LineCount) {
 }
 
 inline fn Blockages.raise(edit self, barrier: Barrier) {
-  @barriers[@barrier_count] = barrier
-  @barrier_count += 1
+  @barriers.raise(barrier)
   @blocked = barrier.high
 }
 
@@ -339,13 +301,6 @@ inline fn Blockages.stretch_of(self, rank: Rank, from: LineCount) -> LineCount {
   at
 }
 
-// The stretch at this index blames the barrier's cause for all that its context has spent since.
-inline fn Blockages.baseline_of(self, barrier: Barrier, at: Rank) -> Baseline {
-  (start, earlier) = (@stretches[at].start, @baselines[at][barrier.context])
-  if barrier.is_handler and earlier.start == start { return earlier }
-  Baseline { start, spent: barrier.spent_before }
-}
-
 pub fn Blockages.longest_for(self, rank: Rank, cpu: Controller) -> List<Blockage> {
   proved require @follows(cpu) and rank < @line_count
   claim (result.first()?.cycles else 0) == @longest_cycles(rank, cpu.now())
@@ -365,13 +320,5 @@ fn Blockages.latest_for(self, rank: Rank, cpu: Controller) -> Entry {
 
   if rank >= @blocked and @updated_at != cpu.now() { return Entry {} }
   at = @stretch_of(rank, from: 0)
-  var stretch = copy @stretches[at]
-  for barrier in @barriers[..@barrier_count] {
-    if barrier.low <= rank < barrier.high {
-      spent = cpu.ledger.spent_by(barrier.context)
-      stretch.weigh(Blame { cause: barrier.cause, cycles: spent - @baseline_of(barrier, at).spent })
-    }
-  }
-
-  stretch.until(cpu.now())
+  @barriers.weighed_so_far(@stretches[at], at, cpu.ledger).until(cpu.now())
 }

@@ -23,6 +23,13 @@ pub inline fn Stretch.weigh(edit self, blame: Blame) {
   if blame.cycles > @culprit.cycles { @culprit = blame }
 }
 
+// It's as it was, except that this cause may have become its culprit.
+pub spec fn Stretch.has_weighed(self, before: Stretch, cause: Suspect) -> Bool {
+  @high == before.high
+    and @start == before.start
+    and (@culprit.cause == before.culprit.cause or @culprit.cause == cause)
+}
+
 pub fn Stretch.until(self, now: Time) -> Entry {
   proved require @start <= now
 

@@ -107,25 +107,25 @@ spec fn Blockages.is_current(self, now: Int, last_cycles: Int) -> Bool {
 spec fn Blockages.start_for(self, rank: Int) -> Int { @stretches[@heads.get(rank) else 0].start }
 
 spec fn Blockages.barrier_tops(self) -> [Int] {
-  @barriers[..min(@barrier_count, max_priority)].map(barrier => Int(barrier.high))
+  @barriers.stack[..@barriers.count].map(barrier => Int(barrier.high))
 }
 
 spec fn Blockages.is_valid(self) -> Bool {
   @is_chain()
     and @line_count == @longest.line_count
     and @forgotten_at <= @updated_at
-    and @barrier_count <= max_priority
-    and @blocked == (if @barrier_count == 0 { 0 } else { @barriers[@barrier_count - 1].high })
-    and (every at in 0..@barrier_count { @is_boundary(@barriers[at].high) })
-    and (every at in 0..@barrier_count {
-      every outer in 0..at { @barriers[outer].high <= @barriers[at].high }
+    and @blocked
+      == (if @barriers.count == 0 { 0 } else { @barriers.stack[@barriers.count - 1].high })
+    and (every at in 0..@barriers.count { @is_boundary(@barriers.stack[at].high) })
+    and (every at in 0..@barriers.count {
+      every outer in 0..at { @barriers.stack[outer].high <= @barriers.stack[at].high }
     })
     and (every rank in 0..@line_count { @start_for(rank) <= @updated_at })
     and (every rank in 0..@line_count {
       every lower in 0..rank { @start_for(lower) <= @start_for(rank) }
     })
     and (every stretch in @stretches { is_among(stretch.culprit.cause, @line_count) })
-    and (every barrier in @barriers { is_among(barrier.cause, @line_count) })
+    and (every barrier in @barriers.stack { is_among(barrier.cause, @line_count) })
     and @short_cycles >= 0
     and every rank in @blocked..@line_count {
       @short_cycles <= @longest.record(rank)
