@@ -7,7 +7,12 @@
 //
 // Nearly all of them are too short to keep. Those are never ended, but just overwritten, and a
 // short instruction that changes no masking needn't be reported here at all.
-part proofs/blockages
+//
+// This file keeps the chain, and hands the other jobs on:
+// - barriers.stet weighs masks and handlers, to find a stretch's culprit.
+// - leaderboard.stet keeps the longest of the stretches that have ended.
+// - forgetting.stet puts stretches by at a fresh start, and brings back any that are still needed.
+part forgetting, proofs/blockages
 
 import ./barriers { Barrier, Barriers }
 import ./controller { Controller, Mask, Step, with_count }
@@ -30,12 +35,7 @@ pub type Blockages {
   stretches: [Stretch; max_lines + 1],
   barriers: Barriers = Barriers(),
   longest: Leaderboard,
-
-  // The last fresh start ended the stretches of the ranks from `forgotten_from` up. They're put by
-  // until the next step, since a request that arrived in one may still be reported.
-  forgotten_at: Time = 0,
-  forgotten_from: LineCount = 0,
-  forgotten: [Stretch; max_lines] = [Stretch {}; max_lines],
+  forgotten: Forgotten = Forgotten {},
   heads: ProofOnly<List<LineCount>> = proof_only(range_list(0, max_lines).map(_ => LineCount(0))),
 }
 
@@ -150,72 +150,6 @@ pub inline fn Blockages.release(edit self, address: Address, cycles: Cycles, cpu
   @blocked = low
   is_short = cpu.now() - @stretches[low].start <= @longest.to_beat_below(high)
   @short_cycles = if is_short { min(@short_cycles, @longest.to_beat_from(low)) } else { 0 }
-}
-
-// Forgets every blockage but those that are ongoing. The rank that's due keeps its latest too, if
-// its request waited in that.
-pub fn Blockages.start_afresh(edit self, due_has_waited: Bool, cpu: Controller) {
-  spec cycles = cpu.last_step().cycles
-  spec kept = if cpu.due() is some(due) { cpu.wiring.ranks[due] + Int(due_has_waited) } else { 0 }
-  proved require @follows(cpu) and cpu.is_valid()
-  claim @follows(cpu) and @forgotten_at == cpu.now()
-  claim every rank in 0..max(@blocked, kept) {
-    @since(rank, cpu.now(), cycles) == (old self).since(rank, cpu.now(), cycles)
-  }
-
-  claim every rank in 0..@line_count { @since(rank, cpu.now(), cycles) <= cpu.now() }
-  claim if cpu.due() is none and not (old self).has_recalled(cpu.now()) {
-    not @has_recalled(cpu.now())
-      and every rank in @blocked..@line_count { @longest_cycles(rank, cpu.now()) == 0 }
-  }
-
-  now = cpu.now()
-  if now == @forgotten_at { return }
-  @catch_up(now, cpu.last_step())
-
-  // A stretch that's recalled is split into one for each rank, so each gets its baselines.
-  for rank in @blocked..@line_count {
-    at = @stretch_of(rank, from: @blocked)
-    @forgotten[rank] = @stretches[at]
-    @barriers.copy_baselines(from: at, to: rank)
-  }
-
-  @longest.clear()
-  @begin_top(now, no_culprit)
-  (@forgotten_at, @forgotten_from) = (now, @blocked)
-  if cpu.due() is some(due) { @recall_below(cpu.wiring.ranks[due] + Int(due_has_waited)) }
-}
-
-// A request from before the fresh start counts as if it had been reported first.
-pub inline fn Blockages.request(edit self, line: Line, at: Time, cpu: Controller) {
-  spec cycles = cpu.last_step().cycles
-  spec rank = cpu.wiring.ranks[line]
-  proved require @follows(cpu) and line < @line_count and cpu.now() - cycles <= at <= cpu.now()
-  proved require at == cpu.now() or rank < @blocked or cpu.last_step().kind is not :sleep
-  claim @follows(cpu) and @covers(old self, cpu.now(), cycles)
-  claim @since(rank, cpu.now(), cycles) <= at
-  claim if rank < @blocked {
-    @has_recalled(cpu.now()) == (old self).has_recalled(cpu.now())
-  }
-
-  if at < @forgotten_at { @recall_below(cpu.wiring.ranks[line] + 1) }
-}
-
-// Gives the ranks below this one the stretches that they had before the fresh start.
-fn Blockages.recall_below(edit self, high: LineCount) {
-  proved require @is_valid() and @can_recall() and high <= @line_count
-  claim @has_recalled_from(old self) and @forgotten_from == max(old @forgotten_from, high)
-
-  while @forgotten_from < high {
-    decreases high - @forgotten_from
-    invariant @has_recalled_from(old self) and @forgotten_from <= max(old @forgotten_from, high)
-
-    rank = @forgotten_from
-    @stretches[rank + 1] = @stretches[rank]
-    @stretches[rank] = Stretch { ..@forgotten[rank], high: rank + 1 }
-    @heads = proof_only(joined_from(@heads, rank + 1))
-    @forgotten_from = rank + 1
-  }
 }
 
 inline fn Blockages.raise(edit self, barrier: Barrier) {

@@ -13,27 +13,31 @@ pub spec fn Blockages.follows(self, cpu: Controller) -> Bool {
       @real_start(rank, cpu.now(), last.cycles)
         <= cpu.now() - if last.kind is :sleep and rank >= @blocked { 0 } else { last.cycles }
     })
-    and if @forgotten_at == cpu.now() {
+    and if @forgotten.at == cpu.now() {
       @can_recall()
     } else {
-      @forgotten_at <= cpu.now() - last.cycles
+      @forgotten.at <= cpu.now() - last.cycles
     }
 }
 
 // No step has run since the fresh start, and the stretches that it ended could be put back.
 spec fn Blockages.can_recall(self) -> Bool {
-  @updated_at == @forgotten_at
-    and @blocked <= @forgotten_from <= @line_count
-    and @is_boundary(@forgotten_from)
+  @updated_at == @forgotten.at
+    and @blocked <= @forgotten.low <= @line_count
+    and @is_boundary(@forgotten.low)
     and (every rank in 0..@line_count { @longest.record(rank) == 0 })
-    and every rank in @forgotten_from..@line_count {
-      stretch = @forgotten[rank]
-      @heads[rank] == @forgotten_from
-        and stretch.start <= @start_for(rank) == @forgotten_at
+    and every rank in @forgotten.low..@line_count {
+      stretch = @forgotten.stretches[rank]
+      @heads[rank] == @forgotten.low
+        and stretch.start <= @start_for(rank) == @forgotten.at
         and is_among(stretch.culprit.cause, @line_count)
         and every lower in 0..rank {
           stretch.start
-            >= if lower < @forgotten_from { @start_for(lower) } else { @forgotten[lower].start }
+            >= if lower < @forgotten.low {
+              @start_for(lower)
+            } else {
+              @forgotten.stretches[lower].start
+            }
         }
     }
 }
@@ -42,22 +46,23 @@ spec fn Blockages.can_recall(self) -> Bool {
 spec fn Blockages.has_recalled_from(self, before: Blockages) -> Bool {
   @is_valid()
     and @can_recall()
-    and @forgotten_from >= before.forgotten_from
+    and @forgotten.low >= before.forgotten.low
     and every rank in 0..@line_count {
-      is_recalled = before.forgotten_from <= rank < @forgotten_from
-      @start_for(rank) == if is_recalled { @forgotten[rank].start } else { before.start_for(rank) }
+      is_recalled = before.forgotten.low <= rank < @forgotten.low
+      @start_for(rank)
+        == if is_recalled { @forgotten.stretches[rank].start } else { before.start_for(rank) }
     }
 }
 
 // The same as `since`, had there been no fresh start at this cycle.
 spec fn Blockages.real_start(self, rank: Rank, now: Int, last_cycles: Int) -> Int {
-  is_forgotten = @forgotten_at == now and rank >= @forgotten_from
-  if is_forgotten { @forgotten[rank].start } else { @since(rank, now, last_cycles) }
+  is_forgotten = @forgotten.at == now and rank >= @forgotten.low
+  if is_forgotten { @forgotten.stretches[rank].start } else { @since(rank, now, last_cycles) }
 }
 
 // It has started afresh at this cycle, and given some rank its stretch back.
 pub spec fn Blockages.has_recalled(self, now: Int) -> Bool {
-  @forgotten_at == now and @forgotten_from > @blocked
+  @forgotten.at == now and @forgotten.low > @blocked
 }
 
 // No rank's blockage began any later or got any shorter.
@@ -89,7 +94,7 @@ pub spec fn Blockages.is_ready_for(self, cycles: Int, cpu: Controller) -> Bool {
 
 // No rank's longest blockage got shorter, and those that were blocked had no opening.
 pub spec fn Blockages.has_passed(self, before: Blockages, cycles: Int, cpu: Controller) -> Bool {
-  @follows(cpu) and @forgotten_at < cpu.now() and every rank in 0..@line_count {
+  @follows(cpu) and @forgotten.at < cpu.now() and every rank in 0..@line_count {
     @longest_cycles(rank, cpu.now()) >= before.longest_cycles(rank, cpu.now() - cycles)
       and (rank >= before.blocked or @since(rank, cpu.now(), cycles) == before.start_for(rank))
   }
@@ -113,7 +118,7 @@ spec fn Blockages.barrier_tops(self) -> [Int] {
 spec fn Blockages.is_valid(self) -> Bool {
   @is_chain()
     and @line_count == @longest.line_count
-    and @forgotten_at <= @updated_at
+    and @forgotten.at <= @updated_at
     and @blocked
       == (if @barriers.count == 0 { 0 } else { @barriers.stack[@barriers.count - 1].high })
     and (every at in 0..@barriers.count { @is_boundary(@barriers.stack[at].high) })
