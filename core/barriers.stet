@@ -3,9 +3,9 @@
 // A step doesn't visit them. Each is weighed once, by the ledger, as it's lowered. A question about
 // a stretch that's still blocked weighs them in the same way, on a copy of that stretch.
 import ./events { max_lines, max_priority }
-import ./leaderboard { Suspect }
 import ./ledger { Context, Ledger, Time, main_program }
 import ./stretch { Blame, Stretch }
+import ./suspects { Suspect }
 import ./wiring { LineCount, Rank }
 
 // An open mask or a running handler. The ranks in `low..high` blame it for the cycles that its

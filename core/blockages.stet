@@ -17,9 +17,10 @@ part forgetting, proofs/blockages
 import ./barriers { Barrier, Barriers }
 import ./controller { Controller, Mask, Step, with_count }
 import ./events { Address, Cycles, Line, max_lines, max_priority }
-import ./leaderboard { Blockage, BlockageCount, Entry, Leaderboard, is_among, suspect }
+import ./leaderboard { Blockage, BlockageCount, Entry, Leaderboard }
 import ./ledger { Context, Time }
 import ./stretch { Blame, Stretch, blame_instruction, no_culprit }
+import ./suspects { is_among, suspect }
 import ./wiring { LineCount, Rank }
 
 pub type Blockages {

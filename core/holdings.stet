@@ -2,8 +2,8 @@
 // long, without going through what each of them keeps.
 //
 // It's sorted and not hashed, so no choice of addresses can make a search slow.
-import ./leaderboard { Entry, Suspect }
 import ./ledger { Time }
+import ./suspects { Suspect }
 import ./wiring { Rank }
 
 // A bit for each rank.
@@ -39,14 +39,14 @@ pub fn Holdings.new(room: Size) -> Holdings { Holdings { holdings: List.filled(r
 pub fn Holdings.clear(edit self) { @count = 0 }
 
 // The ranks that keep a blockage of this culprit that's at least as long.
-pub fn Holdings.holders_of(self, entry: Entry) -> Ranks {
+pub fn Holdings.holders_of(self, culprit: Suspect, cycles: Time) -> Ranks {
   claim every rank: Rank {
-    if has_bit(result, rank) { not @are_within(rank, entry.cycles - 1) }
+    if has_bit(result, rank) { not @are_within(rank, cycles - 1) }
   }
 
   var ranks: Ranks = 0
-  for holding in @holdings[@place_of(entry)..@count] {
-    if holding.culprit != entry.culprit { break }
+  for holding in @holdings[@place_of(culprit, cycles)..@count] {
+    if holding.culprit != culprit { break }
     ranks |= holding.ranks
   }
 
@@ -55,35 +55,34 @@ pub fn Holdings.holders_of(self, entry: Entry) -> Ranks {
 
 // Each holding stands for an entry, so there's room once those that were dropped are removed.
 // That's only tested, but a holding that was left out would cost time and change no answer.
-pub fn Holdings.add(edit self, entry: Entry, ranks: Ranks) {
+pub fn Holdings.add(edit self, culprit: Suspect, cycles: Time, ranks: Ranks) {
   claim every rank: Rank {
-    every cycles: Int {
-      if (old self).are_within(rank, cycles)
-          and (entry.cycles <= cycles or not has_bit(ranks, rank)) {
-        @are_within(rank, cycles)
+    every limit: Int {
+      if (old self).are_within(rank, limit) and (cycles <= limit or not has_bit(ranks, rank)) {
+        @are_within(rank, limit)
       }
     }
   }
 
-  at = @place_of(entry)
-  if @is_at(at, entry) {
+  at = @place_of(culprit, cycles)
+  if @is_at(at, culprit, cycles) {
     @holdings[at].ranks |= ranks
   } else if @count < @holdings.size {
     @holdings.copy_items(at, at + 1, @count - at)
-    @holdings[at] = Holding { culprit: entry.culprit, cycles: entry.cycles, ranks }
+    @holdings[at] = Holding { culprit, cycles, ranks }
     @count += 1
   }
 }
 
-pub fn Holdings.remove(edit self, entry: Entry, rank: Rank) {
+pub fn Holdings.remove(edit self, culprit: Suspect, cycles: Time, rank: Rank) {
   claim every each: Rank {
-    every cycles: Int {
-      if (old self).are_within(each, cycles) { @are_within(each, cycles) }
+    every limit: Int {
+      if (old self).are_within(each, limit) { @are_within(each, limit) }
     }
   }
 
-  at = @place_of(entry)
-  if not @is_at(at, entry) { return }
+  at = @place_of(culprit, cycles)
+  if not @is_at(at, culprit, cycles) { return }
   @holdings[at].ranks &= ~only(rank)
   if @holdings[at].ranks == 0 {
     @count -= 1
@@ -91,17 +90,15 @@ pub fn Holdings.remove(edit self, entry: Entry, rank: Rank) {
   }
 }
 
-// Where this entry's holding is, or would go.
-inline fn Holdings.place_of(self, entry: Entry) -> Size {
-  @holdings[..@count].partition_point(holding => {
-    holding.goes_before(entry.culprit, entry.cycles)
-  })
+// Where this holding is, or would go.
+inline fn Holdings.place_of(self, culprit: Suspect, cycles: Time) -> Size {
+  @holdings[..@count].partition_point(holding => holding.goes_before(culprit, cycles))
 }
 
 inline fn Holding.goes_before(self, culprit: Suspect, cycles: Time) -> Bool {
   @culprit < culprit or (@culprit == culprit and @cycles < cycles)
 }
 
-inline fn Holdings.is_at(self, at: Size, entry: Entry) -> Bool {
-  at < @count and @holdings[at].culprit == entry.culprit and @holdings[at].cycles == entry.cycles
+inline fn Holdings.is_at(self, at: Size, culprit: Suspect, cycles: Time) -> Bool {
+  at < @count and @holdings[at].culprit == culprit and @holdings[at].cycles == cycles
 }

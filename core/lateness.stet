@@ -3,7 +3,7 @@ import ./delay { Cause, Record, Share }
 import ./events { Line }
 import ./history { Past }
 import ./journal { ExcerptId }
-import ./leaderboard { Suspect, suspect }
+import ./suspects { Suspect, suspect }
 import ./watch { Served, Wait, served_in }
 import ./wiring { Wiring }
 

@@ -1,10 +1,10 @@
 // Keeps each rank's longest blockages, one for each culprit, and says which are too short to
 // matter.
-import ./controller { Mask }
 import ./delay { Cause }
-import ./events { Address, Level, Line, max_lines }
+import ./events { max_lines }
 import ./holdings { Holdings, Ranks, only }
 import ./ledger { Time }
+import ./suspects { Suspect, cause_of, is_among }
 import ./wiring { LineCount, Rank }
 
 pub type BlockageCount = Size where it >= 1
@@ -17,36 +17,6 @@ pub data Blockage {
   cycles: Int,
   culprit: Cause,    // The one masked section, handler or step that took the most of them.
   is_ongoing: Bool,  // If it is, `cycles` is its length so far.
-}
-
-// A Cause in one word, which is quicker to store and compare. From the lowest bit, it has 32 for an
-// address or a line, 4 for a mask's level, and 2 for the case.
-pub type Suspect = Int where 0 <= it < 1 << 38
-
-// It names no line but one of these.
-pub spec fn is_among(culprit: Suspect, line_count: LineCount) -> Bool {
-  culprit < 2 << 36 or culprit % (1 << 32) < line_count
-}
-
-pub inline fn suspect(cause: Cause) -> Suspect {
-  match cause {
-    :instruction(address) => address
-    :mask(mask) => (1 << 36) + (mask.level << 32) + mask.address
-    :handler(line) => (2 << 36) + line
-    :entry(line) => (3 << 36) + line
-  }
-}
-
-fn cause_of(culprit: Suspect) -> Cause {
-  proved require is_among(culprit, max_lines)
-
-  id = culprit % (1 << 32)
-  match culprit >> 36 {
-    0 => :instruction(Address(id))
-    1 => :mask(Mask { address: Address(id), level: Level((culprit >> 32) % 16) })
-    2 => :handler(Line(id))
-    else => :entry(Line(id))
-  }
 }
 
 pub data Entry { start: Time = 0, cycles: Time = 0, culprit: Suspect = 0 }
@@ -201,7 +171,7 @@ fn keep_indexed(
       and holdings.are_within(rank, longest[0].cycles)
   }
 
-  holders = holdings.holders_of(entry)
+  holders = holdings.holders_of(entry.culprit, entry.cycles)
   var keepers: Ranks = 0
   for rank in low..high {
     invariant every each, longest in entries {
@@ -212,11 +182,11 @@ fn keep_indexed(
 
     if (holders & only(rank)) != 0 { continue }
     dropped = keep(edit entries[rank], entry) else continue
-    holdings.remove(dropped, rank)
+    holdings.remove(dropped.culprit, dropped.cycles, rank)
     keepers |= only(rank)
   }
 
-  if keepers != 0 { holdings.add(entry, keepers) }
+  if keepers != 0 { holdings.add(entry.culprit, entry.cycles, keepers) }
   keepers != 0
 }
 

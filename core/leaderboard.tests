@@ -1,7 +1,5 @@
 import random
 
-test "a cause survives being packed" (cause: Cause) { expect cause_of(suspect(cause)) == cause }
-
 test "a culprit that was offered to some ranks is still new to the others" {
   var board = Leaderboard(3, 1)
   board.offer(0, 2, Entry { start: 0, cycles: 9, culprit: 7 })
@@ -27,7 +25,7 @@ fn Leaderboard.expect_holdings(self, culprit: Suspect, cycles: Time) {
     }
   }
 
-  expect holdings.holders_of(Entry { cycles, culprit }) == holders
+  expect holdings.holders_of(culprit, cycles) == holders
 }
 
 test "the longest are kept and indexed, as culprits come and go on any ranks" (seed: u64) {

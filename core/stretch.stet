@@ -1,7 +1,8 @@
 // A blockage that's in progress, and what's most to blame for it so far.
 import ./events { Address }
-import ./leaderboard { Entry, Suspect, suspect }
+import ./leaderboard { Entry }
 import ./ledger { Time }
+import ./suspects { Suspect, suspect }
 import ./wiring { LineCount }
 
 // The cycles of a stretch that one suspect has taken.
