@@ -17,7 +17,7 @@ part forgetting, proofs/blockages
 import ./barriers { Barrier, Barriers }
 import ./controller { Controller, Mask, Step, with_count }
 import ./events { Address, Cycles, Line, max_lines, max_priority }
-import ./leaderboard { Blockage, BlockageCount, Entry, Leaderboard }
+import ./leaderboard { Blockage, BlockageCount, Span, Leaderboard }
 import ./ledger { Context, Time }
 import ./stretch { Blame, Stretch, blame_instruction, no_culprit }
 import ./suspects { is_among, suspect }
@@ -248,12 +248,12 @@ pub fn Blockages.longest_for(self, rank: Rank, cpu: Controller) -> List<Blockage
 }
 
 // The blockage that the last step is part of. It's empty if that step was left out.
-fn Blockages.latest_for(self, rank: Rank, cpu: Controller) -> Entry {
+fn Blockages.latest_for(self, rank: Rank, cpu: Controller) -> Span {
   proved require @is_valid() and @updated_at <= cpu.now() and rank < @line_count
   claim is_among(result.culprit, @line_count)
   claim result.cycles == if @is_stale(rank, cpu.now()) { 0 } else { cpu.now() - @start_for(rank) }
 
-  if rank >= @blocked and @updated_at != cpu.now() { return Entry {} }
+  if rank >= @blocked and @updated_at != cpu.now() { return Span {} }
   at = @stretch_of(rank, from: 0)
   @barriers.weighed_so_far(@stretches[at], at, cpu.ledger).until(cpu.now())
 }

@@ -11,8 +11,8 @@ pub type Ranks = u64
 
 pub inline fn only(rank: Rank) -> Ranks { Ranks(1) << rank }
 
-// The ranks whose entry for this culprit has this many cycles. A rank has one entry for a culprit,
-// so no culprit has more holdings than there are ranks.
+// The ranks that keep a blockage of this culprit with this many cycles. A rank keeps one for each
+// culprit, so no culprit has more holdings than there are ranks.
 type Holding { culprit: Suspect = 0, cycles: Time = 0, ranks: Ranks = 0 }
 
 pub type Holdings {
@@ -33,7 +33,7 @@ pub spec fn Holdings.are_within(self, rank: Int, cycles: Int) -> Bool {
   }
 }
 
-// It needs room for as many as the leaderboard has entries.
+// It needs room for as many blockages as the leaderboard can keep.
 pub fn Holdings.new(room: Size) -> Holdings { Holdings { holdings: List.filled(room, Holding {}) } }
 
 pub fn Holdings.clear(edit self) { @count = 0 }
@@ -53,7 +53,7 @@ pub fn Holdings.holders_of(self, culprit: Suspect, cycles: Time) -> Ranks {
   ranks
 }
 
-// Each holding stands for an entry, so there's room once those that were dropped are removed.
+// Each holding stands for a kept blockage, so there's room once the dropped ones are removed.
 // That's only tested, but a holding that was left out would cost time and change no answer.
 pub fn Holdings.add(edit self, culprit: Suspect, cycles: Time, ranks: Ranks) {
   claim every rank: Rank {

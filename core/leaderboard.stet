@@ -9,7 +9,7 @@ import ./wiring { LineCount, Rank }
 
 pub type BlockageCount = Size where it >= 1
 
-// Going through this many entries for each rank is quicker than keeping an index of them.
+// Going through this many spans for each rank is quicker than keeping an index of them.
 const few_kept = 4
 
 pub data Blockage {
@@ -19,7 +19,8 @@ pub data Blockage {
   is_ongoing: Bool,  // If it is, `cycles` is its length so far.
 }
 
-pub data Entry { start: Time = 0, cycles: Time = 0, culprit: Suspect = 0 }
+// A blockage as the leaderboard keeps it. One of 0 cycles stands for none, whatever its culprit.
+pub data Span { start: Time = 0, cycles: Time = 0, culprit: Suspect = 0 }
 
 // The longest that a culprit is known to have blocked a range of ranks.
 type Offer { culprit_and_range: Int = 0, cycles: Int = 0 }
@@ -27,9 +28,9 @@ type Offer { culprit_and_range: Int = 0, cycles: Int = 0 }
 pub type Leaderboard {
   pub readonly line_count: LineCount,
   kept: BlockageCount,
-  entries: List<List<Entry>>,  // Each rank has `kept`, longest first. An unused one has 0 cycles.
+  spans: List<List<Span>>,  // Each rank has `kept`, longest first. Unused ones have 0 cycles.
 
-  // The shortest entry among the ranks from this one up, and among those below this one.
+  // The shortest span among the ranks from this one up, and among those below this one.
   shortest_from: [Int; max_lines + 1] = [0; max_lines + 1],
   shortest_below: [Int; max_lines + 1] = [0; max_lines + 1],
 
@@ -37,17 +38,17 @@ pub type Leaderboard {
   // culprits can recur for a rank without being too short, so its size goes by that.
   offers: List<Offer>,
 
-  // When that cache misses, this spares each rank a search of its entries, unless they'll change.
+  // When that cache misses, this spares each rank a search of its spans, unless they'll change.
   holdings: Holdings?,
 }
-  claim @entries.size == @line_count and @offers.size > 0
-  claim every longest in @entries { longest.size == @kept and has_longest_first(longest) }
-  claim every longest in @entries {
-    every entry in longest { is_among(entry.culprit, @line_count) }
+  claim @spans.size == @line_count and @offers.size > 0
+  claim every longest in @spans { longest.size == @kept and has_longest_first(longest) }
+  claim every longest in @spans {
+    every span in longest { is_among(span.culprit, @line_count) }
   }
 
   // What's cached never rules out a blockage that would be a rank's longest.
-  claim every rank, longest in @entries {
+  claim every rank, longest in @spans {
     every split in 0..=@line_count {
       longest[0].cycles
         >= if split <= rank { @shortest_from[split] } else { @shortest_below[split] }
@@ -55,24 +56,24 @@ pub type Leaderboard {
   }
   claim every shortest in @shortest_from { shortest >= 0 }
   claim every offer in @offers {
-    every rank, longest in @entries {
+    every rank, longest in @spans {
       if offer.covers(rank) { offer.cycles <= longest[0].cycles }
     }
   }
-  claim every rank, longest in @entries {
+  claim every rank, longest in @spans {
     if @holdings is some(holdings) { holdings.are_within(rank, longest[0].cycles) }
   }
 
-spec fn has_longest_first(entries: [Entry]) -> Bool {
-  every entry in entries { entry.cycles <= entries[0].cycles }
+spec fn has_longest_first(spans: [Span]) -> Bool {
+  every span in spans { span.cycles <= spans[0].cycles }
 }
 
-// A rank's entries are those from `before`, and perhaps this one, and the longest is still first.
-spec fn has_taken(longest: [Entry], before: [Entry], entry: Entry, is_offered: Bool) -> Bool {
+// A rank's spans are those from `before`, and perhaps this one, and the longest is still first.
+spec fn has_taken(longest: [Span], before: [Span], span: Span, is_offered: Bool) -> Bool {
   longest.size == before.size > 0
     and has_longest_first(longest)
-    and longest[0].cycles == max(before[0].cycles, if is_offered { entry.cycles } else { 0 })
-    and every kept in longest { kept == entry or before.has(kept) }
+    and longest[0].cycles == max(before[0].cycles, if is_offered { span.cycles } else { 0 })
+    and every kept in longest { kept == span or before.has(kept) }
 }
 
 spec fn Offer.covers(self, rank: Int) -> Bool {
@@ -81,7 +82,7 @@ spec fn Offer.covers(self, rank: Int) -> Bool {
 
 // The longest blockage that this rank has been offered.
 pub spec fn Leaderboard.record(self, rank: Int) -> Int {
-  if 0 <= rank < @entries.size { @entries[rank][0].cycles } else { 0 }
+  if 0 <= rank < @spans.size { @spans[rank][0].cycles } else { 0 }
 }
 
 pub fn Leaderboard.new(line_count: LineCount, kept: BlockageCount) -> Leaderboard {
@@ -91,7 +92,7 @@ pub fn Leaderboard.new(line_count: LineCount, kept: BlockageCount) -> Leaderboar
   var board = Leaderboard {
     line_count,
     kept,
-    entries: List.filled(line_count, List.filled(kept, Entry {})),
+    spans: List.filled(line_count, List.filled(kept, Span {})),
     offers: List.filled(max_lines * kept, Offer {}),
     holdings: if kept > few_kept { Holdings(line_count * kept) } else { none },
   }
@@ -106,7 +107,7 @@ pub fn Leaderboard.clear(edit self) {
 
   @shortest_from.fill(0)
   @shortest_below.fill(0)
-  for edit longest in @entries { longest.fill(Entry {}) }
+  for edit longest in @spans { longest.fill(Span {}) }
   @offers.fill(Offer {})
   if edit @holdings is some(holdings) { holdings.clear() }
   @find_shortest()
@@ -119,99 +120,98 @@ pub fn Leaderboard.to_beat_from(self, low: LineCount) -> Int { @shortest_from[lo
 pub fn Leaderboard.to_beat_below(self, high: LineCount) -> Int { @shortest_below[high] }
 
 // Takes a blockage of the ranks in `low..high`, which began after all their others.
-pub inline fn Leaderboard.offer(edit self, low: LineCount, high: LineCount, entry: Entry) {
-  proved require high <= @line_count and is_among(entry.culprit, @line_count)
+pub inline fn Leaderboard.offer(edit self, low: LineCount, high: LineCount, span: Span) {
+  proved require high <= @line_count and is_among(span.culprit, @line_count)
   claim every rank in 0..@line_count {
-    @record(rank) == max((old self).record(rank), if low <= rank < high { entry.cycles } else { 0 })
+    @record(rank) == max((old self).record(rank), if low <= rank < high { span.cycles } else { 0 })
   }
 
-  if entry.cycles <= max(@to_beat_from(low), @to_beat_below(high)) { return }
-  culprit_and_range = (entry.culprit << 12) + (low << 6) + high
+  if span.cycles <= max(@to_beat_from(low), @to_beat_below(high)) { return }
+  culprit_and_range = (span.culprit << 12) + (low << 6) + high
   hash = u64(culprit_and_range) *% 0x9e37_79b9_7f4a_7c15
   at = Int(hash.mul_high(u64(@offers.size)))
   earlier = @offers[at]
-  if earlier.culprit_and_range == culprit_and_range and earlier.cycles >= entry.cycles { return }
-  @offer_to_each(low, high, entry)
-  @offers[at] = Offer { culprit_and_range, cycles: entry.cycles }
+  if earlier.culprit_and_range == culprit_and_range and earlier.cycles >= span.cycles { return }
+  @offer_to_each(low, high, span)
+  @offers[at] = Offer { culprit_and_range, cycles: span.cycles }
 }
 
-fn Leaderboard.offer_to_each(edit self, low: LineCount, high: LineCount, entry: Entry) {
-  proved require high <= @line_count and is_among(entry.culprit, @line_count)
+fn Leaderboard.offer_to_each(edit self, low: LineCount, high: LineCount, span: Span) {
+  proved require high <= @line_count and is_among(span.culprit, @line_count)
   claim every rank in 0..@line_count {
-    @record(rank) == max((old self).record(rank), if low <= rank < high { entry.cycles } else { 0 })
+    @record(rank) == max((old self).record(rank), if low <= rank < high { span.cycles } else { 0 })
   }
 
   var has_changed = false
   if edit @holdings is some(holdings) {
-    has_changed = keep_indexed(edit @entries, edit holdings, low, high, entry)
+    has_changed = keep_indexed(edit @spans, edit holdings, low, high, span)
   } else {
     for rank in low..high {
-      if keep(edit @entries[rank], entry) is not none { has_changed = true }
+      if keep(edit @spans[rank], span) is not none { has_changed = true }
     }
   }
 
   if has_changed { @find_shortest() }
 }
 
-// Keeps an entry for the ranks in `low..high`, and only searches those that it will change.
+// Keeps a span for the ranks in `low..high`, and only searches those that it will change.
 fn keep_indexed(
-  edit entries: [List<Entry>],
+  edit spans: [List<Span>],
   edit holdings: Holdings,
   low: LineCount,
   high: LineCount,
-  entry: Entry,
+  span: Span,
 ) -> Bool {
-  proved require high <= entries.size <= max_lines
-  proved require every rank, longest in entries {
+  proved require high <= spans.size <= max_lines
+  proved require every rank, longest in spans {
     longest.size > 0 and has_longest_first(longest) and holdings.are_within(rank, longest[0].cycles)
   }
 
-  claim every rank, longest in entries {
-    has_taken(longest, (old entries)[rank], entry, is_offered: low <= rank < high)
+  claim every rank, longest in spans {
+    has_taken(longest, (old spans)[rank], span, is_offered: low <= rank < high)
       and holdings.are_within(rank, longest[0].cycles)
   }
 
-  holders = holdings.holders_of(entry.culprit, entry.cycles)
+  holders = holdings.holders_of(span.culprit, span.cycles)
   var keepers: Ranks = 0
   for rank in low..high {
-    invariant every each, longest in entries {
-      has_taken(longest, (old entries)[each], entry, is_offered: low <= each < rank)
+    invariant every each, longest in spans {
+      has_taken(longest, (old spans)[each], span, is_offered: low <= each < rank)
         and holdings.are_within(each, longest[0].cycles)
-        and (entry.cycles <= longest[0].cycles or not has_bit(holders | keepers, each))
+        and (span.cycles <= longest[0].cycles or not has_bit(holders | keepers, each))
     }
 
     if (holders & only(rank)) != 0 { continue }
-    dropped = keep(edit entries[rank], entry) else continue
+    dropped = keep(edit spans[rank], span) else continue
     holdings.remove(dropped.culprit, dropped.cycles, rank)
     keepers |= only(rank)
   }
 
-  if keepers != 0 { holdings.add(entry.culprit, entry.cycles, keepers) }
+  if keepers != 0 { holdings.add(span.culprit, span.cycles, keepers) }
   keepers != 0
 }
 
-// Keeps an entry if it beats its culprit's longest, or else the shortest of those that are kept.
+// Keeps a span if it beats its culprit's longest, or else the shortest of those that are kept.
 // It returns the one that was dropped for it, which may be an unused one.
-fn keep(edit longest: [Entry], entry: Entry) -> Entry? {
+fn keep(edit longest: [Span], span: Span) -> Span? {
   proved require longest.size > 0 and has_longest_first(longest)
-  claim every kept in longest { kept == entry or (old longest).has(kept) }
+  claim every kept in longest { kept == span or (old longest).has(kept) }
   claim has_longest_first(longest)
-    and longest[0].cycles == max((old longest)[0].cycles, entry.cycles)
+    and longest[0].cycles == max((old longest)[0].cycles, span.cycles)
 
   last = longest.size - 1
-  if entry.cycles <= longest[last].cycles { return none }
+  if span.cycles <= longest[last].cycles { return none }
 
-  // The search ends at the first unused entry, since there may be very many.
-  var at =
-    longest.find_where(other => other.culprit == entry.culprit or other.cycles == 0) else last
+  // The search ends at the first unused span, since there may be very many.
+  var at = longest.find_where(other => other.culprit == span.culprit or other.cycles == 0) else last
   dropped = longest[at]
-  if entry.cycles <= dropped.cycles { return none }
-  while at > 0 and longest[at - 1].cycles < entry.cycles {
+  if span.cycles <= dropped.cycles { return none }
+  while at > 0 and longest[at - 1].cycles < span.cycles {
     longest[at] = longest[at - 1]
     at -= 1
   }
 
-  longest[at] = entry
+  longest[at] = span
   dropped
 }
 
@@ -219,10 +219,10 @@ fn Leaderboard.find_shortest(edit self) {
   @shortest_below[0] = Int.max_value()
   for rank in 0..@line_count {
     invariant every high in 0..=rank {
-      every done in 0..high { @shortest_below[high] <= @entries[done][0].cycles }
+      every done in 0..high { @shortest_below[high] <= @spans[done][0].cycles }
     }
 
-    shortest = @entries[rank][@kept - 1].cycles
+    shortest = @spans[rank][@kept - 1].cycles
     @shortest_from[rank] = shortest
     @shortest_below[rank + 1] = min(@shortest_below[rank], shortest)
   }
@@ -230,9 +230,9 @@ fn Leaderboard.find_shortest(edit self) {
   @shortest_from[@line_count] = Int.max_value()
   for rank in reverse 0..@line_count {
     invariant every shortest in @shortest_from { shortest >= 0 }
-    invariant every left in 0..rank { @shortest_from[left] <= @entries[left][0].cycles }
+    invariant every left in 0..rank { @shortest_from[left] <= @spans[left][0].cycles }
     invariant every low in rank..=@line_count {
-      every done in low..@line_count { @shortest_from[low] <= @entries[done][0].cycles }
+      every done in low..@line_count { @shortest_from[low] <= @spans[done][0].cycles }
     }
 
     @shortest_from[rank] = min(@shortest_from[rank], @shortest_from[rank + 1])
@@ -240,19 +240,19 @@ fn Leaderboard.find_shortest(edit self) {
 }
 
 // A rank's longest blockages, counting one more that hasn't been offered yet.
-pub fn Leaderboard.longest(self, rank: Rank, latest: Entry, is_ongoing: Bool) -> List<Blockage> {
+pub fn Leaderboard.longest(self, rank: Rank, latest: Span, is_ongoing: Bool) -> List<Blockage> {
   proved require rank < @line_count and is_among(latest.culprit, @line_count)
   claim (result.first()?.cycles else 0) == max(@record(rank), latest.cycles)
   claim every blockage in result {
     0 < blockage.cycles <= events.last_cycle and blockage.culprit.is_among(@line_count)
   }
 
-  var entries = copy @entries[rank]
-  _ = keep(edit entries, latest)
-  entries.filter(entry => entry.cycles > 0).map(entry => Blockage {
-    start: entry.start,
-    cycles: entry.cycles,
-    culprit: cause_of(entry.culprit),
-    is_ongoing: is_ongoing and entry == latest,
+  var spans = copy @spans[rank]
+  _ = keep(edit spans, latest)
+  spans.filter(span => span.cycles > 0).map(span => Blockage {
+    start: span.start,
+    cycles: span.cycles,
+    culprit: cause_of(span.culprit),
+    is_ongoing: is_ongoing and span == latest,
   })
 }

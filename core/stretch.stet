@@ -1,6 +1,6 @@
 // A blockage that's in progress, and what's most to blame for it so far.
 import ./events { Address }
-import ./leaderboard { Entry }
+import ./leaderboard { Span }
 import ./ledger { Time }
 import ./suspects { Suspect, suspect }
 import ./wiring { LineCount }
@@ -31,8 +31,8 @@ pub spec fn Stretch.has_weighed(self, before: Stretch, cause: Suspect) -> Bool {
     and (@culprit.cause == before.culprit.cause or @culprit.cause == cause)
 }
 
-pub fn Stretch.until(self, now: Time) -> Entry {
+pub fn Stretch.until(self, now: Time) -> Span {
   proved require @start <= now
 
-  Entry { start: @start, cycles: now - @start, culprit: @culprit.cause }
+  Span { start: @start, cycles: now - @start, culprit: @culprit.cause }
 }
