@@ -4,6 +4,7 @@ import ./delay { Cause }
 import ./events { max_lines }
 import ./holdings { Holdings, Ranks, only }
 import ./ledger { Time }
+import ./offer_cache { OfferCache }
 import ./suspects { Suspect, cause_of, is_among }
 import ./wiring { LineCount, Rank }
 
@@ -22,9 +23,6 @@ pub data Blockage {
 // A blockage as the leaderboard keeps it. One of 0 cycles stands for none, whatever its culprit.
 pub data Span { start: Time = 0, cycles: Time = 0, culprit: Suspect = 0 }
 
-// The longest that a culprit is known to have blocked a range of ranks.
-type Offer { culprit_and_range: Int = 0, cycles: Int = 0 }
-
 pub type Leaderboard {
   pub readonly line_count: LineCount,
   kept: BlockageCount,
@@ -34,14 +32,11 @@ pub type Leaderboard {
   shortest_from: [Int; max_lines + 1] = [0; max_lines + 1],
   shortest_below: [Int; max_lines + 1] = [0; max_lines + 1],
 
-  // A cache, so that a culprit which recurs isn't offered to each rank every time. Up to `kept`
-  // culprits can recur for a rank without being too short, so its size goes by that.
-  offers: List<Offer>,
-
-  // When that cache misses, this spares each rank a search of its spans, unless they'll change.
+  // `offer` says how these two save work.
+  offers: OfferCache,
   holdings: Holdings?,
 }
-  claim @spans.size == @line_count and @offers.size > 0
+  claim @spans.size == @line_count
   claim every longest in @spans { longest.size == @kept and has_longest_first(longest) }
   claim every longest in @spans {
     every span in longest { is_among(span.culprit, @line_count) }
@@ -55,11 +50,7 @@ pub type Leaderboard {
     }
   }
   claim every shortest in @shortest_from { shortest >= 0 }
-  claim every offer in @offers {
-    every rank, longest in @spans {
-      if offer.covers(rank) { offer.cycles <= longest[0].cycles }
-    }
-  }
+  claim every rank, longest in @spans { @offers.are_within(rank, longest[0].cycles) }
   claim every rank, longest in @spans {
     if @holdings is some(holdings) { holdings.are_within(rank, longest[0].cycles) }
   }
@@ -76,8 +67,9 @@ spec fn has_taken(longest: [Span], before: [Span], span: Span, is_offered: Bool)
     and every kept in longest { kept == span or before.has(kept) }
 }
 
-spec fn Offer.covers(self, rank: Int) -> Bool {
-  @culprit_and_range / 64 % 64 <= rank < @culprit_and_range % 64
+// No holding of this rank's is longer than the first of its spans.
+spec fn is_within(holdings: Holdings?, rank: Int, longest: [Span]) -> Bool {
+  longest.size > 0 and if holdings is some(index) { index.are_within(rank, longest[0].cycles) }
 }
 
 // The longest blockage that this rank has been offered.
@@ -93,7 +85,9 @@ pub fn Leaderboard.new(line_count: LineCount, kept: BlockageCount) -> Leaderboar
     line_count,
     kept,
     spans: List.filled(line_count, List.filled(kept, Span {})),
-    offers: List.filled(max_lines * kept, Offer {}),
+
+    // Up to `kept` culprits can recur for a rank without being too short.
+    offers: OfferCache(max_lines * kept),
     holdings: if kept > few_kept { Holdings(line_count * kept) } else { none },
   }
 
@@ -108,7 +102,7 @@ pub fn Leaderboard.clear(edit self) {
   @shortest_from.fill(0)
   @shortest_below.fill(0)
   for edit longest in @spans { longest.fill(Span {}) }
-  @offers.fill(Offer {})
+  @offers.clear()
   if edit @holdings is some(holdings) { holdings.clear() }
   @find_shortest()
 }
@@ -119,76 +113,62 @@ pub fn Leaderboard.to_beat_from(self, low: LineCount) -> Int { @shortest_from[lo
 // The same, for any rank below this one.
 pub fn Leaderboard.to_beat_below(self, high: LineCount) -> Int { @shortest_below[high] }
 
-// Takes a blockage of the ranks in `low..high`, which began after all their others.
+// Takes a blockage of the ranks in `low..high`, which began after all their others. Nearly every
+// blockage changes nothing, and three shortcuts find that out, from the cheapest:
+//
+// 1. It's too short for any of these ranks to keep.
+// 2. The cache has seen these ranks offered one as long from its culprit.
+// 3. The holdings say which ranks keep one as long from its culprit, and those aren't searched.
+//    That limits the work where the cache misses. With only a few kept there are no holdings.
 pub inline fn Leaderboard.offer(edit self, low: LineCount, high: LineCount, span: Span) {
   proved require high <= @line_count and is_among(span.culprit, @line_count)
   claim every rank in 0..@line_count {
     @record(rank) == max((old self).record(rank), if low <= rank < high { span.cycles } else { 0 })
   }
 
-  if span.cycles <= max(@to_beat_from(low), @to_beat_below(high)) { return }
-  culprit_and_range = (span.culprit << 12) + (low << 6) + high
-  hash = u64(culprit_and_range) *% 0x9e37_79b9_7f4a_7c15
-  at = Int(hash.mul_high(u64(@offers.size)))
-  earlier = @offers[at]
-  if earlier.culprit_and_range == culprit_and_range and earlier.cycles >= span.cycles { return }
-  @offer_to_each(low, high, span)
-  @offers[at] = Offer { culprit_and_range, cycles: span.cycles }
+  if span.cycles <= @to_beat_from(low) or span.cycles <= @to_beat_below(high) { return }
+  if not @offers.add(span.culprit, span.cycles, low, high) { return }
+  if keep_for_each(edit @spans, edit @holdings, low, high, span) { @find_shortest() }
 }
 
-fn Leaderboard.offer_to_each(edit self, low: LineCount, high: LineCount, span: Span) {
-  proved require high <= @line_count and is_among(span.culprit, @line_count)
-  claim every rank in 0..@line_count {
-    @record(rank) == max((old self).record(rank), if low <= rank < high { span.cycles } else { 0 })
-  }
-
-  var has_changed = false
-  if edit @holdings is some(holdings) {
-    has_changed = keep_indexed(edit @spans, edit holdings, low, high, span)
-  } else {
-    for rank in low..high {
-      if keep(edit @spans[rank], span) is not none { has_changed = true }
-    }
-  }
-
-  if has_changed { @find_shortest() }
-}
-
-// Keeps a span for the ranks in `low..high`, and only searches those that it will change.
-fn keep_indexed(
+// Offers a span to each rank in `low..high` that doesn't hold one as good, and keeps any holdings
+// up to date. It returns whether any rank kept it.
+fn keep_for_each(
   edit spans: [List<Span>],
-  edit holdings: Holdings,
+  edit holdings: Holdings?,
   low: LineCount,
   high: LineCount,
   span: Span,
 ) -> Bool {
-  proved require high <= spans.size <= max_lines
+  require high <= spans.size  // Testing this once spares the loop a test for each rank.
+  proved require spans.size <= max_lines
   proved require every rank, longest in spans {
-    longest.size > 0 and has_longest_first(longest) and holdings.are_within(rank, longest[0].cycles)
+    longest.size > 0 and has_longest_first(longest) and is_within(holdings, rank, longest)
   }
 
   claim every rank, longest in spans {
     has_taken(longest, (old spans)[rank], span, is_offered: low <= rank < high)
-      and holdings.are_within(rank, longest[0].cycles)
+      and is_within(holdings, rank, longest)
   }
 
-  holders = holdings.holders_of(span.culprit, span.cycles)
+  holders: Ranks = holdings?.holders_of(span.culprit, span.cycles) else 0
   var keepers: Ranks = 0
   for rank in low..high {
     invariant every each, longest in spans {
       has_taken(longest, (old spans)[each], span, is_offered: low <= each < rank)
-        and holdings.are_within(each, longest[0].cycles)
+        and is_within(holdings, each, longest)
         and (span.cycles <= longest[0].cycles or not has_bit(holders | keepers, each))
     }
 
     if (holders & only(rank)) != 0 { continue }
     dropped = keep(edit spans[rank], span) else continue
-    holdings.remove(dropped.culprit, dropped.cycles, rank)
     keepers |= only(rank)
+    if edit holdings is some(index) { index.remove(dropped.culprit, dropped.cycles, rank) }
   }
 
-  if keepers != 0 { holdings.add(span.culprit, span.cycles, keepers) }
-  keepers != 0
+  if keepers == 0 { return false }
+  if edit holdings is some(index) { index.add(span.culprit, span.cycles, keepers) }
+  true
 }
 
 // Keeps a span if it beats its culprit's longest, or else the shortest of those that are kept.
@@ -203,7 +183,8 @@ fn keep(edit longest: [Span], span: Span) -> Span? {
   if span.cycles <= longest[last].cycles { return none }
 
   // The search ends at the first unused span, since there may be very many.
-  var at = longest.find_where(other => other.culprit == span.culprit or other.cycles == 0) else last
+  var at = longest[..last].find_where(other => other.culprit == span.culprit or other.cycles == 0)
+    else last
   dropped = longest[at]
   if span.cycles <= dropped.cycles { return none }
   while at > 0 and longest[at - 1].cycles < span.cycles {
