@@ -40,6 +40,8 @@ pub type Barriers {
 pub fn Barriers.new() -> Barriers { Barriers {} }
 
 pub inline fn Barriers.raise(edit self, barrier: Barrier) {
+  proved require @count < max_priority
+
   @stack[@count] = barrier
   @count += 1
 }
