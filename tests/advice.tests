@@ -1,14 +1,17 @@
 // Following README.md's advice on when to start afresh gets rid of the boot.
 import latency { Event, Investigator, Line, Options }
 import random { Rng }
-import ./hoist { go_on, motor, sensor, timer, with_deadline }
+import ./figures { blockages }
+import ./hoist { boot, go_on, motor, sensor, timer, with_deadline }
 import ./model { Model }
 import ./random_events { random_event }
 
-const boot: List<Event> = [:mask(0x00, 1, level: 15), :execute(0x04, 50_000), :unmask(0x08, 1)]
 const timer_run: List<Event> = [:enter(timer), :leave(0x84, 10)]
 
-fn plain_hoist() -> Model { Model { priorities: [5, 9, 12], entry_cycles: 12 } }
+fn plain_hoist() -> Model {
+  priorities = with_deadline(none).interrupts.map(interrupt => Int(interrupt.priority))
+  Model { priorities, entry_cycles: Options {}.entry_cycles }
+}
 
 // README.md's advice, for the moment before the `next` event.
 fn is_advised(plain: Model, next: Event) -> Bool {
@@ -54,7 +57,7 @@ test "only what follows the fresh start is left once that request's handler has 
   go_on(edit run, boot + [:request(timer, 50_002)] + timer_run)
   run.start_afresh()
   run.observe(:execute(0x0c, 3))
-  expect run.longest_blockages(sensor).map(found => (found.cycles, found.start)) == [(3, 50_024)]
+  expect blockages(run) == [(3, 50_024, :instruction(0x0c))]
   expect run.estimate(sensor)?.cycles == 15 and run.deadline_status(sensor)?.verdict == :met
 }
 

@@ -1,21 +1,9 @@
 // What starting afresh forgets, and what it keeps.
-import latency { Cause, Investigator, Line, Mask, Options }
+import latency { Investigator, Options }
+import ./figures { blockages, delays, groups, row_cycles }
 import ./hoist {
-  go_on, masked, motor, outranked, overdue, sensor, serve_sensor, slow, timer, with_deadline,
-}
-
-const episode_mask = Cause.mask(Mask { address: 0x10, level: 7 })
-
-// The sensor's worst delays, each with the cycle of its request.
-fn delays(run: Investigator) -> List<(Int, Int)> {
-  run.worst_delays(sensor).map(delay => (delay.cycles, delay.requested_at))
-}
-
-// The culprit and the count of each of the sensor's groups, and its worst delay.
-fn groups(run: Investigator) -> List<(Cause?, Int, Int, Int)> {
-  run.late_groups(sensor).map(group => {
-    (group.culprit, group.late, group.worst.cycles, group.worst.requested_at)
-  })
+  boot, go_on, masked, motor, outranked, overdue, section_mask, sensor, serve_sensor, slow, timer,
+  with_deadline,
 }
 
 // The sensor's requests, and how many of them were lost.
@@ -24,24 +12,13 @@ fn counts(run: Investigator) -> (Int, Int) {
   (totals.requests, totals.lost)
 }
 
-// A line's longest blockages, each with the cycle that it began at.
-fn blockages(run: Investigator, line: Line = sensor) -> List<(Int, Int)> {
-  run.longest_blockages(line).map(blockage => (blockage.cycles, blockage.start))
-}
-
 fn estimates(run: Investigator) -> List<Int?> {
   [sensor, motor, timer].map(line => run.estimate(line)?.cycles)
 }
 
-fn booting() -> Investigator {
-  var run = with_deadline(100)
-  go_on(edit run, [:mask(0x00, 1, level: 15), :execute(0x04, 50_000)])
-  run
-}
-
 fn booted() -> Investigator {
-  var run = booting()
-  run.observe(:unmask(0x08, 1))
+  var run = with_deadline(100)
+  go_on(edit run, boot)
   run
 }
 
@@ -73,10 +50,10 @@ fn shorter_episodes() -> Investigator {
 test "shorter delays take the place of those that were forgotten" {
   run = shorter_episodes()
   expect delays(run) == [(313, 719), (84, 1042)]
-  listings = run.worst_delays(sensor).map(delay => delay.listing.map(row => row.cycles))
-  expect listings == [[300, 1, 12], [12, 50, 10, 12]]
-  expect blockages(run) == [(302, 718), (94, 1020), (22, 1114)]
-  expect groups(run) == [(episode_mask, 1, 313, 719)]
+  expect run.worst_delays(sensor).map(row_cycles) == [[300, 1, 12], [12, 50, 10, 12]]
+  expect blockages(run)
+    == [(302, 718, section_mask), (94, 1020, :handler(motor)), (22, 1114, :handler(sensor))]
+  expect groups(run) == [(section_mask, 1, 313, 719)]
 }
 
 test "a shorter delay and blockage are kept even if there was no room left" {
@@ -84,7 +61,7 @@ test "a shorter delay and blockage are kept even if there was no room left" {
   masked(edit run, 500)
   run.start_afresh()
   masked(edit run, 50)
-  expect delays(run) == [(63, 525)] and blockages(run) == [(52, 524)]
+  expect delays(run) == [(63, 525)] and blockages(run) == [(52, 524, section_mask)]
 }
 
 fn two_lost() -> Investigator {
@@ -133,8 +110,8 @@ test "a pending request is timed from the first, and keeps those that were lost 
 
   run.observe(:unmask(0x18, 1))
   serve_sensor(edit run)
-  expect counts(run) == (2, 1) and groups(run) == [(episode_mask, 1, 102, 10)]
-  expect run.worst_delays(sensor)[0].listing.map(row => row.cycles) == [41, 47, 1, 1, 12]
+  expect counts(run) == (2, 1) and groups(run) == [(section_mask, 1, 102, 10)]
+  expect row_cycles(run.worst_delays(sensor)[0]) == [41, 47, 1, 1, 12]
 }
 
 test "an ongoing blockage is kept whole, but only on the lines that it blocks" {
@@ -143,7 +120,7 @@ test "an ongoing blockage is kept whole, but only on the lines that it blocks" {
   run.start_afresh()
   expect estimates(run) == [513, none, none] and run.estimate(sensor)?.blockage.is_ongoing == true
   run.observe(:unmask(0x18, 1))
-  expect blockages(run) == [(502, 900)] and estimates(run) == [514, 13, 13]
+  expect blockages(run) == [(502, 900, section_mask)] and estimates(run) == [514, 13, 13]
 }
 
 test "a request keeps the blockage that it arrived in, however late it's reported" {
@@ -173,13 +150,14 @@ test "the boot doesn't come back if a line is outranked just after the fresh sta
   var run = booted()
   run.start_afresh()
   outranked(edit run, 50)
-  expect delays(run) == [(84, 50_002)] and blockages(run) == [(72, 50_002), (22, 50_074)]
+  expect delays(run) == [(84, 50_002)]
+  expect blockages(run) == [(72, 50_002, :handler(motor)), (22, 50_074, :handler(sensor))]
   expect run.deadline_status(sensor)?.verdict == :met
 }
 
 test "a request that waited through the boot is late, unless it's served first" {
-  var run = booting()
-  go_on(edit run, [:request(sensor, 10), :unmask(0x08, 1)])
+  var run = with_deadline(100)
+  go_on(edit run, boot[..2] + [:request(sensor, 10)] + boot[2..])
   run.start_afresh()
   serve_sensor(edit run)
   expect delays(run) == [(50_004, 10)] and run.estimate(sensor)?.cycles == 50_014

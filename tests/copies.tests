@@ -1,4 +1,5 @@
 // A copy of an investigator shares nothing with the original.
+import ./figures { row_cycles }
 import ./hoist { go_on, sensor, with_deadline }
 
 test "a copy that's taken during a wait goes its own way" {
@@ -10,8 +11,8 @@ test "a copy that's taken during a wait goes its own way" {
   go_on(edit other, [:unmask(0x18, 1), :enter(sensor)])
 
   (short, long) = (original.worst_delays(sensor)[0], other.worst_delays(sensor)[0])
-  expect short.cycles == 43 and short.listing.map(row => row.cycles) == [30, 1, 12]
-  expect long.cycles == 243 and long.listing.map(row => row.cycles) == [30, 200, 1, 12]
+  expect short.cycles == 43 and row_cycles(short) == [30, 1, 12]
+  expect long.cycles == 243 and row_cycles(long) == [30, 200, 1, 12]
   expect original.deadline_status(sensor)?.verdict == :met
   expect other.deadline_status(sensor)?.verdict == :missed
 }

@@ -1,9 +1,15 @@
 // A controller whose three handlers can all nest. Entering one takes the default 12 cycles.
-import latency { Address, Cycles, Deadline, Event, Interrupt, Investigator, Options }
+import latency { Address, Cause, Cycles, Deadline, Event, Interrupt, Investigator, Mask, Options }
 
 pub const sensor = 0
 pub const motor = 1
 pub const timer = 2
+
+// It ends at cycle 50002.
+pub const boot: List<Event> = [:mask(0x00, 1, level: 15), :execute(0x04, 50_000), :unmask(0x08, 1)]
+
+// The mask that most examples open. It blocks the sensor, but not the motor or the timer.
+pub const section_mask = Cause.mask(Mask { address: 0x10, level: 7 })
 
 pub fn with_deadline(
   deadline: Deadline?,

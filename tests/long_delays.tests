@@ -1,6 +1,7 @@
 // A delay that's too long to list in full has both of its ends listed.
-import latency { Address, Cause, Delay, Investigator, Mask, Options, Row }
-import ./hoist { after, go_on, motor, sensor, timer }
+import latency { Address, Cause, Investigator, Mask, Options, Row }
+import ./figures { causes_of, row_cycles }
+import ./hoist { after, go_on, motor, section_mask, sensor, timer }
 
 // Polls under a mask, with two instructions from this address. The motor then goes first.
 fn poll(edit run: Investigator, address: Address) {
@@ -19,12 +20,6 @@ fn after_polling(options: Options = Options {}) -> Investigator {
   poll(edit run, 0x14)
   run
 }
-
-fn causes_of(delay: Delay) -> List<(Cause, Int)> {
-  delay.causes.map(share => (share.cause, share.cycles))
-}
-
-fn row_cycles(delay: Delay) -> List<Int> { delay.listing.map(row => row.cycles) }
 
 test "a long delay shows where its mask was closed, and the handler that went first" {
   delay = after_polling().worst_delays(sensor)[0]
@@ -107,17 +102,16 @@ test "handlers that were entered among the unlisted steps are blamed for their l
   go_on(edit run, [:unmask(0x18, 1), :enter(sensor)])
 
   delay = run.worst_delays(sensor)[0]
-  masked = Cause.mask(Mask { address: 0x10, level: 7 })
   expect delay.cycles == 115
   expect causes_of(delay)
-    == [(:handler(timer), 52), (:handler(motor), 42), (:entry(sensor), 12), (masked, 9)]
-  expect delay.listing[..4].all(row => row.activity == :instruction(0x14, masked))
+    == [(:handler(timer), 52), (:handler(motor), 42), (:entry(sensor), 12), (section_mask, 9)]
+  expect delay.listing[..4].all(row => row.activity == :instruction(0x14, section_mask))
   expect delay.listing[4..].map(row => (row.start, row.cycles, row.activity)) == [
     (9, 54, :unlisted(3)),
     (63, 10, :instruction(0x94, :handler(timer))),
     (73, 20, :instruction(0x80, :handler(motor))),
     (93, 10, :instruction(0x84, :handler(motor))),
-    (103, 1, :instruction(0x18, masked)),
+    (103, 1, :instruction(0x18, section_mask)),
     (104, 12, :entry(sensor, :entry(sensor))),
   ]
 }

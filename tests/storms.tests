@@ -1,8 +1,7 @@
 // Who is to blame for a blockage in which a handler runs many times.
-import latency { Cause, Cycles, Investigator, Line, Mask }
-import ./hoist { go_on, motor, sensor, with_deadline }
-
-const section_mask = Cause.mask(Mask { address: 0x10, level: 7 })
+import latency { Cycles, Investigator, Line }
+import ./figures { blockages }
+import ./hoist { go_on, motor, section_mask, sensor, with_deadline }
 
 fn open_section(edit run: Investigator, cycles: Cycles) {
   go_on(edit run, [:mask(0x10, 1, level: 7), :execute(0x14, cycles)])
@@ -17,11 +16,6 @@ fn storm(edit run: Investigator, runs: Size, line: Line = motor) {
   for _ in 0..runs {
     go_on(edit run, [:request(line, run.now()), :enter(line), :leave(0x84, 10)])
   }
-}
-
-// The sensor's longest blockages, each with the cycle that it began at and its culprit.
-fn blockages(run: Investigator) -> List<(Int, Int, Cause)> {
-  run.longest_blockages(sensor).map(found => (found.cycles, found.start, found.culprit))
 }
 
 fn is_ongoing(run: Investigator) -> Bool { run.longest_blockages(sensor)[0].is_ongoing }
