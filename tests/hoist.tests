@@ -1,9 +1,14 @@
-// A controller whose three handlers can all nest. Entering one takes the default 12 cycles.
+// The controller that the examples in this folder use, and some episodes to play on it. Its three
+// handlers can all nest, and entering one takes the default 12 cycles.
 import latency { Address, Cause, Cycles, Deadline, Event, Interrupt, Investigator, Mask, Options }
 
 pub const sensor = 0
 pub const motor = 1
 pub const timer = 2
+
+// Only a `crowded` hoist has these two.
+pub const door = 3
+pub const bus = 4
 
 // It ends at cycle 50002.
 pub const boot: List<Event> = [:mask(0x00, 1, level: 15), :execute(0x04, 50_000), :unmask(0x08, 1)]
@@ -27,6 +32,14 @@ pub fn with_deadline(
 
 pub fn after(trace: [Event], options: Options = Options {}) -> Investigator {
   var run = with_deadline(none, options)
+  go_on(edit run, trace)
+  run
+}
+
+// The same, with a door that's less urgent than the sensor, and a bus that shares its priority.
+pub fn crowded(trace: [Event], options: Options = Options {}) -> Investigator {
+  more = [Interrupt { name: "door", priority: 2 }, Interrupt { name: "bus", priority: 5 }]
+  var run = Investigator(with_deadline(none).interrupts + more, options)
   go_on(edit run, trace)
   run
 }

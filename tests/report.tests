@@ -1,10 +1,10 @@
+// What the summary and the details say.
 import latency { Address, Event, Interrupt, Investigator, Options }
-import ./elevator { after, door, sensor }
-import ./hoist
+import ./hoist { crowded, door, go_on, sensor, serve_sensor, with_deadline }
 
 // The door's request is still pending at the end.
 fn short_run(options: Options = Options {}) -> Investigator {
-  after(
+  crowded(
     [
       :mask(0x10, 2, level: 5),
       :request(sensor, 1),
@@ -22,62 +22,64 @@ fn short_run(options: Options = Options {}) -> Investigator {
 test "the summary has a row for each interrupt" {
   expect short_run().summary() == """
     interrupt  priority  requests  lost  best  mean  worst     estimate  pending for
-    door              2         1     0     -     -      -  at least 63           13
-    sensor            5         2     1    52  52.0     52           53            -
-    bus               5         0     0     -     -      -  at least 63            -
-    brake             9         0     0     -     -      -           30            -
+    sensor            5         2     1    54  54.0     54           55            -
+    motor             9         0     0     -     -      -           32            -
+    timer            12         0     0     -     -      -           32            -
+    door              2         1     0     -     -      -  at least 67           15
+    bus               5         0     0     -     -      -  at least 67            -
 
     """
 }
 
 test "the summary rounds a mean's half up" {
-  var run = hoist.with_deadline(100)
+  var run = with_deadline(100)
   for _ in 0..3 {
-    run.observe(:request(hoist.sensor, run.now()))
-    hoist.serve_sensor(edit run)
+    run.observe(:request(sensor, run.now()))
+    serve_sensor(edit run)
   }
 
-  hoist.go_on(edit run, [:request(hoist.sensor, 65), :enter(hoist.sensor)])
-  expect run.worst_delays(hoist.sensor).map(delay => delay.cycles) == [13, 12, 12, 12]
+  go_on(edit run, [:request(sensor, 65), :enter(sensor)])
+  expect run.worst_delays(sensor).map(delay => delay.cycles) == [13, 12, 12, 12]
   expect run.summary().contains("sensor            5         4     0    12  12.3     13")
 }
 
 test "the details explain a delay, with a loop folded into one row" {
   expect short_run().details(sensor) == """
-    == sensor: line 1, priority 5 ==
+    == sensor: line 0, priority 5 ==
 
     Latencies, in cycles
       52-55  1  ##############################
 
     Longest blockages
       43 cycles  from cycle 0            level 5 mask at 0x0010
-      10 cycles  ongoing since cycle 43  sensor handler
-      A request as the longest began would wait 53 cycles.
+      12 cycles  ongoing since cycle 43  sensor handler
+      A request as the longest began would wait 55 cycles.
 
-    Delay 1: 52 cycles from cycle 1, with 1 request lost
+    Delay 1: 54 cycles from cycle 1, with 1 request lost
       41  level 5 mask at 0x0010
-      10  entry to sensor
+      12  entry to sensor
        1  instruction at 0x0010
 
       first at  runs  cycles  step            cause
             +0     1       1  0x0010          instruction at 0x0010
             +1     2      40  0x0014          level 5 mask at 0x0010
            +41     1       1  0x0018          level 5 mask at 0x0010
-           +42     1      10  (enter sensor)  entry to sensor
+           +42     1      12  (enter sensor)  entry to sensor
 
     """
 }
 
 test "the details say what's unfinished or left out" {
   text = short_run(Options { steps_listed: 0 }).details(door)
+  expect text.starts_with("== door: line 3, priority 2 ==\n")
   expect text.contains("Latencies, in cycles: none")
-  expect text.contains("would wait at least 63 cycles")
-  expect text.contains("Still pending: 13 cycles from cycle 40")
+  expect text.contains("would wait at least 67 cycles")
+  expect text.contains("Still pending: 15 cycles from cycle 40")
   expect text.contains("(2 more, past Options.steps_listed)")
 }
 
 test "a request that has only just arrived gets no empty tables" {
-  expect after([:request(door, 0)])
+  expect crowded([:request(door, 0)])
     .details(door)
     .ends_with("Still pending: 0 cycles from cycle 0\n")
 }
@@ -100,7 +102,7 @@ test "a listing stays lined up when names are wide or have control characters" {
     "        +0     1       1  a\u{fffd}b\u{fffd}            instruction at a\u{fffd}b\u{fffd}",
     "        +1     2      40  待つ            level 5 mask at a\u{fffd}b\u{fffd}",
     "       +41     1       1  a\u{fffd}b\u{fffd}            level 5 mask at a\u{fffd}b\u{fffd}",
-    "       +42     1      10  (enter sensor)  entry to sensor",
+    "       +42     1      12  (enter sensor)  entry to sensor",
   ]
 }
 
@@ -128,7 +130,7 @@ fn reports_with(interrupt_name: Str, address_name: Text) -> Text {
     :execute(8, 1),
   ]
 
-  for event in trace { run.observe(event) }
+  go_on(edit run, trace)
   run.summary() + run.details(0, same_name(_, address_name))
 }
 
