@@ -2,9 +2,9 @@
 import latency { Event, Investigator, Line, Options }
 import random { Rng }
 import ./figures { blockages }
+import ./generators { random_event }
 import ./hoist { boot, go_on, motor, sensor, timer, with_deadline }
 import ./model { Model }
-import ./random_events { random_event }
 
 const timer_run: List<Event> = [:enter(timer), :leave(0x84, 10)]
 
