@@ -1,5 +1,5 @@
 // Draws the events, the interrupts and the options of random runs, and whole runs.
-import latency { Address, Deadline, Event, Interrupt, Options }
+import latency { Address, Deadline, Event, Interrupt, Line, Options }
 import random { Rng }
 import ./harness { Run }
 import ./model { Model }
@@ -24,7 +24,7 @@ pub fn random_event(edit rng: Rng, plain: Model) -> Event {
 
 // Requests come so often here that a blockage has many runs of each handler. The steps are short,
 // so that suspects often tie.
-pub fn stormy_event(edit rng: Rng, plain: Model) -> Event {
+fn stormy_event(edit rng: Rng, plain: Model) -> Event {
   if plain.due() is some(due) and rng.chance(0.8) { return :enter(due) }
   (address, cycles) = (Address(4 * rng.below(3)), 1 + rng.below(3))
   match rng.below(12) {
@@ -52,7 +52,7 @@ pub fn random_options(edit rng: Rng) -> Options {
   }
 }
 
-pub fn random_priorities(edit rng: Rng, line_count: Size) -> List<Int> {
+fn random_priorities(edit rng: Rng, line_count: Size) -> List<Int> {
   List.filled_by(line_count, _ => [1, 4, 5, 9, 15][rng.below(5)])
 }
 
@@ -65,13 +65,18 @@ pub fn random_interrupts(edit rng: Rng, priorities: [Int]) -> List<Interrupt> {
   priorities.map(priority => Interrupt { name: "", priority, deadline: random_deadline(edit rng) })
 }
 
+// A run that has had no events yet.
+pub fn random_start(edit rng: Rng, line_count: Size) -> Run {
+  priorities = random_priorities(edit rng, line_count)
+  options = random_options(edit rng)
+  Run(random_interrupts(edit rng, priorities), options)
+}
+
 // Some runs have long stretches of instructions, and some start afresh.
 pub fn random_run(seed: u64) -> Run {
   var rng = random.new(seed)
   line_count = if rng.chance(0.1) { 32 } else { rng.below(7) }
-  priorities = random_priorities(edit rng, line_count)
-  options = random_options(edit rng)
-  var run = Run(random_interrupts(edit rng, priorities), options)
+  var run = random_start(edit rng, line_count)
   has_stretches = line_count < 32 and rng.chance(0.2)
   starts_afresh = rng.chance(0.3)
   var stretch_left = 0, address: Address = 0
@@ -92,6 +97,16 @@ pub fn random_run(seed: u64) -> Run {
   }
 
   run
+}
+
+// Makes the check after each event of a storm, and after each fresh start in it.
+pub fn through_storm(seed: u64, check: fn(Run, Line)) {
+  var rng = random.new(seed)
+  priorities = List.filled_by(2 + rng.below(4), _ => 1 + rng.below(6))
+  options = Options { entry_cycles: 1 + rng.below(3), steps_listed: 0, blockages_kept: 8 }
+  var run = Run(random_interrupts(edit rng, priorities), options)
+  afresh_chance = [0.0, 0.05, 0.3][rng.below(3)]
+  run.play(edit rng, 200, stormy_event, afresh_chance, check)
 }
 
 // Gives 32 lines bursts of any events, between stretches of instructions that are often longer than
@@ -116,6 +131,6 @@ pub fn long_run(
     if starts_afresh and rng.chance(0.3) { run.start_afresh() }
   }
 
-  for line in run.lines() { run.expect_findings(line) }
+  run.expect_all_findings()
   run
 }

@@ -1,5 +1,6 @@
 // Gives the same events to the package and to the model, and compares their findings.
 import latency { Blockage, Delay, Event, Interrupt, Investigator, Line, Options }
+import random { Rng }
 import ./model { Model, Wait }
 
 pub data Run { real: Investigator, plain: Model, options: Options, trace: List<Event> }
@@ -34,6 +35,22 @@ pub fn Run.start_afresh(edit self) {
   @plain.start_afresh()
   expect @real.due() == @plain.due() and @real.now() == @plain.now
   expect @real.started_afresh_at() == @plain.now
+}
+
+// Each turn either starts afresh or offers an event that it draws, and then makes the check. That's
+// given a random line, in case it's too slow to make on all of them.
+pub fn Run.play(
+  edit self,
+  edit rng: Rng,
+  turns: Size,
+  draw: fn(edit Rng, Model) -> Event,
+  afresh_chance: F64,
+  check: fn(Run, Line),
+) {
+  for _ in 0..turns {
+    if rng.chance(afresh_chance) { @start_afresh() } else { @offer(draw(edit rng, @plain)) }
+    check(self, rng.below(@plain.priorities.size))
+  }
 }
 
 pub fn Run.expect_totals(self, line: Line) {
@@ -124,6 +141,10 @@ pub fn Run.expect_findings(self, line: Line) {
   @expect_blockages(line)
   @expect_deadline_status(line)
   @expect_late_groups(line)
+}
+
+pub fn Run.expect_all_findings(self) {
+  for line in @lines() { @expect_findings(line) }
 }
 
 // Runs it again to the end of a blockage, with a request added as that began.

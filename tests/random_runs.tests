@@ -3,8 +3,8 @@ import latency { Delay, Interrupt, Line, Options }
 import random
 import sim
 import ./generators {
-  long_run, random_event, random_interrupts, random_options, random_priorities, random_run,
-  stormy_event,
+  long_run, random_event, random_interrupts, random_options, random_run, random_start,
+  through_storm,
 }
 import ./harness { Run }
 
@@ -115,48 +115,17 @@ test "culprits and groups are right when every step is one cycle or two" (seed: 
 
 test "the findings are right after every event, and not just the last" (seed: u64) {
   var rng = random.new(seed)
-  priorities = random_priorities(edit rng, 1 + rng.below(4))
-  options = random_options(edit rng)
-  var run = Run(random_interrupts(edit rng, priorities), options)
-  for _ in 0..120 {
-    run.offer(random_event(edit rng, run.plain))
-    for line in run.lines() { run.expect_findings(line) }
-  }
+  var run = random_start(edit rng, 1 + rng.below(4))
+  run.play(edit rng, 120, random_event, afresh_chance: 0.0, check: (now, _) => {
+    now.expect_all_findings()
+  })
 }
 
 test "the findings are right after every event, however often a run starts afresh" (seed: u64) {
   var rng = random.new(seed)
-  priorities = random_priorities(edit rng, 1 + rng.below(5))
-  options = random_options(edit rng)
-  var run = Run(random_interrupts(edit rng, priorities), options)
-  how_often = [0.02, 0.1, 0.4][rng.below(3)]
-  for _ in 0..150 {
-    if rng.chance(how_often) {
-      run.start_afresh()
-    } else {
-      run.offer(random_event(edit rng, run.plain))
-    }
-
-    for line in run.lines() { run.expect_findings(line) }
-  }
-}
-
-// Makes the check after each event of a storm, and after each fresh start in it.
-fn through_storm(seed: u64, check: fn(Run, Line)) {
-  var rng = random.new(seed)
-  priorities = List.filled_by(2 + rng.below(4), _ => 1 + rng.below(6))
-  options = Options { entry_cycles: 1 + rng.below(3), steps_listed: 0, blockages_kept: 8 }
-  var run = Run(random_interrupts(edit rng, priorities), options)
-  how_often = [0.0, 0.05, 0.3][rng.below(3)]
-  for _ in 0..200 {
-    if rng.chance(how_often) {
-      run.start_afresh()
-    } else {
-      run.offer(stormy_event(edit rng, run.plain))
-    }
-
-    check(run, rng.below(priorities.size))
-  }
+  var run = random_start(edit rng, 1 + rng.below(5))
+  afresh_chance = [0.02, 0.1, 0.4][rng.below(3)]
+  run.play(edit rng, 150, random_event, afresh_chance, (now, _) => now.expect_all_findings())
 }
 
 test "the longest blockages are right all through a storm" (seed: u64) {
@@ -177,10 +146,9 @@ test "a few steps from each end are right, however the handlers nest between the
   priorities = List.filled_by(8, _ => 1 + rng.below(15))
   options = Options { steps_listed: 1 + rng.below(8) }
   var run = Run(random_interrupts(edit rng, priorities), options)
-  for _ in 0..500 {
-    run.offer(random_event(edit rng, run.plain))
-    run.expect_pending_delay(rng.below(8))
-  }
+  run.play(edit rng, 500, random_event, afresh_chance: 0.0, check: (now, line) => {
+    now.expect_pending_delay(line)
+  })
 
   for line in run.lines() { run.expect_worst_delays(line) }
 }
