@@ -9,7 +9,7 @@ mkdir -p tmp
 # A fourth argument is the last call to make.
 compare() {
   # Each line goes on from the one above.
-  stet eval tests/work.tests --cost --for 5m > tmp/fixed_work.txt <<END
+  stet eval tests/workloads.tests --cost --for 5m > tmp/fixed_work.txt <<END
 var run = $1(each($2, $3))
   execute(run, 512)
     request_all(run)

@@ -7,7 +7,7 @@ most=5000
 
 for kept in 4 100 1000; do
   for seed in 1 2 3; do
-    stet eval tests/work.tests --cost --for 5m > tmp/repeated_work.txt <<END
+    stet eval tests/workloads.tests --cost --for 5m > tmp/repeated_work.txt <<END
 episodes = random_episodes($seed)
 var run = after_playing(episodes, $kept)
   play(run, episodes[each(0..episodes.size)])

@@ -1,5 +1,5 @@
 #!/bin/sh
 # Gives the optimized build a hundred million events. The benchmark checks its own findings.
 set -e
-stet build bench/main.stet -o tmp/long_run
-tmp/long_run 20
+stet build bench/main.stet -o tmp/bench
+tmp/bench 20
