@@ -7,7 +7,8 @@ part claims
 
 import ./core/blockages { Blockages }
 import ./core/controller { Controller }
-import ./core/delay { Digest }
+import ./core/delay
+import ./core/digest { Digest }
 import ./core/events
 import ./core/histogram
 import ./core/history { masks_after }

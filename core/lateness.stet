@@ -1,8 +1,9 @@
 // Counts the delays that missed one interrupt's deadline, and groups them by culprit.
-import ./delay { Cause, Record, Share }
+import ./delay { Cause, Share }
 import ./events { Line }
 import ./history { Past }
 import ./journal { ExcerptId }
+import ./record { Record }
 import ./suspects { Suspect, suspect }
 import ./watch { Served, Wait, served_in }
 import ./wiring { Wiring }

@@ -1,11 +1,12 @@
 // Writes an investigator's findings for a person to read.
 import unicode { Align }
 import ../latency { Estimate, Investigator }
-import ./leaderboard { Blockage }
-import ./delay { Activity, Cause, Digest, Share, Tally }
+import ./delay { Activity, Cause, Share }
+import ./digest { Digest, Tally }
 import ./events { Address, Line }
 import ./histogram { Histogram }
 import ./lateness { DeadlineStatus, LateGroup }
+import ./leaderboard { Blockage }
 import ./ledger { Time }
 
 const bar_width = 30

@@ -2,7 +2,7 @@
 part proofs/watch
 
 import ./controller { Controller }
-import ./delay { Arrival, Delay, Record }
+import ./delay { Delay }
 import ./events { Cycles, Event, Line, Priority, last_cycle, max_lines }
 import ./histogram { Histogram }
 import ./history { Past, move_of }
@@ -10,6 +10,7 @@ import ./journal { ExcerptId, Journal, tail_size }
 import ./lateness { LateGroup, Lateness }
 import ./ledger { Context, Time }
 import ./packing { Move }
+import ./record { Arrival, Record }
 
 pub data Totals {
   requests: Int,  // Each one has been served, was lost or is pending.
