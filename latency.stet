@@ -17,7 +17,8 @@ import ./core/lateness { Lateness }
 import ./core/leaderboard
 import ./core/ledger { Time }
 import ./core/report { Report, hex_address }
-import ./core/watch { Watch, is_in_place, served_as, with_request }
+import ./core/waits { is_in_place, with_request }
+import ./core/watch { Watch, served_as }
 import ./core/wiring { Wiring, goes_after }
 
 pub type Address = events.Address
@@ -31,8 +32,8 @@ pub type Refusal = events.Refusal
 pub type Bucket = histogram.Bucket
 pub type Histogram = histogram.Histogram
 pub type Totals = watch.Totals
-pub type Served = watch.Served
-pub type Wait = watch.Wait
+pub type Served = waits.Served
+pub type Wait = waits.Wait
 
 pub type Activity = delay.Activity
 pub type Cause = delay.Cause

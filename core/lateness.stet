@@ -5,7 +5,7 @@ import ./history { Past }
 import ./journal { ExcerptId }
 import ./record { Record }
 import ./suspects { Suspect, suspect }
-import ./watch { Served, Wait, served_in }
+import ./waits { Served, Wait }
 import ./wiring { Wiring }
 
 // The most cycles that a delay may take without being late.
@@ -103,7 +103,7 @@ pub spec fn Lateness.holds(self, waits: [Served]) -> Bool {
     and @lost() == waits.sum(each => if each.cycles > @deadline { each.wait.lost } else { 0 })
     and every group in @groups {
       if group.late > 0 {
-        waits.has(served_in(group.worst)) and group.worst.cycles() > @deadline
+        waits.has(group.worst.served()) and group.worst.cycles() > @deadline
       }
     }
 }
@@ -161,7 +161,7 @@ pub fn Lateness.add(
   proved require can_be_kept(record, line, wiring, record.history) and record.cycles() > @deadline
   proved require @follows(line, wiring, record.history) and @holds(earlier)
   proved require 0 <= record.lost <= Int.max_value() - @lost()
-  claim @follows(line, wiring, record.history) and @holds(earlier + [served_in(record)])
+  claim @follows(line, wiring, record.history) and @holds(earlier + [record.served()])
   claim @deadline == old @deadline and @lost() == (old self).lost() + record.lost
 
   at = @group_for(suspect(record.culprit(line, wiring)))
@@ -250,7 +250,7 @@ fn Group.explain(
   has_culprit: Bool,
 ) -> LateGroup {
   proved require can_be_kept(@worst, line, wiring, history)
-  claim result.late == @late and result.lost == @lost and result.worst.served() == served_in(@worst)
+  claim result.late == @late and result.lost == @lost and result.worst.served() == @worst.served()
   claim result.worst.adds_up() and result.is_true_to(history)
   claim result.blames_fairly(wiring.priorities[line])
     and result.can_be_shown(wiring.priorities.size)

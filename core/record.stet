@@ -9,6 +9,7 @@ import ./history { Past, move_of }
 import ./journal { ExcerptId, Journal, OpenPage, tail_size }
 import ./ledger { Context, Ledger, Time, main_program }
 import ./packing { Slot }
+import ./waits { Served, Wait }
 import ./wiring { Running, Wiring, after_leaving }
 
 pub data Record {

@@ -3,7 +3,7 @@ part proofs/watch
 
 import ./controller { Controller }
 import ./delay { Delay }
-import ./events { Cycles, Event, Line, Priority, last_cycle, max_lines }
+import ./events { Cycles, Event, Line, Priority, max_lines }
 import ./histogram { Histogram }
 import ./history { Past, move_of }
 import ./journal { ExcerptId, Journal, tail_size }
@@ -11,26 +11,13 @@ import ./lateness { LateGroup, Lateness }
 import ./ledger { Context, Time }
 import ./packing { Move }
 import ./record { Arrival, Record }
+import ./waits { Served, Wait, is_in_place, with_request }
 
 pub data Totals {
   requests: Int,  // Each one has been served, was lost or is pending.
   lost: Int,      // These merged into a request that was already pending.
   is_pending: Bool,
   latencies: Histogram,  // It has one for each request that was served.
-}
-
-// A request, and the number of later ones that merged into it.
-pub spec data Wait { requested_at: Int, lost: Int }
-
-// A wait that has ended, with the entry to its handler.
-pub spec data Served { wait: Wait, cycles: Int }
-
-// What's pending on a line once it has had another request.
-pub spec fn with_request(pending: Wait?, at: Int) -> Wait {
-  match pending {
-    none => Wait { requested_at: at, lost: 0 }
-    some(wait) => Wait { requested_at: min(wait.requested_at, at), lost: wait.lost + 1 }
-  }
 }
 
 pub type Watch {
@@ -53,7 +40,7 @@ pub type Watch {
 
   // The records hold waits that were served, and the longest of them.
   claim every record in @worst {
-    if record.is_served { @served.has(served_in(record)) }
+    if record.is_served { @served.has(record.served()) }
   }
   claim every record in @worst {
     record.cycles() >= 0 and record.is_served == (record.cycles() > 0)
@@ -77,31 +64,12 @@ pub type Watch {
       and every earlier in 0..place { @worst[earlier].excerpt != record.excerpt }
   }
 
-pub spec fn served_in(record: Record) -> Served {
-  Served {
-    wait: Wait { requested_at: record.requested_at, lost: record.lost },
-    cycles: record.cycles(),
-  }
-}
-
 pub spec fn served_as(delay: Delay) -> Served {
   Served { wait: Wait { requested_at: delay.requested_at, lost: delay.lost }, cycles: delay.cycles }
 }
 
-// If the waits were sorted from the longest, this place would have one of this many cycles.
-// Past the last of them, that's 0.
-pub spec fn is_in_place(cycles: Int, place: Int, waits: [Served]) -> Bool {
-  every limit in 0..=last_cycle {
-    (cycles > limit) == (place < waits.count(each => each.cycles > limit))
-  }
-}
-
 pub spec fn Watch.pending(self) -> Wait? {
-  if @is_pending {
-    Wait { requested_at: @current.requested_at, lost: @current.lost }
-  } else {
-    none
-  }
+  if @is_pending { @current.wait() } else { none }
 }
 
 // It times this line, and each mask that it has recorded blocks this priority.
@@ -196,7 +164,7 @@ pub fn Watch.serve(edit self, cpu: Controller, edit steps: Journal, before: Proo
   prove every at, record in @worst { (record.cycles() > 0) == (at < @latencies.count) }
 
   cycles = Cycles(cpu.now() - @current.requested_at)
-  spec wait = Wait { requested_at: @current.requested_at, lost: @current.lost }
+  spec wait = @current.wait()
   spec earlier = @served.map(each => each.cycles)
   @served = proof_only(@served + [Served { wait, cycles }])
   @is_pending = false
@@ -235,7 +203,7 @@ fn add_if_late(
   before: ProofOnly<Controller>,
   earlier: ProofOnly<List<Served>>,
 ) {
-  spec wait = Wait { requested_at: request.requested_at, lost: request.lost }
+  spec wait = request.wait()
   proved require before.is_pending(line) and cpu.has_stepped(before, :enter(line))
   proved require identical(cpu.wiring, before.wiring)
   proved require is_waiting(request.arrival(), cpu.wiring.priorities[line], before)
@@ -323,7 +291,7 @@ pub fn Watch.worst_delays(self, cpu: Controller, steps: Journal) -> List<Delay> 
   count = min(@worst.size, @latencies.count)
   prove @served.count(each => each.cycles > 0) == @served.size
   prove every place in 0..count {
-    @worst[place].cycles() > 0 and @served.has(served_in(@worst[place]))
+    @worst[place].cycles() > 0 and @served.has(@worst[place].served())
   }
 
   List.filled_by(count, place => @worst[place].explain(@line, cpu.wiring, steps))

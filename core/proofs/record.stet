@@ -1,6 +1,9 @@
 // What a Record knows about the steps that ran while its request waited.
 part of record
 
+pub spec fn Record.wait(self) -> Wait { Wait { requested_at: @requested_at, lost: @lost } }
+pub spec fn Record.served(self) -> Served { Served { wait: @wait(), cycles: @cycles() } }
+
 // The parts of a Record that are set when its request arrives.
 pub spec data Arrival { at: Int, step: Step, running: Running, ledger: Ledger, steps_before: Int }
 
