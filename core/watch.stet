@@ -170,17 +170,25 @@ pub fn Watch.serve(edit self, cpu: Controller, edit steps: Journal, before: Proo
   @is_pending = false
   @latencies.add(cycles)
   proof @latencies.holds_one_more(old @latencies, earlier, cycles)
-  if edit @lateness is some(lateness) {
-    add_if_late(edit lateness, @current, @line, cpu, before, proof_only(old @served))
+  proof if @lateness is some(lateness) {
+    lateness.keeps_following(@line, cpu.wiring, before.history, cpu.history)
+  }
+
+  // Finishing a record copies the ledger, so that's only done if a group or the worst will take it.
+  is_late = @lateness is some(lateness) and cycles > lateness.deadline
+  if not is_late and (cycles <= @cycles_to_beat or @worst.is_empty()) {
+    return steps.discard(@line)
+  }
+
+  @current.finish(@line, cpu, is_served: true)
+  prove @current.waited() == before.history and @current.is_sound(@line, cpu.wiring)
+  if is_late and edit @lateness is some(lateness) {
+    lateness.add(@current, @line, cpu.wiring, proof_only(old @served))
   }
 
   if cycles <= @cycles_to_beat { return steps.discard(@line) }
-
   place = @worst.find_where(record => record.cycles() < cycles) else return steps.discard(@line)
   steps.keep(@line)
-  @current.finish(@line, cpu, is_served: true)
-
-  prove @current.waited() == before.history and @current.is_sound(@line, cpu.wiring)
   proof places_are_kept(
     @worst.map(record => record.cycles()),
     old @served,
@@ -192,34 +200,6 @@ pub fn Watch.serve(edit self, cpu: Controller, edit steps: Journal, before: Proo
   used = min(@latencies.count, @worst.size)
   insert(edit @current, place, edit @worst[..used])
   @cycles_to_beat = @worst[@worst.size - 1].cycles()
-}
-
-// Takes the record of a request whose handler has just been entered.
-fn add_if_late(
-  edit lateness: Lateness,
-  request: Record,
-  line: Line,
-  cpu: Controller,
-  before: ProofOnly<Controller>,
-  earlier: ProofOnly<List<Served>>,
-) {
-  spec wait = request.wait()
-  proved require before.is_pending(line) and cpu.has_stepped(before, :enter(line))
-  proved require identical(cpu.wiring, before.wiring)
-  proved require is_waiting(request.arrival(), cpu.wiring.priorities[line], before)
-  proved require lateness.follows(line, cpu.wiring, before.history) and lateness.holds(earlier)
-  proved require 0 <= request.lost <= Int.max_value() - lateness.lost()
-  claim lateness.follows(line, cpu.wiring, cpu.history)
-  claim lateness.holds(earlier + [Served { wait, cycles: cpu.now() - wait.requested_at }])
-  claim lateness.deadline == old lateness.deadline
-  claim lateness.lost() <= (old lateness).lost() + request.lost
-
-  proof lateness.keeps_following(line, cpu.wiring, before.history, cpu.history)
-  if cpu.now() - request.requested_at <= lateness.deadline { return }
-  var record = copy request
-  record.finish(line, cpu, is_served: true)
-  prove record.waited() == before.history and record.is_sound(line, cpu.wiring)
-  lateness.add(record, line, cpu.wiring, earlier)
 }
 
 // Each record from this place on moves down one, and the one that drops out takes the new one's
