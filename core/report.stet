@@ -66,22 +66,42 @@ pub fn Report.details(self, line: Line) -> Text {
   var text = "== {printable(interrupt.name)}: line {line}, priority {interrupt.priority} ==\n"
   text.add(@measured_from())
   text.add(section("Latencies, in cycles", bars(@subject.totals(line).latencies)))
+  @add_blockages(line, edit text)
+  deadline = @subject.deadline_status(line)
+  if deadline is some(status) { @add_deadline(line, status, edit text) }
+  if @subject.pending_digest(line) is some(pending) {
+    @add_delay(pending_title(deadline), pending, edit text)
+  }
+
+  @add_worst_delays(line, edit text)
+  text
+}
+
+fn Report.add_blockages(self, line: Line, edit text: Text) {
+  proved require line < @subject.interrupts.size
+
   text.add(section("Longest blockages", @blockage_table(@subject.longest_blockages(line))))
   if @subject.estimate(line) is some(estimate) {
     wait = "{qualifier(estimate)}{cycles(estimate.cycles)}"
     text.add("  A request as the longest began would wait {wait}.\n")
   }
+}
 
-  var pending_title = "Still pending"
-  if @subject.deadline_status(line) is some(status) {
-    served = @subject.totals(line).latencies.count
-    text.add("\nDeadline of {cycles(status.deadline)}: {status.verdict}, ")
-    text.add("{status.late.with_commas()} late of {served.with_commas()} served\n")
-    for group in @subject.late_groups(line) { @add_group(group, edit text) }
-    if status.is_overdue { pending_title.add(" and overdue") }
-  }
+fn Report.add_deadline(self, line: Line, status: DeadlineStatus, edit text: Text) {
+  proved require line < @subject.interrupts.size
 
-  if @subject.pending_digest(line) is some(pending) { @explain(pending_title, pending, edit text) }
+  served = @subject.totals(line).latencies.count
+  text.add("\nDeadline of {cycles(status.deadline)}: {status.verdict}, ")
+  text.add("{status.late.with_commas()} late of {served.with_commas()} served\n")
+  for group in @subject.late_groups(line) { @add_group(group, edit text) }
+}
+
+fn pending_title(status: DeadlineStatus?) -> Str {
+  if status?.is_overdue == true { "Still pending and overdue" } else { "Still pending" }
+}
+
+fn Report.add_worst_delays(self, line: Line, edit text: Text) {
+  proved require line < @subject.interrupts.size
 
   spec most = @subject.options.delays_kept
   var place: Size = 0
@@ -89,10 +109,8 @@ pub fn Report.details(self, line: Line) -> Text {
     decreases most - place
 
     place += 1
-    @explain("Delay {place}", worst, edit text)
+    @add_delay("Delay {place}", worst, edit text)
   }
-
-  text
 }
 
 // An estimate is only a floor until its blockage ends.
@@ -139,15 +157,15 @@ fn Report.add_group(self, group: LateGroup, edit text: Text) {
   for row in @cause_table(worst.causes).lines() { text.add("      {row}\n") }
 }
 
-fn Report.explain(self, title: Str, late: Digest, edit text: Text) {
-  proved require late.can_be_shown(@subject.interrupts.size)
+fn Report.add_delay(self, title: Str, digest: Digest, edit text: Text) {
+  proved require digest.can_be_shown(@subject.interrupts.size)
 
-  heading = delay_heading(title, late.cycles, late.requested_at, late.lost)
-  if late.cycles == 0 { return text.add("\n{heading}\n") }
+  heading = delay_heading(title, digest.cycles, digest.requested_at, digest.lost)
+  if digest.cycles == 0 { return text.add("\n{heading}\n") }
 
-  text.add(section(heading, @cause_table(late.causes)))
+  text.add(section(heading, @cause_table(digest.causes)))
   text.add("\n")
-  @add_listing(late.tallies, edit text)
+  @add_listing(digest.tallies, edit text)
 }
 
 fn delay_heading(title: Str, length: Int, requested_at: Int, lost: Int) -> Text {
@@ -164,33 +182,48 @@ fn Report.cause_table(self, causes: [Share]) -> Text {
   unicode.format_table(rows, [:right])
 }
 
+// The widths of a listing's columns, apart from the last.
+type Widths { first_at: Int, runs: Int, cycles: Int, step: Int }
+
+inline fn Report.widths_of(self, tallies: Map<Activity, Tally>) -> Widths {
+  proved require every activity, _ in tallies { activity.is_among(@subject.interrupts.size) }
+
+  var widths = Widths {
+    first_at: "first at".size,
+    runs: "runs".size,
+    cycles: "cycles".size,
+    step: "step".size,
+  }
+
+  for activity, tally in tallies {
+    widths.first_at = max(widths.first_at, "+".size + digit_count(tally.first_at))
+    widths.runs = max(widths.runs, digit_count(tally.runs))
+    widths.cycles = max(widths.cycles, digit_count(tally.cycles))
+    widths.step = max(widths.step, unicode.display_width(printable(@step_name(activity))))
+  }
+
+  widths
+}
+
 // This table can have thousands of rows, so it's laid out here, with no Text for each cell.
 fn Report.add_listing(self, tallies: Map<Activity, Tally>, edit text: Text) {
   proved require every activity, _ in tallies { activity.is_among(@subject.interrupts.size) }
 
-  var widths = ["first at".size, "runs".size, "cycles".size, "step".size]
-  for activity, tally in tallies {
-    step = printable(@step_name(activity))
-    widths[0] = max(widths[0], 1 + digit_count(tally.first_at))
-    widths[1] = max(widths[1], digit_count(tally.runs))
-    widths[2] = max(widths[2], digit_count(tally.cycles))
-    widths[3] = max(widths[3], unicode.display_width(step))
-  }
-
-  text.add("  {"first at".pad_start(widths[0])}  {"runs".pad_start(widths[1])}")
-  text.add("  {"cycles".pad_start(widths[2])}  {"step".pad_end(widths[3])}  cause\n")
+  widths = @widths_of(tallies)
+  text.add("  {"first at".pad_start(widths.first_at)}  {"runs".pad_start(widths.runs)}")
+  text.add("  {"cycles".pad_start(widths.cycles)}  {"step".pad_end(widths.step)}  cause\n")
 
   var names = Map<Cause, Text>()
   for activity, tally in tallies {
     step = printable(@step_name(activity))
-    add_spaces(edit text, 2 + widths[0] - 1 - digit_count(tally.first_at))
+    add_spaces(edit text, 2 + widths.first_at - "+".size - digit_count(tally.first_at))
     text.add("+{tally.first_at}")
-    add_spaces(edit text, 2 + widths[1] - digit_count(tally.runs))
+    add_spaces(edit text, 2 + widths.runs - digit_count(tally.runs))
     text.add("{tally.runs}")
-    add_spaces(edit text, 2 + widths[2] - digit_count(tally.cycles))
+    add_spaces(edit text, 2 + widths.cycles - digit_count(tally.cycles))
     text.add("{tally.cycles}  {step}")
     if activity is :instruction(_, cause) | :entry(_, cause) {
-      add_spaces(edit text, widths[3] - unicode.display_width(step) + 2)
+      add_spaces(edit text, widths.step - unicode.display_width(step) + 2)
       text.add(names.get_or_insert_by(cause, () => printable(@cause_name(cause))))
     }
 
@@ -198,7 +231,9 @@ fn Report.add_listing(self, tallies: Map<Activity, Tally>, edit text: Text) {
   }
 }
 
-// A cell as unicode.format_table would show it, with nothing left that could break a table.
+// A name with nothing left in it that could break a table. The other tables' names are cleaned by
+// unicode.format_table, so to clean this one just as those are, it's laid out as a table of one
+// row. The bar marks where the name ends, and is cut off again. Plain ASCII needs none of that.
 fn printable(take name: Text) -> Text {
   if name.bytes.all(byte => byte is ' '..='~') { return name }
   unicode.format_table([[name, "|"]], []).trim_suffix("  |\n")
