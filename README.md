@@ -1,13 +1,21 @@
 # latency
 
-A Stet package that finds the stretches where simulated firmware keeps interrupts waiting. Give it
-your simulator's events, and for each interrupt it keeps a latency histogram, explains the worst
-delays instruction by instruction, and estimates how late the interrupt could have been. If an
-interrupt has a deadline, it also counts the late responses, and says what made them late.
+This Stet package finds the stretches where simulated firmware keeps interrupts waiting. It's for a
+team that sees an occasional late response, and needs to know which code is to blame. Your simulator
+runs the firmware, and gives the package each event. For each interrupt, the package keeps a latency
+histogram, explains the worst delays instruction by instruction, and estimates how late the
+interrupt could have been. If an interrupt has a deadline, it also counts the late responses, and
+says what made them late.
+
+It's proved that a delay's causes add up to its exact length, that a mask which is blamed for a
+delay really blocked that interrupt, and that merged requests are counted as lost. How the cycles
+are divided among the causes, and the text of the reports, are only tested.
+[The last section](#whats-proved-and-whats-only-tested) gives all of that in full.
 
 ## Start here
 
-Add it to your project with `stet add PATH_TO_THIS_FOLDER elevator/latency`.
+Add it to your project with `stet add PATH_TO_THIS_FOLDER elevator/latency`. Then put this in
+src/main.stet, and run it with `stet run`.
 
 ```stet
 import elevator/latency { Event, Interrupt, Investigator }
@@ -32,6 +40,8 @@ fn main() {
 }
 ```
 
+It prints this report, in which the level 7 mask is to blame for 203 of the delay's 215 cycles.
+
 ```text
 == sensor: line 0, priority 5 ==
 
@@ -54,6 +64,13 @@ Delay 1: 215 cycles from cycle 100, with 1 request lost
       +203     1      12  (enter sensor)  entry to sensor
 ```
 
+demo/ has a small simulator that you can start from, and an elevator whose position sensor is
+sometimes late. Run it from this folder with `stet build demo/main.stet -o tmp/demo && tmp/demo`.
+
+## The calls
+
+You can ask an `Investigator` about its findings between any two events.
+
 | Call | What it gives |
 |-|-|
 | `observe(event)` | Takes the next event. It fails with a `Refusal` if that couldn't have happened. |
@@ -72,15 +89,15 @@ The estimate only knows the paths that the firmware took, so it isn't a worst-ca
 blockage `is_ongoing`, as when a mask is never closed, it only counts the cycles so far. `summary`
 and `details` then both say "at least".
 
-demo/ has a small simulator that you can start from, and an elevator whose position sensor is
-sometimes late. To run it: `stet build demo/main.stet -o tmp/demo && tmp/demo`.
-
 ## The invented controller
+
+Your events have to follow these rules. One that breaks them is refused and changes nothing, since
+any explanation of it would be a guess.
 
 - It has up to 32 lines, each with a priority from 1 to 15. A higher one is more urgent.
 - Time passes in *steps*, which can't be interrupted. A step is an instruction (`execute`, `mask`,
   `unmask`, `sleep` or `leave`) or the entry to a handler (`enter`). A `sleep` ends as soon as a
-  request arrives that isn't blocked.
+  request arrives that isn't blocked, so a slower wake is refused.
 - A mask blocks the priorities up to its level, from the end of `mask` to the end of `unmask`.
   Masks nest to any depth, and an inner one never lets in what an outer one blocks. A handler
   closes its own masks before it leaves, and can't close anyone else's.
@@ -88,6 +105,8 @@ sometimes late. To run it: `stet build demo/main.stet -o tmp/demo && tmp/demo`.
 - Between steps, the controller has to accept the most urgent pending request that isn't blocked.
   The lowest line wins a tie. The request stops being pending as the entry begins.
 - A line holds one pending request. Any more merge into it, and are lost.
+
+## Delays and blockages
 
 A **delay** runs from the first request to the end of its handler's entry. Each cycle is blamed on
 the innermost handler that blocks the line, or else on the outermost mask that does, or else on the
@@ -132,7 +151,8 @@ has its `culprit`, its count of `late` delays, the requests `lost` in them, and 
 with exact causes but no listing. The earlier of two equal delays is the worst. The first
 `groups_kept` culprits to make a delay late each get a group, and keep it. All further ones share
 one more, the **others**, whose `culprit` is none. Groups come with the most late delays first, then
-the longer worst delay, then the earlier one. The others, if any, come last.
+the longer worst delay, then the worst delay that was requested earlier. The others, if any, come
+last.
 
 If any interrupt has a deadline, `summary` ends with the columns `deadline`, `late` and `verdict`.
 In `details`, an overdue request is headed `Still pending and overdue`, and a line with a deadline
@@ -197,59 +217,68 @@ handlers keep running, and the interrupts, deadlines and options are as they wer
 Then no delay or blockage in the findings begins before that cycle. At any other moment, some of the
 boot may be kept.
 
-## Options and costs
+## Options
 
-| Option | Default | |
+Pass these as in `Investigator(interrupts, Options { delays_kept: 8 })`.
+
+| Option | Default | What it sets |
 |-|-|-|
 | `entry_cycles` | 12 | The length of a handler's entry. |
 | `delays_kept` | 4 | The worst delays kept for each line. |
 | `steps_listed` | 4096 | The steps listed at a delay's start. As many again, up to 1,024, are listed at its end. Any between share one row, and its causes stay exact. |
-| `blockages_kept` | 4 | The longest blockages kept for each line. |
+| `blockages_kept` | 4 | The longest blockages kept for each line. It's at least 1. |
 | `groups_kept` | 32 | The culprits of late delays that get a group of their own, for each line with a deadline. It may be 0. |
 
-All memory is set aside at the start. Most of it is room for the listings at their very worst, and
-each line has `delays_kept` + 1 of them. Each end of a listing gets 4.5 KB for every 256 steps or
-part of that, and 4.5 KB more, unless `steps_listed` is 0. That's about 18 bytes a step, or 500 KB
-for each line by default. A step usually takes under 2 bytes of that, and Linux only supplies the
-pages that get used. But it may refuse to set aside more than the machine has, and then
-`Investigator.new` runs out of memory. With 24 GB and 32 lines, a `steps_listed` of 1 million
-worked, and 10 million didn't.
+## Memory
 
-**A `copy` of an investigator takes all of that room at once,** used or not. That's about 16 MB with
-32 lines and the default options. Fifty copies took 790 MB, where the original took under 1 MB.
+All memory is set aside at the start, and by default that's about 500 KB for each line. Linux only
+supplies the pages that get used, so a billion steps with 24 interrupts peak at about 1.5 MB, or
+2 MB more if Linux chooses to use a huge page.
 
-A line with a deadline also has `groups_kept` + 1 groups of about 700 bytes, or 22 KB by default,
-which take memory whether or not they're used. A line without one has none.
+- **Most of the room is for listings** at their very worst, and each line has `delays_kept` + 1 of
+  them. Each end of a listing gets 4.5 KB for every 256 steps or part of that, and 4.5 KB more,
+  unless `steps_listed` is 0. That's about 18 bytes a step, of which a step usually uses under 2.
+- **A line with a deadline also has `groups_kept` + 1 groups** of about 700 bytes, or 22 KB by
+  default. They take memory whether or not they're used. A line without a deadline has none.
+- **A `copy` of an investigator takes all of its room at once,** used or not. That's about 16 MB for
+  each copy, with 32 lines and the default options.
+- **Options that ask for more than the machine has can stop `Investigator.new`,** before the run
+  begins. With 24 GB and 32 lines, a `steps_listed` of 1 million works, and 10 million doesn't.
 
-With 32 lines, an event took 1 to 2 ns on ordinary firmware, and 4 to 9 ns on traces that do little
-but mask, interrupt or starve. To time 100 million events of each kind:
-`stet build bench/main.stet -o tmp/bench && tmp/bench 100`. Four kinds of step cost more:
+## Speed
 
-- During a long wait, one in 256 packs the steps before it.
-- One that ends a blockage worth keeping, for a new culprit or as a culprit's longest, goes through
-  those that are kept already. That took 300 ns by default, and 50 to 80 µs with 1,000 kept for each
-  of 32 lines.
-- An entry that ends one of the worst delays goes through those that are kept already. That took
-  30 µs with 1,000 kept. So `delays_kept` isn't a way to log every delay of a long run.
+An event takes a small fixed amount of work, however long the run or the delay. With 32 lines,
+expect 1 to 2 ns an event on ordinary firmware, and 4 to 9 ns on traces that do little but mask,
+interrupt or starve. Four kinds of step cost more, and so does a fresh start:
+
+- During a long wait, one step in 256 packs the steps before it.
+- A step that ends a blockage worth keeping, for a new culprit or as a culprit's longest, goes
+  through those that are kept already. That takes about 300 ns by default, and up to 80 µs with
+  1,000 kept for each of 32 lines.
+- An entry that ends one of the worst delays goes through those that are kept already. That takes
+  about 30 µs with 1,000 kept, so `delays_kept` isn't a way to log every delay of a long run.
 - An entry that ends a late delay finds its culprit and its group, in a search that never passes
-  more than 38 groups. That added about 250 ns by default, and 2 µs with 100,000 groups in use on
-  each of 32 lines.
+  more than 38 groups. That adds about 250 ns by default, and 2 µs with 100,000 groups in use.
+- A fresh start goes through the room for delays, blockages and groups, however long the run was.
+  With 32 lines, that takes about 50 µs by default, and 0.4 s with room on each for 1,000 delays,
+  1,000 blockages and 100,000 groups.
 
 A step that changes no kept blockage takes little work, wherever the code lies and however many are
 kept. At worst, each blockage that it ends takes a binary search, and a few comparisons for each
-line. With 1,000 kept for each of 32 lines, a loop of 900 instructions took about 20 ns an event,
-and under 100 ns at addresses that were picked to be bad. To time 20 million of those events:
-`stet build bench/loop.stet -o tmp/loop && tmp/loop 1000 450 $((0x37000))`.
+line. That's under 100 ns an event, even with 1,000 kept for each of 32 lines.
 
-Starting afresh goes through the room for delays, blockages and groups, however long the run was.
-With 32 lines that all have deadlines, it took about 50 µs by default. With room for 1,000 delays,
-1,000 blockages and 100,000 groups on each, it took 0.4 s.
+These commands time the package on your own machine:
 
-bench/soak.stet runs an elevator's firmware with 24 interrupts. A billion steps took 3 to 7 s on a
-noisy machine, mostly in its simulator. The whole program peaked at about 1.5 MB, and takes 2 MB
-more if Linux chooses to use a huge page. To run it:
-`stet build bench/soak.stet -o tmp/soak && tmp/soak 1000`. With `tmp/soak 1000 2000`, every line
-has a deadline of 2,000 cycles. That runs 0.3% more instructions.
+```sh
+# This times 100 million events of each of five kinds of trace.
+stet build bench/main.stet -o tmp/bench && tmp/bench 100
+
+# This runs an elevator's firmware for a billion steps. Add 2000 to give every line that deadline.
+stet build bench/soak.stet -o tmp/soak && tmp/soak 1000
+
+# This times a loop at addresses that were picked to be bad, with 1,000 blockages kept.
+stet build bench/loop.stet -o tmp/loop && tmp/loop 1000 450 $((0x37000))
+```
 
 ## What's proved, and what's only tested
 
@@ -260,28 +289,110 @@ They cover the values that calls return. **The text of `summary` and `details` i
 `details` is proved to be given delays that add up and only blame masks of a high enough level, but
 not to print them rightly.
 
-| Rule | Proved | Only tested |
-|-|-|-|
-| Delays add up | A delay's causes are each positive, and add up to its cycle count. So do the rows of its listing, which run end to end from the request. Each row shows the step that really ran then. | How the cycles are divided among the causes, and the causes' order. |
-| A long listing shows both ends | Any steps that are left out share one row, with their true count. At least `steps_listed` rows come before it. After it come just the last 1,024 steps, or `steps_listed` if that's fewer, and the handler's entry if there was one. | That exactly `steps_listed` steps are listed at the start. |
-| Blame is fair | A mask that's blamed for a delay has a level that blocks the interrupt's priority. If a row blames it, it was open throughout that step. If it's among the causes, it was open throughout at least one of the delay's steps. | That it's the outermost one, and that a blamed handler outranks or equals the interrupt. That a mask which is a blockage's culprit blocked the line. |
-| Merged requests are lost | A request counts on its own line and no other. If one is pending there, the new one is counted as lost, and the wait runs from the earlier time. Only the entry to that line's handler ends the wait. `totals` and `pending_delay` report just that. | |
-| The worst are kept | Every served request's latency is counted in the bucket that covers it. `worst_delays` gives the longest delays that really were served, longest first, and as many as `delays_kept` allows. | Which of two equal delays is kept, and that one isn't given twice in place of the other. A histogram's `shortest`, `longest` and `mean`. |
-| The estimate | It's never less than a served delay. Nor is it less than the delay of a request that has been waiting, were that accepted now. | **That it covers a blockage in which no request waited,** and that it's no larger than it should be. The blockages' starts and lengths, and which are ongoing. That nothing took more of a blockage than its culprit. |
-| The verdict | A line has a verdict just if it has a deadline. Its late count is exactly the served delays that were longer. It's `missed` just if one was late or a request is overdue. Otherwise the estimate decides between `at risk` and `met`, by the rule above. | That the estimate is right, as above, so `met` rests partly on tests. That deadlines change no other finding. |
-| Late groups add up | The groups' counts are each positive, and add up to the line's late count, however many culprits there are. Their lost requests add up to those lost in its late delays. A group's worst is a late delay that really was served, and its causes are each positive and add up to it. A mask that's one of them, or the culprit, has a level that blocks the interrupt, and was open throughout at least one of that delay's steps. | Which cause is the culprit, which group a delay joins, and which culprits get their own. That the worst is its group's longest, and the groups' order. |
-| Starting afresh leaves the simulation alone | The same events are accepted afterward as without it, with the same clock and the same line due. A pending request keeps its time and its lost count. | |
-| Starting afresh forgets | No request that was already served is left in the totals, worst delays, late count or groups. If no line is due, each line that isn't blocked has no estimate at that moment. `started_afresh_at` gives the cycle, and is none before the first fresh start. | Which blockages count afterward. A request from the last step that's reported later can bring a forgotten one back. That nothing begins before a fresh start that's made as advised. That the room for groups is free again. |
-| Fixed work | `observe` and `start_afresh` never allocate memory, and always end. | That the options limit their work, however long the run. That a step which changes no kept blockage takes little. |
-| Refusals | A refused event changes nothing. A request on a known line at the current cycle is accepted. Until the clock runs out, so is the entry that's due, or an `execute`, `sleep` or `mask` if none is. A line that's due is the most urgent one pending. | Whether any other event is accepted, including every `unmask` and `leave`, and the reason for a refusal. That a line is due just when it isn't blocked. |
+### Delays add up
 
-The shortcut that `observe` takes for ordinary instructions is proved to change no answer.
+It's proved that a delay's causes are each positive, and add up to its cycle count. So do the rows
+of its listing, which run end to end from the request. Each row shows the step that really ran then.
 
-**No event, question or report can panic or loop forever,** and the room for listings never runs
-out. That's proved, with three exceptions that are checked at run time:
+How the cycles are divided among the causes is only tested, and so is the causes' order.
 
-- A caller's mistake panics: more than 32 interrupts, a number outside its type's range, such as a
-  step of 0 cycles, or a question about a line that has no interrupt.
+### A long listing shows both ends
+
+It's proved that any steps which are left out share one row, with their true count, and that at
+least `steps_listed` rows come before it. After it come just the last 1,024 steps, or `steps_listed`
+if that's fewer, and the handler's entry if there was one.
+
+It's only tested that exactly `steps_listed` steps are listed at the start.
+
+### Blame is fair
+
+It's proved that a mask which is blamed for a delay has a level that blocks the interrupt's
+priority. If a row blames it, it was open throughout that step. If it's among the causes, it was
+open throughout at least one of the delay's steps.
+
+It's only tested that it's the outermost such mask, that a blamed handler outranks or equals the
+interrupt, and that a mask which is a blockage's culprit blocked the line.
+
+### Merged requests are lost
+
+It's proved that a request counts on its own line and no other. If one is pending there, the new one
+is counted as lost, and the wait runs from the earlier time. Only the entry to that line's handler
+ends the wait. `totals` and `pending_delay` report just that.
+
+### The worst delays are kept
+
+It's proved that every served request's latency is counted in the bucket that covers it.
+`worst_delays` gives the longest delays that really were served, longest first, and as many as
+`delays_kept` allows.
+
+It's only tested which of two equal delays is kept, and that one isn't given twice in place of the
+other. A histogram's `shortest`, `longest` and `mean` are only tested too.
+
+### The estimate covers every delay
+
+It's proved that the estimate is never less than a served delay. Nor is it less than the delay of a
+request that has been waiting, were that accepted now.
+
+**It's only tested that it covers a blockage in which no request waited,** and that it's no larger
+than it should be. So are the blockages' starts and lengths, which of them are ongoing, and that
+nothing took more of a blockage than its culprit.
+
+### The verdict follows its rule
+
+It's proved that a line has a verdict just if it has a deadline, and that its late count is exactly
+the served delays that were longer. It's `missed` just if one was late or a request is overdue.
+Otherwise the estimate decides between `at risk` and `met`, by the rule above.
+
+The estimate is partly only tested, so `met` rests partly on tests. It's also only tested that
+deadlines change no other finding.
+
+### Late groups add up
+
+It's proved that the groups' counts are each positive, and add up to the line's late count, however
+many culprits there are. Their lost requests add up to those lost in its late delays. A group's
+worst is a late delay that really was served, and its causes are each positive and add up to it. A
+mask that's one of them, or the culprit, has a level that blocks the interrupt, and was open
+throughout at least one of that delay's steps.
+
+It's only tested which cause is the culprit, which group a delay joins, and which culprits get their
+own. So is the groups' order, and that the worst is its group's longest.
+
+### Starting afresh forgets, and leaves the simulation alone
+
+It's proved that the same events are accepted after a fresh start as without it, with the same clock
+and the same line due. A pending request keeps its time and its lost count. No request that was
+already served is left in the totals, worst delays, late count or groups. If no line is due, each
+line that isn't blocked has no estimate at that moment. `started_afresh_at` gives the cycle, and is
+none before the first fresh start.
+
+It's only tested which blockages count afterward, and a request from the last step that's reported
+later can bring a forgotten one back. It's also only tested that nothing begins before a fresh start
+that's made as advised, and that the room for groups is free again.
+
+### Work is fixed
+
+It's proved that `observe` and `start_afresh` never allocate memory, and always end. The shortcut
+that `observe` takes for ordinary instructions is proved to change no answer.
+
+It's only tested that the options limit their work, however long the run, and that a step which
+changes no kept blockage takes little.
+
+### A refused event changes nothing
+
+That's proved, and so is that a request on a known line at the current cycle is accepted. Until the
+clock runs out, so is the entry that's due, or an `execute`, `sleep` or `mask` if none is. A line
+that's due is proved to be the most urgent one pending.
+
+It's only tested whether any other event is accepted, including every `unmask` and `leave`. So is
+the reason for a refusal, and that a line is due just when it isn't blocked.
+
+### Nothing panics or hangs
+
+It's proved that no event, question or report can panic or loop forever, and that the room for
+listings never runs out. There are three exceptions, which are checked at run time:
+
+- A caller's mistake panics. That's more than 32 interrupts, a number outside its type's range, such
+  as a step of 0 cycles, or a question about a line that has no interrupt.
 - `Investigator.new` may panic if the options ask for more memory than any machine has.
 - A counter would panic if it passed 2^63.
 
@@ -292,7 +403,10 @@ library that lays out tables, and a function that you pass to `details`.
 guards stay in your build, but only the ones above can fail. Your first release repeats some of the
 package's proofs, which takes a minute or two. slow/importer.sh tries that.
 
-The rest is tested in these ways:
+### How the rest is tested
+
+`stet prove --thorough` runs the proofs, and `stet test --thorough --scripts` runs these tests.
+AGENTS.md says where they all are.
 
 - **Findings** are tested by examples and against a plain model. Short random runs are compared with
   it after every event, and some start afresh. Long ones give 32 lines 6,000 or 60,000 events, with
