@@ -59,6 +59,8 @@ pub inline fn Barriers.lower(edit self, edit chain: [Stretch; max_lines + 1], le
   var at: LineCount = barrier.low
   while at < barrier.high {
     decreases barrier.high - at
+
+    // Weighing only changes culprits, so the chain's links are still there to follow.
     invariant every each in 0..=max_lines {
       chain[each].has_weighed((old chain)[each], barrier.cause)
     }
